@@ -1,0 +1,68 @@
+// These tests run the real main on a simulated network and clock.
+import tasks
+import server/scenarios { checkpoint, close, send_sigterm, wait, write_bytes }
+
+fn with_server(scenario: fn()) {
+  scenarios.run(main, settings: ["--listen", "127.0.0.1:8090"], scenario)
+}
+
+// Sends a line on the named connection, which stays open, and returns what has arrived since the
+// last time that it was read.
+fn send(connection: Str, line: Str) -> Text {
+  write_bytes(connection, "{line}\n", 1s).bytes().utf8_lossy()
+}
+
+fn receive(connection: Str) -> Text { write_bytes(connection, "", 1s).bytes().utf8_lossy() }
+
+// Connects a guest, on a connection that has the guest's name.
+fn enter(name: Str) { expect send(name, name).contains("Welcome, {name}.") }
+
+test "a guest is asked until they give a name that's free" with scenarios {
+  with_server(() => {
+    enter("ann")
+    expect receive("b") == "Dating the Violet Windows\nWhat is your name?\n"
+    expect send("b", "Ann") == "! That name is taken. Try another.\n"
+    expect send("b", "b b") == "! A name is 1 to 16 letters or digits. Try another.\n"
+    expect send("b", "Bob\r").starts_with("Welcome, bob.")
+  })
+}
+
+test "a name is free again once its guest has quit or hung up" with scenarios {
+  with_server(() => {
+    enter("ann")
+    reply = write_bytes("ann", "quit\n", 1s)
+    expect reply.bytes() == "Goodbye.\n" and reply.is_closed()
+
+    expect send("b", "ann").contains("Welcome, ann.")
+    close("b")
+    wait(1s)
+    expect send("c", "ann").contains("Welcome, ann.")
+  })
+}
+
+test "of guests who ask for one name at once, just one gets it" with scenarios {
+  with_server(() => {
+    replies = simulate(only: [], () => tasks.map_index(3, i => send("client-{i}", "ann")))
+    expect replies.count(reply => reply.contains("Welcome, ann.")) == 1
+    expect replies.count(reply => reply.contains("That name is taken.")) == 2
+  })
+}
+
+test "a line that's too long is refused, and the guest stays" with scenarios {
+  with_server(() => {
+    enter("ann")
+    expect send("ann", "x".repeat(5000)) == "! That line is too long.\n"
+    expect send("ann", "quit") == "Goodbye.\n"
+  })
+}
+
+test "a shutdown tells an idle guest, and doesn't wait" with scenarios {
+  with_server(() => {
+    enter("ann")
+    since = checkpoint()
+    send_sigterm()
+    expect since.exit_codes() == [0]
+    expect checkpoint().at - since.at < 1000
+    expect receive("ann") == "! The server is shutting down.\n"
+  })
+}

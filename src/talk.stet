@@ -1,0 +1,75 @@
+// Handles one connection: it asks for a name, and then passes lines in and the guest's outbox out.
+import net
+import shared_state
+import tasks
+import server/listener
+import ./hall { Shared }
+import ./name { max_name_size, parse_name }
+
+const max_line_size = 256
+
+pub const options: listener.Options = listener.Options {
+  shutdown_timeout: 4s,
+  files_per_connection: 0,
+  limits: tasks.Limits { cpu: :per_slice(10s), memory: 2 << 20 },
+}
+
+// However the connection ends, even in a panic, this is dropped and the guest departs.
+unique type Visit { name: Text } cleanup depart(name)
+
+fn depart(name: Str) {
+  shared_state.change(Shared, (state, _) => state.depart(name))
+}
+
+pub fn handle_connection(edit connection: listener.Connection) {
+  connection.send("Dating the Violet Windows\nWhat is your name?\n")
+  visit = admit(edit connection)
+
+  // A guest may wait a long time for company. TCP keepalive drops a dead one.
+  connection.idle_timeout = forever
+  loop {
+    outbox = shared_state.change(Shared, (state, _) => state.take_outbox(visit.name))
+    connection.send(outbox.text)
+    if outbox.is_last { return }
+
+    connection.mark_idle()
+    line = connection.read_line_or(
+      max_line_size,
+      hall.output_for(visit.name),
+      () => shared_state.read(Shared, state => state.has_output(visit.name)),
+    ) catch :too_long {
+      connection.skip_line()
+      connection.send("! That line is too long.\n")
+      continue
+    }
+
+    if line is some(bytes) and bytes.trim() == "quit" { return connection.send("Goodbye.\n") }
+  }
+}
+
+// Reads lines until one is a name that's free.
+fn admit(edit connection: listener.Connection) -> Visit {
+  loop {
+    connection.mark_idle()
+    name = parse_name(connection.read_line(max_line_size).utf8_lossy()) else {
+      connection.send("! A name is 1 to {max_name_size} letters or digits. Try another.\n")
+      continue
+    }
+
+    if shared_state.change(Shared, (state, tx) => state.enter(edit tx, name)) {
+      return Visit { name }
+    }
+
+    connection.send("! That name is taken. Try another.\n")
+  }
+}
+
+pub fn send_goodbye(socket: net.Conn, reason: listener.EndReason) {
+  match reason {
+    :full => _ = Net.write(socket, "! The server is full.\n")
+    :draining => _ = Net.write(socket, "! The server is shutting down.\n")
+    :idle => _ = Net.write(socket, "! You were silent for too long.\n")
+    :too_long => _ = Net.write(socket, "! That line is too long.\n")
+    :stopped(_) | :closed | :aborted => {}
+  }
+}
