@@ -1,7 +1,7 @@
 // Decides whether statements can all be true, and gives the evidence either way.
 import arrays
 import ./solver { Bound, Point, Years, is_met }
-import ./statement { Dates, Pane, Statement, all_hold, holds, is_possible, pane_count }
+import ./statement { Dates, Pane, Statement, all_hold, holds, is_possible, pane_count, shortfall }
 
 // The solver has a point for each pane, and this one for year 0 of the calendar.
 const calendar: Point = pane_count
@@ -44,6 +44,54 @@ pub fn judge(statements: [Statement]) -> Verdict {
       :impossible(conflict)
     }
   }
+}
+
+// A claim has to go this many years beyond what's known. So each one narrows what's left, and a
+// round can't go on for ever.
+pub const min_advance = 10
+
+pub spec fn can_miss(known: [Statement], statement: Statement) -> Bool {
+  any dates: Dates {
+    all_hold(known, dates) and shortfall(statement, dates) >= min_advance
+  }
+}
+
+// Whether `known` still allows dates that miss `statement` by `min_advance` years or more.
+pub fn is_bold(known: [Statement], statement: Statement) -> Bool {
+  claim result == can_miss(known, statement)
+  claim if known.has(statement) { not result }
+
+  for at, bound in bounds_of(statement, known.size) {
+    invariant every dates: Dates {
+      if all_hold(known, dates) {
+        every done in bounds_of(statement, known.size)[..at] {
+          not is_met(missed(done), years_of(dates))
+        }
+      }
+    }
+
+    match solver.solve(all_bounds(known) + [missed(bound)]) {
+      :met(years) => {
+        dates = dates_of(years)
+        prove all_hold(known, dates) and shortfall(statement, dates) >= min_advance
+        return true
+      }
+      :cycle(cycle) => {
+        prove every dates: Dates {
+          not (all_hold(known, dates) and is_met(missed(bound), years_of(dates)))
+        } by {
+          solver.cycle_is_unmet(cycle, years_of(dates))
+        }
+      }
+    }
+  }
+
+  false
+}
+
+// Returns the bound that says that `bound` is missed by at least `min_advance` years.
+fn missed(bound: Bound) -> Bound {
+  Bound { ..bound, from: bound.to, to: bound.from, gap: min_advance - bound.gap }
 }
 
 fn bounds_of(statement: Statement, source: Size) -> List<Bound> {

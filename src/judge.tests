@@ -40,3 +40,24 @@ test "a chain conflicts by itself, and needs every one of its links" (statements
   expect judge(links) is :impossible(_)
   for at in 0..links.size { expect judge(links[..at] + links[at + 1..]) is :possible(_) }
 }
+
+test "a bold statement goes ten years beyond what's known" {
+  known: List<Statement> = [:after(:attic, 1850), :before(:attic, 1880), :older(:attic, :dairy, 5)]
+  expect is_bold(known, :after(:attic, 1860)) and not is_bold(known, :after(:attic, 1859))
+  expect is_bold(known, :before(:attic, 1870)) and not is_bold(known, :before(:attic, 1871))
+  expect is_bold(known, :older(:attic, :dairy, 15))
+    and not is_bold(known, :older(:attic, :dairy, 14))
+
+  // What follows from several statements is known too.
+  expect is_bold(known, :after(:dairy, 1865)) and not is_bold(known, :after(:dairy, 1864))
+}
+
+test "a spread is bold if it advances on either side" {
+  known: List<Statement> = [:older(:attic, :dairy, 5), :within(:attic, :dairy, 20)]
+  (a, b) = each((Pane.attic, Pane.dairy), (Pane.dairy, Pane.attic))
+  expect is_bold(known, :within(a, b, 10)) and not is_bold(known, :within(a, b, 11))
+}
+
+test "nothing is bold once what's known is impossible" (statement: Statement) {
+  expect not is_bold([:after(:attic, 1860), :before(:attic, 1850)], statement)
+}

@@ -37,6 +37,19 @@ pub spec fn holds(statement: Statement, dates: Dates) -> Bool {
   }
 }
 
+// By how many years the dates miss the statement. It's 0 or less if they satisfy it.
+pub spec fn shortfall(statement: Statement, dates: Dates) -> Int {
+  claim (result <= 0) == holds(statement, dates)
+
+  match statement {
+    :older(elder, younger, lead) => lead - (dates[Int(younger)] - dates[Int(elder)])
+    :within(a, b, spread) =>
+      max(dates[Int(a)] - dates[Int(b)], dates[Int(b)] - dates[Int(a)]) - spread
+    :before(pane, year) => dates[Int(pane)] - (year - 1)
+    :after(pane, year) => year + 1 - dates[Int(pane)]
+  }
+}
+
 pub spec fn all_hold(statements: [Statement], dates: Dates) -> Bool {
   every statement in statements { holds(statement, dates) }
 }
