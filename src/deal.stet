@@ -1,9 +1,9 @@
 // Deals the records for a round. It picks secret dates first and only writes down what's true of
 // them, so the records can't contradict each other.
-import arrays
 import ./name { Name }
 import ./statement {
   Dates, Pane, Statement, all_hold, first_year, holds, is_possible, last_year, max_spread,
+  pane_count,
 }
 
 pub const min_dealers = 3
@@ -50,7 +50,7 @@ pub fn deal(dealers: [Name]) -> List<Record> {
   require min_dealers <= dealers.size <= max_dealers
   claim is_possible(deeds + result.map(record => record.statement))
 
-  dates: Dates = arrays.map([0; 5], _ => earliest + Random.below(latest - earliest + 1))
+  dates = pick_dates()
   var deck = copy topics, records = List<Record>()
   for holder in dealers {
     invariant every record in records { holds(record.statement, dates) }
@@ -65,6 +65,14 @@ pub fn deal(dealers: [Name]) -> List<Record> {
 
   prove all_hold(deeds + records.map(record => record.statement), dates)
   records
+}
+
+fn pick_dates() -> Dates {
+  claim every year in result { earliest <= year <= latest }
+
+  var dates: Dates = [earliest; pane_count]
+  for at in 0..pane_count { dates[at] = earliest + Random.below(latest - earliest + 1) }
+  dates
 }
 
 fn write_record(topic: Topic, dates: Dates) -> Statement {

@@ -1,5 +1,4 @@
 // Decides whether statements can all be true, and gives the evidence either way.
-import arrays
 import ./solver { Bound, Point, Years, is_met }
 import ./statement { Dates, Pane, Statement, all_hold, holds, is_possible, pane_count, shortfall }
 
@@ -123,7 +122,11 @@ fn all_bounds(statements: [Statement]) -> List<Bound> {
 }
 
 fn dates_of(years: Years) -> Dates {
-  arrays.map([0, 1, 2, 3, 4], at => years[at] - years[calendar])
+  claim every at in 0..pane_count { result[at] == years[at] - years[calendar] }
+
+  var dates: Dates = [0; pane_count]
+  for at in 0..pane_count { dates[at] = years[at] - years[calendar] }
+  dates
 }
 
 spec fn years_of(dates: Dates) -> [Int] { dates[..] + [0] }
