@@ -18,15 +18,20 @@ pub spec fn chain_holds(statements: [Statement], chain: [Size], dates: Dates) ->
   every at in chain { at < statements.size and holds(statements[at], dates) }
 }
 
+// The verdict's dates satisfy every statement, or no dates satisfy the statements in its chain.
+pub spec fn is_borne_out(verdict: Verdict, statements: [Statement]) -> Bool {
+  match verdict {
+    :possible(dates) => all_hold(statements, dates)
+    :impossible(conflict) => (every at in conflict.chain { at < statements.size })
+      and (every dates: Dates { not chain_holds(statements, conflict.chain, dates) })
+  }
+}
+
 pub fn judge(statements: [Statement]) -> Verdict {
   claim terminates
   claim never panics
   claim (result is :impossible(_)) == not is_possible(statements)
-  claim if result is :possible(dates) { all_hold(statements, dates) }
-  claim if result is :impossible(conflict) {
-    (every at in conflict.chain { at < statements.size })
-      and (every dates: Dates { not chain_holds(statements, conflict.chain, dates) })
-  }
+  claim is_borne_out(result, statements)
 
   match solver.solve(all_bounds(statements)) {
     :met(years) => {

@@ -1,0 +1,106 @@
+// One round: the dealers add claims in turn until one of them challenges the pile.
+//
+// The records are private to this module. A View has one dealer's own, and only a Showdown has all
+// of them.
+import ./deal { Record, deal, deeds, max_dealers, min_dealers }
+import ./judge { Verdict, can_miss, is_bold, is_borne_out, judge }
+import ./name { Name }
+import ./statement { Statement, is_possible }
+
+pub data Claim { maker: Name, statement: Statement }
+
+pub type Round {
+  pub readonly dealers: List<Name>,  // In order of play, beginning with the one whose turn it is.
+  pub readonly pile: List<Claim>,
+  records: List<Record>,
+}
+  claim min_dealers <= @dealers.size <= max_dealers
+  claim is_possible(deeds + @records.map(record => record.statement))
+
+pub type BadMove = not_your_turn | too_timid | nothing_to_challenge
+
+// All that one dealer may know.
+pub data View { hand: List<Statement>, pile: List<Claim>, on_turn: Name }
+
+// The positions in the verdict's chain count through the deeds, the records and then the pile.
+pub data Showdown {
+  challenger: Name,
+  loser: Name,
+  records: List<Record>,
+  pile: List<Claim>,
+  verdict: Verdict,
+}
+
+// Deals a round, which the first of `dealers` opens.
+pub fn Round.new(dealers: [Name]) -> Round {
+  require min_dealers <= dealers.size <= max_dealers
+  claim result.dealers == dealers and result.pile.is_empty()
+
+  Round { dealers: copy dealers, pile: [], records: deal(dealers) }
+}
+
+pub fn Round.on_turn(self) -> Name { @dealers[0] }
+
+pub fn Round.view(self, dealer: Name) -> View {
+  claim every statement in result.hand { @records.has(Record { holder: dealer, statement }) }
+  claim every record in @records {
+    if record.holder == dealer { result.hand.has(record.statement) }
+  }
+
+  hand = @records.filter(record => record.holder == dealer).map(record => record.statement)
+  View { hand, pile: @pile, on_turn: @on_turn() }
+}
+
+// Whether a claim is accepted depends only on what the whole table knows. If it depended on the
+// records, a refusal would give them away.
+pub fn Round.add_claim(edit self, maker: Name, statement: Statement) fails BadMove {
+  claim succeeds == (maker == (old self).on_turn() and can_miss(known(old @pile), statement))
+  claim if fails { identical(self, old self) }
+  claim if succeeds {
+    @pile == old @pile + [Claim { maker, statement }]
+      and @dealers == (old @dealers)[1..] + [maker]
+      and @records == old @records
+  }
+
+  if maker != @on_turn() { fail BadMove.not_your_turn }
+  if not is_bold(known(@pile), statement) { fail BadMove.too_timid }
+  @pile.push(Claim { maker, statement })
+  @dealers = @dealers[1..] + [maker]
+}
+
+fn known(pile: [Claim]) -> List<Statement> { deeds + pile.map(made => made.statement) }
+
+// Everything that a challenge puts to the test.
+pub spec fn Round.at_stake(self) -> [Statement] {
+  deeds + @records.map(record => record.statement) + @pile.map(made => made.statement)
+}
+
+pub fn Round.challenge(self, challenger: Name) -> Showdown fails BadMove {
+  claim succeeds == (challenger == @on_turn() and not @pile.is_empty())
+  claim if succeeds {
+    result.records == @records
+      and result.pile == @pile
+      and (result.verdict is :possible(_)) == is_possible(@at_stake())
+      and is_borne_out(result.verdict, @at_stake())
+  }
+
+  claim if succeeds {
+    result.loser == if is_possible(@at_stake()) { challenger } else { @pile[@pile.size - 1].maker }
+  }
+
+  // Nobody loses to a contradiction among the records alone: every chain has a claim in it.
+  claim if succeeds and result.verdict is :impossible(conflict) {
+    any at in conflict.chain { at >= deeds.size + @records.size }
+  }
+
+  if challenger != @on_turn() { fail BadMove.not_your_turn }
+  last_claim = @pile.last() else fail BadMove.nothing_to_challenge
+  dealt = @records.map(record => record.statement)
+  verdict = judge(deeds + dealt + @pile.map(made => made.statement))
+  loser = match verdict {
+    :possible(_) => challenger
+    :impossible(_) => last_claim.maker
+  }
+
+  Showdown { challenger, loser, records: @records, pile: @pile, verdict }
+}
