@@ -1,9 +1,12 @@
-// The state that all connections share: who is here, and what they have yet to be sent.
+// The state that all connections share: who is here, what they have yet to be sent, and the rooms.
 import shared_state { SharedState, Table, Tx, Visitor }
 import tasks
+import ./command { Command, Refusal, help_text }
 import ./name { Name }
+import ./room { Message, Room }
 
 const max_outbox_size = 64 << 10  // A guest who falls further behind than this is disconnected.
+const max_rooms_listed = 20
 const output_added = tasks.Notify.new()
 
 pub shared port Shared = SharedState<Hall>
@@ -11,11 +14,15 @@ pub shared port Shared = SharedState<Hall>
 // If `is_last` is set, the connection ends once `text` has been sent.
 pub data Outbox { text: Text = "", is_last: Bool = false }
 
-type Guest { outbox: Outbox = Outbox {} }
+type Guest { outbox: Outbox = Outbox {}, room: Name? = none }
 
-pub type Hall { guests: Table<Text, Guest> = Table() }
+// A room exists for as long as it has a member.
+pub type Hall { guests: Table<Text, Guest> = Table(), rooms: Table<Text, Room> = Table() }
 
-fn Hall.visit_tables(edit self, edit visitor: Visitor) { @guests.visit(edit visitor) }
+fn Hall.visit_tables(edit self, edit visitor: Visitor) {
+  @guests.visit(edit visitor)
+  @rooms.visit(edit visitor)
+}
 
 pub fn new() -> SharedState<Hall> { shared_state.new(Hall {}, Hall.visit_tables) }
 
@@ -41,8 +48,68 @@ pub fn Hall.tell(edit self, edit tx: Tx, name: Str, text: Str) {
 pub fn Hall.enter(edit self, edit tx: Tx, name: Name) -> Bool {
   if @guests.has(name) { return false }
   @guests.put(name, Guest {})
-  @tell(edit tx, name, "Welcome, {name}.")
+  @tell(edit tx, name, "Welcome, {name}.\n{help_text}")
   true
 }
 
-pub fn Hall.depart(edit self, name: Str) { @guests.remove(name) }
+pub fn Hall.depart(edit self, edit tx: Tx, name: Name) {
+  if @guests.at(name).room is some(room) { @unseat(edit tx, name, room) }
+  @guests.remove(name)
+}
+
+pub fn Hall.obey(edit self, edit tx: Tx, name: Name, command: Command) fails Refusal {
+  match command {
+    :help => @tell(edit tx, name, help_text)
+    :rooms => @tell(edit tx, name, @list_rooms())
+    :join(room) => @seat(edit tx, name, room)
+    :look => @tell(edit tx, name, @rooms.at(@room_of(name)).roster())
+    :leave => {
+      room = @room_of(name)
+      @unseat(edit tx, name, room)
+      @tell(edit tx, name, "You leave room {room}.")
+    }
+    :quit => {
+      @tell(edit tx, name, "Goodbye.")
+      @guests.at_to_edit(name).outbox.is_last = true
+    }
+  }
+}
+
+fn Hall.room_of(self, name: Name) -> Name fails Refusal {
+  @guests.at(name).room else fail Refusal { reason: "Join a room first." }
+}
+
+fn Hall.seat(edit self, edit tx: Tx, name: Name, room: Name) fails Refusal {
+  if @guests.at(name).room is some(current) {
+    fail Refusal { reason: "You're in room {current}. Leave it first." }
+  }
+
+  messages = @rooms.get_or_insert(room, Room.new(room)).join(name)
+  @guests.at_to_edit(name).room = room
+  @deliver(edit tx, messages)
+}
+
+fn Hall.unseat(edit self, edit tx: Tx, name: Name, room: Name) {
+  messages = @rooms.at_to_edit(room).leave(name)
+  if @rooms.at(room).members.is_empty() { @rooms.remove(room) }
+  @guests.at_to_edit(name).room = none
+  @deliver(edit tx, messages)
+}
+
+fn Hall.deliver(edit self, edit tx: Tx, messages: [Message]) {
+  for message in messages { @tell(edit tx, message.to, message.text) }
+}
+
+// The list is cut short, so that it fits in an outbox however many rooms there are.
+fn Hall.list_rooms(self) -> Text {
+  var lines = List<Text>(), unlisted = 0
+  @rooms.each((_, room) => {
+    if not room.has_free_seat() { return }
+    if lines.size < max_rooms_listed { lines.push(room.roster()) } else { unlisted += 1 }
+  })
+
+  if lines.is_empty() { return "No room has a free seat. Open one with join ROOM." }
+  lines.sort()
+  if unlisted > 0 { lines.push("And {unlisted} more.") }
+  lines.join("\n")
+}

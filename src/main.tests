@@ -66,3 +66,41 @@ test "a shutdown tells an idle guest, and doesn't wait" with scenarios {
     expect receive("ann") == "! The server is shutting down.\n"
   })
 }
+
+// Brings guests into a room, and reads what they've been sent so far.
+fn gather(room: Str, names: [Str]) {
+  for name in names {
+    enter(name)
+    expect send(name, "join {room}").starts_with("{name} sits down.")
+  }
+
+  for name in names { _ = receive(name) }
+}
+
+test "members hear who comes and goes, and an empty room is gone" with scenarios {
+  with_server(() => {
+    gather("parlor", ["ann"])
+    enter("bob")
+    expect send("bob", "look") == "! Join a room first.\n"
+    expect send("bob", "rooms") == "Room parlor: ann.\n"
+    expect send("bob", "join parlor") == "bob sits down. Room parlor: ann, bob.\n"
+    expect receive("ann") == "bob sits down. Room parlor: ann, bob.\n"
+    expect send("bob", "join den") == "! You're in room parlor. Leave it first.\n"
+
+    close("ann")
+    expect receive("bob") == "ann leaves.\n"
+    expect send("bob", "leave") == "You leave room parlor.\n"
+    expect send("bob", "rooms").starts_with("No room has a free seat.")
+  })
+}
+
+test "of guests who ask for the sixth seat at once, just one gets it" with scenarios {
+  with_server(() => {
+    gather("parlor", ["ann", "bob", "cat", "dan", "eve"])
+    late = ["fay", "gus", "hal"]
+    for name in late { enter(name) }
+    replies = simulate(only: [], () => tasks.map(late, name => send(name, "join parlor")))
+    expect replies.count(reply => reply.contains("sits down.")) == 1
+    expect replies.count(reply => reply == "! That room is full.\n") == 2
+  })
+}

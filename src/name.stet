@@ -1,6 +1,8 @@
 // The names of dealers and rooms.
 
-pub const max_name_size = 16
+const max_name_size = 16
+
+pub const name_rule = "A name is 1 to {max_name_size} letters or digits."
 
 // Other players see a name, so it can't hold anything that would pass for the server's own words
 // or control a terminal.

@@ -3,8 +3,9 @@ import net
 import shared_state
 import tasks
 import server/listener
+import ./command { parse_command }
 import ./hall { Shared }
-import ./name { max_name_size, parse_name }
+import ./name { Name, name_rule, parse_name }
 
 const max_line_size = 256
 
@@ -15,10 +16,10 @@ pub const options: listener.Options = listener.Options {
 }
 
 // However the connection ends, even in a panic, this is dropped and the guest departs.
-unique type Visit { name: Text } cleanup depart(name)
+unique type Visit { name: Name } cleanup depart(name)
 
-fn depart(name: Str) {
-  shared_state.change(Shared, (state, _) => state.depart(name))
+fn depart(name: Name) {
+  shared_state.change(Shared, (state, tx) => state.depart(edit tx, name))
 }
 
 pub fn handle_connection(edit connection: listener.Connection) {
@@ -43,7 +44,18 @@ pub fn handle_connection(edit connection: listener.Connection) {
       continue
     }
 
-    if line is some(bytes) and bytes.trim() == "quit" { return connection.send("Goodbye.\n") }
+    if line is some(bytes) { handle_line(visit.name, bytes.utf8_lossy()) }
+  }
+}
+
+// A refusal fails the change, so nothing that the command had begun is kept.
+fn handle_line(name: Name, line: Str) {
+  if line.is_blank() { return }
+  shared_state.change(
+    Shared,
+    (state, tx) => state.obey(edit tx, name, parse_command(line)),
+  ) catch refusal {
+    shared_state.change(Shared, (state, tx) => state.tell(edit tx, name, "! {refusal.reason}"))
   }
 }
 
@@ -52,7 +64,7 @@ fn admit(edit connection: listener.Connection) -> Visit {
   loop {
     connection.mark_idle()
     name = parse_name(connection.read_line(max_line_size).utf8_lossy()) else {
-      connection.send("! A name is 1 to {max_name_size} letters or digits. Try another.\n")
+      connection.send("! {name_rule} Try another.\n")
       continue
     }
 
