@@ -1,18 +1,54 @@
 // The lines that a guest can send.
+import ./deal { max_dealers, min_dealers }
+import ./game { max_losses }
+import ./judge { min_advance }
 import ./name { Name, name_rule, parse_name }
+import ./statement {
+  BadStatement, Pane, Statement, first_year, last_year, max_lead, max_spread, parse_statement,
+}
 
-pub type Command = help | rooms | join(Name) | leave | look | quit
+pub type Command =
+  | help
+  | rules
+  | rooms
+  | join(Name)
+  | start
+  | make_claim(Statement)
+  | challenge
+  | look
+  | leave
+  | quit
 
 // Why a command wasn't carried out, in words for the guest who sent it.
 pub data Refusal { reason: Text }
 
+const pane_list = "The panes are {Pane.all.map(pane => pane.name).join(", ")}."
+
 pub const help_text = """
   Commands:
-    rooms       list the rooms that have a free seat
-    join ROOM   sit down in a room, or open a new one
-    look        show your room
-    leave       leave your room
-    quit        hang up
+    rules                          explain the game
+    rooms                          list the rooms that have a free seat
+    join ROOM                      sit down in a room, or open a new one
+    start                          begin a game in your room
+    claim attic older chapel 20    it's at least 20 years older (or say younger)
+    claim attic within chapel 10   they're at most 10 years apart
+    claim attic before 1860        it was fitted before that year (or say after)
+    challenge                      say that the pile is impossible
+    look                           show your room, your records and the pile
+    leave                          leave your room
+    quit                           hang up
+  {pane_list} A first letter will do.
+  """
+
+pub const rules_text = """
+  {min_dealers} to {max_dealers} dealers argue over when a mansion's violet panes were fitted.
+  The deeds date every pane after {first_year} and before {last_year}. Each dealer also
+  holds private records. The deeds and all the records are true.
+  On your turn, add a claim to the pile or challenge it. A claim may be a bluff,
+  but must go {min_advance} years beyond what the deeds and the pile already imply.
+  If no whole years fit the deeds, everyone's records and the whole pile, a
+  challenge succeeds and the last claimant loses the round. If some do, the
+  challenger loses. When someone has lost {max_losses} rounds, the fewest losses win.
   """
 
 pub fn parse_command(line: Str) -> Command fails Refusal {
@@ -20,15 +56,36 @@ pub fn parse_command(line: Str) -> Command fails Refusal {
   words = lowered.words().list()
   match words {
     ["help"] => :help
+    ["rules"] => :rules
     ["rooms"] => :rooms
     ["join", room] => :join(parse_name(room) else fail Refusal { reason: name_rule })
-    ["leave"] => :leave
+    ["start"] => :start
+    ["claim", ..] =>
+      :make_claim(parse_statement(words[1..]) catch why { fail Refusal { reason: advice(why) } })
+    ["challenge"] => :challenge
     ["look"] => :look
+    ["leave"] => :leave
     ["quit"] => :quit
     else => fail Refusal { reason: "That isn't a command. Type help for the list." }
+  }
+}
+
+fn advice(problem: BadStatement) -> Text {
+  match problem {
+    :wrong_form => "That isn't a claim. Type help for examples."
+    :no_such_pane => pane_list
+    :same_pane => "Compare two different panes."
+    :bad_year => "Give a year from {first_year} to {last_year}."
+    :bad_lead => "Give 1 to {max_lead} years."
+    :bad_spread => "Give 0 to {max_spread} years."
   }
 }
 
 expect parse_command("  JOIN \t Parlor ") == :join("parlor")
 expect parse_command("join a\u{1b}b") fails Refusal { reason: name_rule }
 expect parse_command(each("dance", "join", "join a b", "quit now")) fails Refusal { .. }
+expect parse_command("Claim A older Chapel 20") == :make_claim(:older(:attic, :chapel, 20))
+
+expect parse_command("claim a after 1700") fails Refusal {
+  reason: "Give a year from 1820 to 1900.",
+}

@@ -1,7 +1,7 @@
 // The state that all connections share: who is here, what they have yet to be sent, and the rooms.
 import shared_state { SharedState, Table, Tx, Visitor }
 import tasks
-import ./command { Command, Refusal, help_text }
+import ./command { Command, Refusal, help_text, rules_text }
 import ./name { Name }
 import ./room { Message, Room }
 
@@ -60,9 +60,13 @@ pub fn Hall.depart(edit self, edit tx: Tx, name: Name) {
 pub fn Hall.obey(edit self, edit tx: Tx, name: Name, command: Command) fails Refusal {
   match command {
     :help => @tell(edit tx, name, help_text)
+    :rules => @tell(edit tx, name, rules_text)
     :rooms => @tell(edit tx, name, @list_rooms())
     :join(room) => @seat(edit tx, name, room)
-    :look => @tell(edit tx, name, @rooms.at(@room_of(name)).roster())
+    :start => @play(edit tx, name, room => room.start())
+    :make_claim(statement) => @play(edit tx, name, room => room.add_claim(name, statement))
+    :challenge => @play(edit tx, name, room => room.challenge(name))
+    :look => @tell(edit tx, name, @rooms.at(@room_of(name)).look(name))
     :leave => {
       room = @room_of(name)
       @unseat(edit tx, name, room)
@@ -77,6 +81,14 @@ pub fn Hall.obey(edit self, edit tx: Tx, name: Name, command: Command) fails Ref
 
 fn Hall.room_of(self, name: Name) -> Name fails Refusal {
   @guests.at(name).room else fail Refusal { reason: "Join a room first." }
+}
+
+// Makes a move in this guest's room, and sends the news of it.
+fn Hall.play(edit self, edit tx: Tx, name: Name, move: fn(edit Room) -> List<Message> fails Refusal)
+    fails Refusal {
+  room = @room_of(name)
+  messages = move(edit @rooms.at_to_edit(room))
+  @deliver(edit tx, messages)
 }
 
 fn Hall.seat(edit self, edit tx: Tx, name: Name, room: Name) fails Refusal {

@@ -83,8 +83,8 @@ test "members hear who comes and goes, and an empty room is gone" with scenarios
     enter("bob")
     expect send("bob", "look") == "! Join a room first.\n"
     expect send("bob", "rooms") == "Room parlor: ann.\n"
-    expect send("bob", "join parlor") == "bob sits down. Room parlor: ann, bob.\n"
-    expect receive("ann") == "bob sits down. Room parlor: ann, bob.\n"
+    news = "bob sits down. Room parlor: ann, bob. A game needs 1 more.\n"
+    expect send("bob", "join parlor") == news and receive("ann") == news
     expect send("bob", "join den") == "! You're in room parlor. Leave it first.\n"
 
     close("ann")
@@ -102,5 +102,88 @@ test "of guests who ask for the sixth seat at once, just one gets it" with scena
     replies = simulate(only: [], () => tasks.map(late, name => send(name, "join parlor")))
     expect replies.count(reply => reply.contains("sits down.")) == 1
     expect replies.count(reply => reply == "! That room is full.\n") == 2
+  })
+}
+
+// Starts a game of three, and returns its dealers in order of play.
+fn start_game() -> (Text, Text, Text) {
+  names = ["ann", "bob", "cat"]
+  gather("parlor", names)
+  openings = [send("ann", "start"), receive("bob"), receive("cat")]
+  opener = openings.find_where(text => text.contains("Your turn")) else panic("nobody opens")
+  (names[opener], names[(opener + 1) % 3], names[(opener + 2) % 3])
+}
+
+test "a game needs three dealers" with scenarios {
+  with_server(() => {
+    gather("parlor", ["ann", "bob"])
+    expect send("ann", "start") == "! A game needs 1 more.\n"
+    expect send("ann", "claim a after 1850") == "! No game has begun.\n"
+    expect send("ann", "challenge") == "! No game has begun.\n"
+  })
+}
+
+test "a game is played to its end, and another can follow" with scenarios {
+  with_server(() => {
+    (first, second, third) = start_game()
+    for losses in 1..=3 {
+      _ = send(first, "claim attic older chapel 80")
+      expect receive(second)
+        == "{first} claims that the attic is at least 80 years older than the chapel.\n"
+          + "Your turn: claim or challenge.\n"
+
+      verdict = send(second, "challenge")
+      expect verdict.contains("The pile is impossible.")
+      expect verdict.contains("{first} loses the round.") and verdict.contains("{first} {losses}")
+      expect verdict.contains("The game is over") == (losses == 3)
+    }
+
+    expect receive(third).contains("{[second, third].sorted().join(" and ")} share the win.")
+    expect send(third, "start").contains("ann 0, bob 0, cat 0.")
+  })
+}
+
+test "only its sender hears of a refused move" with scenarios {
+  with_server(() => {
+    (first, second, third) = start_game()
+    before = send(first, "look")
+    expect send(second, "claim a after 1850") == "! It isn't your turn.\n"
+    expect send(first, "challenge") == "! There's no claim to challenge yet.\n"
+    expect send(first, "claim a after 1825").starts_with("! Too timid.")
+    expect send(first, "claim cellar after 1850").starts_with("! The panes are attic,")
+    expect send(first, "start") == "! The game has already begun.\n"
+    expect receive(third) == "" and send(first, "look") == before
+  })
+}
+
+test "an outsider can't join a game, or hear it" with scenarios {
+  with_server(() => {
+    enter("dan")
+    (first, _, _) = start_game()
+    _ = send(first, "claim a after 1850")
+    expect send("dan", "join parlor") == "! That room is in the middle of a game.\n"
+    expect send("dan", "rooms").starts_with("No room has a free seat.")
+  })
+}
+
+test "when all challenge at once, there's one verdict" with scenarios {
+  with_server(() => {
+    (first, second, third) = start_game()
+    _ = send(first, "claim a after 1850")
+    names = [first, second, third]
+    replies = simulate(only: [], () => tasks.map(names, name => send(name, "challenge")))
+    for at, name in names {
+      heard = replies[at] + receive(name)
+      expect heard.count(" challenges!") == 1 and heard.contains("{second} challenges!")
+    }
+  })
+}
+
+test "a game of three is called off when one hangs up" with scenarios {
+  with_server(() => {
+    (first, second, _) = start_game()
+    close(first)
+    expect receive(second) == "{first} leaves.\nThe game is called off, since it needs 3 dealers.\n"
+    expect send(second, "look").ends_with("A game needs 1 more.\n")
   })
 }

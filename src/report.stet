@@ -23,8 +23,8 @@ pub fn position(reader: Name, seats: [Seat], view: View) -> Text {
 
 pub fn turn(reader: Name, view: View) -> Text {
   if view.on_turn != reader { return "It's {view.on_turn}'s turn." }
-  last_claim = view.pile.last() else return "Your turn: make the first claim."
-  "Your turn: make a claim, or challenge {last_claim.maker}."
+  if view.pile.is_empty() { return "Your turn: make the first claim." }
+  "Your turn: claim or challenge."
 }
 
 pub fn verdict(showdown: Showdown) -> Text {

@@ -55,7 +55,7 @@ test "a position has the losses, the reader's records, the pile and the turn" {
       the dairy was fitted before 1860
     The pile:
       the dairy and the entry are at most 5 years apart (ann's claim)
-    Your turn: make a claim, or challenge ann.
+    Your turn: claim or challenge.
     """
 }
 

@@ -1,31 +1,97 @@
-// A room, where dealers gather. Each change returns the messages that it causes.
+// A room, where dealers gather and play. Each change returns the messages that it causes.
 import ./command { Refusal }
-import ./deal { max_dealers }
+import ./deal { max_dealers, min_dealers }
+import ./game { Game }
 import ./name { Name }
+import ./report
+import ./statement { Statement }
 
 // `text` is one or more lines, without the last line's end.
 pub data Message { to: Name, text: Text }
 
-pub type Room { pub readonly name: Name, pub readonly members: List<Name> }
+// While there's a game, its dealers are just the members.
+pub type Room { name: Name, pub readonly members: List<Name> = [], game: Game? = none }
   claim @members.size <= max_dealers
 
-pub fn Room.new(name: Name) -> Room { Room { name, members: [] } }
+pub fn Room.new(name: Name) -> Room { Room { name } }
 
-pub fn Room.has_free_seat(self) -> Bool { @members.size < max_dealers }
+pub fn Room.has_free_seat(self) -> Bool { @game is none and @members.size < max_dealers }
 
 pub fn Room.roster(self) -> Text { "Room {@name}: {@members.join(", ")}." }
 
+pub fn Room.look(self, member: Name) -> Text {
+  game = @game else return "{@roster()} {@readiness()}"
+  "{@roster()}\n{position(game, member)}"
+}
+
+fn Room.readiness(self) -> Text {
+  missing = min_dealers - @members.size
+  if missing > 0 { "A game needs {missing} more." } else { "Type start to play." }
+}
+
 pub fn Room.join(edit self, guest: Name) -> List<Message> fails Refusal {
+  if @game is not none {
+    fail Refusal { reason: "That room is in the middle of a game." }
+  }
+
   if not @has_free_seat() { fail Refusal { reason: "That room is full." } }
   @members.push(guest)
-  @announce("{guest} sits down. {@roster()}")
+  @announce("{guest} sits down. {@roster()} {@readiness()}")
 }
 
 pub fn Room.leave(edit self, member: Name) -> List<Message> {
   @members.retain(other => other != member)
-  @announce("{member} leaves.")
+  news = @announce("{member} leaves.")
+  game = @game.take() else return news
+  rest = game.without(member)
+    else return news + @announce("The game is called off, since it needs {min_dealers} dealers.")
+  news + @open_round(rest)
 }
 
-fn Room.announce(self, text: Str) -> List<Message> {
-  @members.map(member => Message { to: member, text })
+pub fn Room.start(edit self) -> List<Message> fails Refusal {
+  claim succeeds == (old @game is none and 3 <= old @members.size <= 6)
+
+  if @game is not none { fail Refusal { reason: "The game has already begun." } }
+  if @members.size < min_dealers { fail Refusal { reason: @readiness() } }
+  @open_round(Game.new(@members))
+}
+
+pub fn Room.add_claim(edit self, maker: Name, statement: Statement) -> List<Message> fails Refusal {
+  claim if fails { identical(self, old self) }
+
+  edit game = @game else fail no_game
+  game.add_claim(maker, statement) catch why { fail Refusal { reason: report.bad_move(why) } }
+  news = "{maker} claims that {statement.sentence()}."
+  to_each(@members, member => "{news}\n{report.turn(member, game.round.view(member))}")
+}
+
+pub fn Room.challenge(edit self, challenger: Name) -> List<Message> fails Refusal {
+  claim if fails { identical(self, old self) }
+
+  var game = @game else fail no_game
+  showdown = game.challenge(challenger) catch why { fail Refusal { reason: report.bad_move(why) } }
+  news = @announce(report.verdict(showdown))
+  if not game.is_over() { return news + @open_round(game) }
+
+  @game = none
+  news + @announce("{report.ending(game.seats, game.winners())} Type start to play again.")
+}
+
+const no_game = Refusal { reason: "No game has begun." }
+
+// Carries on with `game`, whose round has just been dealt.
+fn Room.open_round(edit self, take game: Game) -> List<Message> {
+  messages = to_each(@members, member => "\n== A new round ==\n{position(game, member)}")
+  @game = game
+  messages
+}
+
+fn position(game: Game, member: Name) -> Text {
+  report.position(member, game.seats, game.round.view(member))
+}
+
+fn Room.announce(self, text: Str) -> List<Message> { to_each(@members, _ => text) }
+
+fn to_each(members: [Name], text_for: fn(Name) -> Text) -> List<Message> {
+  members.map(member => Message { to: member, text: text_for(member) })
 }
