@@ -40,16 +40,19 @@ pub const help_text = """
   {pane_list} A first letter will do.
   """
 
-pub const rules_text = """
-  {min_dealers} to {max_dealers} dealers argue over when a mansion's violet panes were fitted.
-  The deeds date every pane after {first_year} and before {last_year}. Each dealer also
-  holds private records. The deeds and all the records are true.
-  On your turn, add a claim to the pile or challenge it. A claim may be a bluff,
-  but must go {min_advance} years beyond what the deeds and the pile already imply.
-  If no whole years fit the deeds, everyone's records and the whole pile, a
-  challenge succeeds and the last claimant loses the round. If some do, the
-  challenger loses. When someone has lost {max_losses} rounds, the fewest losses win.
+pub fn rules_text(turn_time: Duration) -> Text {
   """
+    {min_dealers} to {max_dealers} dealers argue over when a mansion's violet panes were fitted.
+    The deeds date every pane after {first_year} and before {last_year}. Each dealer also
+    holds private records. The deeds and all the records are true.
+    On your turn, add a claim to the pile or challenge it. A claim may be a bluff,
+    but must go {min_advance} years beyond what the deeds and the pile already imply.
+    If no whole years fit the deeds, everyone's records and the whole pile, a
+    challenge succeeds and the last claimant loses the round. If some do, the
+    challenger loses. When someone has lost {max_losses} rounds, the fewest losses win.
+    A dealer who takes more than {turn_time} over a turn loses their seat.
+    """
+}
 
 pub fn parse_command(line: Str) -> Command fails Refusal {
   lowered = line.lower_ascii()

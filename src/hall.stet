@@ -3,7 +3,7 @@ import shared_state { SharedState, Table, Tx, Visitor }
 import tasks
 import ./command { Command, Refusal, help_text, rules_text }
 import ./name { Name }
-import ./room { Message, Room }
+import ./room { Exit, Message, Room }
 
 const max_outbox_size = 64 << 10  // A guest who falls further behind than this is disconnected.
 const max_rooms_listed = 20
@@ -17,14 +17,20 @@ pub data Outbox { text: Text = "", is_last: Bool = false }
 type Guest { outbox: Outbox = Outbox {}, room: Name? = none }
 
 // A room exists for as long as it has a member.
-pub type Hall { guests: Table<Text, Guest> = Table(), rooms: Table<Text, Room> = Table() }
+pub type Hall {
+  turn_time: Duration,
+  guests: Table<Text, Guest> = Table(),
+  rooms: Table<Text, Room> = Table(),
+}
 
 fn Hall.visit_tables(edit self, edit visitor: Visitor) {
   @guests.visit(edit visitor)
   @rooms.visit(edit visitor)
 }
 
-pub fn new() -> SharedState<Hall> { shared_state.new(Hall {}, Hall.visit_tables) }
+pub fn new(turn_time: Duration) -> SharedState<Hall> {
+  shared_state.new(Hall { turn_time }, Hall.visit_tables)
+}
 
 // What to wait on for this guest's output.
 pub fn output_for(name: Str) -> tasks.Notify { output_added.derive_from_text(name) }
@@ -53,14 +59,14 @@ pub fn Hall.enter(edit self, edit tx: Tx, name: Name) -> Bool {
 }
 
 pub fn Hall.depart(edit self, edit tx: Tx, name: Name) {
-  if @guests.at(name).room is some(room) { @unseat(edit tx, name, room) }
+  if @guests.at(name).room is some(room) { @unseat(edit tx, name, room, :left) }
   @guests.remove(name)
 }
 
 pub fn Hall.obey(edit self, edit tx: Tx, name: Name, command: Command) fails Refusal {
   match command {
     :help => @tell(edit tx, name, help_text)
-    :rules => @tell(edit tx, name, rules_text)
+    :rules => @tell(edit tx, name, rules_text(@turn_time))
     :rooms => @tell(edit tx, name, @list_rooms())
     :join(room) => @seat(edit tx, name, room)
     :start => @play(edit tx, name, room => room.start())
@@ -69,12 +75,31 @@ pub fn Hall.obey(edit self, edit tx: Tx, name: Name, command: Command) fails Ref
     :look => @tell(edit tx, name, @rooms.at(@room_of(name)).look(name))
     :leave => {
       room = @room_of(name)
-      @unseat(edit tx, name, room)
+      @unseat(edit tx, name, room, :left)
       @tell(edit tx, name, "You leave room {room}.")
     }
     :quit => {
       @tell(edit tx, name, "Goodbye.")
       @guests.at_to_edit(name).outbox.is_last = true
+    }
+  }
+}
+
+pub fn Hall.delayed_rooms(self, now: MonotonicTime) -> List<Text> {
+  @rooms.keys_where((_, room) => room.delay(now, @turn_time) is not none)
+}
+
+// Warns or unseats the dealer on turn, if the room is still there and still waiting for them.
+pub fn Hall.hurry(edit self, edit tx: Tx, room: Str, now: MonotonicTime) {
+  delay = @rooms.get(room)?.delay(now, @turn_time) else return
+  match delay {
+    :needs_warning => {
+      warning = @rooms.at_to_edit(room).warn()
+      @deliver(edit tx, [warning])
+    }
+    :out_of_time(dealer) => {
+      @unseat(edit tx, dealer, room, :timed_out)
+      @tell(edit tx, dealer, "You ran out of time, and lost your seat in room {room}.")
     }
   }
 }
@@ -101,8 +126,8 @@ fn Hall.seat(edit self, edit tx: Tx, name: Name, room: Name) fails Refusal {
   @deliver(edit tx, messages)
 }
 
-fn Hall.unseat(edit self, edit tx: Tx, name: Name, room: Name) {
-  messages = @rooms.at_to_edit(room).leave(name)
+fn Hall.unseat(edit self, edit tx: Tx, name: Name, room: Str, exit: Exit) {
+  messages = @rooms.at_to_edit(room).leave(name, exit)
   if @rooms.at(room).members.is_empty() { @rooms.remove(room) }
   @guests.at_to_edit(name).room = none
   @deliver(edit tx, messages)

@@ -1,5 +1,5 @@
 test "a long list of rooms is cut short" {
-  var hall = Hall {}, tx = Tx.for_test()
+  var hall = Hall { turn_time: 3m }, tx = Tx.for_test()
   for i in 0..25 {
     name: Name = "guest{i}"
     expect hall.enter(edit tx, name)
@@ -10,7 +10,7 @@ test "a long list of rooms is cut short" {
 }
 
 test "a guest who stops reading is cut off, and their outbox stops growing" {
-  var hall = Hall {}, tx = Tx.for_test()
+  var hall = Hall { turn_time: 3m }, tx = Tx.for_test()
   expect hall.enter(edit tx, "ann")
   for _ in 0..200 { hall.tell(edit tx, "ann", "x".repeat(1000)) }
   outbox = hall.take_outbox("ann")

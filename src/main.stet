@@ -1,4 +1,4 @@
-// violet --listen HOST:PORT
+// violet --listen HOST:PORT [--turn-time 3m]
 //
 // Serves Dating the Violet Windows to line-by-line clients.
 
@@ -8,15 +8,17 @@ import tasks
 import server/listener
 import ./hall { Shared }
 import ./talk
+import ./timekeeper { TurnTime }
 
 data Options is cli.Cli {
-  listen: net.Address,  // where players connect
+  listen: net.Address,       // where players connect
+  turn_time: TurnTime = 3m,  // how long a dealer may take over one turn
 }
 
 // The exit code is 2 for a bad option, and 1 for any other failure.
 fn main() {
-  Options { listen: address } = cli.read<Options>("violet")
-  with Shared = hall.new() {
+  Options { listen: address, turn_time } = cli.read<Options>("violet")
+  with Shared = hall.new(turn_time) {
     has_listened = listener.serve(
       address.host,
       address.port,
@@ -24,6 +26,7 @@ fn main() {
       port => Console.line("listening on {address.line_with_port(port)}"),
       connection => talk.handle_connection(edit connection),
       talk.send_goodbye,
+      background: timekeeper.run,
     )
     if not has_listened { tasks.quit(1) }
   }

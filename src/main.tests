@@ -187,3 +187,38 @@ test "a game of three is called off when one hangs up" with scenarios {
     expect send(second, "look").ends_with("A game needs 1 more.\n")
   })
 }
+
+test "a dealer who stalls is warned once and then unseated, whatever else they type"
+    with scenarios {
+  with_server(() => {
+    (first, second, _) = start_game()
+    wait(2m)
+    expect send(first, "claim a after 1821").starts_with("! Too timid.")
+    wait(45s)
+    expect receive(first) == "Time is short. Move soon, or lose your seat.\n"
+    expect receive(second) == ""
+
+    wait(15s)
+    expect receive(first) == "You ran out of time, and lost your seat in room parlor.\n"
+    expect receive(second).starts_with("{first} runs out of time, and leaves.\n")
+    expect send(first, "join parlor").ends_with("Type start to play.\n")
+  })
+}
+
+test "each turn gets the whole time, and a room with no game has no clock" with scenarios {
+  with_server(() => {
+    gather("den", ["dan"])
+    (first, second, third) = start_game()
+    for (name, move) in [
+      (first, "claim a before 1820"),
+      (second, "challenge"),
+      (first, "claim a after 1850"),
+    ] {
+      wait(170s)
+      _ = send(name, move)
+    }
+
+    expect receive(third).ends_with("after 1850.\nIt's {second}'s turn.\n")
+    expect receive("dan") == ""
+  })
+}

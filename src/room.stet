@@ -9,19 +9,30 @@ import ./statement { Statement }
 // `text` is one or more lines, without the last line's end.
 pub data Message { to: Name, text: Text }
 
+// A game in progress, with the clock of the dealer on turn.
+type Play { game: Game, turn_began: MonotonicTime, is_warned: Bool = false }
+
+// What's due to a dealer who is slow to move.
+pub type Delay = needs_warning | out_of_time(Name)
+
+pub table Exit | wording: Str {
+  left         | "leaves"
+  timed_out    | "runs out of time, and leaves"
+}
+
 // While there's a game, its dealers are just the members.
-pub type Room { name: Name, pub readonly members: List<Name> = [], game: Game? = none }
+pub type Room { name: Name, pub readonly members: List<Name> = [], play: Play? = none }
   claim @members.size <= max_dealers
 
 pub fn Room.new(name: Name) -> Room { Room { name } }
 
-pub fn Room.has_free_seat(self) -> Bool { @game is none and @members.size < max_dealers }
+pub fn Room.has_free_seat(self) -> Bool { @play is none and @members.size < max_dealers }
 
 pub fn Room.roster(self) -> Text { "Room {@name}: {@members.join(", ")}." }
 
 pub fn Room.look(self, member: Name) -> Text {
-  game = @game else return "{@roster()} {@readiness()}"
-  "{@roster()}\n{position(game, member)}"
+  play = @play else return "{@roster()} {@readiness()}"
+  "{@roster()}\n{position(play.game, member)}"
 }
 
 fn Room.readiness(self) -> Text {
@@ -30,7 +41,7 @@ fn Room.readiness(self) -> Text {
 }
 
 pub fn Room.join(edit self, guest: Name) -> List<Message> fails Refusal {
-  if @game is not none {
+  if @play is not none {
     fail Refusal { reason: "That room is in the middle of a game." }
   }
 
@@ -39,19 +50,19 @@ pub fn Room.join(edit self, guest: Name) -> List<Message> fails Refusal {
   @announce("{guest} sits down. {@roster()} {@readiness()}")
 }
 
-pub fn Room.leave(edit self, member: Name) -> List<Message> {
+pub fn Room.leave(edit self, member: Name, exit: Exit) -> List<Message> {
   @members.retain(other => other != member)
-  news = @announce("{member} leaves.")
-  game = @game.take() else return news
-  rest = game.without(member)
+  news = @announce("{member} {exit.wording}.")
+  play = @play.take() else return news
+  rest = play.game.without(member)
     else return news + @announce("The game is called off, since it needs {min_dealers} dealers.")
   news + @open_round(rest)
 }
 
 pub fn Room.start(edit self) -> List<Message> fails Refusal {
-  claim succeeds == (old @game is none and 3 <= old @members.size <= 6)
+  claim succeeds == (old @play is none and 3 <= old @members.size <= 6)
 
-  if @game is not none { fail Refusal { reason: "The game has already begun." } }
+  if @play is not none { fail Refusal { reason: "The game has already begun." } }
   if @members.size < min_dealers { fail Refusal { reason: @readiness() } }
   @open_round(Game.new(@members))
 }
@@ -59,8 +70,9 @@ pub fn Room.start(edit self) -> List<Message> fails Refusal {
 pub fn Room.add_claim(edit self, maker: Name, statement: Statement) -> List<Message> fails Refusal {
   claim if fails { identical(self, old self) }
 
-  edit game = @game else fail no_game
+  var game = @game()
   game.add_claim(maker, statement) catch why { fail Refusal { reason: report.bad_move(why) } }
+  @begin_turn(game)
   news = "{maker} claims that {statement.sentence()}."
   to_each(@members, member => "{news}\n{report.turn(member, game.round.view(member))}")
 }
@@ -68,22 +80,39 @@ pub fn Room.add_claim(edit self, maker: Name, statement: Statement) -> List<Mess
 pub fn Room.challenge(edit self, challenger: Name) -> List<Message> fails Refusal {
   claim if fails { identical(self, old self) }
 
-  var game = @game else fail no_game
+  var game = @game()
   showdown = game.challenge(challenger) catch why { fail Refusal { reason: report.bad_move(why) } }
   news = @announce(report.verdict(showdown))
   if not game.is_over() { return news + @open_round(game) }
 
-  @game = none
+  @play = none
   news + @announce("{report.ending(game.seats, game.winners())} Type start to play again.")
 }
 
-const no_game = Refusal { reason: "No game has begun." }
+// A dealer is warned once, when a quarter of their time is left.
+pub fn Room.delay(self, now: MonotonicTime, turn_time: Duration) -> Delay? {
+  play = try @play
+  time_left = turn_time - (now - play.turn_began)
+  if time_left <= 0s { return :out_of_time(play.game.round.on_turn()) }
+  if time_left <= turn_time / 4 and not play.is_warned { :needs_warning } else { none }
+}
+
+pub fn Room.warn(edit self) -> Message {
+  edit play = @play else panic("nobody is on turn")
+  play.is_warned = true
+  Message { to: play.game.round.on_turn(), text: "Time is short. Move soon, or lose your seat." }
+}
+
+fn Room.game(self) -> Game fails Refusal {
+  @play?.game else fail Refusal { reason: "No game has begun." }
+}
+
+fn Room.begin_turn(edit self, game: Game) { @play = Play { game, turn_began: Clock.monotonic() } }
 
 // Carries on with `game`, whose round has just been dealt.
-fn Room.open_round(edit self, take game: Game) -> List<Message> {
-  messages = to_each(@members, member => "\n== A new round ==\n{position(game, member)}")
-  @game = game
-  messages
+fn Room.open_round(edit self, game: Game) -> List<Message> {
+  @begin_turn(game)
+  to_each(@members, member => "\n== A new round ==\n{position(game, member)}")
 }
 
 fn position(game: Game, member: Name) -> Text {

@@ -1,0 +1,27 @@
+// Watches the clock in every room. It doesn't depend on a dealer's own connection, which may be
+// stuck.
+import shared_state
+import tasks
+import ./hall { Shared }
+
+const tick = 1s
+
+// The last quarter of a turn has to hold a tick, or the warning could be missed.
+pub type TurnTime = Duration where it >= 5s, "must be at least 5s"
+
+// Runs until it's canceled.
+pub fn run() {
+  while tasks.sleep(tick) is :woke {
+    now = Clock.monotonic()
+    for room in shared_state.read(Shared, state => state.delayed_rooms(now)) {
+      // A bug in one room mustn't end the server.
+      tasks.isolated(() => hurry(room, now)) catch why {
+        Log.line("couldn't keep time in room {room}: {why}")
+      }
+    }
+  }
+}
+
+fn hurry(room: Str, now: MonotonicTime) {
+  shared_state.change(Shared, (state, tx) => state.hurry(edit tx, room, now))
+}
