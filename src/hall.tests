@@ -1,3 +1,8 @@
+import ./referee { can_all_be_true, check_verdict, listed_under }
+import ./statement { Pane, Statement }
+
+const names: List<Name> = ["ann", "bob", "cat", "dan", "eve", "fay", "gus"]
+
 test "a long list of rooms is cut short" {
   var hall = Hall { turn_time: 3m }, tx = Tx.for_test()
   for i in 0..25 {
@@ -16,4 +21,123 @@ test "a guest who stops reading is cut off, and their outbox stops growing" {
   outbox = hall.take_outbox("ann")
   expect outbox.is_last and outbox.text.ends_with("x\n! You fell too far behind.\n")
   expect outbox.text.size < max_outbox_size + 100
+}
+
+// Seats `dealers` in one room, and starts a game. Its opening is all that's in their outboxes.
+fn hall_with_game(dealers: [Name]) -> Hall {
+  var hall = Hall { turn_time: 3m }, tx = Tx.for_test()
+  for name in dealers {
+    expect hall.enter(edit tx, name)
+    hall.obey(edit tx, name, :join("parlor"))
+  }
+
+  _ = hall.read_all(dealers)
+  hall.obey(edit tx, dealers[0], :start)
+  hall
+}
+
+fn Hall.read_all(edit self, readers: [Name]) -> List<Text> {
+  readers.map(name => @take_outbox(name).text)
+}
+
+fn find_turn(texts: [Text]) -> Int {
+  expect texts.count(text => text.contains("Your turn")) == 1
+  texts.find_where(text => text.contains("Your turn")) else panic("nobody is on turn")
+}
+
+type DealerCount = Int where 3 <= it <= 6
+
+test "a referee agrees with each verdict, and no record is shown before it" (
+  count: DealerCount,
+  claims: List<Statement>,
+) {
+  dealers = names[..count]
+  var hall = hall_with_game(dealers), tx = Tx.for_test()
+  openings = hall.read_all(dealers)
+  var turn = find_turn(openings), records = List<Text>(), pile = List<Text>()
+  for at, opening in openings {
+    hand = listed_under(opening, "Your records:")
+    expect hand.size == if count <= 4 { 3 } else { 2 }
+    expect opening.lines().size == hand.size + 6
+    records.append(hand.map(sentence => "{sentence} ({dealers[at]}'s record)"))
+  }
+
+  for statement in claims {
+    maker = dealers[turn]
+    hall.obey(edit tx, maker, :make_claim(statement)) catch refusal {
+      expect refusal.reason.starts_with("Too timid.")
+      continue
+    }
+
+    pile.push("{statement.sentence()} ({maker}'s claim)")
+    turn = (turn + 1) % count
+    for at, text in hall.read_all(dealers) {
+      prompt = if at == turn {
+        "Your turn: claim or challenge."
+      } else {
+        "It's {dealers[turn]}'s turn."
+      }
+
+      expect text == "{maker} claims that {statement.sentence()}.\n{prompt}\n"
+    }
+  }
+
+  if pile.is_empty() { return }
+  hall.obey(edit tx, dealers[turn], :challenge)
+  deeds = Pane.all.flat_map(pane => [
+    "the {pane.name} was fitted after 1820 (the deeds)",
+    "the {pane.name} was fitted before 1900 (the deeds)",
+  ])
+  at_stake = deeds + records + pile
+  loser = if can_all_be_true(at_stake) { turn } else { (turn + count - 1) % count }
+  for verdict in hall.read_all(dealers) {
+    expect listed_under(verdict, "The records are laid out:").sorted() == records.sorted()
+    expect verdict.contains("\n{dealers[loser]} loses the round.\n")
+    check_verdict(verdict, at_stake)
+  }
+}
+
+test "a game of four goes on without a dealer who stalls" {
+  var hall = hall_with_game(names[..4]), tx = Tx.for_test()
+  staller = names[find_turn(hall.read_all(names[..4]))]
+  hall.hurry(edit tx, "parlor", Clock.monotonic() + 3m)
+  for text in hall.read_all(names[..4].filter(name => name != staller)) {
+    expect text.starts_with("{staller} runs out of time, and leaves.\n\n== A new round ==")
+    expect text.count(staller) == 1
+  }
+}
+
+type GuestNumber = Int where 0 <= it <= 6
+type Step = send(Command) | join_parlor | reconnect | stall | everyone_moves(Statement)
+
+test "guests and rooms stay in step, whatever anyone does" (steps: List<(GuestNumber, Step)>) {
+  var hall = hall_with_game(names[..5]), tx = Tx.for_test()
+  for name in names[5..] { expect hall.enter(edit tx, name) }
+  for (number, step) in steps {
+    hall.take_step(edit tx, names[number], step)
+    for name in names {
+      rooms = hall.rooms.keys_where((_, room) => room.members.has(name))
+      expect rooms.size <= 1 and rooms.join("") == (hall.guests.at(name).room else "")
+    }
+
+    expect not hall.rooms.any((_, room) => room.members.is_empty())
+  }
+}
+
+// Any command may be refused here, but nothing may panic.
+fn Hall.take_step(edit self, edit tx: Tx, name: Name, step: Step) {
+  match step {
+    :send(command) => @obey(edit tx, name, command) catch _ {}
+    :join_parlor => @obey(edit tx, name, :join("parlor")) catch _ {}
+    :reconnect => {
+      @depart(edit tx, name)
+      expect @enter(edit tx, name)
+    }
+    :stall => @hurry(edit tx, "parlor", Clock.monotonic() + 3m)
+    :everyone_moves(statement) => {
+      for mover in names { @take_step(edit tx, mover, :send(:make_claim(statement))) }
+      for mover in names { @take_step(edit tx, mover, :send(:challenge)) }
+      @take_step(edit tx, name, :send(:start))
+    }
+  }
 }
