@@ -45,6 +45,11 @@ fn find_turn(texts: [Text]) -> Int {
   texts.find_where(text => text.contains("Your turn")) else panic("nobody is on turn")
 }
 
+const deeds = Pane.all.flat_map(pane => [
+  "the {pane.name} was fitted after 1820 (the deeds)",
+  "the {pane.name} was fitted before 1900 (the deeds)",
+])
+
 type DealerCount = Int where 3 <= it <= 6
 
 test "a referee agrees with each verdict, and no record is shown before it" (
@@ -65,7 +70,8 @@ test "a referee agrees with each verdict, and no record is shown before it" (
   for statement in claims {
     maker = dealers[turn]
     hall.obey(edit tx, maker, :make_claim(statement)) catch refusal {
-      expect refusal.reason.starts_with("Too timid.")
+      reason = if can_all_be_true(deeds + pile) { "Too timid." } else { "The pile is impossible" }
+      expect refusal.reason.starts_with(reason)
       continue
     }
 
@@ -84,10 +90,6 @@ test "a referee agrees with each verdict, and no record is shown before it" (
 
   if pile.is_empty() { return }
   hall.obey(edit tx, dealers[turn], :challenge)
-  deeds = Pane.all.flat_map(pane => [
-    "the {pane.name} was fitted after 1820 (the deeds)",
-    "the {pane.name} was fitted before 1900 (the deeds)",
-  ])
   at_stake = deeds + records + pile
   loser = if can_all_be_true(at_stake) { turn } else { (turn + count - 1) % count }
   for verdict in hall.read_all(dealers) {

@@ -65,6 +65,7 @@ pub fn bad_move(reason: BadMove) -> Text {
   match reason {
     :not_your_turn => "It isn't your turn."
     :nothing_to_challenge => "There's no claim to challenge yet."
+    :must_challenge => "The pile is impossible even without the private records. Challenge it."
     :too_timid =>
       "Too timid. Go at least {min_advance} years beyond what the deeds and the pile already imply."
   }

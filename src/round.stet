@@ -17,7 +17,7 @@ pub type Round {
   claim min_dealers <= @dealers.size <= max_dealers
   claim is_possible(deeds + @records.map(record => record.statement))
 
-pub type BadMove = not_your_turn | too_timid | nothing_to_challenge
+pub type BadMove = not_your_turn | too_timid | must_challenge | nothing_to_challenge
 
 // All that one dealer may know.
 pub data View { hand: List<Statement>, pile: List<Claim>, on_turn: Name }
@@ -55,6 +55,9 @@ pub fn Round.view(self, dealer: Name) -> View {
 // records, a refusal would give them away.
 pub fn Round.add_claim(edit self, maker: Name, statement: Statement) fails BadMove {
   claim succeeds == (maker == (old self).on_turn() and can_miss(known(old @pile), statement))
+  claim (fails :not_your_turn) == (maker != (old self).on_turn())
+  claim (fails :must_challenge)
+    == (maker == (old self).on_turn() and not is_possible(known(old @pile)))
   claim if fails { identical(self, old self) }
   claim if succeeds {
     @pile == old @pile + [Claim { maker, statement }]
@@ -63,6 +66,7 @@ pub fn Round.add_claim(edit self, maker: Name, statement: Statement) fails BadMo
   }
 
   if maker != @on_turn() { fail BadMove.not_your_turn }
+  if judge(known(@pile)) is :impossible(_) { fail BadMove.must_challenge }
   if not is_bold(known(@pile), statement) { fail BadMove.too_timid }
   @pile.push(Claim { maker, statement })
   @dealers = @dealers[1..] + [maker]

@@ -36,6 +36,13 @@ test "a claim has to go beyond the deeds and the pile, but may repeat or defy a 
   round.add_claim("bob", :before(:attic, 1840))
 }
 
+test "a pile that everyone can see is impossible has to be challenged" {
+  var round = sample()
+  round.add_claim("ann", :before(:entry, 1820))
+  expect round.add_claim("bob", :after(:attic, 1880)) fails :must_challenge
+  expect round.challenge("bob").loser == "ann"
+}
+
 test "a challenge counts the records of dealers who had no part in it" {
   (year, loser) = each((1871, "ann"), (1872, "bob"))
   var round = sample()
