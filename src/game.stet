@@ -37,7 +37,7 @@ pub fn Game.winners(self) -> List<Name> {
 }
 
 pub fn Game.add_claim(edit self, maker: Name, statement: Statement) fails BadMove {
-  require not @is_over()
+  proved require not @is_over()
   claim @seats == old @seats
   claim if fails { identical(self, old self) }
 
@@ -46,7 +46,7 @@ pub fn Game.add_claim(edit self, maker: Name, statement: Statement) fails BadMov
 
 // Settles the round. Unless that ends the game, its loser opens the next.
 pub fn Game.challenge(edit self, challenger: Name) -> Showdown fails BadMove {
-  require not @is_over()
+  proved require not @is_over()
   claim if fails { identical(self, old self) }
   claim @seats.size == old @seats.size
   claim if succeeds { total_losses(@seats) == total_losses(old @seats) + 1 }

@@ -11,6 +11,7 @@ pub data Message { to: Name, text: Text }
 
 // A game in progress, with the clock of the dealer on turn.
 type Play { game: Game, turn_began: MonotonicTime, is_warned: Bool = false }
+  claim not @game.is_over()
 
 // What's due to a dealer who is slow to move.
 pub type Delay = needs_warning | out_of_time(Name)
@@ -107,10 +108,16 @@ fn Room.game(self) -> Game fails Refusal {
   @play?.game else fail Refusal { reason: "No game has begun." }
 }
 
-fn Room.begin_turn(edit self, game: Game) { @play = Play { game, turn_began: Clock.monotonic() } }
+fn Room.begin_turn(edit self, game: Game) {
+  proved require not game.is_over()
+
+  @play = Play { game, turn_began: Clock.monotonic() }
+}
 
 // Carries on with `game`, whose round has just been dealt.
 fn Room.open_round(edit self, game: Game) -> List<Message> {
+  proved require not game.is_over()
+
   @begin_turn(game)
   to_each(@members, member => "\n== A new round ==\n{position(game, member)}")
 }
