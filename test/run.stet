@@ -21,7 +21,7 @@ fn Player.read_until(edit self, marks: [Str]) -> Text {
     }
 
     heard.add(@unread[..end + 1])
-    @unread = @unread[end + 1..]
+    @unread = copy @unread[end + 1..]
     if marks.any(mark => heard.contains(mark)) { return heard }
   }
 }
