@@ -9,13 +9,32 @@ SPEC.md is a short brief. These are the choices that its owner is likeliest to w
   They are records that everyone holds, so they count in a verdict and can be part of its chain.
 - **How does a game end?** The brief only has rounds. Here a game ends at a dealer's third loss, so
   nobody sits out and it's never played by fewer than three.
+- **What if a dealer stalls?** Here they lose their seat when their time runs out, just as if they
+  had left. That calls off a game of three, with no winner.
 
 ## Rules that must always hold
 1. My challenge succeeds exactly when no whole years fit all the claims and everyone's records.
 2. Every verdict shows me dates that work, or a chain of statements that really conflict.
 3. The records that we're dealt never contradict each other.
-4. Nobody learns anything about my records until the round is over.
+4. Nobody is shown my records until the round is over, and no refusal gives them away.
 5. A challenge costs just one dealer one point: the last claimant if the pile is impossible, and
    otherwise the challenger.
 6. Three to six of us play, in turn, and a move that's refused changes nothing.
 7. Nobody can hold up our game by stalling, leaving or saying nothing new.
+
+## Other rules
+- A guest's or a room's name is 1 to 16 ASCII letters or digits. Case is ignored everywhere.
+- A guest's name is theirs until they disconnect. They can't reconnect to a game.
+- A guest who is silent for a minute before giving a name is disconnected. After that, there's no
+  limit outside their turn.
+- A refusal is one line that begins with `!`, and only its sender gets it. Blank lines are ignored.
+- A line is at most 256 bytes. A longer one is refused, and at the name prompt it ends the connection.
+- A guest who falls 64 KiB behind in reading is disconnected.
+- Nobody can join or watch a room during a game. `rooms` lists at most 20, and counts the rest.
+- Each dealer gets three records at a table of three or four, and two at a larger one.
+- A claim's year is from 1820 to 1900. `older` and `younger` take 1 to 80 years, and `within` 0 to 20.
+- Once the deeds and the pile conflict by themselves, the only move is to challenge.
+- A random dealer opens the first round, and each round's loser opens the next.
+- When a dealer leaves and three or more remain, the round is dealt again with no loser, and the
+  dealer in the next seat opens it.
+- A dealer is warned when a quarter of their time is left. A refused move doesn't restart the clock.
