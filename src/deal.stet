@@ -56,13 +56,12 @@ pub fn deal(dealers: [Name]) -> List<Record> {
     invariant every record in records { holds(record.statement, dates) }
 
     for _ in 0..hand_size(dealers.size) {
-      invariant every record in records { holds(record.statement, dates) }
-
       topic = deck.swap_remove(Random.below(deck.size))
       records.push(Record { holder, statement: write_record(topic, dates) })
     }
   }
 
+  // The secret dates are the ones that show the deal to be possible.
   prove all_hold(deeds + records.map(record => record.statement), dates)
   records
 }

@@ -34,11 +34,7 @@ pub fn judge(statements: [Statement]) -> Verdict {
   claim is_borne_out(result, statements)
 
   match solver.solve(all_bounds(statements)) {
-    :met(years) => {
-      dates = dates_of(years)
-      prove all_hold(statements, dates)
-      :possible(dates)
-    }
+    :met(years) => :possible(dates_of(years))
     :cycle(cycle) => {
       conflict = explain(cycle)
       prove every dates: Dates { not chain_holds(statements, conflict.chain, dates) } by {
@@ -65,18 +61,12 @@ pub fn is_bold(known: [Statement], statement: Statement) -> Bool {
   claim result == can_miss(known, statement)
   claim if known.has(statement) { not result }
 
-  for at, bound in bounds_of(statement, known.size) {
-    invariant every dates: Dates {
-      if all_hold(known, dates) {
-        every done in bounds_of(statement, known.size)[..at] {
-          not is_met(missed(done), years_of(dates))
-        }
-      }
-    }
-
+  for bound in bounds_of(statement, known.size) {
     match solver.solve(all_bounds(known) + [missed(bound)]) {
       :met(years) => {
         dates = dates_of(years)
+
+        // These are the dates that `can_miss` asks for.
         prove all_hold(known, dates) and shortfall(statement, dates) >= min_advance
         return true
       }

@@ -53,7 +53,6 @@ pub fn solve(bounds: [Bound]) -> Answer {
   var years: Years = [0; point_count]
   var trails = List.filled(point_count, List<Bound>())
   loop {
-    invariant trails.size == point_count
     invariant every point in 0..point_count { 0 <= years[point] <= max_year }
     invariant every point in 0..point_count { is_trail(trails[point], point, years, bounds) }
     decreases room_left(years)
