@@ -49,6 +49,7 @@ fn hand_size(dealer_count: Int) -> Int {
 pub fn deal(dealers: [Name]) -> List<Record> {
   require min_dealers <= dealers.size <= max_dealers
   claim is_possible(deeds + result.map(record => record.statement))
+  claim every record in result { dealers.has(record.holder) }
 
   dates = pick_dates()
   var deck = copy topics, records = List<Record>()

@@ -1,6 +1,6 @@
 // A game: rounds are played until one dealer has lost three of them.
 import ./deal { max_dealers, min_dealers }
-import ./name { Name }
+import ./name { Name, are_distinct }
 import ./round { BadMove, Round, Showdown }
 import ./statement { Statement }
 
@@ -13,15 +13,36 @@ pub type Game {
   pub readonly round: Round,
 }
   claim min_dealers <= @seats.size <= max_dealers
+  claim are_distinct(dealers_in(@seats))
+  claim is_same_ring(@round.dealers, dealers_in(@seats))
+
+pub spec fn dealers_in(seats: [Seat]) -> [Name] { seats.map(seat => seat.dealer) }
+
+// They have the same people in the same order round the table, whoever is listed first.
+pub spec fn is_same_ring(order: [Name], dealers: [Name]) -> Bool {
+  any at in 0..dealers.size { order == ring_from(dealers, at) }
+}
+
+spec fn ring_from(dealers: [Name], first: Int) -> [Name] {
+  require 0 <= first < dealers.size
+
+  dealers[first..] + dealers[..first]
+}
 
 pub fn Game.new(dealers: [Name]) -> Game {
   require min_dealers <= dealers.size <= max_dealers
+  proved require are_distinct(dealers)
+  claim dealers_in(result.seats) == dealers
 
   seats = dealers.map(dealer => Seat { dealer })
   Game { seats, round: deal_round(seats, Random.below(seats.size)) }
 }
 
 fn deal_round(seats: [Seat], opener: Int) -> Round {
+  require 0 <= opener < seats.size
+  proved require are_distinct(dealers_in(seats))
+  claim result.dealers == ring_from(dealers_in(seats), opener) and result.pile.is_empty()
+
   Round.new((seats[opener..] + seats[..opener]).map(seat => seat.dealer))
 }
 
@@ -41,7 +62,17 @@ pub fn Game.add_claim(edit self, maker: Name, statement: Statement) fails BadMov
   claim @seats == old @seats
   claim if fails { identical(self, old self) }
 
+  proof turn_keeps_ring(dealers_in(@seats), @round.dealers)
   @round.add_claim(maker, statement)
+}
+
+proof fn turn_keeps_ring(dealers: [Name], order: [Name]) {
+  require is_same_ring(order, dealers)
+  claim is_same_ring(order[1..] + [order[0]], dealers)
+
+  prove every at in 0..dealers.size {
+    ring_from(dealers, at)[1..] + [dealers[at]] == ring_from(dealers, (at + 1) % dealers.size)
+  }
 }
 
 // Settles the round. Unless that ends the game, its loser opens the next.
@@ -72,6 +103,10 @@ pub fn Game.without(self, dealer: Name) -> Game? {
   claim if result is some(rest) {
     every seat in @seats { seat.dealer == dealer or rest.seats.has(seat) }
   }
+
+  // The leaver's seat goes, and the others keep their order and their losses.
+  claim if result is some(rest) { rest.seats == @seats.filter(seat => seat.dealer != dealer) }
+  claim if result is some(rest) { not rest.round.dealers.has(dealer) }
 
   at = seat_of(@seats, dealer)
   if @seats.size == min_dealers { return none }

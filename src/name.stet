@@ -12,6 +12,8 @@ fn is_name(text: Str) -> Bool {
   1 <= text.size <= max_name_size and text.bytes.all(byte => byte is 'a'..='z' | '0'..='9')
 }
 
+pub spec fn are_distinct(names: [Name]) -> Bool { names.all_distinct(name => name) }
+
 pub fn parse_name(text: Str) -> Name? { Name.of(text.trim().lower_ascii()) }
 
 expect parse_name(" Ann2 ") == "ann2"

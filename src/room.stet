@@ -1,8 +1,8 @@
 // A room, where dealers gather and play. Each change returns the messages that it causes.
 import ./command { Refusal }
 import ./deal { max_dealers, min_dealers }
-import ./game { Game }
-import ./name { Name }
+import ./game { Game, dealers_in }
+import ./name { Name, are_distinct }
 import ./report
 import ./statement { Statement }
 
@@ -21,9 +21,11 @@ pub table Exit | wording: Str {
   timed_out    | "runs out of time, and leaves"
 }
 
-// While there's a game, its dealers are just the members.
 pub type Room { name: Name, pub readonly members: List<Name> = [], play: Play? = none }
   claim @members.size <= max_dealers
+  claim are_distinct(@members)
+  // While there's a game, its dealers are just the members, in the order that they sat down.
+  claim if @play is some(play) { dealers_in(play.game.seats) == @members }
 
 pub fn Room.new(name: Name) -> Room { Room { name } }
 
@@ -42,6 +44,11 @@ fn Room.readiness(self) -> Text {
 }
 
 pub fn Room.join(edit self, guest: Name) -> List<Message> fails Refusal {
+  require not @members.has(guest)
+  claim succeeds == (old @play is none and old @members.size < 6)
+  claim if fails { identical(self, old self) }
+  claim if succeeds { @members == old @members + [guest] and @play is none }
+
   if @play is not none {
     fail Refusal { reason: "That room is in the middle of a game." }
   }
@@ -52,9 +59,12 @@ pub fn Room.join(edit self, guest: Name) -> List<Message> fails Refusal {
 }
 
 pub fn Room.leave(edit self, member: Name, exit: Exit) -> List<Message> {
+  claim @members == (old @members).filter(other => other != member)
+
+  interrupted = @play.take()
   @members.retain(other => other != member)
   news = @announce("{member} {exit.wording}.")
-  play = @play.take() else return news
+  play = interrupted else return news
   rest = play.game.without(member)
     else return news + @announce("The game is called off, since it needs {min_dealers} dealers.")
   news + @open_round(rest)
@@ -109,14 +119,14 @@ fn Room.game(self) -> Game fails Refusal {
 }
 
 fn Room.begin_turn(edit self, game: Game) {
-  proved require not game.is_over()
+  proved require not game.is_over(), dealers_in(game.seats) == @members
 
   @play = Play { game, turn_began: Clock.monotonic() }
 }
 
 // Carries on with `game`, whose round has just been dealt.
 fn Room.open_round(edit self, game: Game) -> List<Message> {
-  proved require not game.is_over()
+  proved require not game.is_over(), dealers_in(game.seats) == @members
 
   @begin_turn(game)
   to_each(@members, member => "\n== A new round ==\n{position(game, member)}")

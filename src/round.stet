@@ -4,7 +4,7 @@
 // of them.
 import ./deal { Record, deal, deeds, max_dealers, min_dealers }
 import ./judge { Verdict, can_miss, is_bold, is_borne_out, judge }
-import ./name { Name }
+import ./name { Name, are_distinct }
 import ./statement { Statement, is_possible }
 
 pub data Claim { maker: Name, statement: Statement }
@@ -15,7 +15,11 @@ pub type Round {
   records: List<Record>,
 }
   claim min_dealers <= @dealers.size <= max_dealers
+  claim are_distinct(@dealers)
   claim is_possible(deeds + @records.map(record => record.statement))
+  claim every record in @records { @dealers.has(record.holder) }
+  // The last claimant sits just before the dealer on turn, so nobody challenges their own claim.
+  claim if @pile.last() is some(made) { made.maker == @dealers[@dealers.size - 1] }
 
 pub type BadMove = not_your_turn | too_timid | must_challenge | nothing_to_challenge
 
@@ -34,6 +38,7 @@ pub data Showdown {
 // Deals a round, which the first of `dealers` opens.
 pub fn Round.new(dealers: [Name]) -> Round {
   require min_dealers <= dealers.size <= max_dealers
+  proved require are_distinct(dealers)
   claim result.dealers == dealers and result.pile.is_empty()
 
   Round { dealers: copy dealers, pile: [], records: deal(dealers) }
