@@ -1,7 +1,7 @@
 // A game: rounds are played until one dealer has lost three of them.
 import ./deal { max_dealers, min_dealers }
 import ./name { Name, are_distinct }
-import ./round { BadMove, Round, Showdown }
+import ./round { BadMove, Claim, Round, Showdown }
 import ./statement { Statement }
 
 pub const max_losses = 3
@@ -15,12 +15,20 @@ pub type Game {
   claim min_dealers <= @seats.size <= max_dealers
   claim are_distinct(dealers_in(@seats))
   claim is_same_ring(@round.dealers, dealers_in(@seats))
+  claim every seat in @seats { seat.losses <= max_losses }
 
 pub spec fn dealers_in(seats: [Seat]) -> [Name] { seats.map(seat => seat.dealer) }
 
 // They have the same people in the same order round the table, whoever is listed first.
 pub spec fn is_same_ring(order: [Name], dealers: [Name]) -> Bool {
   any at in 0..dealers.size { order == ring_from(dealers, at) }
+}
+
+// `next` has the seat after `dealer`'s. The first seat comes after the last.
+pub spec fn sits_after(seats: [Seat], next: Name, dealer: Name) -> Bool {
+  any at in 0..seats.size {
+    seats[at].dealer == dealer and seats[(at + 1) % seats.size].dealer == next
+  }
 }
 
 spec fn ring_from(dealers: [Name], first: Int) -> [Name] {
@@ -33,9 +41,19 @@ pub fn Game.new(dealers: [Name]) -> Game {
   require min_dealers <= dealers.size <= max_dealers
   proved require are_distinct(dealers)
   claim dealers_in(result.seats) == dealers
+  claim result.is_new()
 
   seats = dealers.map(dealer => Seat { dealer })
   Game { seats, round: deal_round(seats, Random.below(seats.size)) }
+}
+
+pub spec fn Game.is_new(self) -> Bool {
+  @round.pile.is_empty() and (every seat in @seats { seat.losses == 0 })
+}
+
+// A round is about to begin, with this dealer's claim.
+pub spec fn Game.is_opened_by(self, dealer: Name) -> Bool {
+  @round.pile.is_empty() and @round.on_turn() == dealer
 }
 
 fn deal_round(seats: [Seat], opener: Int) -> Round {
@@ -47,18 +65,36 @@ fn deal_round(seats: [Seat], opener: Int) -> Round {
 }
 
 fn seat_of(seats: [Seat], dealer: Name) -> Size {
+  proved require dealers_in(seats).has(dealer)
+
   seats.find_where(seat => seat.dealer == dealer) else panic("the dealer has no seat")
 }
 
-pub fn Game.is_over(self) -> Bool { @seats.any(seat => seat.losses >= max_losses) }
+pub fn Game.is_over(self) -> Bool {
+  claim result == any seat in @seats { seat.losses == 3 }
 
-// The dealers who have lost the fewest rounds.
+  @seats.any(seat => seat.losses >= max_losses)
+}
+
+// These are all the dealers who have lost the fewest rounds, and nobody else.
+pub spec fn have_fewest_losses(dealers: [Name], seats: [Seat]) -> Bool {
+  (every dealer in dealers { dealers_in(seats).has(dealer) }) and every seat in seats {
+    dealers.has(seat.dealer) == (every other in seats { seat.losses <= other.losses })
+  }
+}
+
 pub fn Game.winners(self) -> List<Name> {
+  claim have_fewest_losses(result, @seats)
+  claim not result.is_empty() and are_distinct(result)
+
   @seats.filter(seat => @seats.all(other => seat.losses <= other.losses)).map(seat => seat.dealer)
 }
 
 pub fn Game.add_claim(edit self, maker: Name, statement: Statement) fails BadMove {
   proved require not @is_over()
+  claim succeeds == (old @round).allows_claim(maker, statement)
+  claim if succeeds { @round.follows(old @round, Claim { maker, statement }) }
+  claim if succeeds { sits_after(@seats, @round.on_turn(), maker) }
   claim @seats == old @seats
   claim if fails { identical(self, old self) }
 
@@ -79,6 +115,14 @@ proof fn turn_keeps_ring(dealers: [Name], order: [Name]) {
 pub fn Game.challenge(edit self, challenger: Name) -> Showdown fails BadMove {
   proved require not @is_over()
   claim if fails { identical(self, old self) }
+  claim succeeds == (old @round).allows_challenge(challenger)
+  claim if succeeds { (old @round).is_settled_by(result) }
+  claim if succeeds { adds_one_loss(@seats, old @seats, result.loser) }
+  claim if succeeds and not @is_over() { @is_opened_by(result.loser) }
+
+  // The dealer whose third loss ends the game doesn't win it.
+  claim if succeeds and @is_over() { not @winners().has(result.loser) }
+
   claim @seats.size == old @seats.size
   claim if succeeds { total_losses(@seats) == total_losses(old @seats) + 1 }
   claim if succeeds {
@@ -94,11 +138,20 @@ pub fn Game.challenge(edit self, challenger: Name) -> Showdown fails BadMove {
   showdown
 }
 
+// `seats` is `before`, with one more loss for `loser`.
+pub spec fn adds_one_loss(seats: [Seat], before: [Seat], loser: Name) -> Bool {
+  seats.size == before.size and every at, seat in before {
+    seats[at].dealer == seat.dealer
+      and seats[at].losses == seat.losses + if seat.dealer == loser { 1 } else { 0 }
+  }
+}
+
 spec fn total_losses(seats: [Seat]) -> Int { seats.sum(seat => seat.losses) }
 
 // Returns the game that goes on when a dealer leaves, or none if too few would be left. Their
 // records and claims go with them, so the round is dealt again, and the next in the ring opens it.
 pub fn Game.without(self, dealer: Name) -> Game? {
+  proved require dealers_in(@seats).has(dealer)
   claim (result is none) == (@seats.size == min_dealers)
   claim if result is some(rest) {
     every seat in @seats { seat.dealer == dealer or rest.seats.has(seat) }
@@ -107,6 +160,9 @@ pub fn Game.without(self, dealer: Name) -> Game? {
   // The leaver's seat goes, and the others keep their order and their losses.
   claim if result is some(rest) { rest.seats == @seats.filter(seat => seat.dealer != dealer) }
   claim if result is some(rest) { not rest.round.dealers.has(dealer) }
+  claim if result is some(rest) {
+    rest.round.pile.is_empty() and sits_after(@seats, rest.round.on_turn(), dealer)
+  }
 
   at = seat_of(@seats, dealer)
   if @seats.size == min_dealers { return none }

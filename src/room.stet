@@ -59,6 +59,7 @@ pub fn Room.join(edit self, guest: Name) -> List<Message> fails Refusal {
 }
 
 pub fn Room.leave(edit self, member: Name, exit: Exit) -> List<Message> {
+  require @members.has(member)
   claim @members == (old @members).filter(other => other != member)
 
   interrupted = @play.take()

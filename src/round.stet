@@ -58,17 +58,28 @@ pub fn Round.view(self, dealer: Name) -> View {
 
 // Whether a claim is accepted depends only on what the whole table knows. If it depended on the
 // records, a refusal would give them away.
+pub spec fn Round.allows_claim(self, maker: Name, statement: Statement) -> Bool {
+  maker == @on_turn() and can_miss(known(@pile), statement)
+}
+
+pub spec fn Round.allows_challenge(self, challenger: Name) -> Bool {
+  challenger == @on_turn() and not @pile.is_empty()
+}
+
+// This is `before`, with one more claim on the pile and the turn passed on.
+pub spec fn Round.follows(self, before: Round, made: Claim) -> Bool {
+  @pile == before.pile + [made]
+    and @dealers == before.dealers[1..] + [made.maker]
+    and @records == before.records
+}
+
 pub fn Round.add_claim(edit self, maker: Name, statement: Statement) fails BadMove {
-  claim succeeds == (maker == (old self).on_turn() and can_miss(known(old @pile), statement))
+  claim succeeds == (old self).allows_claim(maker, statement)
   claim (fails :not_your_turn) == (maker != (old self).on_turn())
   claim (fails :must_challenge)
     == (maker == (old self).on_turn() and not is_possible(known(old @pile)))
   claim if fails { identical(self, old self) }
-  claim if succeeds {
-    @pile == old @pile + [Claim { maker, statement }]
-      and @dealers == (old @dealers)[1..] + [maker]
-      and @records == old @records
-  }
+  claim if succeeds { @follows(old self, Claim { maker, statement }) }
 
   if maker != @on_turn() { fail BadMove.not_your_turn }
   if judge(known(@pile)) is :impossible(_) { fail BadMove.must_challenge }
@@ -84,17 +95,24 @@ pub spec fn Round.at_stake(self) -> [Statement] {
   deeds + @records.map(record => record.statement) + @pile.map(made => made.statement)
 }
 
-pub fn Round.challenge(self, challenger: Name) -> Showdown fails BadMove {
-  claim succeeds == (challenger == @on_turn() and not @pile.is_empty())
-  claim if succeeds {
-    result.records == @records
-      and result.pile == @pile
-      and (result.verdict is :possible(_)) == is_possible(@at_stake())
-      and is_borne_out(result.verdict, @at_stake())
-  }
+// The showdown has the right verdict on this round, good evidence for it, and the right loser.
+pub spec fn Round.is_settled_by(self, showdown: Showdown) -> Bool {
+  last_claim = @pile.last() else return false
+  showdown.challenger == @on_turn()
+    and showdown.records == @records
+    and showdown.pile == @pile
+    and (showdown.verdict is :possible(_)) == is_possible(@at_stake())
+    and is_borne_out(showdown.verdict, @at_stake())
+    and showdown.loser == if is_possible(@at_stake()) { @on_turn() } else { last_claim.maker }
+}
 
+pub fn Round.challenge(self, challenger: Name) -> Showdown fails BadMove {
+  claim succeeds == @allows_challenge(challenger)
+  claim if succeeds { @is_settled_by(result) }
+
+  // A right challenge never costs the challenger, and the loss always falls on someone here.
   claim if succeeds {
-    result.loser == if is_possible(@at_stake()) { challenger } else { @pile[@pile.size - 1].maker }
+    (result.loser == challenger) == is_possible(@at_stake()) and @dealers.has(result.loser)
   }
 
   // Nobody loses to a contradiction among the records alone: every chain has a claim in it.
