@@ -1,9 +1,10 @@
 // A room, where dealers gather and play. Each change returns the messages that it causes.
 import ./command { Refusal }
 import ./deal { max_dealers, min_dealers }
-import ./game { Game, dealers_in }
+import ./game { Game, Seat, adds_one_loss, dealers_in, have_fewest_losses, sits_after }
 import ./name { Name, are_distinct }
 import ./report
+import ./round { Claim }
 import ./statement { Statement }
 
 // `text` is one or more lines, without the last line's end.
@@ -26,6 +27,15 @@ pub type Room { name: Name, pub readonly members: List<Name> = [], play: Play? =
   claim are_distinct(@members)
   // While there's a game, its dealers are just the members, in the order that they sat down.
   claim if @play is some(play) { dealers_in(play.game.seats) == @members }
+
+// The game in progress, if there is one.
+spec fn Room.playing(self) -> Game? { @play?.game }
+
+spec fn Room.all_hear(self, messages: [Message], text: [u8]) -> Bool {
+  every member in @members {
+    any message in messages { message.to == member and text.is_prefix_of(message.text) }
+  }
+}
 
 pub fn Room.new(name: Name) -> Room { Room { name } }
 
@@ -61,6 +71,12 @@ pub fn Room.join(edit self, guest: Name) -> List<Message> fails Refusal {
 pub fn Room.leave(edit self, member: Name, exit: Exit) -> List<Message> {
   require @members.has(member)
   claim @members == (old @members).filter(other => other != member)
+  claim (@play is not none) == (old @play is not none and @members.size >= 3)
+  claim if (old self).playing() is some(before) and @playing() is some(after) {
+    after.seats == before.seats.filter(seat => seat.dealer != member)
+      and after.round.pile.is_empty()
+      and sits_after(before.seats, after.round.on_turn(), member)
+  }
 
   interrupted = @play.take()
   @members.retain(other => other != member)
@@ -73,6 +89,9 @@ pub fn Room.leave(edit self, member: Name, exit: Exit) -> List<Message> {
 
 pub fn Room.start(edit self) -> List<Message> fails Refusal {
   claim succeeds == (old @play is none and 3 <= old @members.size <= 6)
+  claim if fails { identical(self, old self) }
+  claim @members == old @members
+  claim if succeeds { @playing() is some(game) and game.is_new() }
 
   if @play is not none { fail Refusal { reason: "The game has already begun." } }
   if @members.size < min_dealers { fail Refusal { reason: @readiness() } }
@@ -80,7 +99,14 @@ pub fn Room.start(edit self) -> List<Message> fails Refusal {
 }
 
 pub fn Room.add_claim(edit self, maker: Name, statement: Statement) -> List<Message> fails Refusal {
+  claim succeeds
+    == ((old self).playing() is some(before) and before.round.allows_claim(maker, statement))
   claim if fails { identical(self, old self) }
+  claim if succeeds and (old self).playing() is some(before) {
+    @playing() is some(after)
+      and after.seats == before.seats
+      and after.round.follows(before.round, Claim { maker, statement })
+  }
 
   var game = @game()
   game.add_claim(maker, statement) catch why { fail Refusal { reason: report.bad_move(why) } }
@@ -90,7 +116,35 @@ pub fn Room.add_claim(edit self, maker: Name, statement: Statement) -> List<Mess
 }
 
 pub fn Room.challenge(edit self, challenger: Name) -> List<Message> fails Refusal {
+  claim succeeds
+    == ((old self).playing() is some(before) and before.round.allows_challenge(challenger))
   claim if fails { identical(self, old self) }
+  claim @members == old @members
+
+  // Everyone is sent the right verdict, and the game ends just at the loser's third loss.
+  claim if succeeds {
+    (old self).playing() is some(before) and any report.verdict(showdown) returned verdict {
+      before.round.is_settled_by(showdown) and @all_hear(result, verdict)
+    }
+  }
+
+  claim if succeeds and (old self).playing() is some(before) {
+    (@play is none) == before.seats.has(Seat { dealer: before.round.loser(), losses: 2 })
+  }
+
+  // The new score is kept for the next round, or else everyone is sent it with the winners.
+  claim if succeeds and (old self).playing() is some(before) and @playing() is some(after) {
+    adds_one_loss(after.seats, before.seats, before.round.loser())
+      and after.is_opened_by(before.round.loser())
+  }
+
+  claim if succeeds and (old self).playing() is some(before) and @play is none {
+    any report.ending(seats, winners) returned ending {
+      adds_one_loss(seats, before.seats, before.round.loser())
+        and have_fewest_losses(winners, seats)
+        and @all_hear(result, ending)
+    }
+  }
 
   var game = @game()
   showdown = game.challenge(challenger) catch why { fail Refusal { reason: report.bad_move(why) } }

@@ -95,15 +95,19 @@ pub spec fn Round.at_stake(self) -> [Statement] {
   deeds + @records.map(record => record.statement) + @pile.map(made => made.statement)
 }
 
+// Who would lose, if the dealer on turn challenged now.
+pub spec fn Round.loser(self) -> Name {
+  if not is_possible(@at_stake()) and @pile.last() is some(made) { made.maker } else { @on_turn() }
+}
+
 // The showdown has the right verdict on this round, good evidence for it, and the right loser.
 pub spec fn Round.is_settled_by(self, showdown: Showdown) -> Bool {
-  last_claim = @pile.last() else return false
   showdown.challenger == @on_turn()
     and showdown.records == @records
     and showdown.pile == @pile
     and (showdown.verdict is :possible(_)) == is_possible(@at_stake())
     and is_borne_out(showdown.verdict, @at_stake())
-    and showdown.loser == if is_possible(@at_stake()) { @on_turn() } else { last_claim.maker }
+    and showdown.loser == @loser()
 }
 
 pub fn Round.challenge(self, challenger: Name) -> Showdown fails BadMove {
