@@ -1,7 +1,7 @@
 // A game: rounds are played until one dealer has lost three of them.
 import ./deal { max_dealers, min_dealers }
 import ./name { Name, are_distinct }
-import ./round { BadMove, Claim, Round, Showdown }
+import ./round { BadMove, Claim, Round, Showdown, max_claims }
 import ./statement { Statement }
 
 pub const max_losses = 3
@@ -90,11 +90,22 @@ pub fn Game.winners(self) -> List<Name> {
   @seats.filter(seat => @seats.all(other => seat.losses <= other.losses)).map(seat => seat.dealer)
 }
 
+// No more claims, challenges and departures than this can come before the game ends. Each round
+// uses up a loss or a seat.
+pub spec fn Game.moves_left(self) -> Int {
+  claim if not @is_over() { 0 < result <= 6588 }
+
+  losses_left(@seats) * (max_claims + 1) - @round.pile.size
+}
+
+spec fn losses_left(seats: [Seat]) -> Int { seats.sum(seat => max_losses - seat.losses) }
+
 pub fn Game.add_claim(edit self, maker: Name, statement: Statement) fails BadMove {
   proved require not @is_over()
   claim succeeds == (old @round).allows_claim(maker, statement)
   claim if succeeds { @round.follows(old @round, Claim { maker, statement }) }
   claim if succeeds { sits_after(@seats, @round.on_turn(), maker) }
+  claim if succeeds { @moves_left() < (old self).moves_left() }
   claim @seats == old @seats
   claim if fails { identical(self, old self) }
 
@@ -119,11 +130,12 @@ pub fn Game.challenge(edit self, challenger: Name) -> Showdown fails BadMove {
   claim if succeeds { (old @round).is_settled_by(result) }
   claim if succeeds { adds_one_loss(@seats, old @seats, result.loser) }
   claim if succeeds and not @is_over() { @is_opened_by(result.loser) }
+  claim if succeeds { @moves_left() < (old self).moves_left() }
 
   // The dealer whose third loss ends the game doesn't win it.
   claim if succeeds and @is_over() { not @winners().has(result.loser) }
 
-  claim @seats.size == old @seats.size
+  claim dealers_in(@seats) == dealers_in(old @seats)
   claim if succeeds { total_losses(@seats) == total_losses(old @seats) + 1 }
   claim if succeeds {
     every at, seat in old @seats {
@@ -160,6 +172,7 @@ pub fn Game.without(self, dealer: Name) -> Game? {
   // The leaver's seat goes, and the others keep their order and their losses.
   claim if result is some(rest) { rest.seats == @seats.filter(seat => seat.dealer != dealer) }
   claim if result is some(rest) { not rest.round.dealers.has(dealer) }
+  claim if result is some(rest) and not @is_over() { rest.moves_left() < @moves_left() }
   claim if result is some(rest) {
     rest.round.pile.is_empty() and sits_after(@seats, rest.round.on_turn(), dealer)
   }

@@ -46,8 +46,8 @@ pub fn judge(statements: [Statement]) -> Verdict {
   }
 }
 
-// A claim has to go this many years beyond what's known. So each one narrows what's left, and a
-// round can't go on for ever.
+// A claim has to go this many years beyond what's known. That's why a round can't go on for ever,
+// as progress.stet proves.
 pub const min_advance = 10
 
 pub spec fn can_miss(known: [Statement], statement: Statement) -> Bool {

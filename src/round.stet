@@ -5,7 +5,11 @@
 import ./deal { Record, deal, deeds, max_dealers, min_dealers }
 import ./judge { Verdict, can_miss, is_bold, is_borne_out, judge }
 import ./name { Name, are_distinct }
-import ./statement { Statement, is_possible }
+import ./progress { rung, rung_count }
+import ./statement { Statement, all_hold, is_possible, shortfall }
+
+// No code tests this limit. It follows from the rule against timid claims.
+pub const max_claims = 365
 
 pub data Claim { maker: Name, statement: Statement }
 
@@ -20,6 +24,9 @@ pub type Round {
   claim every record in @records { @dealers.has(record.holder) }
   // The last claimant sits just before the dealer on turn, so nobody challenges their own claim.
   claim if @pile.last() is some(made) { made.maker == @dealers[@dealers.size - 1] }
+  // A round can't go on for ever.
+  claim @pile.all_distinct(made => rung(made.statement))
+  claim @pile.size <= max_claims
 
 pub type BadMove = not_your_turn | too_timid | must_challenge | nothing_to_challenge
 
@@ -66,6 +73,15 @@ pub spec fn Round.allows_challenge(self, challenger: Name) -> Bool {
   challenger == @on_turn() and not @pile.is_empty()
 }
 
+// The dealer on turn always has a move, so nobody is forced to run out of time.
+pub proof fn has_a_move(round: Round) {
+  claim round.allows_challenge(round.on_turn())
+    or round.allows_claim(round.on_turn(), :after(:attic, 1860))
+
+  // The deeds allow these dates, which miss that claim by more than ten years.
+  prove all_hold(deeds, [1850; 5]) and shortfall(:after(:attic, 1860), [1850; 5]) > 10
+}
+
 // This is `before`, with one more claim on the pile and the turn passed on.
 pub spec fn Round.follows(self, before: Round, made: Claim) -> Bool {
   @pile == before.pile + [made]
@@ -84,7 +100,9 @@ pub fn Round.add_claim(edit self, maker: Name, statement: Statement) fails BadMo
   if maker != @on_turn() { fail BadMove.not_your_turn }
   if judge(known(@pile)) is :impossible(_) { fail BadMove.must_challenge }
   if not is_bold(known(@pile), statement) { fail BadMove.too_timid }
+  proof progress.bold_claim_takes_new_rung(known(@pile), statement)
   @pile.push(Claim { maker, statement })
+  proof pigeonhole_in_range(@pile, made => rung(made.statement), 0, rung_count)
   @dealers = @dealers[1..] + [maker]
 }
 

@@ -1,3 +1,5 @@
+import ./statement { Pane }
+
 // Between them, bob's and cat's records put the chapel in 1871 at the earliest.
 fn sample() -> Round {
   Round {
@@ -60,4 +62,17 @@ test "a dealer who adds to an impossible pile takes the blame for it" {
 test "a view has only that dealer's records" {
   expect sample().view("bob").hand == [:after(:attic, 1850)]
   expect sample().view("zed").hand.is_empty()
+}
+
+test "dealers who make the smallest claims that they can soon run out of them" {
+  var round = sample()
+  for year in 1820..=1890 {
+    for pane in Pane.all {
+      round.add_claim(round.on_turn(), :after(pane, year)) catch :too_timid {}
+    }
+  }
+
+  expect round.pile.size == 35
+  round.add_claim(round.on_turn(), :after(:attic, 1900))
+  expect round.add_claim(round.on_turn(), :after(:entry, 1900)) fails :must_challenge
 }
