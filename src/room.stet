@@ -27,9 +27,23 @@ pub type Room { name: Name, pub readonly members: List<Name> = [], play: Play? =
   claim are_distinct(@members)
   // While there's a game, its dealers are just the members, in the order that they sat down.
   claim if @play is some(play) { dealers_in(play.game.seats) == @members }
+  // Nothing restarts the clock or changes the game without bringing its end nearer.
+  claim every pub method {
+    if old @play is some(before) and @play is some(after) {
+      after.game.moves_left() < before.game.moves_left()
+        or (after.game == before.game and after.turn_began == before.turn_began)
+    }
+  }
 
 // The game in progress, if there is one.
 spec fn Room.playing(self) -> Game? { @play?.game }
+
+// The clock was started during this call, so the dealer on turn has all of their time.
+spec fn Room.has_new_turn(self) -> Bool {
+  @play is some(play)
+    and not play.is_warned
+    and any Clock.monotonic() returned now { now == play.turn_began }
+}
 
 spec fn Room.all_hear(self, messages: [Message], text: [u8]) -> Bool {
   every member in @members {
@@ -76,6 +90,7 @@ pub fn Room.leave(edit self, member: Name, exit: Exit) -> List<Message> {
     after.seats == before.seats.filter(seat => seat.dealer != member)
       and after.round.pile.is_empty()
       and sits_after(before.seats, after.round.on_turn(), member)
+      and @has_new_turn()
   }
 
   interrupted = @play.take()
@@ -91,7 +106,9 @@ pub fn Room.start(edit self) -> List<Message> fails Refusal {
   claim succeeds == (old @play is none and 3 <= old @members.size <= 6)
   claim if fails { identical(self, old self) }
   claim @members == old @members
-  claim if succeeds { @playing() is some(game) and game.is_new() }
+  claim if succeeds {
+    @playing() is some(game) and game.is_new() and @has_new_turn()
+  }
 
   if @play is not none { fail Refusal { reason: "The game has already begun." } }
   if @members.size < min_dealers { fail Refusal { reason: @readiness() } }
@@ -106,6 +123,7 @@ pub fn Room.add_claim(edit self, maker: Name, statement: Statement) -> List<Mess
     @playing() is some(after)
       and after.seats == before.seats
       and after.round.follows(before.round, Claim { maker, statement })
+      and @has_new_turn()
   }
 
   var game = @game()
@@ -136,6 +154,7 @@ pub fn Room.challenge(edit self, challenger: Name) -> List<Message> fails Refusa
   claim if succeeds and (old self).playing() is some(before) and @playing() is some(after) {
     adds_one_loss(after.seats, before.seats, before.round.loser())
       and after.is_opened_by(before.round.loser())
+      and @has_new_turn()
   }
 
   claim if succeeds and (old self).playing() is some(before) and @play is none {
@@ -157,6 +176,14 @@ pub fn Room.challenge(edit self, challenger: Name) -> List<Message> fails Refusa
 
 // A dealer is warned once, when a quarter of their time is left.
 pub fn Room.delay(self, now: MonotonicTime, turn_time: Duration) -> Delay? {
+  claim (result is some(:out_of_time(_)))
+    == (@play is some(play) and now - play.turn_began >= turn_time)
+  claim if result is some(:out_of_time(dealer)) {
+    @playing() is some(game) and dealer == game.round.on_turn() and @members.has(dealer)
+  }
+
+  claim if result is some(:needs_warning) { @play is some(play) and not play.is_warned }
+
   play = try @play
   time_left = turn_time - (now - play.turn_began)
   if time_left <= 0s { return :out_of_time(play.game.round.on_turn()) }
@@ -164,6 +191,9 @@ pub fn Room.delay(self, now: MonotonicTime, turn_time: Duration) -> Delay? {
 }
 
 pub fn Room.warn(edit self) -> Message {
+  claim @playing() == (old self).playing()
+  claim @play is some(play) and play.is_warned and result.to == play.game.round.on_turn()
+
   edit play = @play else panic("nobody is on turn")
   play.is_warned = true
   Message { to: play.game.round.on_turn(), text: "Time is short. Move soon, or lose your seat." }
