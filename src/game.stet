@@ -12,10 +12,14 @@ pub type Game {
   pub readonly seats: List<Seat>,  // In order round the table.
   pub readonly round: Round,
 }
-  claim min_dealers <= @seats.size <= max_dealers
-  claim are_distinct(dealers_in(@seats))
+  claim is_seating(@seats)
   claim is_same_ring(@round.dealers, dealers_in(@seats))
-  claim every seat in @seats { seat.losses <= max_losses }
+
+pub spec fn is_seating(seats: [Seat]) -> Bool {
+  3 <= seats.size <= 6
+    and are_distinct(dealers_in(seats))
+    and (every seat in seats { seat.losses <= max_losses })
+}
 
 pub spec fn dealers_in(seats: [Seat]) -> [Name] { seats.map(seat => seat.dealer) }
 
@@ -103,6 +107,7 @@ spec fn losses_left(seats: [Seat]) -> Int { seats.sum(seat => max_losses - seat.
 pub fn Game.add_claim(edit self, maker: Name, statement: Statement) fails BadMove {
   proved require not @is_over()
   claim succeeds == (old @round).allows_claim(maker, statement)
+  claim if fails why { why == @round.objection_to_claim(maker) }
   claim if succeeds { @round.follows(old @round, Claim { maker, statement }) }
   claim if succeeds { sits_after(@seats, @round.on_turn(), maker) }
   claim if succeeds { @moves_left() < (old self).moves_left() }
@@ -127,6 +132,7 @@ pub fn Game.challenge(edit self, challenger: Name) -> Showdown fails BadMove {
   proved require not @is_over()
   claim if fails { identical(self, old self) }
   claim succeeds == (old @round).allows_challenge(challenger)
+  claim if fails why { why == @round.objection_to_challenge(challenger) }
   claim if succeeds { (old @round).is_settled_by(result) }
   claim if succeeds { adds_one_loss(@seats, old @seats, result.loser) }
   claim if succeeds and not @is_over() { @is_opened_by(result.loser) }
@@ -162,23 +168,33 @@ spec fn total_losses(seats: [Seat]) -> Int { seats.sum(seat => seat.losses) }
 
 // Returns the game that goes on when a dealer leaves, or none if too few would be left. Their
 // records and claims go with them, so the round is dealt again, and the next in the ring opens it.
-pub fn Game.without(self, dealer: Name) -> Game? {
-  proved require dealers_in(@seats).has(dealer)
-  claim (result is none) == (@seats.size == min_dealers)
+// It takes only the seats, so that nothing of the abandoned round can show in the next.
+pub fn Game.without(seats: [Seat], dealer: Name) -> Game? {
+  proved require is_seating(seats), dealers_in(seats).has(dealer)
+  claim (result is none) == (seats.size == min_dealers)
   claim if result is some(rest) {
-    every seat in @seats { seat.dealer == dealer or rest.seats.has(seat) }
+    every seat in seats { seat.dealer == dealer or rest.seats.has(seat) }
   }
 
   // The leaver's seat goes, and the others keep their order and their losses.
-  claim if result is some(rest) { rest.seats == @seats.filter(seat => seat.dealer != dealer) }
-  claim if result is some(rest) { not rest.round.dealers.has(dealer) }
-  claim if result is some(rest) and not @is_over() { rest.moves_left() < @moves_left() }
+  claim if result is some(rest) { rest.seats == seats.filter(seat => seat.dealer != dealer) }
   claim if result is some(rest) {
-    rest.round.pile.is_empty() and sits_after(@seats, rest.round.on_turn(), dealer)
+    dealers_in(rest.seats) == dealers_in(seats).filter(other => other != dealer)
   }
 
-  at = seat_of(@seats, dealer)
-  if @seats.size == min_dealers { return none }
-  seats = @seats[..at] + @seats[at + 1..]
-  Game { seats, round: deal_round(seats, at % seats.size) }
+  claim if result is some(rest) { not rest.round.dealers.has(dealer) }
+  claim every before: Game {
+    if result is some(rest) and before.seats == seats and not before.is_over() {
+      rest.moves_left() < before.moves_left()
+    }
+  }
+
+  claim if result is some(rest) {
+    rest.round.pile.is_empty() and sits_after(seats, rest.round.on_turn(), dealer)
+  }
+
+  at = seat_of(seats, dealer)
+  if seats.size == min_dealers { return none }
+  left = seats[..at] + seats[at + 1..]
+  Game { seats: left, round: deal_round(left, at % left.size) }
 }

@@ -38,8 +38,10 @@ test "when a dealer leaves, the round is dealt again and the next dealer opens i
   (leaver, order) = each(("bob", "cat dan ann"), ("dan", "ann bob cat"))
   var game = Game.new(names[..4])
   game.add_claim(game.round.on_turn(), :after(:entry, 1830))
-  rest = game.without(leaver) else panic("three are left")
+  rest = Game.without(game.seats, leaver) else panic("three are left")
   expect rest.round.dealers.join(" ") == order and rest.round.pile.is_empty()
 }
 
-test "two dealers can't go on" { expect Game.new(names[..3]).without("bob") is none }
+test "two dealers can't go on" {
+  expect Game.without(Game.new(names[..3]).seats, "bob") is none
+}

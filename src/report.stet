@@ -21,7 +21,11 @@ pub fn position(reader: Name, seats: [Seat], view: View) -> Text {
   lines.join("\n")
 }
 
-pub fn turn(reader: Name, view: View) -> Text {
+pub fn new_claim(reader: Name, made: Claim, view: View) -> Text {
+  "{made.maker} claims that {made.statement.sentence()}.\n{turn(reader, view)}"
+}
+
+fn turn(reader: Name, view: View) -> Text {
   if view.on_turn != reader { return "It's {view.on_turn}'s turn." }
   if view.pile.is_empty() { return "Your turn: make the first claim." }
   "Your turn: claim or challenge."

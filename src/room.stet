@@ -1,7 +1,11 @@
 // A room, where dealers gather and play. Each change returns the messages that it causes.
+part secrecy
+
 import ./command { Refusal }
 import ./deal { max_dealers, min_dealers }
-import ./game { Game, Seat, adds_one_loss, dealers_in, have_fewest_losses, sits_after }
+import ./game {
+  Game, Seat, adds_one_loss, dealers_in, have_fewest_losses, is_seating, max_losses, sits_after,
+}
 import ./name { Name, are_distinct }
 import ./report
 import ./round { Claim }
@@ -93,11 +97,29 @@ pub fn Room.leave(edit self, member: Name, exit: Exit) -> List<Message> {
       and @has_new_turn()
   }
 
-  interrupted = @play.take()
+  // The round is thrown away first, so that nothing that follows can depend on its records.
+  seats = @play.take()?.game.seats
+  @carry_on_without(member, exit, seats)
+}
+
+// `scores` has the seats of the game that `member` walked out of, if there was one.
+fn Room.carry_on_without(
+  edit self,
+  member: Name,
+  exit: Exit,
+  scores: List<Seat>?,
+) -> List<Message> {
+  proved require @play is none, @members.has(member)
+  proved require if scores is some(seats) {
+    dealers_in(seats) == @members
+      and is_seating(seats)
+      and every seat in seats { seat.losses < max_losses }
+  }
+
   @members.retain(other => other != member)
   news = @announce("{member} {exit.wording}.")
-  play = interrupted else return news
-  rest = play.game.without(member)
+  seats = scores else return news
+  rest = Game.without(seats, member)
     else return news + @announce("The game is called off, since it needs {min_dealers} dealers.")
   news + @open_round(rest)
 }
@@ -118,6 +140,10 @@ pub fn Room.start(edit self) -> List<Message> fails Refusal {
 pub fn Room.add_claim(edit self, maker: Name, statement: Statement) -> List<Message> fails Refusal {
   claim succeeds
     == ((old self).playing() is some(before) and before.round.allows_claim(maker, statement))
+  claim if fails refusal and @playing() is some(game) {
+    refusal.reason == report.bad_move(game.round.objection_to_claim(maker))
+  }
+
   claim if fails { identical(self, old self) }
   claim if succeeds and (old self).playing() is some(before) {
     @playing() is some(after)
@@ -126,16 +152,27 @@ pub fn Room.add_claim(edit self, maker: Name, statement: Statement) -> List<Mess
       and @has_new_turn()
   }
 
+  claim if succeeds and @playing() is some(after) {
+    result == @members.map(member => Message {
+      to: member,
+      text: report.new_claim(member, Claim { maker, statement }, after.round.view(member)),
+    })
+  }
+
   var game = @game()
   game.add_claim(maker, statement) catch why { fail Refusal { reason: report.bad_move(why) } }
   @begin_turn(game)
-  news = "{maker} claims that {statement.sentence()}."
-  to_each(@members, member => "{news}\n{report.turn(member, game.round.view(member))}")
+  made = Claim { maker, statement }
+  to_each(@members, member => report.new_claim(member, made, game.round.view(member)))
 }
 
 pub fn Room.challenge(edit self, challenger: Name) -> List<Message> fails Refusal {
   claim succeeds
     == ((old self).playing() is some(before) and before.round.allows_challenge(challenger))
+  claim if fails refusal and @playing() is some(game) {
+    refusal.reason == report.bad_move(game.round.objection_to_challenge(challenger))
+  }
+
   claim if fails { identical(self, old self) }
   claim @members == old @members
 
@@ -212,6 +249,7 @@ fn Room.begin_turn(edit self, game: Game) {
 // Carries on with `game`, whose round has just been dealt.
 fn Room.open_round(edit self, game: Game) -> List<Message> {
   proved require not game.is_over(), dealers_in(game.seats) == @members
+  claim @playing() == game and @has_new_turn()
 
   @begin_turn(game)
   to_each(@members, member => "\n== A new round ==\n{position(game, member)}")

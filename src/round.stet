@@ -53,6 +53,14 @@ pub fn Round.new(dealers: [Name]) -> Round {
 
 pub fn Round.on_turn(self) -> Name { @dealers[0] }
 
+// The two rounds differ only in the records that `dealer` doesn't hold.
+pub spec fn Round.looks_like(self, other: Round, dealer: Name) -> Bool {
+  @dealers == other.dealers
+    and @pile == other.pile
+    and @records.filter(record => record.holder == dealer)
+      == other.records.filter(record => record.holder == dealer)
+}
+
 pub fn Round.view(self, dealer: Name) -> View {
   claim every statement in result.hand { @records.has(Record { holder: dealer, statement }) }
   claim every record in @records {
@@ -73,6 +81,16 @@ pub spec fn Round.allows_challenge(self, challenger: Name) -> Bool {
   challenger == @on_turn() and not @pile.is_empty()
 }
 
+// The reason that's given for a claim that isn't allowed.
+pub spec fn Round.objection_to_claim(self, maker: Name) -> BadMove {
+  if maker != @on_turn() { return :not_your_turn }
+  if is_possible(known(@pile)) { :too_timid } else { :must_challenge }
+}
+
+pub spec fn Round.objection_to_challenge(self, challenger: Name) -> BadMove {
+  if challenger != @on_turn() { :not_your_turn } else { :nothing_to_challenge }
+}
+
 // The dealer on turn always has a move, so nobody is forced to run out of time.
 pub proof fn has_a_move(round: Round) {
   claim round.allows_challenge(round.on_turn())
@@ -91,9 +109,7 @@ pub spec fn Round.follows(self, before: Round, made: Claim) -> Bool {
 
 pub fn Round.add_claim(edit self, maker: Name, statement: Statement) fails BadMove {
   claim succeeds == (old self).allows_claim(maker, statement)
-  claim (fails :not_your_turn) == (maker != (old self).on_turn())
-  claim (fails :must_challenge)
-    == (maker == (old self).on_turn() and not is_possible(known(old @pile)))
+  claim if fails why { why == (old self).objection_to_claim(maker) }
   claim if fails { identical(self, old self) }
   claim if succeeds { @follows(old self, Claim { maker, statement }) }
 
@@ -130,6 +146,7 @@ pub spec fn Round.is_settled_by(self, showdown: Showdown) -> Bool {
 
 pub fn Round.challenge(self, challenger: Name) -> Showdown fails BadMove {
   claim succeeds == @allows_challenge(challenger)
+  claim if fails why { why == @objection_to_challenge(challenger) }
   claim if succeeds { @is_settled_by(result) }
 
   // A right challenge never costs the challenger, and the loss always falls on someone here.

@@ -1,0 +1,138 @@
+// Proves that until a challenge is accepted, a room tells a guest nothing of the others' records.
+// Nothing calls this code.
+//
+// Each function takes two rooms that look alike to a guest, who may or may not be a member, and
+// does the same thing in both. The guest hears the same from each, and they still look alike
+// afterward. So the same goes for any series of such steps. Add a function for each new pub method
+// of Room.
+part of room
+
+// The two rooms differ only in the records that `guest` doesn't hold.
+pub spec fn Room.looks_like(self, other: Room, guest: Name) -> Bool {
+  @name == other.name and @members == other.members and match (@play, other.play) {
+    (some(a), some(b)) => a.turn_began == b.turn_began
+      and a.is_warned == b.is_warned
+      and a.game.seats == b.game.seats
+      and a.game.round.looks_like(b.game.round, guest)
+    (none, none) => true
+    else => false
+  }
+}
+
+// A refusal is compared whoever it's for.
+type Heard = news(List<Message>) | refused(Refusal)
+
+fn heard_by(guest: Name, messages: [Message]) -> Heard {
+  :news(messages.filter(message => message.to == guest))
+}
+
+pub proof fn looking_tells_nothing(a: Room, b: Room, guest: Name) {
+  require a.looks_like(b, guest)
+  claim a.look(guest) == b.look(guest)
+}
+
+pub proof fn listing_tells_nothing(a: Room, b: Room, guest: Name) {
+  require a.looks_like(b, guest)
+  claim a.has_free_seat() == b.has_free_seat() and a.roster() == b.roster()
+}
+
+pub proof fn clock_tells_nothing(
+  a: Room,
+  b: Room,
+  guest: Name,
+  now: MonotonicTime,
+  turn: Duration,
+) {
+  require a.looks_like(b, guest)
+  claim a.delay(now, turn) == b.delay(now, turn)
+}
+
+// Two rooms that `guest` can't tell apart. Both get the same time and the same random numbers,
+// whatever those are.
+pub type Twins { guest: Name, a: Room, b: Room, clock: StoppedClock, rolls: List<Size> }
+  claim @a.looks_like(@b, @guest)
+
+pub fn Twins.warn(edit self) -> Bool fails nothing {
+  claim result
+
+  @a.warn() == @b.warn()
+}
+
+pub fn Twins.join(edit self, newcomer: Name) -> Bool fails nothing {
+  claim result
+
+  from_a = heard_by(@guest, @a.join(newcomer)) catch why { :refused(why) }
+  from_b = heard_by(@guest, @b.join(newcomer)) catch why { :refused(why) }
+  from_a == from_b
+}
+
+pub fn Twins.start(edit self) -> Bool fails nothing {
+  claim result
+
+  from_a = with Clock = @clock, Random = Dice { rolls: @rolls } {
+    heard_by(@guest, @a.start()) catch why { :refused(why) }
+  }
+
+  from_b = with Clock = @clock, Random = Dice { rolls: @rolls } {
+    heard_by(@guest, @b.start()) catch why { :refused(why) }
+  }
+
+  from_a == from_b
+}
+
+pub fn Twins.leave(edit self, member: Name, exit: Exit) -> Bool fails nothing {
+  claim result
+
+  from_a = with Clock = @clock, Random = Dice { rolls: @rolls } {
+    heard_by(@guest, @a.leave(member, exit))
+  }
+
+  from_b = with Clock = @clock, Random = Dice { rolls: @rolls } {
+    heard_by(@guest, @b.leave(member, exit))
+  }
+
+  from_a == from_b
+}
+
+pub fn Twins.add_claim(edit self, maker: Name, statement: Statement) -> Bool fails nothing {
+  claim result
+
+  from_a = with Clock = @clock, Random = Dice { rolls: @rolls } {
+    heard_by(@guest, @a.add_claim(maker, statement)) catch why { :refused(why) }
+  }
+
+  from_b = with Clock = @clock, Random = Dice { rolls: @rolls } {
+    heard_by(@guest, @b.add_claim(maker, statement)) catch why { :refused(why) }
+  }
+
+  from_a == from_b
+}
+
+// An accepted challenge lays the records out, so this only compares whether and why it's refused.
+pub fn Twins.challenge(self, challenger: Name) -> Bool fails nothing {
+  claim result
+
+  refusal_of_challenge(@a, challenger) == refusal_of_challenge(@b, challenger)
+}
+
+fn refusal_of_challenge(take room: Room, challenger: Name) -> Refusal? {
+  _ = room.challenge(challenger) catch why { return why }
+  none
+}
+
+type StoppedClock { at: MonotonicTime }
+
+StoppedClock is Clock {
+  fn monotonic(self) -> MonotonicTime { @at }
+  forward now, monotonic_micros
+}
+
+type Dice { rolls: List<Size> }
+
+Dice is Random {
+  fn below(edit self, n: Int) -> Int {
+    if @rolls.pop() is some(roll) and roll < n { roll } else { 0 }
+  }
+
+  forward bytes
+}
