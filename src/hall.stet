@@ -2,8 +2,10 @@
 import shared_state { SharedState, Table, Tx, Visitor }
 import tasks
 import ./command { Command, Refusal, help_text, rules_text }
+import ./game { Game, adds_one_loss }
 import ./name { Name }
 import ./room { Exit, Message, Room }
+import ./round { Claim }
 
 const max_outbox_size = 64 << 10  // A guest who falls further behind than this is disconnected.
 const max_rooms_listed = 20
@@ -43,6 +45,18 @@ pub fn Hall.take_outbox(edit self, name: Str) -> Outbox {
 
 // Sends a guest one or more lines. `text` doesn't include the last line's end.
 pub fn Hall.tell(edit self, edit tx: Tx, name: Str, text: Str) {
+  claim every other: Text {
+    other == name or @guests.get(other) == (old @guests).get(other)
+  }
+
+  // The text is added whole, unless the guest is on their way out or 64 KiB behind.
+  claim if (old @guests).get(name) is some(before) and @guests.get(name) is some(after) {
+    after.room == before.room
+      and if not before.outbox.is_last and before.outbox.text.size + text.size <= 65_536 {
+        after.outbox.text == before.outbox.text + text + "\n" and not after.outbox.is_last
+      }
+  }
+
   edit outbox = @guests.at_to_edit(name).outbox
   if outbox.is_last { return }
   outbox.is_last = outbox.text.size + text.size > max_outbox_size
@@ -63,7 +77,41 @@ pub fn Hall.depart(edit self, edit tx: Tx, name: Name) {
   @guests.remove(name)
 }
 
+// The game in this guest's room.
+spec fn Hall.game_of(self, name: Name) -> Game? {
+  room = try @guests.get(name)?.room
+  @rooms.get(room)?.playing()
+}
+
 pub fn Hall.obey(edit self, edit tx: Tx, name: Name, command: Command) fails Refusal {
+  // Every valid move is accepted, and the game that follows from it is kept.
+  claim if command is :make_claim(statement) and (old self).game_of(name) is some(before) {
+    succeeds == before.round.allows_claim(name, statement)
+      and if succeeds {
+        @game_of(name) is some(after)
+          and after.round.follows(before.round, Claim { maker: name, statement })
+      }
+  }
+
+  claim if command is :challenge and (old self).game_of(name) is some(before) {
+    succeeds == before.round.allows_challenge(name)
+      and if succeeds and @game_of(name) is some(after) {
+        adds_one_loss(after.seats, before.seats, before.round.loser())
+      }
+  }
+
+  // The news of it is sent out.
+  claim after Room.start(_) returned news { Hall.deliver(messages: news) called }
+  claim after Room.add_claim(_, _, _) returned news { Hall.deliver(messages: news) called }
+  claim after Room.challenge(_, _) returned news { Hall.deliver(messages: news) called }
+
+  // A guest only ever acts as themselves, and what they look at goes to nobody else.
+  claim before Room.add_claim(_, maker, _) { maker == name and command is :make_claim(_) }
+  claim before Room.challenge(_, challenger) { challenger == name and command is :challenge }
+  claim before Room.leave(_, member, _) { member == name and command is :leave }
+  claim before Room.look(_, member) { member == name }
+  claim before Hall.tell(_, _, to, _) { to == name or Room.look never called }
+
   match command {
     :help => @tell(edit tx, name, help_text)
     :rules => @tell(edit tx, name, rules_text(@turn_time))
@@ -91,6 +139,13 @@ pub fn Hall.delayed_rooms(self, now: MonotonicTime) -> List<Text> {
 
 // Warns or unseats the dealer on turn, if the room is still there and still waiting for them.
 pub fn Hall.hurry(edit self, edit tx: Tx, room: Str, now: MonotonicTime) {
+  claim before Room.leave(_, member, _) { Room.delay returned some(:out_of_time(member)) }
+  claim after Room.delay(_, _, _) returned some(:out_of_time(dealer)) {
+    Room.leave(member: dealer) called
+  }
+
+  claim Room.challenge never called
+
   delay = @rooms.get(room)?.delay(now, @turn_time) else return
   match delay {
     :needs_warning => {
@@ -134,6 +189,13 @@ fn Hall.unseat(edit self, edit tx: Tx, name: Name, room: Str, exit: Exit) {
 }
 
 fn Hall.deliver(edit self, edit tx: Tx, messages: [Message]) {
+  claim before Hall.tell(_, _, to, text) {
+    any message in messages { message.to == to and message.text == text }
+  }
+
+  claim every message in messages { Hall.tell(name: message.to, text: message.text) called }
+  claim every name: Text { @guests.get(name)?.room == (old @guests).get(name)?.room }
+
   for message in messages { @tell(edit tx, message.to, message.text) }
 }
 

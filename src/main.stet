@@ -6,7 +6,9 @@ import cli
 import net
 import tasks
 import server/listener
-import ./hall { Shared }
+import ./hall { Hall, Shared }
+import ./room { Room }
+import ./round { Round }
 import ./talk
 import ./timekeeper { TurnTime }
 
@@ -14,6 +16,19 @@ data Options is cli.Cli {
   listen: net.Address,       // where players connect
   turn_time: TurnTime = 3m,  // how long a dealer may take over one turn
 }
+
+// Records get out only through the methods that secrecy.stet covers.
+claim never uses Round.view except [
+  Room.look,
+  Room.start,
+  Room.add_claim,
+  Room.challenge,
+  Room.leave,
+]
+
+claim never uses Round.challenge except [Room.challenge]
+claim never uses Room.look except [Hall.obey]
+claim never uses Room.challenge except [Hall.obey]
 
 // The exit code is 2 for a bad option, and 1 for any other failure.
 fn main() {

@@ -40,7 +40,7 @@ pub type Room { name: Name, pub readonly members: List<Name> = [], play: Play? =
   }
 
 // The game in progress, if there is one.
-spec fn Room.playing(self) -> Game? { @play?.game }
+pub spec fn Room.playing(self) -> Game? { @play?.game }
 
 // The clock was started during this call, so the dealer on turn has all of their time.
 spec fn Room.has_new_turn(self) -> Bool {
