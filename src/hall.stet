@@ -24,6 +24,18 @@ pub type Hall {
   guests: Table<Text, Guest> = Table(),
   rooms: Table<Text, Room> = Table(),
 }
+  claim every pub method {
+    if (old self).is_in_step() { @is_in_step() }
+  }
+
+// A guest is a member of just the room that they're noted to be in, so they have one seat at most.
+spec fn Hall.is_in_step(self) -> Bool {
+  every name: Name {
+    every key: Text {
+      (@guests.get(name)?.room == key) == (@rooms.get(key) is some(room) and room.members.has(name))
+    }
+  }
+}
 
 fn Hall.visit_tables(edit self, edit visitor: Visitor) {
   @guests.visit(edit visitor)
@@ -31,7 +43,13 @@ fn Hall.visit_tables(edit self, edit visitor: Visitor) {
 }
 
 pub fn new(turn_time: Duration) -> SharedState<Hall> {
-  shared_state.new(Hall { turn_time }, Hall.visit_tables)
+  shared_state.new(Hall.empty(turn_time), Hall.visit_tables)
+}
+
+fn Hall.empty(turn_time: Duration) -> Hall {
+  claim result.is_in_step()
+
+  Hall { turn_time }
 }
 
 // What to wait on for this guest's output.
@@ -73,6 +91,8 @@ pub fn Hall.enter(edit self, edit tx: Tx, name: Name) -> Bool {
 }
 
 pub fn Hall.depart(edit self, edit tx: Tx, name: Name) {
+  claim not @guests.has(name)
+
   if @guests.at(name).room is some(room) { @unseat(edit tx, name, room, :left) }
   @guests.remove(name)
 }
@@ -139,6 +159,7 @@ pub fn Hall.delayed_rooms(self, now: MonotonicTime) -> List<Text> {
 
 // Warns or unseats the dealer on turn, if the room is still there and still waiting for them.
 pub fn Hall.hurry(edit self, edit tx: Tx, room: Str, now: MonotonicTime) {
+  claim if (old @rooms).has(room) { Room.delay(now: now, turn_time: @turn_time) called }
   claim before Room.leave(_, member, _) { Room.delay returned some(:out_of_time(member)) }
   claim after Room.delay(_, _, _) returned some(:out_of_time(dealer)) {
     Room.leave(member: dealer) called
@@ -182,6 +203,10 @@ fn Hall.seat(edit self, edit tx: Tx, name: Name, room: Name) fails Refusal {
 }
 
 fn Hall.unseat(edit self, edit tx: Tx, name: Name, room: Str, exit: Exit) {
+  claim @guests.get(name)?.room is none
+  claim if (old self).is_in_step() { @is_in_step() }
+  claim after Room.leave(_, _, _) returned news { Hall.deliver(messages: news) called }
+
   messages = @rooms.at_to_edit(room).leave(name, exit)
   if @rooms.at(room).members.is_empty() { @rooms.remove(room) }
   @guests.at_to_edit(name).room = none
