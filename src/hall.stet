@@ -197,6 +197,7 @@ fn Hall.seat(edit self, edit tx: Tx, name: Name, room: Name) fails Refusal {
     fail Refusal { reason: "You're in room {current}. Leave it first." }
   }
 
+  // allow(slow-guard): a room has six members at most.
   messages = @rooms.get_or_insert(room, Room.new(room)).join(name)
   @guests.at_to_edit(name).room = room
   @deliver(edit tx, messages)
@@ -207,6 +208,7 @@ fn Hall.unseat(edit self, edit tx: Tx, name: Name, room: Str, exit: Exit) {
   claim if (old self).is_in_step() { @is_in_step() }
   claim after Room.leave(_, _, _) returned news { Hall.deliver(messages: news) called }
 
+  // allow(slow-guard): a room has six members at most.
   messages = @rooms.at_to_edit(room).leave(name, exit)
   if @rooms.at(room).members.is_empty() { @rooms.remove(room) }
   @guests.at_to_edit(name).room = none

@@ -143,3 +143,98 @@ fn Hall.take_step(edit self, edit tx: Tx, name: Name, step: Step) {
     }
   }
 }
+
+type Probe =
+  | send(Command)
+  | look
+  | list_rooms
+  | join_parlor
+  | reconnect
+  | dawdle
+  | stall
+  | everyone_claims(Statement)
+
+test "before a challenge, two deals sound alike to everyone, apart from their own hand" (
+  count: DealerCount,
+  probes: List<(GuestNumber, Probe)>,
+) {
+  compare_two_deals(count, probes)
+}
+
+test "no look, listing, refusal, warning or departure tells two deals apart" {
+  guest: GuestNumber = each(0..=6)
+  probes: List<Probe> = [
+    :send(:challenge),
+    :everyone_claims(:after(:attic, 1870)),
+    :everyone_claims(:older(:dairy, :chapel, 30)),
+    :look,
+    :list_rooms,
+    :join_parlor,
+    :send(:start),
+    :dawdle,
+    :stall,
+    :reconnect,
+    :join_parlor,
+    :send(:start),
+    :look,
+  ]
+  compare_two_deals(each(3, 6), probes.map(probe => (guest, probe)))
+}
+
+// Makes the same things happen in two halls whose games differ only in their records.
+fn compare_two_deals(count: DealerCount, probes: [(GuestNumber, Probe)]) {
+  expect transcript(count, probes) == transcript(count, probes)
+}
+
+// All that each guest is sent around a newly dealt game, but for the lines of their own hand.
+fn transcript(count: DealerCount, probes: [(GuestNumber, Probe)]) -> List<Text> {
+  var hall = Hall.empty(3m), tx = Tx.for_test()
+  for name in names { expect hall.enter(edit tx, name) }
+  for name in names[..count] { hall.obey(edit tx, name, :join("parlor")) }
+  hall.probe(edit tx, "ann", :send(:start))
+  for (number, probe) in probes { hall.probe(edit tx, names[number], probe) }
+  hall.read_all(names).map(text => without_hands(text))
+}
+
+// Only the hand that opened a round is taken out of that round, so any other would be left in.
+fn without_hands(text: Str) -> Text {
+  text.split_text("== A new round ==")
+    .map(round => {
+      if not round.contains("Your records:") { return copy round }
+      round.replace("Your records:\n  " + listed_under(round, "Your records:").join("\n  "), "")
+    })
+    .join("== A new round ==")
+}
+
+fn Hall.probe(edit self, edit tx: Tx, name: Name, probe: Probe) {
+  match probe {
+    :send(command) => @obey_short_of_showdown(edit tx, name, command)
+    :look => @obey_short_of_showdown(edit tx, name, :look)
+    :list_rooms => @obey_short_of_showdown(edit tx, name, :rooms)
+    :join_parlor => @obey_short_of_showdown(edit tx, name, :join("parlor"))
+    :reconnect => @take_step(edit tx, name, :reconnect)
+    :dawdle => @hurry(edit tx, "parlor", Clock.monotonic() + 150s)
+    :stall => @take_step(edit tx, name, :stall)
+    :everyone_claims(statement) => for maker in names {
+      @obey_short_of_showdown(edit tx, maker, :make_claim(statement))
+    }
+  }
+}
+
+// A refusal is sent as talk.stet sends it. An accepted challenge is undone.
+fn Hall.obey_short_of_showdown(edit self, edit tx: Tx, name: Name, command: Command) {
+  var draft = copy self
+  draft.obey(edit tx, name, command) catch refusal {
+    return @tell(edit tx, name, "! {refusal.reason}")
+  }
+
+  // The opener is drawn at random. Drawing again until it's the first member keeps two halls alike.
+  if command is :start {
+    room = draft.rooms.at(draft.room_of(name))
+    if not room.look(room.members[0]).contains("Your turn") {
+      return @obey_short_of_showdown(edit tx, name, command)
+    }
+  }
+
+  if command is not :challenge { self = draft }
+}
