@@ -99,6 +99,66 @@ test "a referee agrees with each verdict, and no record is shown before it" (
   }
 }
 
+// How a round ends, after its opener has made one claim.
+type Ending = challenged(Statement) | walkout(GuestNumber) | timeout
+
+test "the scores, openers and winners that players are sent agree with a plain tally" (
+  count: DealerCount,
+  endings: List<Ending>,
+) {
+  var hall = hall_with_game(names[..count]), tx = Tx.for_test()
+  var ring = copy names[..count], losses = List.filled(count, 0)
+  var opener = find_turn(hall.read_all(ring))
+  bluff = Statement.before(:attic, 1820)
+
+  // Three lost bluffs in a row end any game.
+  for ending in endings + List.filled(3, Ending.challenged(bluff)) {
+    next = (opener + 1) % ring.size
+    statement = if ending is :challenged(chosen) { chosen } else { bluff }
+    hall.obey(edit tx, ring[opener], :make_claim(statement)) catch refusal {
+      expect statement != bluff and refusal.reason.starts_with("Too timid.")
+      continue
+    }
+
+    if ending is :challenged(_) {
+      hands =
+        ring.flat_map(name => listed_under(hall.rooms.at("parlor").look(name), "Your records:"))
+      hall.obey(edit tx, ring[next], :challenge)
+      if can_all_be_true(deeds + hands + [statement.sentence()]) { opener = next }
+      losses[opener] += 1
+    } else {
+      leaver = if ending is :walkout(number) { number % ring.size } else { next }
+      hall.take_step(edit tx, ring[leaver], if ending is :timeout { :stall } else { :reconnect })
+      ring.remove(leaver)
+      losses.remove(leaver)
+      opener = leaver % ring.size
+    }
+
+    texts = hall.read_all(ring)
+    expect texts.all(text => text.contains(standing(ring, losses)))
+    if ring.size < 3 or losses.has(3) { return }
+    expect texts[opener].ends_with("\nYour turn: make the first claim.\n")
+    expect texts.count(text => text.ends_with("\nIt's {ring[opener]}'s turn.\n")) == ring.size - 1
+  }
+
+  panic("the game didn't end")
+}
+
+// What everyone should be told between rounds.
+fn standing(ring: [Name], losses: [Int]) -> Text {
+  if ring.size < 3 { return "The game is called off" }
+  var scores = List<Text>(), winners = List<Text>()
+  for at, name in ring {
+    scores.push("{name} {losses[at]}")
+    if losses[at] == losses.min() { winners.push(name) }
+  }
+
+  tally = "Losses (out of 3): {scores.join(", ")}.\n"
+  if not losses.has(3) { return "== A new round ==\n{tally}" }
+  verb = if winners.size == 1 { "wins" } else { "share the win" }
+  "{tally}The game is over: {winners.join(" and ")} {verb}."
+}
+
 test "a game of four goes on without a dealer who stalls" {
   var hall = hall_with_game(names[..4]), tx = Tx.for_test()
   staller = names[find_turn(hall.read_all(names[..4]))]

@@ -88,7 +88,22 @@ fn check_chain(verdict: Str, sentences: [Text]) {
   chain = listed_under(verdict, "The pile is impossible. These conflict:")
   expect chain.all(link => sentences.has(link)) and not can_all_be_true(chain)
 
-  upshot = verdict.cut_text("Without the last of these, ").1 else return
+  upshot = verdict.cut_text("Without the last of these, ").1 else return check_loop(verdict, chain)
   ["the", pane, "dates", "from", year, ..] = upshot.words().list() else panic("no year: {upshot}")
   expect number(year) == -differences(chain[..chain.size - 1])[0][point(pane)]
+}
+
+// Follows a chain with no dates in it from the pane that the verdict names, and back to that pane.
+fn check_loop(verdict: Str, chain: [Text]) {
+  upshot = verdict.cut_text("That would make ").1 else panic("no upshot: {verdict}")
+  ["the", pane, years, ..] = upshot.words().list() else panic("no years: {upshot}")
+  var at = point(pane), gain = 0
+  for link in chain {
+    limits = limits_in(link)
+    step = limits.first_where(given => given.a == at) else panic("the chain breaks at {link}")
+    at = step.b
+    gain -= step.most
+  }
+
+  expect at == point(pane) and gain == number(years)
 }

@@ -1,5 +1,6 @@
 import ./deal { Record }
 import ./judge { judge }
+import ./referee { check_verdict }
 import ./statement { Statement }
 
 // The verdict on one claim of ann's, where bob has a record that the attic is after 1850.
@@ -35,6 +36,21 @@ test "a successful challenge shows the chain, and where each link came from" {
     Without the last of these, the chapel dates from 1901 at the earliest.
     ann loses the round.
     """
+}
+
+test "the referee agrees with a chain that makes a pane older than itself" {
+  record = Record { holder: "bob", statement: :within(:attic, :dairy, 5) }
+  made = Claim { maker: "ann", statement: :older(:dairy, :attic, 12) }
+  text = verdict(Showdown {
+    challenger: "bob",
+    loser: "ann",
+    records: [record],
+    pile: [made],
+    verdict: judge(deeds + [record.statement, made.statement]),
+  })
+
+  expect text.contains("7 years older than itself.")
+  check_verdict(text, ["{record.statement.sentence()} (bob's record)", cite_claim(made)])
 }
 
 expect explain(:older_than_itself(:dairy, 5))
