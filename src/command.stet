@@ -92,3 +92,6 @@ expect parse_command("Claim A older Chapel 20") == :make_claim(:older(:attic, :c
 expect parse_command("claim a after 1700") fails Refusal {
   reason: "Give a year from 1820 to 1900.",
 }
+
+expect parse_command("claim a older b 81") fails Refusal { reason: "Give 1 to 80 years." }
+expect parse_command("claim a within b 21") fails Refusal { reason: "Give 0 to 20 years." }

@@ -222,3 +222,82 @@ test "each turn gets the whole time, and a room with no game has no clock" with 
     expect receive("dan") == ""
   })
 }
+
+test "the turn time can be set, and the rules give it" with scenarios {
+  scenarios.run(main, settings: ["--listen", "127.0.0.1:8090", "--turn-time", "40s"], () => {
+    (first, second, _) = start_game()
+    expect send(second, "rules").ends_with("more than 40s over a turn loses their seat.\n")
+    wait(33s)
+    expect receive(first) == "Time is short. Move soon, or lose your seat.\n"
+    wait(9s)
+    expect receive(first) == "You ran out of time, and lost your seat in room parlor.\n"
+  })
+}
+
+test "a dealer can't hold up a game by never finishing a line" with scenarios {
+  size = each(10, 5000)
+  with_server(() => {
+    (first, second, _) = start_game()
+    _ = write_bytes(first, "x".repeat(size), 1s)
+    wait(3m)
+    expect receive(second).starts_with("{first} runs out of time, and leaves.\n")
+  })
+}
+
+test "a challenge and a departure at once are heard in the same order by all" with scenarios {
+  with_server(() => {
+    (first, second, third) = start_game()
+    _ = send(first, "claim a after 1850")
+    for name in [second, third] { _ = receive(name) }
+    moves = [(first, "leave"), (second, "challenge")]
+    replies = simulate(only: [], () => tasks.map(moves, ((name, line)) => send(name, line)))
+    (challenger, bystander) = (replies[1] + receive(second), receive(third))
+    called_off = "{first} leaves.\nThe game is called off, since it needs 3 dealers.\n"
+    if bystander == called_off {
+      expect challenger == "{called_off}! No game has begun.\n"
+    } else {
+      for heard in [challenger, bystander] {
+        expect heard.starts_with("{second} challenges!") and heard.ends_with(called_off)
+      }
+    }
+  })
+}
+
+test "a guest who stops reading delays nobody, and loses their seat" with scenarios {
+  with_server(() => {
+    gather("parlor", ["ann", "bob"])
+    for _ in 0..25 {
+      expect send("ann", "leave\njoin parlor\n".repeat(100)).count("ann sits down.") == 100
+    }
+
+    wait(65s)
+    expect receive("ann") == "bob leaves.\n"
+  })
+}
+
+test "a minute's silence ends a connection only before a name is given" with scenarios {
+  with_server(() => {
+    enter("ann")
+    _ = receive("b")
+    wait(55s)
+    expect receive("b") == ""
+    wait(5s)
+    reply = write_bytes("b", "", 1s)
+    expect reply.bytes() == "! You were silent for too long.\n" and reply.is_closed()
+
+    wait(10m)
+    expect send("ann", "help").starts_with("Commands:")
+  })
+}
+
+test "a line may have 256 bytes, and a blank one is ignored" with scenarios {
+  with_server(() => {
+    enter("ann")
+    expect send("ann", " \t") == ""
+    expect send("ann", "look".pad_end(256)) == "! Join a room first.\n"
+    expect send("ann", "look".pad_end(257)) == "! That line is too long.\n"
+
+    reply = write_bytes("b", "{"b".pad_end(257)}\n", 1s)
+    expect reply.bytes().ends_with("! That line is too long.\n") and reply.is_closed()
+  })
+}
