@@ -17,7 +17,7 @@ data Options is cli.Cli {
   turn_time: TurnTime = 3m,  // how long a dealer may take over one turn
 }
 
-// Records get out only through the methods that secrecy.stet covers.
+// A round gives out records by these two methods, and only to code that secrecy.stet covers.
 claim never uses Round.view except [
   Room.look,
   Room.start,
@@ -27,6 +27,8 @@ claim never uses Round.view except [
 ]
 
 claim never uses Round.challenge except [Room.challenge]
+
+// Only a guest's own command shows their hand, or lays out everyone's.
 claim never uses Room.look except [Hall.obey]
 claim never uses Room.challenge except [Hall.obey]
 

@@ -97,6 +97,11 @@ pub fn Room.leave(edit self, member: Name, exit: Exit) -> List<Message> {
       and @has_new_turn()
   }
 
+  // The new deal shows only in its opening.
+  claim if @playing() is some(after) {
+    result == @announce(departure(member, exit)) + opening(@members, after)
+  }
+
   // The round is thrown away first, so that nothing that follows can depend on its records.
   seats = @play.take()?.game.seats
   @carry_on_without(member, exit, seats)
@@ -117,12 +122,14 @@ fn Room.carry_on_without(
   }
 
   @members.retain(other => other != member)
-  news = @announce("{member} {exit.wording}.")
+  news = @announce(departure(member, exit))
   seats = scores else return news
   rest = Game.without(seats, member)
     else return news + @announce("The game is called off, since it needs {min_dealers} dealers.")
   news + @open_round(rest)
 }
+
+fn departure(member: Name, exit: Exit) -> Text { "{member} {exit.wording}." }
 
 pub fn Room.start(edit self) -> List<Message> fails Refusal {
   claim succeeds == (old @play is none and 3 <= old @members.size <= 6)
@@ -131,6 +138,9 @@ pub fn Room.start(edit self) -> List<Message> fails Refusal {
   claim if succeeds {
     @playing() is some(game) and game.is_new() and @has_new_turn()
   }
+
+  // The deal shows only in its opening.
+  claim if succeeds and @playing() is some(game) { result == opening(@members, game) }
 
   if @play is not none { fail Refusal { reason: "The game has already begun." } }
   if @members.size < min_dealers { fail Refusal { reason: @readiness() } }
@@ -202,6 +212,14 @@ pub fn Room.challenge(edit self, challenger: Name) -> List<Message> fails Refusa
     }
   }
 
+  // The next deal shows only in its opening.
+  claim if succeeds and (old self).playing() is some(before) and @playing() is some(after) {
+    any report.verdict(showdown) returned verdict {
+      before.round.is_settled_by(showdown)
+        and result == @announce(verdict) + opening(@members, after)
+    }
+  }
+
   var game = @game()
   showdown = game.challenge(challenger) catch why { fail Refusal { reason: report.bad_move(why) } }
   news = @announce(report.verdict(showdown))
@@ -250,16 +268,25 @@ fn Room.begin_turn(edit self, game: Game) {
 fn Room.open_round(edit self, game: Game) -> List<Message> {
   proved require not game.is_over(), dealers_in(game.seats) == @members
   claim @playing() == game and @has_new_turn()
+  claim @members == old @members and result == opening(@members, game)
 
   @begin_turn(game)
-  to_each(@members, member => "\n== A new round ==\n{position(game, member)}")
+  opening(@members, game)
+}
+
+fn opening(members: [Name], game: Game) -> List<Message> {
+  to_each(members, member => "\n== A new round ==\n{position(game, member)}")
 }
 
 fn position(game: Game, member: Name) -> Text {
   report.position(member, game.seats, game.round.view(member))
 }
 
-fn Room.announce(self, text: Str) -> List<Message> { to_each(@members, _ => text) }
+fn Room.announce(self, text: Str) -> List<Message> {
+  claim @all_hear(result, text)
+
+  to_each(@members, _ => text)
+}
 
 fn to_each(members: [Name], text_for: fn(Name) -> Text) -> List<Message> {
   members.map(member => Message { to: member, text: text_for(member) })

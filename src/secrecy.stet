@@ -47,6 +47,13 @@ pub proof fn clock_tells_nothing(
   claim a.delay(now, turn) == b.delay(now, turn)
 }
 
+// Twins get the same new deal, so they'd miss a leak of that. But `start`, `leave` and `challenge`
+// each claim to show it only through `opening`, which this covers.
+pub proof fn opening_tells_nothing(members: [Name], a: Game, b: Game, guest: Name) {
+  require a.seats == b.seats, a.round.looks_like(b.round, guest)
+  claim heard_by(guest, opening(members, a)) == heard_by(guest, opening(members, b))
+}
+
 // Two rooms that `guest` can't tell apart. Both get the same time and the same random numbers,
 // whatever those are.
 pub type Twins { guest: Name, a: Room, b: Room, clock: StoppedClock, rolls: List<Size> }
