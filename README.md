@@ -42,26 +42,64 @@ records are laid out, and everyone is shown either dates that work or a chain li
 When someone has lost three rounds, those with the fewest losses win.
 
 ## What's proved
+These proofs begin at a command that has been parsed, and end at the guests' outboxes. They say what
+is handed to the code that words a message, and not that the words are right.
+
+**Verdicts**
 - A challenge succeeds exactly when no whole years fit the deeds, the records and the claims. The
   judge always finishes, and never panics.
 - A verdict's dates satisfy every statement. Its chain can't be satisfied by any years, and always
-  has a claim in it.
+  has a claim in it. Everyone in the room is sent the verdict.
 - The dealt records never contradict each other or the deeds.
-- A round's loser is the last claimant if the pile is impossible, and otherwise the challenger. A
-  challenge adds one loss, and changes no score but the loser's.
-- A game has three to six dealers. Only the one on turn can move, a claim passes the turn to the
-  next, and a refused claim or challenge changes nothing.
-- A claim made in turn is accepted exactly when the deeds and the pile allow dates that miss it by
-  ten years. So a refusal gives away nothing about the records.
+
+**Moves and scores**
+- A claim is accepted exactly when it's made in turn, and the deeds and the pile allow dates that
+  miss it by ten years. It then goes on the pile, and the turn passes to the next seat. A challenge
+  is accepted exactly when it's made in turn and there's a claim. A refused move changes no game.
+- A round's loser is the last claimant if the pile is impossible, and otherwise the challenger. They
+  take one loss, nobody else's score changes, and they open the next round.
+- A challenge ends the game exactly when it brings a third loss. The winners are all those with the
+  fewest losses. There's always one, and it's never the dealer who lost three.
+
+**Seats**
+- A game has three to six dealers. They're just the room's members, each once, and they play in the
+  order that they sat down. A guest is in one room at most, and in none once they've departed.
+- A dealer who leaves loses their seat. The game goes on exactly when three are left. They keep
+  their order and their losses, and the dealer in the next seat opens a new round.
+
+**Nobody can hold up a game**
+- A round has at most 365 claims, and a game at most 6,588 moves. Those limits are loose, and only
+  show that play ends. The dealer on turn always has a move that's accepted.
+- Each turn starts with the whole time. During a game, only what brings its end nearer restarts the
+  clock, so a refused move or a warning doesn't.
+- When a room's clock is checked, the dealer on turn is unseated exactly if their time is up, and
+  nobody else is. That every room is checked each second is only tested.
+
+**Private records** (src/secrecy.stet)
+- Until a challenge is accepted, all that a room tells a guest is the same whatever records the
+  others hold. That covers a round's opening, `look`, the room's line in `rooms`, each refusal, the
+  warning, and the news of a claim or of someone's leaving.
+- The hall only looks at a room as the guest who asked, and shows that to nobody else. It puts each
+  of a room's messages in the outbox of just the guest that it's for.
 - The hand that's picked out to show a dealer has all of their records, and nobody else's.
 
+That doesn't cover how long a reply takes, or just when a guest who has stopped reading is cut off,
+which depends on the length of all that they were sent. And since all the records are true of the
+same dates, your own hand does hint at the others'.
+
 ## What's only tested
-- Reading commands, and putting statements and verdicts into words, including the sentence that
-  sums up a chain. A separate referee reads the English that players get in generated rounds, and
-  checks each verdict and its evidence by another algorithm.
-- That each message goes to the right players, so that no record is shown before the challenge.
-- That a chain has no needless link.
-- Names, rooms, leaving, the turn clock, slow readers, simultaneous moves and shutdown.
+- Reading commands, and putting statements, scores and verdicts into words, including the sentence
+  that sums up a chain. A separate referee reads the English that players get in generated rounds,
+  and checks each verdict and its evidence by another algorithm. A plain tally does the same for the
+  scores, openers and winners of whole games.
+- That the hall's own words, such as the whole list of rooms, give no record away. Two halls with
+  different deals get the same generated commands, and all that each guest is sent is compared.
+- That a connection acts under its own guest's name, and is sent that guest's outbox.
+- That a chain has no needless link, the size of a hand, and that anyone may open a game.
+- Names, the limits on a line, when the warning comes, slow readers, simultaneous moves and shutdown.
 - Fifty full tables playing at once, over real sockets.
 
-That a guest's room and a dealer's seat exist is checked at run time, when they're looked up.
+## What's checked at run time
+That a guest or a room exists when it's looked up, that someone who joins a room isn't in it yet and
+that someone who leaves it is, and that a warning is for a game in progress. Only the judge is proved
+never to panic. A panic in a command ends that guest's connection, and the command changes nothing.
