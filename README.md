@@ -79,8 +79,8 @@ is handed to the code that words a message, and not that the words are right.
 - Until a challenge is accepted, all that a room tells a guest is the same whatever records the
   others hold. That covers a round's opening, `look`, the room's line in `rooms`, each refusal, the
   warning, and the news of a claim or of someone's leaving.
-- The hall only looks at a room as the guest who asked, and shows that to nobody else. It puts each
-  of a room's messages in the outbox of just the guest that it's for.
+- The hall only looks at a room as the guest who asked, and shows that to nobody else. Delivering a
+  room's message puts it in the outbox of just the guest that it's for.
 - The hand that's picked out to show a dealer has all of their records, and nobody else's.
 
 That doesn't cover how long a reply takes, or just when a guest who has stopped reading is cut off,
@@ -92,8 +92,8 @@ same dates, your own hand does hint at the others'.
   that sums up a chain. A separate referee reads the English that players get in generated rounds,
   and checks each verdict and its evidence by another algorithm. A plain tally does the same for the
   scores, openers and winners of whole games.
-- That the hall's own words, such as the whole list of rooms, give no record away. Two halls with
-  different deals get the same generated commands, and all that each guest is sent is compared.
+- That nothing else the hall sends, such as the whole list of rooms, gives a record away. Two halls
+  with different deals get the same generated commands, and all that each guest is sent is compared.
 - That a connection acts under its own guest's name, and is sent that guest's outbox.
 - That a chain has no needless link, the size of a hand, and that anyone may open a game.
 - Names, the limits on a line, when the warning comes, slow readers, simultaneous moves and shutdown.

@@ -30,6 +30,7 @@ pub proof fn bold_claim_takes_new_rung(known: [Statement], statement: Statement)
   require can_miss(known, statement)
   claim every earlier in known { rung(earlier) != rung(statement) }
 
+  // Dates that satisfy one statement on a rung miss any other on it by less than ten years.
   prove every earlier in known {
     every dates: Dates {
       if rung(earlier) == rung(statement) {

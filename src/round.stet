@@ -116,6 +116,8 @@ pub fn Round.add_claim(edit self, maker: Name, statement: Statement) fails BadMo
   if maker != @on_turn() { fail BadMove.not_your_turn }
   if judge(known(@pile)) is :impossible(_) { fail BadMove.must_challenge }
   if not is_bold(known(@pile), statement) { fail BadMove.too_timid }
+
+  // Each claim takes a rung of its own, and there are only so many.
   proof progress.bold_claim_takes_new_rung(known(@pile), statement)
   @pile.push(Claim { maker, statement })
   proof pigeonhole_in_range(@pile, made => rung(made.statement), 0, rung_count)

@@ -98,6 +98,8 @@ pub fn Twins.leave(edit self, member: Name, exit: Exit) -> Bool fails nothing {
     heard_by(@guest, @b.leave(member, exit))
   }
 
+  // The old records are gone, and they were all that differed.
+  prove identical(@a, @b) by { cases (old @a).play is none }
   from_a == from_b
 }
 
