@@ -241,6 +241,11 @@ test "no look, listing, refusal, warning or departure tells two deals apart" {
   compare_two_deals(each(3, 6), probes.map(probe => (guest, probe)))
 }
 
+test "more looks than an outbox holds don't tell two deals apart" {
+  look: (GuestNumber, Probe) = (2, :look)
+  compare_two_deals(3, List.filled(each(226, 300), look))
+}
+
 // Makes the same things happen in two halls whose games differ only in their records.
 fn compare_two_deals(count: DealerCount, probes: [(GuestNumber, Probe)]) {
   expect transcript(count, probes) == transcript(count, probes)
@@ -252,8 +257,15 @@ fn transcript(count: DealerCount, probes: [(GuestNumber, Probe)]) -> List<Text> 
   for name in names { expect hall.enter(edit tx, name) }
   for name in names[..count] { hall.obey(edit tx, name, :join("parlor")) }
   hall.probe(edit tx, "ann", :send(:start))
-  for (number, probe) in probes { hall.probe(edit tx, names[number], probe) }
-  hall.read_all(names).map(text => without_hands(text))
+
+  // Guests read as they go. When one who doesn't is cut off depends on their own hand's length.
+  var heard = hall.read_all(names)
+  for (number, probe) in probes {
+    hall.probe(edit tx, names[number], probe)
+    for at, text in hall.read_all(names) { heard[at].add(text) }
+  }
+
+  heard.map(text => without_hands(text))
 }
 
 // Only the hand that opened a round is taken out of that round, so any other would be left in.
