@@ -301,3 +301,13 @@ test "a line may have 256 bytes, and a blank one is ignored" with scenarios {
     expect reply.bytes().ends_with("! That line is too long.\n") and reply.is_closed()
   })
 }
+
+test "a dealer partway through a line that's too long is still sent the verdict" with scenarios {
+  with_server(() => {
+    (first, second, third) = start_game()
+    _ = write_bytes(third, "x".repeat(300), 1s)
+    _ = send(first, "claim a before 1820")
+    _ = send(second, "challenge")
+    expect receive(third).contains("{first} loses the round.")
+  })
+}
