@@ -311,3 +311,26 @@ test "a dealer partway through a line that's too long is still sent the verdict"
     expect receive(third).contains("{first} loses the round.")
   })
 }
+
+type PieceSize = Int where 0 <= it <= 600
+
+test "a guest hears the news at every point in a line, and the line gets one reply" (
+  sizes: [PieceSize; 3],
+) with scenarios {
+  with_server(() => {
+    gather("parlor", ["ann"])
+    enter("bob")
+    for size in sizes {
+      expect write_bytes("ann", " ".repeat(size), 1s).bytes() == ""
+      _ = send("bob", "join parlor\nleave")
+      expect receive("ann")
+        == "bob sits down. Room parlor: ann, bob. A game needs 1 more.\nbob leaves.\n"
+    }
+
+    // The end of a line that's too long isn't taken for a command.
+    sight = "Room parlor: ann. A game needs 2 more.\n"
+    is_too_long = sizes.sum() + "look".size > 256
+    expect send("ann", "look") == if is_too_long { "! That line is too long.\n" } else { sight }
+    expect send("ann", "look") == sight
+  })
+}
