@@ -28,6 +28,7 @@ pub fn handle_connection(edit connection: listener.Connection) {
 
   // A guest may wait a long time for company. TCP keepalive drops a dead one.
   connection.idle_timeout = forever
+  var is_line_too_long = false
   loop {
     outbox = shared_state.change(Shared, (state, _) => state.take_outbox(visit.name))
     connection.send(outbox.text)
@@ -39,12 +40,19 @@ pub fn handle_connection(edit connection: listener.Connection) {
       hall.output_for(visit.name),
       () => shared_state.read(Shared, state => state.has_output(visit.name)),
     ) catch :too_long {
-      connection.skip_line()
-      connection.send("! That line is too long.\n")
+      // The line is dropped a piece at a time, since waiting for its end would hold up the outbox.
+      connection.skip(max_line_size)
+      is_line_too_long = true
       continue
     }
 
-    if line is some(bytes) { handle_line(visit.name, bytes.utf8_lossy()) }
+    bytes = line else continue
+    if is_line_too_long {
+      connection.send("! That line is too long.\n")
+      is_line_too_long = false
+    } else {
+      handle_line(visit.name, bytes.utf8_lossy())
+    }
   }
 }
 
