@@ -5,7 +5,9 @@ import net
 import settings
 import tasks
 
-const max_guests = 500  // Far more than should be let in.
+const min_guests = 24      // The server has to have room for four full tables.
+const max_guests = 500     // Far more than should be let in.
+const guests_per_room = 5  // That leaves a seat for a visitor.
 
 data Guest { name: Text, socket: net.Conn }
 
@@ -37,12 +39,24 @@ fn fill_server(port: net.Port) -> List<Guest> {
   panic("the server never filled")
 }
 
+// Each guest ties up memory in every way: unread commands, unsent replies and an outbox of news.
 fn crowd(port: net.Port) {
-  guests = fill_server(port)
+  var guests = fill_server(port)
+  if guests.size < min_guests { panic("only {guests.size} guests were let in") }
+  visitor = guests.remove(0)
 
   // The replies are more than a socket holds, so they back up in the server.
-  for guest in guests { guest.socket.add("help\n".repeat(8000).bytes) }
+  for at, guest in guests {
+    guest.socket.add("join room{at / guests_per_room}\n{"help\n".repeat(8000)}".bytes)
+  }
+
   _ = tasks.sleep(2s)
+
+  // The news of these visits nearly fills each outbox.
+  for room in 0..guests.size.ceil_div(guests_per_room) {
+    visitor.ask("join room{room}\nleave\n".repeat(500) + "look\n", "! Join a room first.\n")
+  }
+
   for guest in guests { guest.ask("quit\n", "Goodbye.\n") }
 }
 
