@@ -13,6 +13,9 @@ are no accounts or encryption. Each player connects with any line-by-line client
 
     nc 127.0.0.1 9000
 
+It lets in about 1,600 guests for each GB of memory (the machine's, or `STET_MEMORY`), if it may
+open that many sockets. Anyone else is told that the server is full.
+
 ## Playing
 Give a name, and type `join parlor`, or any other room. Once three are there, anyone can type
 `start`. `help` lists the commands, `rules` explains the game, and `look` shows where it stands.

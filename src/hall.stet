@@ -7,7 +7,7 @@ import ./name { Name }
 import ./room { Exit, Message, Room }
 import ./round { Claim }
 
-const max_outbox_size = 64 << 10  // A guest who falls further behind than this is disconnected.
+pub const max_outbox_size = 64 << 10  // A guest who falls further behind than this is disconnected.
 const max_rooms_listed = 20
 const output_added = tasks.Notify.new()
 

@@ -4,14 +4,19 @@ import shared_state
 import tasks
 import server/listener
 import ./command { parse_command }
-import ./hall { Shared }
+import ./hall { Shared, max_outbox_size }
 import ./name { Name, name_rule, parse_name }
 
 const max_line_size = 256
 
+// An allowance for a connection's unread input and held-back replies. They measure about 150 KiB.
+const connection_buffers_size = 192 << 10
+
 pub const options: listener.Options = listener.Options {
   shutdown_timeout: 4s,
   files_per_connection: 0,
+  // A guest who stops reading can hold an outbox that's being sent, and another that's filling.
+  memory_per_connection: connection_buffers_size + 2 * max_outbox_size,
   limits: tasks.Limits { cpu: :per_slice(10s), memory: 2 << 20 },
 }
 
