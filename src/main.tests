@@ -334,3 +334,17 @@ test "a guest hears the news at every point in a line, and the line gets one rep
     expect send("ann", "look") == sight
   })
 }
+
+test "dealers who stall in many rooms at once are all warned and unseated on time" with scenarios {
+  scenarios.run(main, settings: ["--listen", "127.0.0.1:8090", "--turn-time", "40s"], () => {
+    tables = List.filled_by(8, i => ["ann{i}", "bob{i}", "cat{i}"])
+    for i, names in tables { gather("room{i}", [names[0], names[1], names[2]]) }
+    _ = tasks.map(tables, names => {
+      _ = send(names[0], "start")
+      wait(31s)
+      expect tasks.map(names, name => receive(name)).join("").count("Time is short.") == 1
+      wait(9s)
+      expect tasks.map(names, name => receive(name)).all(text => text.contains(" out of time"))
+    })
+  })
+}
