@@ -13,6 +13,10 @@ pub const max_dealers = 6
 pub const deeds: List<Statement> =
   Pane.all.flat_map(pane => [Statement.after(pane, first_year), Statement.before(pane, last_year)])
 
+claim every dates: Dates {
+  all_hold(deeds, dates) == (every year in dates { 1820 < year < 1900 })
+}
+
 pub data Record { holder: Name, statement: Statement }
 
 // Records use multiples of this, to keep the players' sums easy.

@@ -6,7 +6,7 @@ import ./deal { Record, deal, deeds, max_dealers, min_dealers }
 import ./judge { Verdict, can_miss, is_bold, is_borne_out, judge }
 import ./name { Name, are_distinct }
 import ./progress { rung, rung_count }
-import ./statement { Statement, all_hold, is_possible, shortfall }
+import ./statement { Dates, Statement, all_hold, holds, is_possible, shortfall }
 
 // No code tests this limit. It follows from the rule against timid claims.
 pub const max_claims = 365
@@ -124,7 +124,15 @@ pub fn Round.add_claim(edit self, maker: Name, statement: Statement) fails BadMo
   @dealers = @dealers[1..] + [maker]
 }
 
-fn known(pile: [Claim]) -> List<Statement> { deeds + pile.map(made => made.statement) }
+// What the whole table has been told.
+fn known(pile: [Claim]) -> List<Statement> {
+  claim every dates: Dates {
+    all_hold(result, dates)
+      == (all_hold(deeds, dates) and (every made in pile { holds(made.statement, dates) }))
+  }
+
+  deeds + pile.map(made => made.statement)
+}
 
 // Everything that a challenge puts to the test.
 pub spec fn Round.at_stake(self) -> [Statement] {
