@@ -37,6 +37,13 @@ spec fn Hall.is_in_step(self) -> Bool {
   }
 }
 
+// Every guest but this one is in the same room as in `before`, or still in none.
+spec fn Hall.moves_only(self, name: Name, before: Hall) -> Bool {
+  every other: Text {
+    other == name or @guests.get(other)?.room == before.guests.get(other)?.room
+  }
+}
+
 fn Hall.visit_tables(edit self, edit visitor: Visitor) {
   @guests.visit(edit visitor)
   @rooms.visit(edit visitor)
@@ -92,6 +99,7 @@ pub fn Hall.enter(edit self, edit tx: Tx, name: Name) -> Bool {
 
 pub fn Hall.depart(edit self, edit tx: Tx, name: Name) {
   claim not @guests.has(name)
+  claim @moves_only(name, old self)
 
   if @guests.at(name).room is some(room) { @unseat(edit tx, name, room, :left) }
   @guests.remove(name)
@@ -120,7 +128,18 @@ pub fn Hall.obey(edit self, edit tx: Tx, name: Name, command: Command) fails Ref
       }
   }
 
-  // The news of it is sent out.
+  claim if succeeds and command is :start { @game_of(name) is some(game) and game.is_new() }
+
+  // A guest can always leave their room, and nobody's command takes away another's seat.
+  claim if command is :leave { @guests.get(name)?.room is none }
+  claim @moves_only(name, old self)
+
+  // A refused move changes no game.
+  claim if fails and command is :make_claim(_) | :challenge | :start {
+    every key: Text { @rooms.get(key) == (old @rooms).get(key) }
+  }
+
+  // The news of a move is sent out.
   claim after Room.start(_) returned news { Hall.deliver(messages: news) called }
   claim after Room.add_claim(_, _, _) returned news { Hall.deliver(messages: news) called }
   claim after Room.challenge(_, _) returned news { Hall.deliver(messages: news) called }
@@ -165,6 +184,15 @@ pub fn Hall.hurry(edit self, edit tx: Tx, room: Str, now: MonotonicTime) {
     Room.leave(member: dealer) called
   }
 
+  // That dealer is then in no room, and everyone else stays where they were.
+  claim every name: Name {
+    if Room.delay returned some(:out_of_time(name)) {
+      @guests.get(name)?.room is none
+    } else {
+      @guests.get(name)?.room == (old @guests).get(name)?.room
+    }
+  }
+
   claim Room.challenge never called
 
   delay = @rooms.get(room)?.delay(now, @turn_time) else return
@@ -204,7 +232,7 @@ fn Hall.seat(edit self, edit tx: Tx, name: Name, room: Name) fails Refusal {
 }
 
 fn Hall.unseat(edit self, edit tx: Tx, name: Name, room: Str, exit: Exit) {
-  claim @guests.get(name)?.room is none
+  claim @guests.get(name)?.room is none and @moves_only(name, old self)
   claim if (old self).is_in_step() { @is_in_step() }
   claim after Room.leave(_, _, _) returned news { Hall.deliver(messages: news) called }
 
