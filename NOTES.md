@@ -11,6 +11,15 @@ SPEC.md is a short brief. These are the choices that its owner is likeliest to w
   nobody sits out and it's never played by fewer than three.
 - **What if a dealer stalls?** Here they lose their seat when their time runs out, just as if they
   had left. That calls off a game of three, with no winner.
+- **Should a walkout void the round?** Here it does, so a dealer can leave to spare a friend a loss,
+  or to deny a table of three its winner. The pile could be judged first instead.
+- **Should a room be able to keep someone out?** Here anyone may join a room that has no game, start
+  one and leave, as often as they like. Done fast, the news of that cuts off a waiting guest on a
+  1 Mbit/s line within seconds. Rooms could have a password, or a limit on how often they're joined.
+- **Does a claim count if the round changed while it was being typed?** Here it does, if its maker
+  opens the new round, though they chose it for their old hand. It could be refused instead.
+- **May an idle guest stay for ever?** Here they keep their name, their place in a room with no game
+  and their connection, even when the server is full. They could be dropped after a while instead.
 
 ## Rules that must always hold
 1. My challenge succeeds exactly when no whole years fit all the claims and everyone's records.
@@ -27,9 +36,12 @@ SPEC.md is a short brief. These are the choices that its owner is likeliest to w
 - A guest's name is theirs until they disconnect. They can't reconnect to a game.
 - A guest who is silent for a minute before giving a name is disconnected. After that, there's no
   limit outside their turn.
-- A refusal is one line that begins with `!`, and only its sender gets it. Blank lines are ignored.
+- A refusal is one line that begins with `!`, and only its sender gets it.
+- A blank line is refused as a name, and ignored after that.
 - A line is at most 256 bytes. A longer one is refused, and at the name prompt it ends the connection.
-- A guest who falls 64 KiB behind in reading is disconnected.
+- A guest goes on hearing the news while their own line is unfinished, however long it is.
+- Once a guest's connection is backed up, they're disconnected if they fall another 64 KiB behind,
+  or read nothing for a minute.
 - Nobody can join or watch a room during a game. `rooms` lists at most 20, and counts the rest.
 - Each dealer gets three records at a table of three or four, and two at a larger one.
 - A claim's year is from 1820 to 1900. `older` and `younger` take 1 to 80 years, and `within` 0 to 20.
@@ -38,3 +50,4 @@ SPEC.md is a short brief. These are the choices that its owner is likeliest to w
 - When a dealer leaves and three or more remain, the round is dealt again with no loser, and the
   dealer in the next seat opens it.
 - A dealer is warned when a quarter of their time is left. A refused move doesn't restart the clock.
+- Clocks are checked each second, so a move that's less than a second late may still count.

@@ -67,8 +67,9 @@ is handed to the code that words a message, and not that the words are right.
 **Seats**
 - A game has three to six dealers. They're just the room's members, each once, and they play in the
   order that they sat down. A guest is in one room at most, and in none once they've departed.
-- A dealer who leaves loses their seat. The game goes on exactly when three are left. They keep
-  their order and their losses, and the dealer in the next seat opens a new round.
+- A dealer who leaves loses their seat, and no guest's command or departure unseats anyone else.
+  The game goes on exactly when three or more are left. They keep their order and their losses, and
+  the dealer in the next seat opens a new round.
 
 **Nobody can hold up a game**
 - A round has at most 365 claims, and a game at most 6,588 moves. Those limits are loose, and only
@@ -81,7 +82,8 @@ is handed to the code that words a message, and not that the words are right.
 **Private records** (src/secrecy.stet)
 - Until a challenge is accepted, all that a room tells a guest is the same whatever records the
   others hold. That covers a round's opening, `look`, the room's line in `rooms`, each refusal, the
-  warning, and the news of a claim or of someone's leaving.
+  warning, and the news of a claim or of someone's leaving. Each is proved by itself, so a new way
+  for a room to tell something needs a proof of its own, and nothing asks for one.
 - The hall only looks at a room as the guest who asked, and shows that to nobody else. Delivering a
   room's message puts it in the outbox of just the guest that it's for.
 - The hand that's picked out to show a dealer has all of their records, and nobody else's.
@@ -97,10 +99,12 @@ same dates, your own hand does hint at the others'.
   scores, openers and winners of whole games.
 - That nothing else the hall sends, such as the whole list of rooms, gives a record away. Two halls
   with different deals get the same generated commands, and all that each guest is sent is compared.
-- That a connection acts under its own guest's name, and is sent that guest's outbox.
+- That a connection acts under its own guest's name, is sent that guest's outbox even partway through
+  a line, and has them depart when it ends.
 - That a chain has no needless link, the size of a hand, and that anyone may open a game.
 - Names, the limits on a line, when the warning comes, slow readers, simultaneous moves and shutdown.
 - Fifty full tables playing at once, over real sockets.
+- That a full server has enough memory when all of its guests stop reading.
 
 ## What's checked at run time
 That a guest or a room exists when it's looked up, that someone who joins a room isn't in it yet and
