@@ -265,11 +265,20 @@ test "a challenge and a departure at once are heard in the same order by all" wi
 
 test "a guest who stops reading delays nobody, and loses their seat" with scenarios {
   with_server(() => {
-    gather("parlor", ["ann", "bob"])
-    for _ in 0..25 {
-      expect send("ann", "leave\njoin parlor\n".repeat(100)).count("ann sits down.") == 100
+    gather("parlor", ["ann", "cat", "bob"])
+    enter("dan")
+
+    // This is more news than bob's socket and outbox hold. Each time that dan leaves, ann opens.
+    var news = ""
+    while news.size < 180_000 {
+      expect send("dan", "join parlor\nstart\nleave").ends_with("You leave room parlor.\n")
+      for _ in 0..3 {
+        news.add(send("ann", "claim a before 1820"))
+        expect send("cat", "challenge").contains("ann loses the round.")
+      }
     }
 
+    expect receive("ann").ends_with("Type start to play again.\n")
     wait(65s)
     expect receive("ann") == "bob leaves.\n"
   })
