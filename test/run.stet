@@ -1,8 +1,7 @@
 // Plays many full tables at once against the built server, over real sockets.
-import exec
 import net
-import settings
 import tasks
+import ./harness { with_server }
 
 const table_count = 50
 
@@ -55,14 +54,7 @@ fn play_game(port: net.Port, room: Str) {
 }
 
 fn main() {
-  program = Env.get("PROGRAM") else panic("PROGRAM isn't set")
-  port = settings.port("PORT") else panic("PORT isn't set")
-  command = exec.any_program(program, ["--listen", "127.0.0.1:{port}"])
-  :started(server) = exec.start(command, exec.Start { output: :pipe, error: :inherit })
-    else panic("the server didn't start")
-  if Exec.stream(server, :output)?.next() is none { panic("the server didn't start") }
-
-  games = tasks.within(60s, () => tasks.map_index(table_count, i => play_game(port, "room{i}")))
-  if games is :cut_short(_) { panic("the games took too long") }
-  if exec.stop(server, :term, 10s) is not :exited(0) { panic("the server didn't stop cleanly") }
+  with_server(port => {
+    _ = tasks.map_index(table_count, i => play_game(port, "room{i}"))
+  })
 }

@@ -1,0 +1,40 @@
+// What the scripts share: the built server, and a guest on a real socket.
+import exec
+import net
+import settings
+import tasks
+
+// Runs the server for as long as `visit` takes, which has to be under a minute.
+pub fn with_server<E>(visit: fn(net.Port) fails E, environment: List<exec.EnvVar> = []) {
+  program = Env.get("PROGRAM") else panic("PROGRAM isn't set")
+  port = settings.port("PORT") else panic("PORT isn't set")
+  command = exec.any_program(program, ["--listen", "127.0.0.1:{port}"])
+  start = exec.Start { output: :pipe, error: :inherit, settings: environment }
+  :started(server) = exec.start(command, start) else panic("the server didn't start")
+  if Exec.stream(server, :output)?.next() is none { panic("the server didn't start") }
+
+  if tasks.within(60s, () => visit(port)) is :cut_short(_) { panic("the script took too long") }
+  if exec.stop(server, :term, 10s) is not :exited(0) { panic("the server didn't stop cleanly") }
+}
+
+pub data Guest { name: Text, socket: net.Conn }
+
+// Reads until what has arrived ends with `ending`. Returns false if the connection ends first.
+pub fn Guest.hears(self, ending: Str) -> Bool {
+  var heard = ""
+  while not heard.ends_with(ending) {
+    bytes = (@socket.next() catch _ { none }) else return false
+    heard = heard.last_bytes(ending.size) + bytes.utf8_lossy()
+  }
+
+  true
+}
+
+pub fn Guest.send(self, lines: Str) {
+  @socket.add(lines.bytes) catch _ { panic("{@name} was cut off") }
+}
+
+pub fn Guest.ask(self, lines: Str, ending: Str) {
+  @send(lines)
+  if not @hears(ending) { panic("{@name} was cut off") }
+}
