@@ -204,6 +204,48 @@ fn Hall.take_step(edit self, edit tx: Tx, name: Name, step: Step) {
   }
 }
 
+type WaitingCount = Int where 1 <= it <= 5
+type Pause = Int where 0 <= it <= 12_000  // In milliseconds.
+type Coming = come | start | go | reconnect | pause(Pause)
+
+// No socket takes up any slack here, and the names are as long as they can be.
+test "nobody who reads at 1 Mbit/s is cut off, however others join, start and leave" (
+  count: WaitingCount,
+  steps: List<(GuestNumber, Coming)>,
+) {
+  var hall = Hall.empty(3m), tx = Tx.for_test()
+  room: Name = "parlor".pad_end(16, 'x')
+  waiting: List<Name> = List.filled_by(count, i => "guest{i}".pad_end(16, 'x'))
+  strangers: List<Name> = names.map(name => name.pad_end(16, 'x'))
+  for name in waiting + strangers { expect hall.enter(edit tx, name) }
+  for name in waiting { hall.obey(edit tx, name, :join(room)) }
+
+  var busy_until = Clock.monotonic()
+  for _ in 0..500 {
+    for (number, step) in steps {
+      stranger = strangers[number]
+      match step {
+        :come => hall.take_step(edit tx, stranger, :send(:join(room)))
+        :start => hall.take_step(edit tx, stranger, :send(:start))
+        :go => hall.take_step(edit tx, stranger, :send(:leave))
+        :reconnect => hall.take_step(edit tx, stranger, :reconnect)
+        :pause(ms) => _ = tasks.sleep(Duration.from_ms(ms))
+      }
+
+      expect waiting.all(name => not hall.guests.at(name).outbox.is_last)
+
+      // A connection takes an outbox only once it has sent the one before.
+      if Clock.monotonic() >= busy_until {
+        busy_until = Clock.monotonic() + 8us * hall.read_all(waiting)[0].size
+      }
+    }
+
+    _ = hall.read_all(strangers)
+  }
+
+  expect waiting.all(name => hall.guests.at(name).room == room)
+}
+
 type Probe =
   | send(Command)
   | look
