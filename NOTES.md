@@ -13,9 +13,7 @@ SPEC.md is a short brief. These are the choices that its owner is likeliest to w
   had left. That calls off a game of three, with no winner.
 - **Should a walkout void the round?** Here it does, so a dealer can leave to spare a friend a loss,
   or to deny a table of three its winner. The pile could be judged first instead.
-- **Should a room be able to keep someone out?** Here anyone may join a room that has no game, start
-  one and leave, as often as they like. Done fast, the news of that cuts off a waiting guest on a
-  1 Mbit/s line within seconds. Rooms could have a password, or a limit on how often they're joined.
+- **Should a room be able to keep someone out?** Here anyone may join a room that has no game.
 - **Does a claim count if the round changed while it was being typed?** Here it does, if its maker
   opens the new round, though they chose it for their old hand. It could be refused instead.
 - **May an idle guest stay for ever?** Here they keep their name, their place in a room with no game
@@ -30,6 +28,7 @@ SPEC.md is a short brief. These are the choices that its owner is likeliest to w
    otherwise the challenger.
 6. Three to six of us play, in turn, and a move that's refused changes nothing.
 7. Nobody can hold up our game by stalling, leaving or saying nothing new.
+8. Nobody can cut me off just by joining, starting and leaving, while I read at 1 Mbit/s.
 
 ## Other rules
 - A guest's or a room's name is 1 to 16 ASCII letters or digits. Case is ignored everywhere.
@@ -43,6 +42,8 @@ SPEC.md is a short brief. These are the choices that its owner is likeliest to w
 - Once a guest's connection is backed up, they're disconnected if they fall another 64 KiB behind,
   or read nothing for a minute.
 - Nobody can join or watch a room during a game. `rooms` lists at most 20, and counts the rest.
+- A room accepts at most 20 joins in any 10 seconds, whoever makes them. The join that opens it
+  counts, and a refused one doesn't. The count goes when the room empties.
 - Each dealer gets three records at a table of three or four, and two at a larger one.
 - A claim's year is from 1820 to 1900. `older` and `younger` take 1 to 80 years, and `within` 0 to 20.
 - Once the deeds and the pile conflict by themselves, the only move is to challenge.

@@ -226,7 +226,7 @@ fn Hall.seat(edit self, edit tx: Tx, name: Name, room: Name) fails Refusal {
   }
 
   // allow(slow-guard): a room has six members at most.
-  messages = @rooms.get_or_insert(room, Room.new(room)).join(name)
+  messages = @rooms.get_or_insert(room, Room.new(room)).join(name, Clock.monotonic())
   @guests.at_to_edit(name).room = room
   @deliver(edit tx, messages)
 }

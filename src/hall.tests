@@ -204,6 +204,33 @@ fn Hall.take_step(edit self, edit tx: Tx, name: Name, step: Step) {
   }
 }
 
+type Gap = Int where 0 <= it <= 40  // In quarters of a second.
+type BurstSize = Int where 1 <= it <= 25
+
+test "a join is refused as busy exactly when 20 were accepted in the last 10 seconds" (
+  bursts: List<(Gap, GuestNumber, BurstSize)>,
+) {
+  var hall = Hall.empty(3m), tx = Tx.for_test()
+  for name in names + ["host"] { expect hall.enter(edit tx, name) }
+  hall.obey(edit tx, "host", :join("parlor"))
+  var accepted: List<MonotonicTime> = [Clock.monotonic()]
+  for (gap, number, size) in bursts {
+    _ = tasks.sleep(250ms * gap)
+    for _ in 0..size {
+      now = Clock.monotonic()
+      is_busy = accepted.count(at => now - at < 10s) >= 20
+      hall.obey(edit tx, names[number], :join("parlor")) catch refusal {
+        expect is_busy and refusal.reason == "That room is too busy. Try again in a few seconds."
+        continue
+      }
+
+      expect not is_busy
+      accepted.push(now)
+      hall.obey(edit tx, names[number], :leave)
+    }
+  }
+}
+
 type WaitingCount = Int where 1 <= it <= 5
 type Pause = Int where 0 <= it <= 12_000  // In milliseconds.
 type Coming = come | start | go | reconnect | pause(Pause)

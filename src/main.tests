@@ -105,6 +105,62 @@ test "of guests who ask for the sixth seat at once, just one gets it" with scena
   })
 }
 
+const too_busy = "! That room is too busy. Try again in a few seconds.\n"
+
+test "a room takes 20 joins in 10 seconds, whoever makes them" with scenarios {
+  with_server(() => {
+    for name in ["ann", "bob", "eve"] { enter(name) }
+    opened = Clock.monotonic()
+    _ = send("ann", "join parlor")
+    expect send("eve", "join parlor\nleave\n".repeat(19)).count("eve sits down.") == 19
+    _ = receive("ann")
+    expect send("eve", "join parlor") == too_busy and send("bob", "join parlor") == too_busy
+    expect receive("ann") == ""
+    expect send("bob", "join study").starts_with("bob sits down.")
+
+    for second in 2..=9 {
+      wait(opened + 1s * second - Clock.monotonic())
+      expect send("eve", "join parlor") == too_busy
+    }
+
+    wait(opened + 11s - Clock.monotonic())
+    expect send("eve", "join parlor").starts_with("eve sits down.")
+  })
+}
+
+test "of guests who ask for a room's twentieth join at once, just one gets it" with scenarios {
+  with_server(() => {
+    late = ["fay", "gus", "hal"]
+    for name in late[..] + ["eve"] { enter(name) }
+    gather("parlor", ["ann"])
+    _ = send("eve", "join parlor\nleave\n".repeat(18))
+    replies = simulate(only: [], () => tasks.map(late, name => send(name, "join parlor")))
+    expect replies.count(reply => reply.contains("sits down.")) == 1
+    expect replies.count(reply => reply == too_busy) == 2
+  })
+}
+
+test "a busy room can still start, play and be left, and its count goes when it empties"
+    with scenarios {
+  with_server(() => {
+    enter("eve")
+    gather("parlor", ["ann", "bob", "cat"])
+    _ = send("eve", "join parlor\nleave\n".repeat(17))
+    expect send("eve", "join parlor") == too_busy
+    expect send("ann", "start").contains("== A new round ==")
+    expect send("eve", "join parlor") == "! That room is in the middle of a game.\n"
+
+    // Whoever opens, one of these is in turn.
+    names = ["ann", "bob", "cat"]
+    expect names.any(name => send(name, "claim a after 1850").contains("{name} claims"))
+    for name in names {
+      expect send(name, "leave").ends_with("You leave room parlor.\n")
+    }
+
+    expect send("eve", "join parlor").starts_with("eve sits down.")
+  })
+}
+
 // Starts a game of three, and returns its dealers in order of play.
 fn start_game() -> (Text, Text, Text) {
   names = ["ann", "bob", "cat"]

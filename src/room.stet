@@ -1,6 +1,7 @@
 // A room, where dealers gather and play. Each change returns the messages that it causes.
 part secrecy
 
+import rate_limit { Window, WindowLimit }
 import ./command { Refusal }
 import ./deal { max_dealers, min_dealers }
 import ./game {
@@ -10,6 +11,9 @@ import ./name { Name, are_distinct }
 import ./report
 import ./round { Claim }
 import ./statement { Statement }
+
+// A guest who doesn't play can only cause news by joining first, so this limits all of that news.
+const join_limit = WindowLimit { n: 20, per: 10s }
 
 // `text` is one or more lines, without the last line's end.
 pub data Message { to: Name, text: Text }
@@ -26,7 +30,12 @@ pub table Exit | wording: Str {
   timed_out    | "runs out of time, and leaves"
 }
 
-pub type Room { name: Name, pub readonly members: List<Name> = [], play: Play? = none }
+pub type Room {
+  name: Name,
+  pub readonly members: List<Name> = [],
+  joins: Window = Window.new(),
+  play: Play? = none,
+}
   claim @members.size <= max_dealers
   claim are_distinct(@members)
   // While there's a game, its dealers are just the members, in the order that they sat down.
@@ -71,9 +80,11 @@ fn Room.readiness(self) -> Text {
   if missing > 0 { "A game needs {missing} more." } else { "Type start to play." }
 }
 
-pub fn Room.join(edit self, guest: Name) -> List<Message> fails Refusal {
+fn Room.is_busy(self, now: MonotonicTime) -> Bool { @joins.remaining(join_limit, now) == 0 }
+
+pub fn Room.join(edit self, guest: Name, now: MonotonicTime) -> List<Message> fails Refusal {
   require not @members.has(guest)
-  claim succeeds == (old @play is none and old @members.size < 6)
+  claim succeeds == (old @play is none and old @members.size < 6 and not (old self).is_busy(now))
   claim if fails { identical(self, old self) }
   claim if succeeds { @members == old @members + [guest] and @play is none }
 
@@ -82,6 +93,11 @@ pub fn Room.join(edit self, guest: Name) -> List<Message> fails Refusal {
   }
 
   if not @has_free_seat() { fail Refusal { reason: "That room is full." } }
+  if @is_busy(now) {
+    fail Refusal { reason: "That room is too busy. Try again in a few seconds." }
+  }
+
+  if @joins.try_take(join_limit, now) is :wait(_) { panic("the room had a join to spare") }
   @members.push(guest)
   @announce("{guest} sits down. {@roster()} {@readiness()}")
 }

@@ -9,14 +9,17 @@ part of room
 
 // The two rooms differ only in the records that `guest` doesn't hold.
 pub spec fn Room.looks_like(self, other: Room, guest: Name) -> Bool {
-  @name == other.name and @members == other.members and match (@play, other.play) {
-    (some(a), some(b)) => a.turn_began == b.turn_began
-      and a.is_warned == b.is_warned
-      and a.game.seats == b.game.seats
-      and a.game.round.looks_like(b.game.round, guest)
-    (none, none) => true
-    else => false
-  }
+  @name == other.name
+    and @members == other.members
+    and identical(@joins, other.joins)
+    and match (@play, other.play) {
+      (some(a), some(b)) => a.turn_began == b.turn_began
+        and a.is_warned == b.is_warned
+        and a.game.seats == b.game.seats
+        and a.game.round.looks_like(b.game.round, guest)
+      (none, none) => true
+      else => false
+    }
 }
 
 // A refusal is compared whoever it's for.
@@ -68,8 +71,8 @@ pub fn Twins.warn(edit self) -> Bool fails nothing {
 pub fn Twins.join(edit self, newcomer: Name) -> Bool fails nothing {
   claim result
 
-  from_a = heard_by(@guest, @a.join(newcomer)) catch why { :refused(why) }
-  from_b = heard_by(@guest, @b.join(newcomer)) catch why { :refused(why) }
+  from_a = heard_by(@guest, @a.join(newcomer, @clock.at)) catch why { :refused(why) }
+  from_b = heard_by(@guest, @b.join(newcomer, @clock.at)) catch why { :refused(why) }
   from_a == from_b
 }
 
