@@ -3,6 +3,7 @@ import ./deal { max_dealers, min_dealers }
 import ./game { max_losses }
 import ./judge { min_advance }
 import ./name { Name, name_rule, parse_name }
+import ./room_key { RoomKey, key_rule, parse_key }
 import ./statement {
   BadStatement, Pane, Statement, first_year, last_year, max_lead, max_spread, parse_statement,
 }
@@ -11,7 +12,7 @@ pub type Command =
   | help
   | rules
   | rooms
-  | join(Name)
+  | join(Name, RoomKey?)
   | start
   | make_claim(Statement)
   | challenge
@@ -29,6 +30,7 @@ pub const help_text = """
     rules                          explain the game
     rooms                          list the rooms that have a free seat
     join ROOM                      sit down in a room, or open a new one
+    join ROOM KEY                  sit down in a locked room, or open a new one
     start                          begin a game in your room
     claim attic older chapel 20    it's at least 20 years older (or say younger)
     claim attic within chapel 10   they're at most 10 years apart
@@ -61,7 +63,9 @@ pub fn parse_command(line: Str) -> Command fails Refusal {
     ["help"] => :help
     ["rules"] => :rules
     ["rooms"] => :rooms
-    ["join", room] => :join(parse_name(room) else fail Refusal { reason: name_rule })
+    ["join", room] => :join(room_name(room), none)
+    ["join", room, key] =>
+      :join(room_name(room), parse_key(key) else fail Refusal { reason: key_rule })
     ["start"] => :start
     ["claim", ..] =>
       :make_claim(parse_statement(words[1..]) catch why { fail Refusal { reason: advice(why) } })
@@ -71,6 +75,10 @@ pub fn parse_command(line: Str) -> Command fails Refusal {
     ["quit"] => :quit
     else => fail Refusal { reason: "That isn't a command. Type help for the list." }
   }
+}
+
+fn room_name(word: Str) -> Name fails Refusal {
+  parse_name(word) else fail Refusal { reason: name_rule }
 }
 
 fn advice(problem: BadStatement) -> Text {
@@ -84,9 +92,12 @@ fn advice(problem: BadStatement) -> Text {
   }
 }
 
-expect parse_command("  JOIN \t Parlor ") == :join("parlor")
+expect parse_command("  JOIN \t Parlor ") == :join("parlor", none)
+expect parse_command("join Parlor Plum42") == :join("parlor", parse_key("plum42"))
 expect parse_command("join a\u{1b}b") fails Refusal { reason: name_rule }
-expect parse_command(each("dance", "join", "join a b", "quit now")) fails Refusal { .. }
+expect parse_command("join a-b c-d") fails Refusal { reason: name_rule }
+expect parse_command("join a c-d") fails Refusal { reason: key_rule }
+expect parse_command(each("dance", "join", "join a b c", "quit now")) fails Refusal { .. }
 expect parse_command("Claim A older Chapel 20") == :make_claim(:older(:attic, :chapel, 20))
 
 expect parse_command("claim a after 1700") fails Refusal {

@@ -5,6 +5,7 @@ import ./command { Command, Refusal, help_text, rules_text }
 import ./game { Game, adds_one_loss }
 import ./name { Name }
 import ./room { Exit, Message, Room }
+import ./room_key { RoomKey }
 import ./round { Claim }
 
 pub const max_outbox_size = 64 << 10  // A guest who falls further behind than this is disconnected.
@@ -155,7 +156,7 @@ pub fn Hall.obey(edit self, edit tx: Tx, name: Name, command: Command) fails Ref
     :help => @tell(edit tx, name, help_text)
     :rules => @tell(edit tx, name, rules_text(@turn_time))
     :rooms => @tell(edit tx, name, @list_rooms())
-    :join(room) => @seat(edit tx, name, room)
+    :join(room, key) => @seat(edit tx, name, room, key)
     :start => @play(edit tx, name, room => room.start())
     :make_claim(statement) => @play(edit tx, name, room => room.add_claim(name, statement))
     :challenge => @play(edit tx, name, room => room.challenge(name))
@@ -220,13 +221,13 @@ fn Hall.play(edit self, edit tx: Tx, name: Name, move: fn(edit Room) -> List<Mes
   @deliver(edit tx, messages)
 }
 
-fn Hall.seat(edit self, edit tx: Tx, name: Name, room: Name) fails Refusal {
+fn Hall.seat(edit self, edit tx: Tx, name: Name, room: Name, key: RoomKey?) fails Refusal {
   if @guests.at(name).room is some(current) {
     fail Refusal { reason: "You're in room {current}. Leave it first." }
   }
 
   // allow(slow-guard): a room has six members at most.
-  messages = @rooms.get_or_insert(room, Room.new(room)).join(name, Clock.monotonic())
+  messages = @rooms.get_or_insert(room, Room.new(room, key)).join(name, key, Clock.monotonic())
   @guests.at_to_edit(name).room = room
   @deliver(edit tx, messages)
 }
@@ -258,7 +259,7 @@ fn Hall.deliver(edit self, edit tx: Tx, messages: [Message]) {
 fn Hall.list_rooms(self) -> Text {
   var lines = List<Text>(), unlisted = 0
   @rooms.each((_, room) => {
-    if not room.has_free_seat() { return }
+    if room.key is not none or not room.has_free_seat() { return }
     if lines.size < max_rooms_listed { lines.push(room.roster()) } else { unlisted += 1 }
   })
 

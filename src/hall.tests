@@ -1,4 +1,5 @@
 import ./referee { can_all_be_true, check_verdict, listed_under }
+import ./room_key { parse_key }
 import ./statement { Pane, Statement }
 
 const names: List<Name> = ["ann", "bob", "cat", "dan", "eve", "fay", "gus"]
@@ -8,10 +9,29 @@ test "a long list of rooms is cut short" {
   for i in 0..25 {
     name: Name = "guest{i}"
     expect hall.enter(edit tx, name)
-    hall.obey(edit tx, name, :join(name))
+    hall.obey(edit tx, name, :join(name, none))
   }
 
   expect hall.list_rooms().lines().size == 21 and hall.list_rooms().ends_with("\nAnd 5 more.")
+}
+
+test "locked rooms are neither listed nor counted" {
+  open_count = each(0, 1, 20, 21)
+  var hall = Hall.empty(3m), without_locked = Hall.empty(3m), tx = Tx.for_test()
+  for i in 0..25 {
+    name: Name = "locked{i}"
+    expect hall.enter(edit tx, name)
+    hall.obey(edit tx, name, :join(name, parse_key("plum42")))
+  }
+
+  for i in 0..open_count {
+    name: Name = "open{i}"
+    expect hall.enter(edit tx, name) and without_locked.enter(edit tx, name)
+    hall.obey(edit tx, name, :join(name, none))
+    without_locked.obey(edit tx, name, :join(name, none))
+  }
+
+  expect hall.list_rooms() == without_locked.list_rooms()
 }
 
 test "a guest who stops reading is cut off, and their outbox stops growing" {
@@ -28,7 +48,7 @@ fn hall_with_game(dealers: [Name]) -> Hall {
   var hall = Hall { turn_time: 3m }, tx = Tx.for_test()
   for name in dealers {
     expect hall.enter(edit tx, name)
-    hall.obey(edit tx, name, :join("parlor"))
+    hall.obey(edit tx, name, :join("parlor", none))
   }
 
   _ = hall.read_all(dealers)
@@ -190,7 +210,7 @@ test "guests and rooms stay in step, whatever anyone does" (steps: List<(GuestNu
 fn Hall.take_step(edit self, edit tx: Tx, name: Name, step: Step) {
   match step {
     :send(command) => @obey(edit tx, name, command) catch _ {}
-    :join_parlor => @obey(edit tx, name, :join("parlor")) catch _ {}
+    :join_parlor => @obey(edit tx, name, :join("parlor", none)) catch _ {}
     :reconnect => {
       @depart(edit tx, name)
       expect @enter(edit tx, name)
@@ -212,14 +232,14 @@ test "a join is refused as busy exactly when 20 were accepted in the last 10 sec
 ) {
   var hall = Hall.empty(3m), tx = Tx.for_test()
   for name in names + ["host"] { expect hall.enter(edit tx, name) }
-  hall.obey(edit tx, "host", :join("parlor"))
+  hall.obey(edit tx, "host", :join("parlor", none))
   var accepted: List<MonotonicTime> = [Clock.monotonic()]
   for (gap, number, size) in bursts {
     _ = tasks.sleep(250ms * gap)
     for _ in 0..size {
       now = Clock.monotonic()
       is_busy = accepted.count(at => now - at < 10s) >= 20
-      hall.obey(edit tx, names[number], :join("parlor")) catch refusal {
+      hall.obey(edit tx, names[number], :join("parlor", none)) catch refusal {
         expect is_busy and refusal.reason == "That room is too busy. Try again in a few seconds."
         continue
       }
@@ -245,14 +265,14 @@ test "nobody who reads at 1 Mbit/s is cut off, however others join, start and le
   waiting: List<Name> = List.filled_by(count, i => "guest{i}".pad_end(16, 'x'))
   strangers: List<Name> = names.map(name => name.pad_end(16, 'x'))
   for name in waiting + strangers { expect hall.enter(edit tx, name) }
-  for name in waiting { hall.obey(edit tx, name, :join(room)) }
+  for name in waiting { hall.obey(edit tx, name, :join(room, none)) }
 
   var busy_until = Clock.monotonic()
   for _ in 0..500 {
     for (number, step) in steps {
       stranger = strangers[number]
       match step {
-        :come => hall.take_step(edit tx, stranger, :send(:join(room)))
+        :come => hall.take_step(edit tx, stranger, :send(:join(room, none)))
         :start => hall.take_step(edit tx, stranger, :send(:start))
         :go => hall.take_step(edit tx, stranger, :send(:leave))
         :reconnect => hall.take_step(edit tx, stranger, :reconnect)
@@ -324,7 +344,7 @@ fn compare_two_deals(count: DealerCount, probes: [(GuestNumber, Probe)]) {
 fn transcript(count: DealerCount, probes: [(GuestNumber, Probe)]) -> List<Text> {
   var hall = Hall.empty(3m), tx = Tx.for_test()
   for name in names { expect hall.enter(edit tx, name) }
-  for name in names[..count] { hall.obey(edit tx, name, :join("parlor")) }
+  for name in names[..count] { hall.obey(edit tx, name, :join("parlor", none)) }
   hall.probe(edit tx, "ann", :send(:start))
 
   // Guests read as they go. When one who doesn't is cut off depends on their own hand's length.
@@ -352,7 +372,7 @@ fn Hall.probe(edit self, edit tx: Tx, name: Name, probe: Probe) {
     :send(command) => @obey_short_of_showdown(edit tx, name, command)
     :look => @obey_short_of_showdown(edit tx, name, :look)
     :list_rooms => @obey_short_of_showdown(edit tx, name, :rooms)
-    :join_parlor => @obey_short_of_showdown(edit tx, name, :join("parlor"))
+    :join_parlor => @obey_short_of_showdown(edit tx, name, :join("parlor", none))
     :reconnect => @take_step(edit tx, name, :reconnect)
     :dawdle => @hurry(edit tx, "parlor", Clock.monotonic() + 150s)
     :stall => @take_step(edit tx, name, :stall)

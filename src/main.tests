@@ -161,6 +161,83 @@ test "a busy room can still start, play and be left, and its count goes when it 
   })
 }
 
+const needs_key = "! That room needs its key.\n"
+
+test "a locked room lets in just those who give its key" with scenarios {
+  with_server(() => {
+    for name in ["ann", "bob", "eve"] { enter(name) }
+    expect send("ann", "help").contains("\n  join ROOM KEY ")
+    expect send("ann", "join parlor Plum42")
+      == "ann sits down. Room parlor: ann. A game needs 2 more.\n"
+        + "The room is locked. Others need its key.\n"
+
+    expect send("eve", "join parlor") == needs_key and send("eve", "join parlor plum4") == needs_key
+    expect receive("ann") == ""
+    news = "bob sits down. Room parlor: ann, bob. A game needs 1 more.\n"
+    expect send("bob", "join PARLOR plum42") == news and receive("ann") == news
+    expect send("eve", "rooms") == "No room has a free seat. Open one with join ROOM.\n"
+  })
+}
+
+test "a lock lasts through a game, even for its opener, until the room empties" with scenarios {
+  with_server(() => {
+    enter("eve")
+    gather("parlor plum42", ["ann", "bob", "cat"])
+    _ = send("ann", "start")
+    expect send("eve", "join parlor") == needs_key
+    expect send("eve", "join parlor plum42") == "! That room is in the middle of a game.\n"
+    expect send("ann", "leave") == "You leave room parlor.\n"
+    expect receive("bob").ends_with("The game is called off, since it needs 3 dealers.\n")
+    expect send("ann", "join parlor") == needs_key
+
+    for name in ["bob", "cat"] { _ = send(name, "leave") }
+    expect send("eve", "join parlor") == "eve sits down. Room parlor: eve. A game needs 2 more.\n"
+    expect send("ann", "rooms") == "Room parlor: eve.\n"
+  })
+}
+
+test "a key is refused if it's not needed or badly spelled" with scenarios {
+  with_server(() => {
+    gather("parlor", ["ann"])
+    enter("bob")
+    expect send("bob", "join parlor plum42") == "! That room has no key.\n"
+    expect send("bob", "look") == "! Join a room first.\n"
+    bad_key = "! A key is 1 to 16 letters or digits.\n"
+    expect send("bob", "join study plum-42") == bad_key
+    expect send("bob", "join study abcdefghijklmnopq") == bad_key
+    expect send("bob", "join study a b") == "! That isn't a command. Type help for the list.\n"
+    expect send("ann", "join study plum42") == "! You're in room parlor. Leave it first.\n"
+    expect send("ann", "join study plum-42") == bad_key
+  })
+}
+
+test "wrong keys don't make a room busy" with scenarios {
+  with_server(() => {
+    for name in ["bob", "eve"] { enter(name) }
+    gather("parlor plum42", ["ann"])
+    guesses = List.filled_by(100, i => "join parlor pear{i}")
+    expect send("eve", guesses.join("\n")) == needs_key.repeat(100)
+    expect send("bob", "join parlor plum42").starts_with("bob sits down.")
+  })
+}
+
+test "of guests who open one room at once, each with their own key or none, just one sits"
+    with scenarios {
+  with_server(() => {
+    joins = [("ann", "join parlor plum42"), ("bob", "join parlor pear7"), ("cat", "join parlor")]
+    for (name, _) in joins { enter(name) }
+    replies = simulate(only: [], () => tasks.map(joins, ((name, line)) => send(name, line)))
+    refusal = if replies[2].contains("sits down.") {
+      "! That room has no key.\n"
+    } else {
+      needs_key
+    }
+
+    expect replies.count(reply => reply.contains("sits down.")) == 1
+    expect replies.count(reply => reply == refusal) == 2
+  })
+}
+
 // Starts a game of three, and returns its dealers in order of play.
 fn start_game() -> (Text, Text, Text) {
   names = ["ann", "bob", "cat"]

@@ -1,6 +1,6 @@
 // The names of dealers and rooms.
 
-const max_name_size = 16
+pub const max_name_size = 16
 
 pub const name_rule = "A name is 1 to {max_name_size} letters or digits."
 

@@ -9,6 +9,7 @@ import ./game {
 }
 import ./name { Name, are_distinct }
 import ./report
+import ./room_key { RoomKey }
 import ./round { Claim }
 import ./statement { Statement }
 
@@ -32,6 +33,7 @@ pub table Exit | wording: Str {
 
 pub type Room {
   name: Name,
+  pub readonly key: RoomKey?,  // This is none if the room is open to all.
   pub readonly members: List<Name> = [],
   joins: Window = Window.new(),
   play: Play? = none,
@@ -64,7 +66,7 @@ spec fn Room.all_hear(self, messages: [Message], text: [u8]) -> Bool {
   }
 }
 
-pub fn Room.new(name: Name) -> Room { Room { name } }
+pub fn Room.new(name: Name, key: RoomKey?) -> Room { Room { name, key } }
 
 pub fn Room.has_free_seat(self) -> Bool { @play is none and @members.size < max_dealers }
 
@@ -82,11 +84,19 @@ fn Room.readiness(self) -> Text {
 
 fn Room.is_busy(self, now: MonotonicTime) -> Bool { @joins.remaining(join_limit, now) == 0 }
 
-pub fn Room.join(edit self, guest: Name, now: MonotonicTime) -> List<Message> fails Refusal {
+pub fn Room.join(edit self, guest: Name, key: RoomKey?, now: MonotonicTime) -> List<Message>
+    fails Refusal {
   require not @members.has(guest)
-  claim succeeds == (old @play is none and old @members.size < 6 and not (old self).is_busy(now))
+  claim succeeds
+    == (key == @key and old @play is none and old @members.size < 6 and not (old self).is_busy(now))
   claim if fails { identical(self, old self) }
   claim if succeeds { @members == old @members + [guest] and @play is none }
+
+  if key != @key {
+    fail Refusal {
+      reason: if @key is none { "That room has no key." } else { "That room needs its key." },
+    }
+  }
 
   if @play is not none {
     fail Refusal { reason: "That room is in the middle of a game." }
@@ -99,7 +109,10 @@ pub fn Room.join(edit self, guest: Name, now: MonotonicTime) -> List<Message> fa
 
   if @joins.try_take(join_limit, now) is :wait(_) { panic("the room had a join to spare") }
   @members.push(guest)
-  @announce("{guest} sits down. {@roster()} {@readiness()}")
+  news = @announce("{guest} sits down. {@roster()} {@readiness()}")
+  is_opener = @members.size == 1
+  if @key is none or not is_opener { return news }
+  news + @announce("The room is locked. Others need its key.")
 }
 
 pub fn Room.leave(edit self, member: Name, exit: Exit) -> List<Message> {

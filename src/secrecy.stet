@@ -10,6 +10,7 @@ part of room
 // The two rooms differ only in the records that `guest` doesn't hold.
 pub spec fn Room.looks_like(self, other: Room, guest: Name) -> Bool {
   @name == other.name
+    and @key == other.key
     and @members == other.members
     and identical(@joins, other.joins)
     and match (@play, other.play) {
@@ -68,11 +69,11 @@ pub fn Twins.warn(edit self) -> Bool fails nothing {
   @a.warn() == @b.warn()
 }
 
-pub fn Twins.join(edit self, newcomer: Name) -> Bool fails nothing {
+pub fn Twins.join(edit self, newcomer: Name, key: RoomKey?) -> Bool fails nothing {
   claim result
 
-  from_a = heard_by(@guest, @a.join(newcomer, @clock.at)) catch why { :refused(why) }
-  from_b = heard_by(@guest, @b.join(newcomer, @clock.at)) catch why { :refused(why) }
+  from_a = heard_by(@guest, @a.join(newcomer, key, @clock.at)) catch why { :refused(why) }
+  from_b = heard_by(@guest, @b.join(newcomer, key, @clock.at)) catch why { :refused(why) }
   from_a == from_b
 }
 
