@@ -1,3 +1,4 @@
+import ./command { parse_command }
 import ./referee { can_all_be_true, check_verdict, listed_under }
 import ./room_key { parse_key }
 import ./statement { Pane, Statement }
@@ -249,6 +250,143 @@ test "a join is refused as busy exactly when 20 were accepted in the last 10 sec
       hall.obey(edit tx, names[number], :leave)
     }
   }
+}
+
+// The rules for joining, from the ticket's words. It shares no code with the server.
+type PlainRoom {
+  key: Text,  // This is empty if the room is open to all.
+  members: List<Name> = [],
+  is_playing: Bool = false,
+  joins: List<MonotonicTime> = [],
+}
+
+type PlainHall { rooms: Map<Text, PlainRoom> = Map() }
+
+fn PlainHall.room_of(self, name: Name) -> Text? {
+  @rooms.keys().first_where(room => @rooms[room].members.has(name))
+}
+
+fn PlainHall.refusal(self, name: Name, room: Str, key: Str) -> Text? {
+  if @room_of(name) is some(current) { return "You're in room {current}. Leave it first." }
+  found = try @rooms.get(room)
+  if found.key == "" and key != "" { return "That room has no key." }
+  if found.key != key { return "That room needs its key." }
+  if found.is_playing { return "That room is in the middle of a game." }
+  if found.members.size == 6 { return "That room is full." }
+  if found.joins.count(at => Clock.monotonic() - at < 10s) < 20 { return none }
+  "That room is too busy. Try again in a few seconds."
+}
+
+fn PlainHall.unseat(edit self, name: Name) {
+  room = @room_of(name) else return
+  @rooms[room].members.retain(member => member != name)
+  if @rooms[room].members.size < 3 { @rooms[room].is_playing = false }
+  if @rooms[room].members.is_empty() { @rooms.swap_remove(room) }
+}
+
+type DoorRoom = parlor | study
+type DoorKey = no_key | plum42 | pear7
+
+type DoorStep =
+  | join(DoorRoom, DoorKey)
+  | everyone_joins(DoorRoom, DoorKey)
+  | come_and_go(DoorRoom, DoorKey, BurstSize)
+  | start
+  | leave
+  | reconnect
+  | pause(Gap)
+
+test "every join gets the answer that a plain model gives, and no key is ever sent" (
+  steps: List<(GuestNumber, DoorStep)>,
+) {
+  compare_doors(steps)
+}
+
+test "of the refusals that apply to a join, the first in the ticket's order is given" {
+  key = each(DoorKey.all)
+  attempt = DoorStep.everyone_joins(:parlor, each(DoorKey.all))
+
+  // The twentieth join fills the room. Then it starts a game, has a seat free, and is just busy.
+  compare_doors([
+    (0, :join(:parlor, key)),
+    (1, :come_and_go(:parlor, key, 14)),
+    (0, :everyone_joins(:parlor, key)),
+    (0, attempt),
+    (0, :start),
+    (0, attempt),
+    (0, :leave),
+    (0, attempt),
+    (1, :leave),
+    (2, :leave),
+    (3, :leave),
+    (0, attempt),
+  ])
+}
+
+fn compare_doors(steps: [(GuestNumber, DoorStep)]) {
+  var hall = Hall.empty(3m), plain = PlainHall {}, tx = Tx.for_test()
+  for name in names { expect hall.enter(edit tx, name) }
+  for (number, step) in steps {
+    name = names[number]
+    match step {
+      :join(room, key) => hall.compare_join(edit plain, name, room, key)
+      :everyone_joins(room, key) => for guest in names {
+        hall.compare_join(edit plain, guest, room, key)
+      }
+      :come_and_go(room, key, times) => for _ in 0..times {
+        hall.compare_join(edit plain, name, room, key)
+        hall.take_step(edit tx, name, :send(:leave))
+        plain.unseat(name)
+      }
+      :start => {
+        hall.take_step(edit tx, name, :send(:start))
+        if plain.room_of(name) is some(room) {
+          plain.rooms[room].is_playing = plain.rooms[room].members.size >= 3
+        }
+      }
+      :leave | :reconnect => {
+        hall.take_step(edit tx, name, if step is :leave { :send(:leave) } else { :reconnect })
+        plain.unseat(name)
+      }
+      :pause(gap) => _ = tasks.sleep(250ms * gap)
+    }
+
+    for command in [Command.look, :rooms] { hall.take_step(edit tx, name, :send(command)) }
+    _ = hall.read_without_keys()
+  }
+}
+
+fn Hall.compare_join(edit self, edit plain: PlainHall, name: Name, room: DoorRoom, given: DoorKey) {
+  _ = @read_without_keys()
+  key = if given is :no_key { "" } else { given.name }
+  expected = plain.refusal(name, room.name, key)
+  var tx = Tx.for_test()
+  @obey(edit tx, name, parse_command("join {room.name} {key}")) catch refusal {
+    expect expected == refusal.reason and @read_all(names).join("") == ""
+    return
+  }
+
+  expect expected is none
+  is_locked_now = key != "" and not plain.rooms.has(room.name)
+  edit found = plain.rooms.get_or_insert(room.name, PlainRoom { key })
+  found.members.push(name)
+  found.joins.push(Clock.monotonic())
+  for at, text in @read_without_keys() {
+    if not found.members.has(names[at]) {
+      expect text == ""
+      continue
+    }
+
+    expect text.starts_with("{name} sits down. Room {room.name}: {found.members.join(", ")}. ")
+    expect text.cut('\n').1
+      == if is_locked_now { "The room is locked. Others need its key.\n" } else { "" }
+  }
+}
+
+fn Hall.read_without_keys(edit self) -> List<Text> {
+  texts = @read_all(names)
+  expect not texts.any(text => text.contains("plum42") or text.contains("pear7"))
+  texts
 }
 
 type WaitingCount = Int where 1 <= it <= 5
