@@ -28,6 +28,22 @@ pub type Hall {
   claim every pub method {
     if (old self).is_in_step() { @is_in_step() }
   }
+  claim every pub method { @keeps_locks(old self) }
+  // Only a guest's own command gives them a seat.
+  claim every pub method except [obey] {
+    every name: Text {
+      @guests.get(name)?.room is none or @guests.get(name)?.room == (old @guests).get(name)?.room
+    }
+  }
+
+// A room that was there before still has the same key, or still has none.
+spec fn Hall.keeps_locks(self, before: Hall) -> Bool {
+  every name: Text {
+    if before.rooms.get(name) is some(earlier) and @rooms.get(name) is some(room) {
+      room.key == earlier.key
+    }
+  }
+}
 
 // A guest is a member of just the room that they're noted to be in, so they have one seat at most.
 spec fn Hall.is_in_step(self) -> Bool {
@@ -135,6 +151,20 @@ pub fn Hall.obey(edit self, edit tx: Tx, name: Name, command: Command) fails Ref
   claim if command is :leave { @guests.get(name)?.room is none }
   claim @moves_only(name, old self)
 
+  // A guest comes to be in a room only by joining it, with its key if it has one.
+  claim if @guests.get(name)?.room is some(room) and (old @guests).get(name)?.room != room {
+    @rooms.get(room) is some(joined) and command == :join(room, joined.key)
+  }
+
+  // A join either seats the guest, or changes no room and no outbox.
+  claim if succeeds and command is :join(room, _) { @guests.get(name)?.room == room }
+  claim if fails and command is :join(_, _) {
+    every key: Text {
+      identical(@rooms.get(key), (old @rooms).get(key))
+        and @guests.get(key) == (old @guests).get(key)
+    }
+  }
+
   // A refused move changes no game.
   claim if fails and command is :make_claim(_) | :challenge | :start {
     every key: Text { @rooms.get(key) == (old @rooms).get(key) }
@@ -222,6 +252,13 @@ fn Hall.play(edit self, edit tx: Tx, name: Name, move: fn(edit Room) -> List<Mes
 }
 
 fn Hall.seat(edit self, edit tx: Tx, name: Name, room: Name, key: RoomKey?) fails Refusal {
+  // A guest who is in no room is refused only by a room that's there already.
+  claim if (old @guests).get(name)?.room is none {
+    any Clock.monotonic() returned now {
+      succeeds == ((old @rooms).get(room)?.admits(key, now) else true)
+    }
+  }
+
   if @guests.at(name).room is some(current) {
     fail Refusal { reason: "You're in room {current}. Leave it first." }
   }

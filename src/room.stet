@@ -84,11 +84,14 @@ fn Room.readiness(self) -> Text {
 
 fn Room.is_busy(self, now: MonotonicTime) -> Bool { @joins.remaining(join_limit, now) == 0 }
 
+pub spec fn Room.admits(self, key: RoomKey?, now: MonotonicTime) -> Bool {
+  key == @key and @play is none and @members.size < 6 and not @is_busy(now)
+}
+
 pub fn Room.join(edit self, guest: Name, key: RoomKey?, now: MonotonicTime) -> List<Message>
     fails Refusal {
   require not @members.has(guest)
-  claim succeeds
-    == (key == @key and old @play is none and old @members.size < 6 and not (old self).is_busy(now))
+  claim succeeds == (old self).admits(key, now)
   claim if fails { identical(self, old self) }
   claim if succeeds { @members == old @members + [guest] and @play is none }
 
