@@ -1,7 +1,11 @@
 # Notes
 
 ## Open questions
-None.
+- **Should playing be limited too?** The ticket says that it isn't. But strangers who play among
+  themselves can make news without the turn ever reaching me. Five of them cut off a guest who read
+  at 1 Mbit/s in 14 seconds. Today only a key prevents that.
+- **Should one guest be able to use up a room's joins?** Here they can, since it doesn't matter who
+  makes them. So a stranger who joins twice a second can keep my friends out of an open room.
 
 ## Rules that must always hold
 1. My challenge succeeds exactly when no whole years fit all the claims and everyone's records.

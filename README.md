@@ -20,6 +20,14 @@ open that many sockets. Anyone else is told that the server is full.
 Give a name, and type `join parlor`, or any other room. Once three are there, anyone can type
 `start`. `help` lists the commands, `rules` explains the game, and `look` shows where it stands.
 
+To keep strangers out, open the room with a key, as in `join parlor x7plum42kq9wz3ab`. Everyone then
+has to give that key each time that they join, and `rooms` leaves the room out. The lock lasts until
+the room empties. A key is 1 to 16 letters or digits, in either case. Guesses aren't limited, so a
+key should be long. If a room of that name is already open to all, you're told so and not seated.
+
+A room accepts at most 20 joins in any 10 seconds, so that nobody can flood its members by coming
+and going. If it's too busy, try again in a few seconds.
+
 The panes are the attic, ballroom, chapel, dairy and entry, and a first letter will do. The deeds
 date them all after 1820 and before 1900, and each round you're dealt some private records too. On
 your turn, type one of these:
@@ -43,6 +51,13 @@ records are laid out, and everyone is shown either dates that work or a chain li
     ann loses the round.
 
 When someone has lost three rounds, those with the fewest losses win.
+
+## Limits
+- A line counts for the round in which it arrives. If the round is dealt again while you type a
+  claim, and you open the new one, the claim stands.
+- Idle guests can fill a server, since anyone who has given a name may stay for ever.
+- Only a key keeps strangers out. In a room that's open to all, they can use up its joins, or play
+  so fast that the news cuts off a member on a slow line.
 
 ## What's proved
 These proofs begin at a command that has been parsed, and end at the guests' outboxes. They say what
@@ -70,6 +85,16 @@ is handed to the code that words a message, and not that the words are right.
 - A dealer who leaves loses their seat, and no guest's command or departure unseats anyone else.
   The game goes on exactly when three or more are left. They keep their order and their losses, and
   the dealer in the next seat opens a new round.
+
+**Joining**
+- A guest comes to sit in a room only by their own `join`, with its key if it's locked and with none
+  if it isn't. A room's lock doesn't come, go or change while anyone is in it.
+- A room lets a guest in exactly when the key is right, there's no game, a seat is free and it isn't
+  busy. Working out whether it's busy is only tested.
+- A refused join changes no room and no outbox. That its sender is then told why is only tested.
+
+No message can be made from a key, which the compiler checks: outside src/room_key.stet, a key can
+only be compared with another.
 
 **Nobody can hold up a game**
 - A round has at most 365 claims, and a game at most 6,588 moves. Those limits are loose, and only
@@ -101,6 +126,11 @@ same dates, your own hand does hint at the others'.
   with different deals get the same generated commands, and all that each guest is sent is compared.
 - That a connection acts under its own guest's name, is sent that guest's outbox even partway through
   a line, and has them depart when it ends.
+- The limit of 20 joins in 10 seconds, the order of a join's refusals, and that a lock goes when its
+  room empties. A plain model answers the same generated joins.
+- That `rooms` neither lists nor counts locked rooms, and that a room's count of joins goes with it.
+- That joining, starting and leaving don't cut off a guest who reads at 1 Mbit/s, both for generated
+  patterns and over real sockets.
 - That a chain has no needless link, the size of a hand, and that anyone may open a game.
 - Names, the limits on a line, when the warning comes, slow readers, simultaneous moves and shutdown.
 - Fifty full tables playing at once, over real sockets.
@@ -108,5 +138,6 @@ same dates, your own hand does hint at the others'.
 
 ## What's checked at run time
 That a guest or a room exists when it's looked up, that someone who joins a room isn't in it yet and
-that someone who leaves it is, and that a warning is for a game in progress. Only the judge is proved
-never to panic. A panic in a command ends that guest's connection, and the command changes nothing.
+that someone who leaves it is, that a room which isn't busy can count a join, and that a warning is
+for a game in progress. Only the judge is proved never to panic. A panic in a command ends that
+guest's connection, and the command changes nothing.
