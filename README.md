@@ -22,8 +22,8 @@ Give a name, and type `join parlor`, or any other room. Once three are there, an
 
 To keep strangers out, open the room with a key, as in `join parlor x7plum42kq9wz3ab`. Everyone then
 has to give that key each time that they join, and `rooms` leaves the room out. The lock lasts until
-the room empties. A key is 1 to 16 letters or digits, in either case. Guesses aren't limited, so a
-key should be long. If a room of that name is already open to all, you're told so and not seated.
+the room empties. A key is 1 to 16 letters or digits, and case is ignored. Guesses aren't limited, so
+a key should be long. If a room of that name is already open to all, you're told so and not seated.
 
 A room accepts at most 20 joins in any 10 seconds, so that nobody can flood its members by coming
 and going. If it's too busy, try again in a few seconds.
