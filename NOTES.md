@@ -1,11 +1,9 @@
 # Notes
 
 ## Open questions
-- **Should playing be limited too?** The ticket says that it isn't. But strangers who play among
-  themselves can make news without the turn ever reaching me. Five of them cut off a guest who read
-  at 1 Mbit/s in 14 seconds. Today only a key prevents that.
-- **Should one guest be able to use up a room's joins?** Here they can, since it doesn't matter who
-  makes them. So a stranger who joins twice a second can keep my friends out of an open room.
+- **Should people be able to call off a game?** Here they can't, since the ticket ends one early only
+  when its last person goes. So a stranger who joins two of us, starts and leaves has put us in a
+  game that keeps our friends out, until we finish it or both leave.
 
 ## Rules that must always hold
 1. My challenge succeeds exactly when no whole years fit all the claims and everyone's records.
@@ -19,6 +17,10 @@
 8. Nobody can cut me off just by joining, starting and leaving, while I read at 1 Mbit/s.
 9. Nobody sits in our locked room without giving its key, and the server never sends anyone the key.
 10. A join that's refused changes nothing, and only its sender hears of it.
+11. A computer dealer never peeks. Its move depends only on chance and on what a person in its seat
+    would have been told.
+12. A computer dealer never holds up our game: it always moves in time, and its move is always accepted.
+13. Nobody's going changes the records, the pile or any seat's losses, while a person is left to play.
 
 ## Other rules
 - A guest's name, a room's name or a key is 1 to 16 ASCII letters or digits. Case is ignored everywhere.
@@ -35,14 +37,26 @@
 - Nobody can join or watch a room during a game. `rooms` lists at most 20, and counts the rest. It
   neither lists nor counts a locked room.
 - `join ROOM KEY` opens a locked room, if there's none of that name, and only its opener is told so.
-  The lock lasts, through any number of games, until the room empties.
+  The lock lasts, through any number of games, until the room goes.
 - Joining a locked room takes its key every time, even for its opener. A missing key and a wrong one
   get the same refusal. A key for a room that's open to all is refused too.
 - A room accepts at most 20 joins in any 10 seconds, whoever makes them. The join that opens it
-  counts, and a refused one doesn't. The count goes when the room empties.
+  counts, and so does an invitation. A refused one doesn't, and nor does a takeover. Playing isn't
+  limited.
 - Where several refusals apply to a join, the first of these is given: a bad room name, a bad key,
   being in a room already, a key that's missing, wrong or not needed, a game in progress, a full
   room, a busy room.
+- `bot1` to `bot5` are the computer dealers' names in every room, and a guest is refused them as
+  taken. A new computer dealer gets the first that isn't in its room.
+- Any member may `invite` a computer dealer, with no key. It's refused for a game in progress, a full
+  room or a busy room, in that order.
+- Between games, any member may `dismiss` the computer dealer that's listed last, whatever its number
+  and however it came, even in a busy room.
+- Computer dealers count as dealers, and stay between games. When a room's last person goes, so does
+  the room, with its game, computer dealers, lock and count of joins.
+- A computer dealer moves 1 to 3 seconds after its turn begins. It always challenges when the deeds,
+  the pile and its own records conflict. Otherwise it varies its claims, and sometimes bluffs or
+  challenges on suspicion. It remembers nothing from earlier rounds.
 - The deeds date every pane after 1820 and before 1900. They are records that everyone holds, so
   they count in a verdict and can be part of its chain.
 - Each dealer gets three records at a table of three or four, and two at a larger one.
@@ -51,9 +65,10 @@
 - Once the deeds and the pile conflict by themselves, the only move is to challenge.
 - A random dealer opens the first round, and each round's loser opens the next.
 - A game ends at a dealer's third loss, so nobody sits out.
-- A walkout voids the round, and its pile isn't judged. If three or more remain, it's dealt again and
-  the dealer in the next seat opens it. Otherwise the game is called off, with no winner.
+- When a person goes during a game and another remains, a computer dealer takes over their seat,
+  records, losses and claims, under its own name. If it was their turn, the computer dealer's turn
+  begins then. Otherwise the turn and its clock run on.
 - A line counts for the round in which it arrives, even a claim that was typed before a new deal.
-- A dealer whose time runs out loses their seat, just as if they had left.
-- A dealer is warned when a quarter of their time is left. A refused move doesn't restart the clock.
+- A person whose time runs out loses their seat, just as if they had left.
+- A person is warned when a quarter of their time is left. A refused move doesn't restart the clock.
 - Clocks are checked each second, so a move that's less than a second late may still count.
