@@ -2,49 +2,20 @@
 // but it mustn't drop anyone that it has let in for want of memory.
 import exec
 import net
+import settings
+import shared_state
 import tasks
+import server/listener
+import /src/hall { Shared, max_outbox_size }
+import /src/talk
 import ./harness { Guest, with_server }
 
 const min_guests = 24      // The server has to have room for four full tables.
 const max_guests = 500     // Far more than should be let in.
-const guests_per_room = 3  // That leaves seats for three visitors.
-const news_size = 56_000   // One more game's news still fits in an outbox.
+const guests_per_room = 5  // That leaves a seat for a visitor.
 
-// Sends commands that mustn't be refused, and returns all that has arrived once they're done.
-fn act(guest: Guest, lines: Str) -> Text {
-  // The refusal of one more line marks the end.
-  guest.send("{lines}\nover\n")
-  var heard = ""
-  while not heard.ends_with("Type help for the list.\n") {
-    bytes = (guest.socket.next() catch _ { none }) else panic("{guest.name} was cut off")
-    heard.add(bytes.utf8_lossy())
-  }
-
-  if heard.lines().count(line => line.starts_with("!")) > 1 { panic("{guest.name} got: {heard}") }
-  heard
-}
-
-// Three visitors play games in a room until their news has nearly filled its members' outboxes.
-fn fill_outboxes(visitors: [Guest], room: Str) {
-  for visitor in visitors { _ = act(visitor, "join {room}") }
-  var size = 0, games = 0
-  while size < news_size {
-    // The next seat opens after a walkout, so the turn never reaches a guest who isn't reading.
-    leaver = visitors[games % 3]
-    bluffer = visitors[(games + 1) % 3]
-    challenger = visitors[(games + 2) % 3]
-    _ = act(leaver, "start\nleave")
-    for _ in 0..3 {
-      _ = act(bluffer, "claim attic before 1820")
-      size += act(challenger, "challenge").size
-    }
-
-    _ = act(leaver, "join {room}")
-    games += 1
-  }
-
-  for visitor in visitors { _ = act(visitor, "leave") }
-}
+// A reply and the news of the visit still fit in the outbox.
+const news_size = max_outbox_size - 3000
 
 fn fill_server(port: net.Port) -> List<Guest> {
   var guests = List<Guest>()
@@ -58,30 +29,63 @@ fn fill_server(port: net.Port) -> List<Guest> {
   panic("the server never filled")
 }
 
-// Each guest ties up memory in every way: unread commands, unsent replies and an outbox of news.
-fn crowd(port: net.Port) {
+// Each guest ties up memory in every way: unread commands, unsent replies and any news that comes.
+fn crowd(port: net.Port, send_news: fn(Str)) {
   var guests = fill_server(port)
   if guests.size < min_guests { panic("only {guests.size} guests were let in") }
-  visitors = guests.split_off(guests.size - 3)
+  visitor = guests.remove(0)
+  for at, guest in guests { guest.ask("join room{at / guests_per_room}\n", ".\n") }
 
-  // The replies are more than a socket holds, so they back up in the server.
-  for at, guest in guests {
-    guest.socket.add("join room{at / guests_per_room}\n{"help\n".repeat(8000)}".bytes)
+  // The replies are more than a socket holds, so they back up in the server. The blank lines let
+  // any news back up first, since it's larger than a reply.
+  for guest in guests { guest.send("\n".repeat(20_000) + "help\n".repeat(8000)) }
+  end = Clock.monotonic() + 2s
+  while Clock.monotonic() < end {
+    for guest in guests { send_news(guest.name) }
+    _ = tasks.yield_now()
   }
 
-  _ = tasks.sleep(2s)
+  // Each visit is a change that copies five outboxes, while memory is at its shortest.
+  for room in 0..guests.size.ceil_div(guests_per_room) {
+    visitor.ask("join room{room}\nleave\n", "You leave room room{room}.\n")
+  }
 
-  for room in 0..guests.size.ceil_div(guests_per_room) { fill_outboxes(visitors, "room{room}") }
-
-  // Then the visitors stop reading too.
-  for visitor in visitors { visitor.send("help\n".repeat(8000)) }
-  _ = tasks.sleep(1s)
-
-  guests.append(take visitors)
   for guest in guests { guest.ask("quit\n", "Goodbye.\n") }
 }
 
+// Each outbox that's taken is replaced, so a stuck guest ends up holding two.
+fn refill_outbox(name: Str) {
+  shared_state.change(Shared, (state, tx) => {
+    if not state.has_output(name) { state.tell(edit tx, name, "x".repeat(news_size)) }
+  })
+}
+
+// A game soon waits for a guest who isn't reading, so no client can be sure of filling their
+// outbox. This serves connections as main does, but in this process, where news can be put straight
+// in.
+fn crowd_with_full_outboxes() {
+  port = settings.port("PORT") else panic("PORT isn't set")
+  with Shared = hall.new(3m) {
+    _ = listener.serve(
+      "127.0.0.1",
+      port,
+      talk.options,
+      _ => {},
+      connection => talk.handle_connection(edit connection),
+      talk.send_goodbye,
+      background: () => {
+        crowd(port, name => refill_outbox(name)) catch why { panic("{why}") }
+        tasks.quit(0)
+      },
+    )
+  }
+
+  panic("the server stopped too soon")
+}
+
 fn main() {
+  tasks.set_process_memory_limit(16 << 20)
   memory = exec.EnvVar { name: "STET_MEMORY", value: "16M" }
-  with_server(crowd, environment: [memory])
+  with_server(port => crowd(port, _ => {}), environment: [memory])
+  crowd_with_full_outboxes()
 }
