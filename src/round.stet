@@ -125,7 +125,7 @@ pub fn Round.add_claim(edit self, maker: Name, statement: Statement) fails BadMo
 }
 
 // What the whole table has been told.
-fn known(pile: [Claim]) -> List<Statement> {
+pub fn known(pile: [Claim]) -> List<Statement> {
   claim every dates: Dates {
     all_hold(result, dates)
       == (all_hold(deeds, dates) and (every made in pile { holds(made.statement, dates) }))
