@@ -3,7 +3,7 @@ import shared_state { SharedState, Table, Tx, Visitor }
 import tasks
 import ./command { Command, Refusal, help_text, rules_text }
 import ./game { Game, adds_one_loss }
-import ./name { Name }
+import ./name { Name, is_bot }
 import ./room { Exit, Message, Room }
 import ./room_key { RoomKey }
 import ./round { Claim }
@@ -19,7 +19,7 @@ pub data Outbox { text: Text = "", is_last: Bool = false }
 
 type Guest { outbox: Outbox = Outbox {}, room: Name? = none }
 
-// A room exists for as long as it has a member.
+// A room exists for as long as it has a person in it.
 pub type Hall {
   turn_time: Duration,
   guests: Table<Text, Guest> = Table(),
@@ -108,7 +108,7 @@ pub fn Hall.tell(edit self, edit tx: Tx, name: Str, text: Str) {
 
 // Returns false if the name is taken.
 pub fn Hall.enter(edit self, edit tx: Tx, name: Name) -> Bool {
-  if @guests.has(name) { return false }
+  if is_bot(name) or @guests.has(name) { return false }
   @guests.put(name, Guest {})
   @tell(edit tx, name, "Welcome, {name}.\n{help_text}")
   true
@@ -187,6 +187,7 @@ pub fn Hall.obey(edit self, edit tx: Tx, name: Name, command: Command) fails Ref
     :rules => @tell(edit tx, name, rules_text(@turn_time))
     :rooms => @tell(edit tx, name, @list_rooms())
     :join(room, key) => @seat(edit tx, name, room, key)
+    :invite => @play(edit tx, name, room => room.invite(Clock.monotonic()))
     :start => @play(edit tx, name, room => room.start())
     :make_claim(statement) => @play(edit tx, name, room => room.add_claim(name, statement))
     :challenge => @play(edit tx, name, room => room.challenge(name))
@@ -207,7 +208,8 @@ pub fn Hall.delayed_rooms(self, now: MonotonicTime) -> List<Text> {
   @rooms.keys_where((_, room) => room.delay(now, @turn_time) is not none)
 }
 
-// Warns or unseats the dealer on turn, if the room is still there and still waiting for them.
+// Moves for the computer dealer on turn, or warns or unseats the person, if the room is still there
+// and still waiting for them.
 pub fn Hall.hurry(edit self, edit tx: Tx, room: Str, now: MonotonicTime) {
   claim if (old @rooms).has(room) { Room.delay(now: now, turn_time: @turn_time) called }
   claim before Room.leave(_, member, _) { Room.delay returned some(:out_of_time(member)) }
@@ -224,10 +226,14 @@ pub fn Hall.hurry(edit self, edit tx: Tx, room: Str, now: MonotonicTime) {
     }
   }
 
-  claim Room.challenge never called
+  claim before Room.challenge(_, challenger) { is_bot(challenger) }
 
   delay = @rooms.get(room)?.delay(now, @turn_time) else return
   match delay {
+    :bot_is_ready => {
+      news = @rooms.at_to_edit(room).move_bot() catch _ { panic("a bot's move was refused") }
+      @deliver(edit tx, news)
+    }
     :needs_warning => {
       warning = @rooms.at_to_edit(room).warn()
       @deliver(edit tx, [warning])

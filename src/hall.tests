@@ -4,6 +4,7 @@ import ./room_key { parse_key }
 import ./statement { Pane, Statement }
 
 const names: List<Name> = ["ann", "bob", "cat", "dan", "eve", "fay", "gus"]
+const bots: List<Name> = ["bot1", "bot2", "bot3", "bot4", "bot5"]
 
 test "a long list of rooms is cut short" {
   var hall = Hall { turn_time: 3m }, tx = Tx.for_test()
@@ -203,7 +204,7 @@ test "guests and rooms stay in step, whatever anyone does" (steps: List<(GuestNu
       expect rooms.size <= 1 and rooms.join("") == (hall.guests.at(name).room else "")
     }
 
-    expect not hall.rooms.any((_, room) => room.members.is_empty())
+    expect not hall.rooms.any((_, room) => room.members.all(member => bots.has(member)))
   }
 }
 
@@ -512,12 +513,29 @@ fn Hall.probe(edit self, edit tx: Tx, name: Name, probe: Probe) {
     :list_rooms => @obey_short_of_showdown(edit tx, name, :rooms)
     :join_parlor => @obey_short_of_showdown(edit tx, name, :join("parlor", none))
     :reconnect => @take_step(edit tx, name, :reconnect)
-    :dawdle => @hurry(edit tx, "parlor", Clock.monotonic() + 150s)
-    :stall => @take_step(edit tx, name, :stall)
-    :everyone_claims(statement) => for maker in names {
-      @obey_short_of_showdown(edit tx, maker, :make_claim(statement))
+    :dawdle => @hurry_people(edit tx, Clock.monotonic() + 150s)
+    :stall => @hurry_people(edit tx, Clock.monotonic() + 3m)
+    :everyone_claims(statement) => {
+      for maker in names {
+        @obey_short_of_showdown(edit tx, maker, :make_claim(statement))
+      }
+
+      for maker in bots { @claim_for_bot(edit tx, maker, statement) }
     }
   }
+}
+
+// A computer dealer's choice depends on its own hand, as a person's would. So it doesn't choose
+// here, and both halls make the same claims for it.
+fn Hall.hurry_people(edit self, edit tx: Tx, now: MonotonicTime) {
+  if @rooms.get("parlor")?.delay(now, @turn_time) == :bot_is_ready { return }
+  @hurry(edit tx, "parlor", now)
+}
+
+fn Hall.claim_for_bot(edit self, edit tx: Tx, maker: Name, statement: Statement) {
+  edit room = @rooms.get_to_edit("parlor") else return
+  news = room.add_claim(maker, statement) catch _ { return }
+  @deliver(edit tx, news)
 }
 
 // A refusal is sent as talk.stet sends it. An accepted challenge is undone.

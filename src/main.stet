@@ -24,13 +24,14 @@ claim never uses Round.view except [
   Room.add_claim,
   Room.challenge,
   Room.leave,
+  Room.move_bot,
 ]
 
 claim never uses Round.challenge except [Room.challenge]
 
-// Only a guest's own command shows their hand, or lays out everyone's.
+// Only a guest's own command shows their hand, and only that or a bot's move lays out everyone's.
 claim never uses Room.look except [Hall.obey]
-claim never uses Room.challenge except [Hall.obey]
+claim never uses Room.challenge except [Hall.obey, Room.move_bot]
 
 // The exit code is 2 for a bad option, and 1 for any other failure.
 fn main() {

@@ -1,6 +1,7 @@
 // These tests run the real main on a simulated network and clock.
 import tasks
 import server/scenarios { checkpoint, close, send_sigterm, wait, write_bytes }
+import ./referee { listed_under }
 
 fn with_server(scenario: fn()) {
   scenarios.run(main, settings: ["--listen", "127.0.0.1:8090"], scenario)
@@ -488,5 +489,70 @@ test "dealers who stall in many rooms at once are all warned and unseated on tim
       wait(9s)
       expect tasks.map(names, name => receive(name)).all(text => text.contains(" out of time"))
     })
+  })
+}
+
+const mid_game = "! That room is in the middle of a game.\n"
+
+test "a room goes with its last person, along with its game, computer dealers and lock"
+    with scenarios {
+  with_server(() => {
+    enter("eve")
+    gather("parlor plum42", ["ann"])
+    expect send("ann", "invite\n".repeat(5)).count(" sits down.") == 5
+    expect send("ann", "invite") == "! That room is full.\n"
+    expect listed_under(send("ann", "start"), "Your records:").size == 2
+    expect send("ann", "invite") == mid_game
+    expect send("ann", "leave") == "You leave room parlor.\n"
+    expect send("eve", "join parlor") == "eve sits down. Room parlor: eve. A game needs 2 more.\n"
+    wait(5s)
+    expect receive("ann") == "" and receive("eve") == ""
+  })
+}
+
+// Has ann start a game that the dealer in the first seat opens.
+fn start_from_first_seat() -> Text {
+  Random.below.answer_next(0)
+  send("ann", "start")
+}
+
+// Returns what arrives 1 to 3 seconds after the reply that has just been read, 100 ms ago.
+fn bot_move(connection: Str) -> Text {
+  expect write_bytes(connection, "", 900ms).bytes() == ""
+  write_bytes(connection, "", 2s).bytes().utf8_lossy()
+}
+
+test "one person plays a game with two computer dealers, who stay for the next" with scenarios {
+  // A turn may begin at any point between the timekeeper's ticks.
+  lag = 250ms * each(0..4)
+  with_server(() => {
+    gather("parlor", ["ann"])
+    _ = send("ann", "invite\ninvite")
+    var heard = start_from_first_seat()
+    for _ in 0..3 {
+      wait(lag)
+      expect send("ann", "claim attic before 1820").ends_with("\nIt's bot1's turn.\n")
+      heard = bot_move("ann")
+      expect heard.starts_with("bot1 challenges! The records are laid out:\n")
+      expect heard.contains("\nann loses the round.\n")
+    }
+
+    expect heard.ends_with(
+      "Losses (out of 3): ann 3, bot1 0, bot2 0.\n"
+        + "The game is over: bot1 and bot2 share the win. Type start to play again.\n"
+    )
+    expect send("ann", "start").contains("ann 0, bot1 0, bot2 0.")
+  })
+}
+
+test "of invitations and joins that ask for the sixth seat at once, just one gets it"
+    with scenarios {
+  with_server(() => {
+    enter("fay")
+    gather("parlor", ["ann", "bob", "cat", "dan", "eve"])
+    asks = [("ann", "invite"), ("bob", "invite"), ("fay", "join parlor")]
+    replies = simulate(only: [], () => tasks.map(asks, ((name, line)) => send(name, line)))
+    expect replies.count(reply => reply.ends_with("! That room is full.\n")) == 2
+    expect receive("cat").count("sits down.") == 1
   })
 }

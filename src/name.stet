@@ -14,8 +14,21 @@ fn is_name(text: Str) -> Bool {
 
 pub spec fn are_distinct(names: [Name]) -> Bool { names.all_distinct(name => name) }
 
+// These belong to the computer dealers of every room, so no guest may have one.
+const bot_names: List<Name> = ["bot1", "bot2", "bot3", "bot4", "bot5"]
+
+pub fn is_bot(name: Name) -> Bool { bot_names.has(name) }
+
+// A room has six seats and a person in one of them, so the names can't run out.
+pub fn free_bot_name(members: [Name]) -> Name {
+  claim is_bot(result) and not members.has(result)
+
+  bot_names.first_where(name => not members.has(name)) else panic("the room has five bots")
+}
+
 pub fn parse_name(text: Str) -> Name? { Name.of(text.trim().lower_ascii()) }
 
 expect parse_name(" Ann2 ") == "ann2"
 expect parse_name("a".repeat(16)) is not none
 expect parse_name(each("", "ann lee", "ann:", "zoë", "abcdefghijklmnopq")) is none
+expect free_bot_name(["bot3", "ann", "bot1"]) == "bot2"

@@ -2,12 +2,13 @@
 part secrecy
 
 import rate_limit { Window, WindowLimit }
+import ./bot
 import ./command { Refusal }
 import ./deal { max_dealers, min_dealers }
 import ./game {
   Game, Seat, adds_one_loss, dealers_in, have_fewest_losses, is_seating, max_losses, sits_after,
 }
-import ./name { Name, are_distinct }
+import ./name { Name, are_distinct, free_bot_name, is_bot }
 import ./report
 import ./room_key { RoomKey }
 import ./round { Claim }
@@ -16,6 +17,9 @@ import ./statement { Statement }
 // A guest who doesn't play can only cause news by joining first, so this limits all of that news.
 const join_limit = WindowLimit { n: 20, per: 10s }
 
+// Clocks are checked each second, so a computer dealer moves 1.5 to 2.5 seconds into its turn.
+const bot_pause = 1.5s
+
 // `text` is one or more lines, without the last line's end.
 pub data Message { to: Name, text: Text }
 
@@ -23,8 +27,8 @@ pub data Message { to: Name, text: Text }
 type Play { game: Game, turn_began: MonotonicTime, is_warned: Bool = false }
   claim not @game.is_over()
 
-// What's due to a dealer who is slow to move.
-pub type Delay = needs_warning | out_of_time(Name)
+// What's due when the dealer on turn hasn't moved yet.
+pub type Delay = bot_is_ready | needs_warning | out_of_time(Name)
 
 pub table Exit | wording: Str {
   left         | "leaves"
@@ -33,8 +37,8 @@ pub table Exit | wording: Str {
 
 pub type Room {
   name: Name,
-  pub readonly key: RoomKey?,  // This is none if the room is open to all.
-  pub readonly members: List<Name> = [],
+  pub readonly key: RoomKey?,             // This is none if the room is open to all.
+  pub readonly members: List<Name> = [],  // Both people and computer dealers.
   joins: Window = Window.new(),
   play: Play? = none,
 }
@@ -53,6 +57,10 @@ pub type Room {
 // The game in progress, if there is one.
 pub spec fn Room.playing(self) -> Game? { @play?.game }
 
+pub spec fn Room.awaits_bot(self) -> Bool {
+  @playing() is some(game) and is_bot(game.round.on_turn())
+}
+
 // The clock was started during this call, so the dealer on turn has all of their time.
 spec fn Room.has_new_turn(self) -> Bool {
   @play is some(play)
@@ -62,7 +70,8 @@ spec fn Room.has_new_turn(self) -> Bool {
 
 spec fn Room.all_hear(self, messages: [Message], text: [u8]) -> Bool {
   every member in @members {
-    any message in messages { message.to == member and text.is_prefix_of(message.text) }
+    is_bot(member)
+      or any message in messages { message.to == member and text.is_prefix_of(message.text) }
   }
 }
 
@@ -101,6 +110,20 @@ pub fn Room.join(edit self, guest: Name, key: RoomKey?, now: MonotonicTime) -> L
     }
   }
 
+  @count_join(now)
+  news = @seat(guest)
+  is_opener = @members.size == 1
+  if @key is none or not is_opener { return news }
+  news + @announce("The room is locked. Others need its key.")
+}
+
+pub fn Room.invite(edit self, now: MonotonicTime) -> List<Message> fails Refusal {
+  @count_join(now)
+  @seat(free_bot_name(@members))
+}
+
+// Uses up one of the room's joins, unless it can't seat anyone now.
+fn Room.count_join(edit self, now: MonotonicTime) fails Refusal {
   if @play is not none {
     fail Refusal { reason: "That room is in the middle of a game." }
   }
@@ -111,11 +134,13 @@ pub fn Room.join(edit self, guest: Name, key: RoomKey?, now: MonotonicTime) -> L
   }
 
   if @joins.try_take(join_limit, now) is :wait(_) { panic("the room had a join to spare") }
-  @members.push(guest)
-  news = @announce("{guest} sits down. {@roster()} {@readiness()}")
-  is_opener = @members.size == 1
-  if @key is none or not is_opener { return news }
-  news + @announce("The room is locked. Others need its key.")
+}
+
+fn Room.seat(edit self, newcomer: Name) -> List<Message> {
+  proved require @has_free_seat(), not @members.has(newcomer)
+
+  @members.push(newcomer)
+  @announce("{newcomer} sits down. {@roster()} {@readiness()}")
 }
 
 pub fn Room.leave(edit self, member: Name, exit: Exit) -> List<Message> {
@@ -154,6 +179,11 @@ fn Room.carry_on_without(
   }
 
   @members.retain(other => other != member)
+  if @members.all(other => is_bot(other)) {
+    @members.clear()
+    return []
+  }
+
   news = @announce(departure(member, exit))
   seats = scores else return news
   rest = Game.without(seats, member)
@@ -195,7 +225,7 @@ pub fn Room.add_claim(edit self, maker: Name, statement: Statement) -> List<Mess
   }
 
   claim if succeeds and @playing() is some(after) {
-    result == @members.map(member => Message {
+    result == @members.filter(member => not is_bot(member)).map(member => Message {
       to: member,
       text: report.new_claim(member, Claim { maker, statement }, after.round.view(member)),
     })
@@ -261,10 +291,20 @@ pub fn Room.challenge(edit self, challenger: Name) -> List<Message> fails Refusa
   news + @announce("{report.ending(game.seats, game.winners())} Type start to play again.")
 }
 
-// A dealer is warned once, when a quarter of their time is left.
+// Makes the move of the computer dealer on turn.
+pub fn Room.move_bot(edit self) -> List<Message> fails Refusal {
+  round = @game().round
+  dealer = round.on_turn()
+  match bot.choose(round.view(dealer), round.dealers) {
+    :make_claim(statement) => @add_claim(dealer, statement)
+    :challenge => @challenge(dealer)
+  }
+}
+
+// A person is warned once, when a quarter of their time is left.
 pub fn Room.delay(self, now: MonotonicTime, turn_time: Duration) -> Delay? {
   claim (result is some(:out_of_time(_)))
-    == (@play is some(play) and now - play.turn_began >= turn_time)
+    == (@play is some(play) and not @awaits_bot() and now - play.turn_began >= turn_time)
   claim if result is some(:out_of_time(dealer)) {
     @playing() is some(game) and dealer == game.round.on_turn() and @members.has(dealer)
   }
@@ -272,7 +312,12 @@ pub fn Room.delay(self, now: MonotonicTime, turn_time: Duration) -> Delay? {
   claim if result is some(:needs_warning) { @play is some(play) and not play.is_warned }
 
   play = try @play
-  time_left = turn_time - (now - play.turn_began)
+  time_taken = now - play.turn_began
+  if is_bot(play.game.round.on_turn()) {
+    return if time_taken >= bot_pause { :bot_is_ready } else { none }
+  }
+
+  time_left = turn_time - time_taken
   if time_left <= 0s { return :out_of_time(play.game.round.on_turn()) }
   if time_left <= turn_time / 4 and not play.is_warned { :needs_warning } else { none }
 }
@@ -320,6 +365,9 @@ fn Room.announce(self, text: Str) -> List<Message> {
   to_each(@members, _ => text)
 }
 
+// Computer dealers aren't sent anything.
 fn to_each(members: [Name], text_for: fn(Name) -> Text) -> List<Message> {
-  members.map(member => Message { to: member, text: text_for(member) })
+  members
+    .filter(member => not is_bot(member))
+    .map(member => Message { to: member, text: text_for(member) })
 }

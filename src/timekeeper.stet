@@ -1,5 +1,5 @@
-// Watches the clock in every room. It doesn't depend on a dealer's own connection, which may be
-// stuck.
+// Watches the clock in every room, and has the computer dealers move. It doesn't depend on a
+// dealer's own connection, which may be stuck.
 import shared_state
 import tasks
 import ./hall { Shared }
