@@ -14,6 +14,7 @@ pub type Command =
   | rooms
   | join(Name, RoomKey?)
   | invite
+  | dismiss
   | start
   | make_claim(Statement)
   | challenge
@@ -33,6 +34,7 @@ pub const help_text = """
     join ROOM                      sit down in a room, or open a new one
     join ROOM KEY                  sit down in a locked room, or open a new one
     invite                         seat a computer dealer in your room
+    dismiss                        remove the computer dealer that's listed last
     start                          begin a game in your room
     claim attic older chapel 20    it's at least 20 years older (or say younger)
     claim attic within chapel 10   they're at most 10 years apart
@@ -69,6 +71,7 @@ pub fn parse_command(line: Str) -> Command fails Refusal {
     ["join", room, key] =>
       :join(room_name(room), parse_key(key) else fail Refusal { reason: key_rule })
     ["invite"] => :invite
+    ["dismiss"] => :dismiss
     ["start"] => :start
     ["claim", ..] =>
       :make_claim(parse_statement(words[1..]) catch why { fail Refusal { reason: advice(why) } })

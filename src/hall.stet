@@ -188,6 +188,7 @@ pub fn Hall.obey(edit self, edit tx: Tx, name: Name, command: Command) fails Ref
     :rooms => @tell(edit tx, name, @list_rooms())
     :join(room, key) => @seat(edit tx, name, room, key)
     :invite => @play(edit tx, name, room => room.invite(Clock.monotonic()))
+    :dismiss => @play(edit tx, name, room => room.dismiss())
     :start => @play(edit tx, name, room => room.start())
     :make_claim(statement) => @play(edit tx, name, room => room.add_claim(name, statement))
     :challenge => @play(edit tx, name, room => room.challenge(name))

@@ -272,9 +272,13 @@ fn PlainHall.refusal(self, name: Name, room: Str, key: Str) -> Text? {
   found = try @rooms.get(room)
   if found.key == "" and key != "" { return "That room has no key." }
   if found.key != key { return "That room needs its key." }
-  if found.is_playing { return "That room is in the middle of a game." }
-  if found.members.size == 6 { return "That room is full." }
-  if found.joins.count(at => Clock.monotonic() - at < 10s) < 20 { return none }
+  found.seat_refusal()
+}
+
+fn PlainRoom.seat_refusal(self) -> Text? {
+  if @is_playing { return "That room is in the middle of a game." }
+  if @members.size == 6 { return "That room is full." }
+  if @joins.count(at => Clock.monotonic() - at < 10s) < 20 { return none }
   "That room is too busy. Try again in a few seconds."
 }
 
@@ -282,7 +286,31 @@ fn PlainHall.unseat(edit self, name: Name) {
   room = @room_of(name) else return
   @rooms[room].members.retain(member => member != name)
   if @rooms[room].members.size < 3 { @rooms[room].is_playing = false }
-  if @rooms[room].members.is_empty() { @rooms.swap_remove(room) }
+  if @rooms[room].members.all(member => bots.has(member)) { @rooms.swap_remove(room) }
+}
+
+fn PlainRoom.next_bot(self) -> Name { bots.filter(bot => not @members.has(bot))[0] }
+
+// This and `dismiss` return the line that the sender gets.
+fn PlainHall.invite(edit self, name: Name) -> Text {
+  room = @room_of(name) else return "! Join a room first."
+  edit found = @rooms[room]
+  if found.seat_refusal() is some(reason) { return "! {reason}" }
+  bot = found.next_bot()
+  found.members.push(bot)
+  found.joins.push(Clock.monotonic())
+  hint = if found.members.size == 2 { "A game needs 1 more." } else { "Type start to play." }
+  "{bot} sits down. Room {room}: {found.members.join(", ")}. {hint}"
+}
+
+fn PlainHall.dismiss(edit self, name: Name) -> Text {
+  room = @room_of(name) else return "! Join a room first."
+  edit found = @rooms[room]
+  if found.is_playing { return "! That room is in the middle of a game." }
+  seated = found.members.filter(member => bots.has(member))
+  bot = seated.last() else return "! There's no computer dealer here."
+  found.members.retain(member => member != bot)
+  "{bot} leaves."
 }
 
 type DoorRoom = parlor | study
@@ -292,12 +320,15 @@ type DoorStep =
   | join(DoorRoom, DoorKey)
   | everyone_joins(DoorRoom, DoorKey)
   | come_and_go(DoorRoom, DoorKey, BurstSize)
+  | invite
+  | dismiss
+  | invite_and_dismiss(BurstSize)
   | start
   | leave
   | reconnect
   | pause(Gap)
 
-test "every join gets the answer that a plain model gives, and no key is ever sent" (
+test "every join, invitation and dismissal gets a plain model's answer, and no key is sent" (
   steps: List<(GuestNumber, DoorStep)>,
 ) {
   compare_doors(steps)
@@ -324,6 +355,13 @@ test "of the refusals that apply to a join, the first in the ticket's order is g
   ])
 }
 
+test "an invitation is refused for a game, a full room and a busy room, in that order" {
+  // The twentieth join fills the room.
+  steps: List<DoorStep> = [:join(:parlor, each(DoorKey.all)), :invite_and_dismiss(14)]
+  refused: List<DoorStep> = [:invite, each(DoorStep.start, DoorStep.dismiss), :invite, :dismiss]
+  compare_doors((steps + List.filled(5, DoorStep.invite) + refused).map(step => (0, step)))
+}
+
 fn compare_doors(steps: [(GuestNumber, DoorStep)]) {
   var hall = Hall.empty(3m), plain = PlainHall {}, tx = Tx.for_test()
   for name in names { expect hall.enter(edit tx, name) }
@@ -338,6 +376,12 @@ fn compare_doors(steps: [(GuestNumber, DoorStep)]) {
         hall.compare_join(edit plain, name, room, key)
         hall.take_step(edit tx, name, :send(:leave))
         plain.unseat(name)
+      }
+      :invite => hall.compare_reply(name, :invite, plain.invite(name))
+      :dismiss => hall.compare_reply(name, :dismiss, plain.dismiss(name))
+      :invite_and_dismiss(times) => for _ in 0..times {
+        hall.compare_reply(name, :invite, plain.invite(name))
+        hall.compare_reply(name, :dismiss, plain.dismiss(name))
       }
       :start => {
         hall.take_step(edit tx, name, :send(:start))
@@ -384,6 +428,21 @@ fn Hall.compare_join(edit self, edit plain: PlainHall, name: Name, room: DoorRoo
   }
 }
 
+// The whole room hears the expected line, unless it's a refusal.
+fn Hall.compare_reply(edit self, name: Name, command: Command, expected: Str) {
+  _ = @read_without_keys()
+  var tx = Tx.for_test()
+  @obey(edit tx, name, command) catch refusal {
+    expect expected == "! {refusal.reason}" and @read_all(names).join("") == ""
+    return
+  }
+
+  for at, text in @read_without_keys() {
+    is_member = @guests.at(names[at]).room == @guests.at(name).room
+    expect text == if is_member { "{expected}\n" } else { "" }
+  }
+}
+
 fn Hall.read_without_keys(edit self) -> List<Text> {
   texts = @read_all(names)
   expect not texts.any(text => text.contains("plum42") or text.contains("pear7"))
@@ -392,7 +451,7 @@ fn Hall.read_without_keys(edit self) -> List<Text> {
 
 type WaitingCount = Int where 1 <= it <= 5
 type Pause = Int where 0 <= it <= 12_000  // In milliseconds.
-type Coming = come | start | go | reconnect | pause(Pause)
+type Coming = come | invite | dismiss | start | go | reconnect | pause(Pause)
 
 // No socket takes up any slack here, and the names are as long as they can be.
 test "nobody who reads at 1 Mbit/s is cut off, however others join, start and leave" (
@@ -412,6 +471,8 @@ test "nobody who reads at 1 Mbit/s is cut off, however others join, start and le
       stranger = strangers[number]
       match step {
         :come => hall.take_step(edit tx, stranger, :send(:join(room, none)))
+        :invite => hall.take_step(edit tx, stranger, :send(:invite))
+        :dismiss => hall.take_step(edit tx, stranger, :send(:dismiss))
         :start => hall.take_step(edit tx, stranger, :send(:start))
         :go => hall.take_step(edit tx, stranger, :send(:leave))
         :reconnect => hall.take_step(edit tx, stranger, :reconnect)

@@ -251,7 +251,7 @@ fn start_game() -> (Text, Text, Text) {
 test "a game needs three dealers" with scenarios {
   with_server(() => {
     gather("parlor", ["ann", "bob"])
-    expect send("ann", "start") == "! A game needs 1 more.\n"
+    expect send("ann", "start") == "! A game needs 1 more. Type invite for a computer dealer.\n"
     expect send("ann", "claim a after 1850") == "! No game has begun.\n"
     expect send("ann", "challenge") == "! No game has begun.\n"
   })
@@ -492,6 +492,34 @@ test "dealers who stall in many rooms at once are all warned and unseated on tim
   })
 }
 
+test "any member may invite or dismiss a computer dealer, and no guest has its name"
+    with scenarios {
+  with_server(() => {
+    gather("parlor", ["ann"])
+    expect send("ann", "start") == "! A game needs 2 more. Type invite for a computer dealer.\n"
+    expect send("ann", "dismiss") == "! There's no computer dealer here.\n"
+    expect send("ann", "invite") == "bot1 sits down. Room parlor: ann, bot1. A game needs 1 more.\n"
+    expect send("ann", "invite")
+      == "bot2 sits down. Room parlor: ann, bot1, bot2. Type start to play.\n"
+
+    enter("bob")
+    expect send("bob", "invite\ndismiss") == "! Join a room first.\n".repeat(2)
+    expect send("bob", "rooms") == "Room parlor: ann, bot1, bot2.\n"
+    _ = send("bob", "join parlor")
+    _ = receive("ann")
+    expect send("bob", "dismiss") == "bot2 leaves.\n" and receive("ann") == "bot2 leaves.\n"
+
+    gather("study", ["cat"])
+    expect send("cat", "invite") == "bot1 sits down. Room study: cat, bot1. A game needs 1 more.\n"
+    _ = receive("new")
+    for name in ["bot1", "bot2", "bot3", "bot4", "BOT5"] {
+      expect send("new", name) == "! That name is taken. Try another.\n"
+    }
+
+    expect send("new", "bot6").starts_with("Welcome, bot6.")
+  })
+}
+
 const mid_game = "! That room is in the middle of a game.\n"
 
 test "a room goes with its last person, along with its game, computer dealers and lock"
@@ -502,7 +530,7 @@ test "a room goes with its last person, along with its game, computer dealers an
     expect send("ann", "invite\n".repeat(5)).count(" sits down.") == 5
     expect send("ann", "invite") == "! That room is full.\n"
     expect listed_under(send("ann", "start"), "Your records:").size == 2
-    expect send("ann", "invite") == mid_game
+    expect send("ann", "invite") == mid_game and send("ann", "dismiss") == mid_game
     expect send("ann", "leave") == "You leave room parlor.\n"
     expect send("eve", "join parlor") == "eve sits down. Room parlor: eve. A game needs 2 more.\n"
     wait(5s)

@@ -122,12 +122,23 @@ pub fn Room.invite(edit self, now: MonotonicTime) -> List<Message> fails Refusal
   @seat(free_bot_name(@members))
 }
 
-// Uses up one of the room's joins, unless it can't seat anyone now.
-fn Room.count_join(edit self, now: MonotonicTime) fails Refusal {
+pub fn Room.dismiss(edit self) -> List<Message> fails Refusal {
+  @refuse_during_game()
+  at = @members.find_last_where(member => is_bot(member))
+    else fail Refusal { reason: "There's no computer dealer here." }
+  dismissed = @members.remove(at)
+  @announce(departure(dismissed, :left))
+}
+
+fn Room.refuse_during_game(self) fails Refusal {
   if @play is not none {
     fail Refusal { reason: "That room is in the middle of a game." }
   }
+}
 
+// Uses up one of the room's joins, unless it can't seat anyone now.
+fn Room.count_join(edit self, now: MonotonicTime) fails Refusal {
+  @refuse_during_game()
   if not @has_free_seat() { fail Refusal { reason: "That room is full." } }
   if @is_busy(now) {
     fail Refusal { reason: "That room is too busy. Try again in a few seconds." }
@@ -205,7 +216,10 @@ pub fn Room.start(edit self) -> List<Message> fails Refusal {
   claim if succeeds and @playing() is some(game) { result == opening(@members, game) }
 
   if @play is not none { fail Refusal { reason: "The game has already begun." } }
-  if @members.size < min_dealers { fail Refusal { reason: @readiness() } }
+  if @members.size < min_dealers {
+    fail Refusal { reason: "{@readiness()} Type invite for a computer dealer." }
+  }
+
   @open_round(Game.new(@members))
 }
 
