@@ -41,7 +41,7 @@ pub const help_text = """
     claim attic before 1860        it was fitted before that year (or say after)
     challenge                      say that the pile is impossible
     look                           show your room, your records and the pile
-    leave                          leave your room
+    leave                          leave your room (a computer dealer plays on)
     quit                           hang up
   {pane_list} A first letter will do.
   """
@@ -56,6 +56,10 @@ pub fn rules_text(turn_time: Duration) -> Text {
     If no whole years fit the deeds, everyone's records and the whole pile, a
     challenge succeeds and the last claimant loses the round. If some do, the
     challenger loses. When someone has lost {max_losses} rounds, the fewest losses win.
+    Type invite to seat a computer dealer, or dismiss to remove one. It sees only
+    what you would in its seat, and moves in 1 to 3 seconds. If you go during a
+    game, one takes over your seat, records, losses and claims, and you can't come
+    back until that game is over. A room goes when its last person does.
     A dealer who takes more than {turn_time} over a turn loses their seat.
     """
 }

@@ -1,6 +1,6 @@
 // A game: rounds are played until one dealer has lost three of them.
 import ./deal { max_dealers, min_dealers }
-import ./name { Name, are_distinct }
+import ./name { Name, are_distinct, renamed }
 import ./round { BadMove, Claim, Round, Showdown, max_claims }
 import ./statement { Statement }
 
@@ -94,8 +94,7 @@ pub fn Game.winners(self) -> List<Name> {
   @seats.filter(seat => @seats.all(other => seat.losses <= other.losses)).map(seat => seat.dealer)
 }
 
-// No more claims, challenges and departures than this can come before the game ends. Each round
-// uses up a loss or a seat.
+// No more claims and challenges than this can come before the game ends. Each round uses up a loss.
 pub spec fn Game.moves_left(self) -> Int {
   claim if not @is_over() { 0 < result <= 6588 }
 
@@ -166,35 +165,20 @@ pub spec fn adds_one_loss(seats: [Seat], before: [Seat], loser: Name) -> Bool {
 
 spec fn total_losses(seats: [Seat]) -> Int { seats.sum(seat => seat.losses) }
 
-// Returns the game that goes on when a dealer leaves, or none if too few would be left. Their
-// records and claims go with them, so the round is dealt again, and the next in the ring opens it.
-// It takes only the seats, so that nothing of the abandoned round can show in the next.
-pub fn Game.without(seats: [Seat], dealer: Name) -> Game? {
-  proved require is_seating(seats), dealers_in(seats).has(dealer)
-  claim (result is none) == (seats.size == min_dealers)
-  claim if result is some(rest) {
-    every seat in seats { seat.dealer == dealer or rest.seats.has(seat) }
-  }
-
-  // The leaver's seat goes, and the others keep their order and their losses.
-  claim if result is some(rest) { rest.seats == seats.filter(seat => seat.dealer != dealer) }
-  claim if result is some(rest) {
-    dealers_in(rest.seats) == dealers_in(seats).filter(other => other != dealer)
-  }
-
-  claim if result is some(rest) { not rest.round.dealers.has(dealer) }
-  claim every before: Game {
-    if result is some(rest) and before.seats == seats and not before.is_over() {
-      rest.moves_left() < before.moves_left()
+// `heir` has the seat, losses, records and claims that `leaver` had, and nothing else has changed.
+pub spec fn Game.is_handed_over(self, before: Game, leaver: Name, heir: Name) -> Bool {
+  @round.is_handed_over(before.round, leaver, heir)
+    and @seats.size == before.seats.size
+    and every at, seat in before.seats {
+      @seats[at].losses == seat.losses and @seats[at].dealer == renamed(seat.dealer, leaver, heir)
     }
-  }
+}
 
-  claim if result is some(rest) {
-    rest.round.pile.is_empty() and sits_after(seats, rest.round.on_turn(), dealer)
-  }
+pub fn Game.hand_over(edit self, leaver: Name, heir: Name) {
+  proved require not dealers_in(@seats).has(heir)
+  claim @is_handed_over(old self, leaver, heir)
+  claim @moves_left() == (old self).moves_left()
 
-  at = seat_of(seats, dealer)
-  if seats.size == min_dealers { return none }
-  left = seats[..at] + seats[at + 1..]
-  Game { seats: left, round: deal_round(left, at % left.size) }
+  @seats = @seats.map(seat => Seat { ..seat, dealer: renamed(seat.dealer, leaver, heir) })
+  @round.hand_over(leaver, heir)
 }

@@ -34,14 +34,17 @@ test "any dealer may open a game" {
   expect names.all(name => openers.has(name))
 }
 
-test "when a dealer leaves, the round is dealt again and the next dealer opens it" {
-  (leaver, order) = each(("bob", "cat dan ann"), ("dan", "ann bob cat"))
-  var game = Game.new(names[..4])
-  game.add_claim(game.round.on_turn(), :after(:entry, 1830))
-  rest = Game.without(game.seats, leaver) else panic("three are left")
-  expect rest.round.dealers.join(" ") == order and rest.round.pile.is_empty()
-}
+test "whoever takes over a seat gets its place, losses, records and claims" {
+  var game = Game.new(names[..each(3, 6)])
+  leaver = game.throw_round()
+  game.add_claim(leaver, :after(:entry, 1830))
+  before = game.round.view(leaver)
+  at = seat_of(game.seats, leaver)
 
-test "two dealers can't go on" {
-  expect Game.without(Game.new(names[..3]).seats, "bob") is none
+  game.hand_over(leaver, "bot1")
+  after = game.round.view("bot1")
+  expect game.seats[at] == Seat { dealer: "bot1", losses: 1 }
+  expect after.hand == before.hand and after.on_turn == before.on_turn
+  expect after.pile == [Claim { maker: "bot1", statement: :after(:entry, 1830) }]
+  expect game.round.view(leaver).hand.is_empty()
 }

@@ -121,12 +121,12 @@ test "a referee agrees with each verdict, and no record is shown before it" (
   }
 }
 
-// How a round ends, after its opener has made one claim.
-type Ending = challenged(Statement) | walkout(GuestNumber) | timeout
+// What happens in a round, between its opener's claim and the challenge to that.
+type Incident = nothing_after(Statement) | walkout(GuestNumber) | timeout
 
 test "the scores, openers and winners that players are sent agree with a plain tally" (
   count: DealerCount,
-  endings: List<Ending>,
+  incidents: List<Incident>,
 ) {
   var hall = hall_with_game(names[..count]), tx = Tx.for_test()
   var ring = copy names[..count], losses = List.filled(count, 0)
@@ -134,41 +134,73 @@ test "the scores, openers and winners that players are sent agree with a plain t
   bluff = Statement.before(:attic, 1820)
 
   // Three lost bluffs in a row end any game.
-  for ending in endings + List.filled(3, Ending.challenged(bluff)) {
-    next = (opener + 1) % ring.size
-    statement = if ending is :challenged(chosen) { chosen } else { bluff }
-    hall.obey(edit tx, ring[opener], :make_claim(statement)) catch refusal {
+  for incident in incidents + List.filled(3, Incident.nothing_after(bluff)) {
+    next = (opener + 1) % count
+    statement = if incident is :nothing_after(chosen) { chosen } else { bluff }
+    hall.move_as(edit tx, ring[opener], :make_claim(statement)) catch refusal {
       expect statement != bluff and refusal.reason.starts_with("Too timid.")
       continue
     }
 
-    if ending is :challenged(_) {
-      hands =
-        ring.flat_map(name => listed_under(hall.rooms.at("parlor").look(name), "Your records:"))
-      hall.obey(edit tx, ring[next], :challenge)
-      if can_all_be_true(deeds + hands + [statement.sentence()]) { opener = next }
-      losses[opener] += 1
-    } else {
-      leaver = if ending is :walkout(number) { number % ring.size } else { next }
-      hall.take_step(edit tx, ring[leaver], if ending is :timeout { :stall } else { :reconnect })
-      ring.remove(leaver)
-      losses.remove(leaver)
-      opener = leaver % ring.size
+    hands = hall.hands_of(ring)
+    leaver = if incident is :walkout(number) { number % count } else { next }
+    if incident is not :nothing_after(_) and not bots.has(ring[leaver]) {
+      hall.take_step(edit tx, ring[leaver], if incident is :timeout { :stall } else { :reconnect })
+      if people(ring).size == 1 {
+        expect hall.rooms.is_empty()
+        return
+      }
+
+      ring[leaver] = next_bot(ring)
+      expect hall.hands_of(ring) == hands
+      expect listed_under(hall.rooms.at("parlor").look(ring[0]), "The pile:")
+        == ["{statement.sentence()} ({ring[opener]}'s claim)"]
     }
 
-    texts = hall.read_all(ring)
-    expect texts.all(text => text.contains(standing(ring, losses)))
-    if ring.size < 3 or losses.has(3) { return }
-    expect texts[opener].ends_with("\nYour turn: make the first claim.\n")
-    expect texts.count(text => text.ends_with("\nIt's {ring[opener]}'s turn.\n")) == ring.size - 1
+    hall.move_as(edit tx, ring[next], :challenge)
+    if can_all_be_true(deeds + hands + [statement.sentence()]) { opener = next }
+    losses[opener] += 1
+    for name in people(ring) {
+      text = hall.take_outbox(name).text
+      prompt = if name == ring[opener] {
+        "Your turn: make the first claim."
+      } else {
+        "It's {ring[opener]}'s turn."
+      }
+
+      expect text.contains(standing(ring, losses))
+      expect losses.has(3) or text.ends_with("\n{prompt}\n")
+    }
+
+    if losses.has(3) { return }
   }
 
   panic("the game didn't end")
 }
 
+fn people(members: [Name]) -> List<Name> { members.filter(member => not bots.has(member)) }
+
+fn next_bot(members: [Name]) -> Name { bots.filter(bot => not members.has(bot))[0] }
+
+fn Hall.hands_of(self, dealers: [Name]) -> List<Text> {
+  dealers.flat_map(name => listed_under(@rooms.at("parlor").look(name), "Your records:"))
+}
+
+// Makes a claim or a challenge in the parlor, even for a computer dealer.
+fn Hall.move_as(edit self, edit tx: Tx, dealer: Name, move: Command) {
+  if not bots.has(dealer) { return @obey(edit tx, dealer, move) }
+  edit room = @rooms.get_to_edit("parlor") else return
+  news = if move is :make_claim(statement) {
+    room.add_claim(dealer, statement)
+  } else {
+    room.challenge(dealer)
+  }
+
+  @deliver(edit tx, news)
+}
+
 // What everyone should be told between rounds.
 fn standing(ring: [Name], losses: [Int]) -> Text {
-  if ring.size < 3 { return "The game is called off" }
   var scores = List<Text>(), winners = List<Text>()
   for at, name in ring {
     scores.push("{name} {losses[at]}")
@@ -186,9 +218,20 @@ test "a game of four goes on without a dealer who stalls" {
   staller = names[find_turn(hall.read_all(names[..4]))]
   hall.hurry(edit tx, "parlor", Clock.monotonic() + 3m)
   for text in hall.read_all(names[..4].filter(name => name != staller)) {
-    expect text.starts_with("{staller} runs out of time, and leaves.\n\n== A new round ==")
-    expect text.count(staller) == 1
+    expect text
+      == "{staller} runs out of time, and leaves.\n"
+        + "bot1 takes over from {staller}.\nIt's bot1's turn.\n"
   }
+}
+
+test "a computer dealer moves however late its clock is checked, and isn't warned or unseated" {
+  var hall = hall_with_game(names[..3]), tx = Tx.for_test()
+  opener = find_turn(hall.read_all(names[..3]))
+  next = names[(opener + 1) % 3]
+  hall.obey(edit tx, names[opener], :leave)
+  _ = hall.take_outbox(next)
+  hall.hurry(edit tx, "parlor", Clock.monotonic() + each(150s, 24h))
+  expect hall.take_outbox(next).text.starts_with("bot1 claims that ")
 }
 
 type GuestNumber = Int where 0 <= it <= 6
@@ -284,19 +327,26 @@ fn PlainRoom.seat_refusal(self) -> Text? {
 
 fn PlainHall.unseat(edit self, name: Name) {
   room = @room_of(name) else return
-  @rooms[room].members.retain(member => member != name)
-  if @rooms[room].members.size < 3 { @rooms[room].is_playing = false }
-  if @rooms[room].members.all(member => bots.has(member)) { @rooms.swap_remove(room) }
-}
+  if people(@rooms[room].members) == [name] {
+    @rooms.swap_remove(room)
+    return
+  }
 
-fn PlainRoom.next_bot(self) -> Name { bots.filter(bot => not @members.has(bot))[0] }
+  edit found = @rooms[room]
+  at = found.members.find(name) else panic("{name} has no seat")
+  if found.is_playing {
+    found.members[at] = next_bot(found.members)
+  } else {
+    found.members.remove(at)
+  }
+}
 
 // This and `dismiss` return the line that the sender gets.
 fn PlainHall.invite(edit self, name: Name) -> Text {
   room = @room_of(name) else return "! Join a room first."
   edit found = @rooms[room]
   if found.seat_refusal() is some(reason) { return "! {reason}" }
-  bot = found.next_bot()
+  bot = next_bot(found.members)
   found.members.push(bot)
   found.joins.push(Clock.monotonic())
   hint = if found.members.size == 2 { "A game needs 1 more." } else { "Type start to play." }
@@ -338,11 +388,13 @@ test "of the refusals that apply to a join, the first in the ticket's order is g
   key = each(DoorKey.all)
   attempt = DoorStep.everyone_joins(:parlor, each(DoorKey.all))
 
-  // The twentieth join fills the room. Then it starts a game, has a seat free, and is just busy.
+  // The twentieth join fills the room. Then it starts a game, with or without a seat free.
   compare_doors([
     (0, :join(:parlor, key)),
     (1, :come_and_go(:parlor, key, 14)),
     (0, :everyone_joins(:parlor, key)),
+    (0, attempt),
+    (5, each(DoorStep.pause(0), DoorStep.leave)),
     (0, attempt),
     (0, :start),
     (0, attempt),
@@ -581,7 +633,9 @@ fn Hall.probe(edit self, edit tx: Tx, name: Name, probe: Probe) {
         @obey_short_of_showdown(edit tx, maker, :make_claim(statement))
       }
 
-      for maker in bots { @claim_for_bot(edit tx, maker, statement) }
+      for maker in bots {
+        @move_as(edit tx, maker, :make_claim(statement)) catch _ {}
+      }
     }
   }
 }
@@ -591,12 +645,6 @@ fn Hall.probe(edit self, edit tx: Tx, name: Name, probe: Probe) {
 fn Hall.hurry_people(edit self, edit tx: Tx, now: MonotonicTime) {
   if @rooms.get("parlor")?.delay(now, @turn_time) == :bot_is_ready { return }
   @hurry(edit tx, "parlor", now)
-}
-
-fn Hall.claim_for_bot(edit self, edit tx: Tx, maker: Name, statement: Statement) {
-  edit room = @rooms.get_to_edit("parlor") else return
-  news = room.add_claim(maker, statement) catch _ { return }
-  @deliver(edit tx, news)
 }
 
 // A refusal is sent as talk.stet sends it. An accepted challenge is undone.

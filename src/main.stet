@@ -23,7 +23,6 @@ claim never uses Round.view except [
   Room.start,
   Room.add_claim,
   Room.challenge,
-  Room.leave,
   Room.move_bot,
 ]
 

@@ -184,11 +184,11 @@ test "a lock lasts through a game, even for its opener, until the room empties" 
   with_server(() => {
     enter("eve")
     gather("parlor plum42", ["ann", "bob", "cat"])
-    _ = send("ann", "start")
+    _ = start_from_first_seat()
     expect send("eve", "join parlor") == needs_key
     expect send("eve", "join parlor plum42") == "! That room is in the middle of a game.\n"
     expect send("ann", "leave") == "You leave room parlor.\n"
-    expect receive("bob").ends_with("The game is called off, since it needs 3 dealers.\n")
+    expect receive("bob").ends_with("ann leaves.\nbot1 takes over from ann.\nIt's bot1's turn.\n")
     expect send("ann", "join parlor") == needs_key
 
     for name in ["bob", "cat"] { _ = send(name, "leave") }
@@ -313,12 +313,39 @@ test "when all challenge at once, there's one verdict" with scenarios {
   })
 }
 
-test "a game of three is called off when one hangs up" with scenarios {
+test "a dealer who hangs up can't deny the others their win" with scenarios {
   with_server(() => {
-    (first, second, _) = start_game()
-    close(first)
-    expect receive(second) == "{first} leaves.\nThe game is called off, since it needs 3 dealers.\n"
-    expect send(second, "look").ends_with("A game needs 1 more.\n")
+    gather("parlor", ["ann", "bob", "cat"])
+    _ = start_from_first_seat()
+    for _ in 0..2 {
+      _ = send("ann", "claim attic before 1820")
+      _ = send("bob", "challenge")
+    }
+
+    ann_held = listed_under(send("ann", "claim attic before 1820"), "Your records:")
+    bob_held = listed_under(send("bob", "look"), "Your records:")
+    _ = receive("cat")
+    close("ann")
+    for name in ["bob", "cat"] {
+      expect receive(name) == "ann leaves.\nbot1 takes over from ann.\n"
+    }
+
+    sight = send("bob", "look")
+    expect sight.starts_with(
+      "Room parlor: bot1, bob, cat.\nLosses (out of 3): bot1 2, bob 0, cat 0.\n"
+    )
+    expect listed_under(sight, "Your records:") == bob_held
+    expect listed_under(sight, "The pile:") == ["the attic was fitted before 1820 (bot1's claim)"]
+
+    verdict = send("bob", "challenge")
+    expect listed_under(verdict, "The records are laid out:").filter(line => line.contains("bot1"))
+      == ann_held.map(record => "{record} (bot1's record)")
+    expect ann_held.size == 3 and verdict.contains("\nbot1 loses the round.\n")
+    expect verdict.contains("The game is over: bob and cat share the win.")
+
+    enter("ann")
+    expect send("ann", "join parlor")
+      == "ann sits down. Room parlor: bot1, bob, cat, ann. Type start to play.\n"
   })
 }
 
@@ -335,7 +362,7 @@ test "a dealer who stalls is warned once and then unseated, whatever else they t
     wait(15s)
     expect receive(first) == "You ran out of time, and lost your seat in room parlor.\n"
     expect receive(second).starts_with("{first} runs out of time, and leaves.\n")
-    expect send(first, "join parlor").ends_with("Type start to play.\n")
+    expect send(first, "join parlor") == mid_game
   })
 }
 
@@ -386,12 +413,13 @@ test "a challenge and a departure at once are heard in the same order by all" wi
     moves = [(first, "leave"), (second, "challenge")]
     replies = simulate(only: [], () => tasks.map(moves, ((name, line)) => send(name, line)))
     (challenger, bystander) = (replies[1] + receive(second), receive(third))
-    called_off = "{first} leaves.\nThe game is called off, since it needs 3 dealers.\n"
-    if bystander == called_off {
-      expect challenger == "{called_off}! No game has begun.\n"
-    } else {
-      for heard in [challenger, bystander] {
-        expect heard.starts_with("{second} challenges!") and heard.ends_with(called_off)
+    takeover = "{first} leaves.\nbot1 takes over from {first}.\n"
+    for heard in [challenger, bystander] {
+      if bystander.starts_with(takeover) {
+        expect heard.starts_with("{takeover}{second} challenges!") and heard.count(first) == 2
+      } else {
+        turn = if heard.contains("{first} loses") { "It's bot1's turn.\n" } else { "" }
+        expect heard.starts_with("{second} challenges!") and heard.ends_with("{takeover}{turn}")
       }
     }
   })
@@ -400,12 +428,11 @@ test "a challenge and a departure at once are heard in the same order by all" wi
 test "a guest who stops reading delays nobody, and loses their seat" with scenarios {
   with_server(() => {
     gather("parlor", ["ann", "cat", "bob"])
-    enter("dan")
 
-    // This is more news than bob's socket and outbox hold. Each time that dan leaves, ann opens.
+    // This is more news than bob's socket and outbox hold.
     var news = ""
     while news.size < 180_000 {
-      expect send("dan", "join parlor\nstart\nleave").ends_with("You leave room parlor.\n")
+      _ = start_from_first_seat()
       for _ in 0..3 {
         news.add(send("ann", "claim a before 1820"))
         expect send("cat", "challenge").contains("ann loses the round.")
@@ -582,5 +609,64 @@ test "of invitations and joins that ask for the sixth seat at once, just one get
     replies = simulate(only: [], () => tasks.map(asks, ((name, line)) => send(name, line)))
     expect replies.count(reply => reply.ends_with("! That room is full.\n")) == 2
     expect receive("cat").count("sits down.") == 1
+  })
+}
+
+test "invitations can make a room busy, but that doesn't prevent a takeover" with scenarios {
+  with_server(() => {
+    gather("parlor", ["ann", "bob", "cat"])
+    visit = "bot1 sits down. Room parlor: ann, bob, cat, bot1. Type start to play.\nbot1 leaves.\n"
+    expect send("ann", "invite\ndismiss\n".repeat(17)) == visit.repeat(17)
+    expect send("ann", "invite") == too_busy and receive("bob") == visit.repeat(17)
+
+    _ = start_from_first_seat()
+    _ = receive("bob")
+    _ = send("cat", "leave")
+    for name in ["ann", "bob"] {
+      expect receive(name) == "cat leaves.\nbot1 takes over from cat.\n"
+    }
+  })
+}
+
+test "a takeover restarts the clock only if it was the leaver's turn" with scenarios {
+  scenarios.run(main, settings: ["--listen", "127.0.0.1:8090", "--turn-time", "8s"], () => {
+    gather("parlor", ["ann", "bob", "cat"])
+    started = Clock.monotonic()
+    _ = start_from_first_seat()
+    bob_held = listed_under(receive("bob"), "Your records:")
+    wait(4s)
+    _ = send("cat", "leave")
+    expect receive("bob") == "cat leaves.\nbot1 takes over from cat.\n"
+
+    expect write_bytes("bob", "", 10s).bytes()
+      == "ann runs out of time, and leaves.\nbot2 takes over from ann.\nIt's bot2's turn.\n"
+    expect Clock.monotonic() - started <= 10s
+    move = bot_move("bob")
+    expect move.starts_with("bot2 claims that ")
+      and move.ends_with("\nYour turn: claim or challenge.\n")
+    expect listed_under(send("bob", "look"), "Your records:") == bob_held
+    _ = receive("ann")
+    expect send("ann", "join parlor") == mid_game
+  })
+}
+
+test "when five of six leave at once, each seat gets a computer dealer of its own" with scenarios {
+  with_server(() => {
+    leavers = ["bob", "cat", "dan", "eve", "fay"]
+    gather("parlor", ["ann"] + leavers[..])
+    _ = start_from_first_seat()
+    _ = simulate(only: [], () => tasks.map(leavers, name => send(name, "leave")))
+    heard = receive("ann")
+    for number in 1..=5 { expect heard.count("bot{number} takes over from ") == 1 }
+    expect heard.lines().size == 10 and leavers.all(name => heard.contains(" from {name}.\n"))
+    expect send("ann", "look").ends_with("Your turn: make the first claim.\n")
+  })
+}
+
+test "help and rules explain computer dealers" with scenarios {
+  with_server(() => {
+    enter("ann")
+    expect send("ann", "help").contains(each("\n  invite ", "\n  dismiss "))
+    expect send("ann", "rules").contains("one takes over your seat")
   })
 }

@@ -26,6 +26,13 @@ pub fn free_bot_name(members: [Name]) -> Name {
   bot_names.first_where(name => not members.has(name)) else panic("the room has five bots")
 }
 
+// What `name` becomes when `heir` takes over from `leaver`.
+pub fn renamed(name: Name, leaver: Name, heir: Name) -> Name {
+  claim result == if name == leaver { heir } else { name }
+
+  if name == leaver { heir } else { name }
+}
+
 pub fn parse_name(text: Str) -> Name? { Name.of(text.trim().lower_ascii()) }
 
 expect parse_name(" Ann2 ") == "ann2"

@@ -26,10 +26,12 @@ pub fn new_claim(reader: Name, made: Claim, view: View) -> Text {
 }
 
 fn turn(reader: Name, view: View) -> Text {
-  if view.on_turn != reader { return "It's {view.on_turn}'s turn." }
+  if view.on_turn != reader { return turn_of(view.on_turn) }
   if view.pile.is_empty() { return "Your turn: make the first claim." }
   "Your turn: claim or challenge."
 }
+
+pub fn turn_of(dealer: Name) -> Text { "It's {dealer}'s turn." }
 
 pub fn verdict(showdown: Showdown) -> Text {
   records =

@@ -5,10 +5,8 @@ import rate_limit { Window, WindowLimit }
 import ./bot
 import ./command { Refusal }
 import ./deal { max_dealers, min_dealers }
-import ./game {
-  Game, Seat, adds_one_loss, dealers_in, have_fewest_losses, is_seating, max_losses, sits_after,
-}
-import ./name { Name, are_distinct, free_bot_name, is_bot }
+import ./game { Game, Seat, adds_one_loss, dealers_in, have_fewest_losses }
+import ./name { Name, are_distinct, free_bot_name, is_bot, renamed }
 import ./report
 import ./room_key { RoomKey }
 import ./round { Claim }
@@ -46,16 +44,20 @@ pub type Room {
   claim are_distinct(@members)
   // While there's a game, its dealers are just the members, in the order that they sat down.
   claim if @play is some(play) { dealers_in(play.game.seats) == @members }
-  // Nothing restarts the clock or changes the game without bringing its end nearer.
+  // Nothing restarts the clock or changes the game without bringing its end nearer, or leaving one
+  // person fewer.
   claim every pub method {
     if old @play is some(before) and @play is some(after) {
-      after.game.moves_left() < before.game.moves_left()
+      after.game.moves_left() + @person_count()
+          < before.game.moves_left() + (old self).person_count()
         or (after.game == before.game and after.turn_began == before.turn_began)
     }
   }
 
 // The game in progress, if there is one.
 pub spec fn Room.playing(self) -> Game? { @play?.game }
+
+spec fn Room.person_count(self) -> Int { @members.count(member => not is_bot(member)) }
 
 pub spec fn Room.awaits_bot(self) -> Bool {
   @playing() is some(game) and is_bot(game.round.on_turn())
@@ -154,52 +156,37 @@ fn Room.seat(edit self, newcomer: Name) -> List<Message> {
   @announce("{newcomer} sits down. {@roster()} {@readiness()}")
 }
 
+// The last person to go leaves the room empty, whoever else was in it.
 pub fn Room.leave(edit self, member: Name, exit: Exit) -> List<Message> {
-  require @members.has(member)
-  claim @members == (old @members).filter(other => other != member)
-  claim (@play is not none) == (old @play is not none and @members.size >= 3)
-  claim if (old self).playing() is some(before) and @playing() is some(after) {
-    after.seats == before.seats.filter(seat => seat.dealer != member)
-      and after.round.pile.is_empty()
-      and sits_after(before.seats, after.round.on_turn(), member)
-      and @has_new_turn()
-  }
+  require @members.has(member), not is_bot(member)
 
-  // The new deal shows only in its opening.
-  claim if @playing() is some(after) {
-    result == @announce(departure(member, exit)) + opening(@members, after)
-  }
-
-  // The round is thrown away first, so that nothing that follows can depend on its records.
-  seats = @play.take()?.game.seats
-  @carry_on_without(member, exit, seats)
-}
-
-// `scores` has the seats of the game that `member` walked out of, if there was one.
-fn Room.carry_on_without(
-  edit self,
-  member: Name,
-  exit: Exit,
-  scores: List<Seat>?,
-) -> List<Message> {
-  proved require @play is none, @members.has(member)
-  proved require if scores is some(seats) {
-    dealers_in(seats) == @members
-      and is_seating(seats)
-      and every seat in seats { seat.losses < max_losses }
-  }
-
-  @members.retain(other => other != member)
-  if @members.all(other => is_bot(other)) {
+  if @members.all(other => other == member or is_bot(other)) {
+    @play = none
     @members.clear()
     return []
   }
 
-  news = @announce(departure(member, exit))
-  seats = scores else return news
-  rest = Game.without(seats, member)
-    else return news + @announce("The game is called off, since it needs {min_dealers} dealers.")
-  news + @open_round(rest)
+  if @play is none {
+    @members.retain(other => other != member)
+    return @announce(departure(member, exit))
+  }
+
+  takeover = @hand_over(member, free_bot_name(@members))
+  @announce("{departure(member, exit)}\n{takeover}")
+}
+
+// Gives a seat in the game to a computer dealer, and returns the news of that.
+fn Room.hand_over(edit self, leaver: Name, heir: Name) -> Text {
+  proved require not @members.has(heir)
+
+  edit play = @play else panic("there's no game")
+  was_on_turn = play.game.round.on_turn() == leaver
+  play.game.hand_over(leaver, heir)
+  @members = @members.map(member => renamed(member, leaver, heir))
+  news = "{heir} takes over from {leaver}."
+  if not was_on_turn { return news }
+  @begin_turn(play.game)
+  "{news}\n{report.turn_of(heir)}"
 }
 
 fn departure(member: Name, exit: Exit) -> Text { "{member} {exit.wording}." }

@@ -4,7 +4,7 @@
 // of them.
 import ./deal { Record, deal, deeds, max_dealers, min_dealers }
 import ./judge { Verdict, can_miss, is_bold, is_borne_out, judge }
-import ./name { Name, are_distinct }
+import ./name { Name, are_distinct, renamed }
 import ./progress { rung, rung_count }
 import ./statement { Dates, Statement, all_hold, holds, is_possible, shortfall }
 
@@ -122,6 +122,30 @@ pub fn Round.add_claim(edit self, maker: Name, statement: Statement) fails BadMo
   @pile.push(Claim { maker, statement })
   proof pigeonhole_in_range(@pile, made => rung(made.statement), 0, rung_count)
   @dealers = @dealers[1..] + [maker]
+}
+
+// This is `before`, with `heir` named wherever `leaver` was, and no other change.
+pub spec fn Round.is_handed_over(self, before: Round, leaver: Name, heir: Name) -> Bool {
+  @dealers == before.dealers.map(dealer => renamed(dealer, leaver, heir))
+    and @pile.size == before.pile.size
+    and @records.size == before.records.size
+    and (every at, made in before.pile {
+      @pile[at].statement == made.statement and @pile[at].maker == renamed(made.maker, leaver, heir)
+    })
+    and every at, record in before.records {
+      @records[at].statement == record.statement
+        and @records[at].holder == renamed(record.holder, leaver, heir)
+    }
+}
+
+pub fn Round.hand_over(edit self, leaver: Name, heir: Name) {
+  proved require not @dealers.has(heir)
+  claim @is_handed_over(old self, leaver, heir)
+
+  @dealers = @dealers.map(dealer => renamed(dealer, leaver, heir))
+  @pile = @pile.map(made => Claim { ..made, maker: renamed(made.maker, leaver, heir) })
+  @records =
+    @records.map(record => Record { ..record, holder: renamed(record.holder, leaver, heir) })
 }
 
 // What the whole table has been told.

@@ -51,8 +51,8 @@ pub proof fn clock_tells_nothing(
   claim a.delay(now, turn) == b.delay(now, turn)
 }
 
-// Twins get the same new deal, so they'd miss a leak of that. But `start`, `leave` and `challenge`
-// each claim to show it only through `opening`, which this covers.
+// Twins get the same new deal, so they'd miss a leak of that. But `start` and `challenge` each
+// claim to show it only through `opening`, which this covers.
 pub proof fn opening_tells_nothing(members: [Name], a: Game, b: Game, guest: Name) {
   require a.seats == b.seats, a.round.looks_like(b.round, guest)
   claim heard_by(guest, opening(members, a)) == heard_by(guest, opening(members, b))
@@ -102,8 +102,6 @@ pub fn Twins.leave(edit self, member: Name, exit: Exit) -> Bool fails nothing {
     heard_by(@guest, @b.leave(member, exit))
   }
 
-  // The old records are gone, and they were all that differed.
-  prove identical(@a, @b) by { cases (old @a).play is none }
   from_a == from_b
 }
 
