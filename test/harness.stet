@@ -4,8 +4,12 @@ import net
 import settings
 import tasks
 
-// Runs the server for as long as `visit` takes, which has to be under a minute.
-pub fn with_server<E>(visit: fn(net.Port) fails E, environment: List<exec.EnvVar> = []) {
+// Runs the server for as long as `visit` takes.
+pub fn with_server<E>(
+  visit: fn(net.Port) fails E,
+  environment: List<exec.EnvVar> = [],
+  time_limit: Duration = 60s,
+) {
   program = Env.get("PROGRAM") else panic("PROGRAM isn't set")
   port = settings.port("PORT") else panic("PORT isn't set")
   command = exec.any_program(program, ["--listen", "127.0.0.1:{port}"])
@@ -13,7 +17,10 @@ pub fn with_server<E>(visit: fn(net.Port) fails E, environment: List<exec.EnvVar
   :started(server) = exec.start(command, start) else panic("the server didn't start")
   if Exec.stream(server, :output)?.next() is none { panic("the server didn't start") }
 
-  if tasks.within(60s, () => visit(port)) is :cut_short(_) { panic("the script took too long") }
+  if tasks.within(time_limit, () => visit(port)) is :cut_short(_) {
+    panic("the script took too long")
+  }
+
   if exec.stop(server, :term, 10s) is not :exited(0) { panic("the server didn't stop cleanly") }
 }
 
