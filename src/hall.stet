@@ -3,7 +3,7 @@ import shared_state { SharedState, Table, Tx, Visitor }
 import tasks
 import ./command { Command, Refusal, help_text, rules_text }
 import ./game { Game, adds_one_loss }
-import ./name { Name, is_bot }
+import ./name { Name, has_person, is_bot }
 import ./room { Exit, Message, Room }
 import ./room_key { RoomKey }
 import ./round { Claim }
@@ -29,12 +29,22 @@ pub type Hall {
     if (old self).is_in_step() { @is_in_step() }
   }
   claim every pub method { @keeps_locks(old self) }
+  claim every pub method {
+    if (old self).has_no_empty_room() { @has_no_empty_room() }
+  }
   // Only a guest's own command gives them a seat.
   claim every pub method except [obey] {
     every name: Text {
       @guests.get(name)?.room is none or @guests.get(name)?.room == (old @guests).get(name)?.room
     }
   }
+
+// Computer dealers don't count.
+spec fn Hall.has_no_empty_room(self) -> Bool {
+  every name: Text {
+    if @rooms.get(name) is some(room) { has_person(room.members) }
+  }
+}
 
 // A room that was there before still has the same key, or still has none.
 spec fn Hall.keeps_locks(self, before: Hall) -> Bool {
@@ -49,7 +59,8 @@ spec fn Hall.keeps_locks(self, before: Hall) -> Bool {
 spec fn Hall.is_in_step(self) -> Bool {
   every name: Name {
     every key: Text {
-      (@guests.get(name)?.room == key) == (@rooms.get(key) is some(room) and room.members.has(name))
+      (@guests.get(name)?.room == key)
+        == (not is_bot(name) and @rooms.get(key) is some(room) and room.members.has(name))
     }
   }
 }
@@ -71,7 +82,7 @@ pub fn new(turn_time: Duration) -> SharedState<Hall> {
 }
 
 fn Hall.empty(turn_time: Duration) -> Hall {
-  claim result.is_in_step()
+  claim result.is_in_step() and result.has_no_empty_room()
 
   Hall { turn_time }
 }
@@ -108,6 +119,8 @@ pub fn Hall.tell(edit self, edit tx: Tx, name: Str, text: Str) {
 
 // Returns false if the name is taken.
 pub fn Hall.enter(edit self, edit tx: Tx, name: Name) -> Bool {
+  claim result == not (is_bot(name) or (old @guests).has(name))
+
   if is_bot(name) or @guests.has(name) { return false }
   @guests.put(name, Guest {})
   @tell(edit tx, name, "Welcome, {name}.\n{help_text}")
@@ -156,9 +169,10 @@ pub fn Hall.obey(edit self, edit tx: Tx, name: Name, command: Command) fails Ref
     @rooms.get(room) is some(joined) and command == :join(room, joined.key)
   }
 
-  // A join either seats the guest, or changes no room and no outbox.
+  // A join either seats the guest, or changes no room and no outbox. Nor does a refused invitation
+  // or dismissal.
   claim if succeeds and command is :join(room, _) { @guests.get(name)?.room == room }
-  claim if fails and command is :join(_, _) {
+  claim if fails and command is :join(_, _) | :invite | :dismiss {
     every key: Text {
       identical(@rooms.get(key), (old @rooms).get(key))
         and @guests.get(key) == (old @guests).get(key)
@@ -228,6 +242,8 @@ pub fn Hall.hurry(edit self, edit tx: Tx, room: Str, now: MonotonicTime) {
   }
 
   claim before Room.challenge(_, challenger) { is_bot(challenger) }
+  claim after Room.delay(_, _, _) returned some(:bot_is_ready) { Room.move_bot returned _ }
+  claim after Room.move_bot(_) returned moved { Hall.deliver(messages: moved) called }
 
   delay = @rooms.get(room)?.delay(now, @turn_time) else return
   match delay {

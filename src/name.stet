@@ -19,6 +19,10 @@ const bot_names: List<Name> = ["bot1", "bot2", "bot3", "bot4", "bot5"]
 
 pub fn is_bot(name: Name) -> Bool { bot_names.has(name) }
 
+pub spec fn has_person(names: [Name]) -> Bool {
+  any name in names { not is_bot(name) }
+}
+
 // A room has six seats and a person in one of them, so the names can't run out.
 pub fn free_bot_name(members: [Name]) -> Name {
   claim is_bot(result) and not members.has(result)
@@ -28,8 +32,6 @@ pub fn free_bot_name(members: [Name]) -> Name {
 
 // What `name` becomes when `heir` takes over from `leaver`.
 pub fn renamed(name: Name, leaver: Name, heir: Name) -> Name {
-  claim result == if name == leaver { heir } else { name }
-
   if name == leaver { heir } else { name }
 }
 

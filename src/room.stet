@@ -6,10 +6,10 @@ import ./bot
 import ./command { Refusal }
 import ./deal { max_dealers, min_dealers }
 import ./game { Game, Seat, adds_one_loss, dealers_in, have_fewest_losses }
-import ./name { Name, are_distinct, free_bot_name, is_bot, renamed }
+import ./name { Name, are_distinct, free_bot_name, has_person, is_bot, renamed }
 import ./report
 import ./room_key { RoomKey }
-import ./round { Claim }
+import ./round { Claim, takeover_tells_nothing }
 import ./statement { Statement }
 
 // A guest who doesn't play can only cause news by joining first, so this limits all of that news.
@@ -42,6 +42,7 @@ pub type Room {
 }
   claim @members.size <= max_dealers
   claim are_distinct(@members)
+  claim @members.is_empty() or has_person(@members)
   // While there's a game, its dealers are just the members, in the order that they sat down.
   claim if @play is some(play) { dealers_in(play.game.seats) == @members }
   // Nothing restarts the clock or changes the game without bringing its end nearer, or leaving one
@@ -101,7 +102,7 @@ pub spec fn Room.admits(self, key: RoomKey?, now: MonotonicTime) -> Bool {
 
 pub fn Room.join(edit self, guest: Name, key: RoomKey?, now: MonotonicTime) -> List<Message>
     fails Refusal {
-  require not @members.has(guest)
+  require not @members.has(guest), not is_bot(guest)
   claim succeeds == (old self).admits(key, now)
   claim if fails { identical(self, old self) }
   claim if succeeds { @members == old @members + [guest] and @play is none }
@@ -120,11 +121,30 @@ pub fn Room.join(edit self, guest: Name, key: RoomKey?, now: MonotonicTime) -> L
 }
 
 pub fn Room.invite(edit self, now: MonotonicTime) -> List<Message> fails Refusal {
+  require not @members.is_empty()
+  claim succeeds == (old self).admits(@key, now)
+  claim if fails { identical(self, old self) }
+  claim if succeeds {
+    @members.last() is some(invited) and is_bot(invited) and @members == old @members + [invited]
+  }
+
   @count_join(now)
   @seat(free_bot_name(@members))
 }
 
 pub fn Room.dismiss(edit self) -> List<Message> fails Refusal {
+  claim succeeds == (old @play is none and any member in old @members { is_bot(member) })
+  claim if fails { identical(self, old self) }
+
+  // Just the computer dealer that's listed last goes.
+  claim if succeeds {
+    any at, member in old @members {
+      is_bot(member)
+        and (every later in (old @members)[at + 1..] { not is_bot(later) })
+        and @members == (old @members)[..at] + (old @members)[at + 1..]
+    }
+  }
+
   @refuse_during_game()
   at = @members.find_last_where(member => is_bot(member))
     else fail Refusal { reason: "There's no computer dealer here." }
@@ -151,6 +171,7 @@ fn Room.count_join(edit self, now: MonotonicTime) fails Refusal {
 
 fn Room.seat(edit self, newcomer: Name) -> List<Message> {
   proved require @has_free_seat(), not @members.has(newcomer)
+  proved require has_person(@members) or not is_bot(newcomer)
 
   @members.push(newcomer)
   @announce("{newcomer} sits down. {@roster()} {@readiness()}")
@@ -159,6 +180,29 @@ fn Room.seat(edit self, newcomer: Name) -> List<Message> {
 // The last person to go leaves the room empty, whoever else was in it.
 pub fn Room.leave(edit self, member: Name, exit: Exit) -> List<Message> {
   require @members.has(member), not is_bot(member)
+  claim every name: Name {
+    if not is_bot(name) {
+      @members.has(name) == ((old @members).has(name) and name != member)
+    }
+  }
+
+  claim if old @play is none and not @members.is_empty() {
+    @members == (old @members).filter(other => other != member)
+  }
+
+  // While a person is left, the game goes on, and only the name on the leaver's seat changes.
+  claim (@play is not none) == (old @play is not none and has_person(@members))
+  claim if (old self).playing() is some(before) and @playing() is some(after) {
+    after.is_handed_over(before, member, free_bot_name(old @members))
+  }
+
+  claim if old @play is some(before) and @play is some(after) {
+    if before.game.round.on_turn() == member {
+      @has_new_turn()
+    } else {
+      after.turn_began == before.turn_began and after.is_warned == before.is_warned
+    }
+  }
 
   if @members.all(other => other == member or is_bot(other)) {
     @play = none
@@ -178,6 +222,7 @@ pub fn Room.leave(edit self, member: Name, exit: Exit) -> List<Message> {
 // Gives a seat in the game to a computer dealer, and returns the news of that.
 fn Room.hand_over(edit self, leaver: Name, heir: Name) -> Text {
   proved require not @members.has(heir)
+  proved require any other in @members { other != leaver and not is_bot(other) }
 
   edit play = @play else panic("there's no game")
   was_on_turn = play.game.round.on_turn() == leaver
@@ -222,8 +267,10 @@ pub fn Room.add_claim(edit self, maker: Name, statement: Statement) -> List<Mess
     @playing() is some(after)
       and after.seats == before.seats
       and after.round.follows(before.round, Claim { maker, statement })
-      and @has_new_turn()
   }
+
+  claim if succeeds { @has_new_turn() }
+  claim @members == old @members
 
   claim if succeeds and @playing() is some(after) {
     result == @members.filter(member => not is_bot(member)).map(member => Message {
@@ -294,6 +341,28 @@ pub fn Room.challenge(edit self, challenger: Name) -> List<Message> fails Refusa
 
 // Makes the move of the computer dealer on turn.
 pub fn Room.move_bot(edit self) -> List<Message> fails Refusal {
+  proved require @awaits_bot()
+  claim succeeds
+  claim @members == old @members
+  claim if (old self).playing() is some(before) and @playing() is some(after) {
+    after.moves_left() < before.moves_left()
+  }
+
+  // It chooses from its own seat's view, and moves only as itself.
+  claim before bot.choose(view, dealers) {
+    (old self).playing() is some(game)
+      and view == game.round.view(game.round.on_turn())
+      and dealers == game.round.dealers
+  }
+
+  claim before Room.add_claim(_, maker, statement) {
+    is_bot(maker) and bot.choose returned :make_claim(statement)
+  }
+
+  claim before Room.challenge(_, challenger) {
+    is_bot(challenger) and bot.choose returned :challenge
+  }
+
   round = @game().round
   dealer = round.on_turn()
   match bot.choose(round.view(dealer), round.dealers) {
@@ -310,6 +379,8 @@ pub fn Room.delay(self, now: MonotonicTime, turn_time: Duration) -> Delay? {
     @playing() is some(game) and dealer == game.round.on_turn() and @members.has(dealer)
   }
 
+  claim (result is some(:bot_is_ready))
+    == (@play is some(play) and @awaits_bot() and now - play.turn_began >= 1.5s)
   claim if result is some(:needs_warning) { @play is some(play) and not play.is_warned }
 
   play = try @play

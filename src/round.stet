@@ -127,15 +127,18 @@ pub fn Round.add_claim(edit self, maker: Name, statement: Statement) fails BadMo
 // This is `before`, with `heir` named wherever `leaver` was, and no other change.
 pub spec fn Round.is_handed_over(self, before: Round, leaver: Name, heir: Name) -> Bool {
   @dealers == before.dealers.map(dealer => renamed(dealer, leaver, heir))
+    and are_handed_over(@records, before.records, leaver, heir)
     and @pile.size == before.pile.size
-    and @records.size == before.records.size
-    and (every at, made in before.pile {
+    and every at, made in before.pile {
       @pile[at].statement == made.statement and @pile[at].maker == renamed(made.maker, leaver, heir)
-    })
-    and every at, record in before.records {
-      @records[at].statement == record.statement
-        and @records[at].holder == renamed(record.holder, leaver, heir)
     }
+}
+
+spec fn are_handed_over(records: [Record], before: [Record], leaver: Name, heir: Name) -> Bool {
+  records.size == before.size and every at, record in before {
+    records[at].statement == record.statement
+      and records[at].holder == renamed(record.holder, leaver, heir)
+  }
 }
 
 pub fn Round.hand_over(edit self, leaver: Name, heir: Name) {
@@ -146,6 +149,38 @@ pub fn Round.hand_over(edit self, leaver: Name, heir: Name) {
   @pile = @pile.map(made => Claim { ..made, maker: renamed(made.maker, leaver, heir) })
   @records =
     @records.map(record => Record { ..record, holder: renamed(record.holder, leaver, heir) })
+}
+
+pub proof fn takeover_tells_nothing(
+  before: (Round, Round),
+  after: (Round, Round),
+  leaver: Name,
+  heir: Name,
+  guest: Name,
+) {
+  require before.0.looks_like(before.1, guest), heir != guest
+  require after.0.is_handed_over(before.0, leaver, heir)
+  require after.1.is_handed_over(before.1, leaver, heir)
+  claim after.0.looks_like(after.1, guest)
+
+  takeover_keeps_hand(before.0.records, after.0.records, leaver, heir, guest)
+  takeover_keeps_hand(before.1.records, after.1.records, leaver, heir, guest)
+}
+
+proof fn takeover_keeps_hand(
+  before: [Record],
+  after: [Record],
+  leaver: Name,
+  heir: Name,
+  guest: Name,
+) {
+  require are_handed_over(after, before, leaver, heir), heir != guest
+  claim after.filter(record => record.holder == guest)
+    == if guest == leaver { [] } else { before.filter(record => record.holder == guest) }
+
+  if before.size > 0 {
+    takeover_keeps_hand(before[..before.size - 1], after[..after.size - 1], leaver, heir, guest)
+  }
 }
 
 // What the whole table has been told.

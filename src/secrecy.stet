@@ -58,10 +58,19 @@ pub proof fn opening_tells_nothing(members: [Name], a: Game, b: Game, guest: Nam
   claim heard_by(guest, opening(members, a)) == heard_by(guest, opening(members, b))
 }
 
+// A computer dealer never peeks. `move_bot` claims to make the move that `bot.choose` picks from
+// just these two things, and that can use nothing else but chance.
+pub proof fn bot_sees_nothing(a: Game, b: Game) {
+  require a.round.looks_like(b.round, a.round.on_turn())
+  claim a.round.view(a.round.on_turn()) == b.round.view(b.round.on_turn())
+  claim a.round.dealers == b.round.dealers
+}
+
 // Two rooms that `guest` can't tell apart. Both get the same time and the same random numbers,
 // whatever those are.
 pub type Twins { guest: Name, a: Room, b: Room, clock: StoppedClock, rolls: List<Size> }
   claim @a.looks_like(@b, @guest)
+  claim not is_bot(@guest)  // No guest has such a name, so none is handed a leaver's records.
 
 pub fn Twins.warn(edit self) -> Bool fails nothing {
   claim result
@@ -74,6 +83,22 @@ pub fn Twins.join(edit self, newcomer: Name, key: RoomKey?) -> Bool fails nothin
 
   from_a = heard_by(@guest, @a.join(newcomer, key, @clock.at)) catch why { :refused(why) }
   from_b = heard_by(@guest, @b.join(newcomer, key, @clock.at)) catch why { :refused(why) }
+  from_a == from_b
+}
+
+pub fn Twins.invite(edit self) -> Bool fails nothing {
+  claim result
+
+  from_a = heard_by(@guest, @a.invite(@clock.at)) catch why { :refused(why) }
+  from_b = heard_by(@guest, @b.invite(@clock.at)) catch why { :refused(why) }
+  from_a == from_b
+}
+
+pub fn Twins.dismiss(edit self) -> Bool fails nothing {
+  claim result
+
+  from_a = heard_by(@guest, @a.dismiss()) catch why { :refused(why) }
+  from_b = heard_by(@guest, @b.dismiss()) catch why { :refused(why) }
   from_a == from_b
 }
 
@@ -100,6 +125,20 @@ pub fn Twins.leave(edit self, member: Name, exit: Exit) -> Bool fails nothing {
 
   from_b = with Clock = @clock, Random = Dice { rolls: @rolls } {
     heard_by(@guest, @b.leave(member, exit))
+  }
+
+  prove @a.looks_like(@b, @guest) by {
+    if (old @a.play, old @b.play, @a.play, @b.play)
+        is (some(was_a), some(was_b), some(a), some(b)) {
+      heir = free_bot_name(old @a.members)
+      takeover_tells_nothing(
+        (was_a.game.round, was_b.game.round),
+        (a.game.round, b.game.round),
+        member,
+        heir,
+        @guest,
+      )
+    }
   }
 
   from_a == from_b
