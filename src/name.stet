@@ -25,13 +25,24 @@ pub spec fn has_person(names: [Name]) -> Bool {
 
 // A room has six seats and a person in one of them, so the names can't run out.
 pub fn free_bot_name(members: [Name]) -> Name {
+  proved require members.count(member => is_bot(member)) < 5
+  claim never panics
   claim is_bot(result) and not members.has(result)
+
+  // If all five names were taken, that would be five computer dealers.
+  prove any name in bot_names { not members.has(name) } by {
+    if every name in bot_names { members.has(name) } {
+      pigeonhole(bot_names, name => name, members.filter(member => is_bot(member)))
+    }
+  }
 
   bot_names.first_where(name => not members.has(name)) else panic("the room has five bots")
 }
 
 // What `name` becomes when `heir` takes over from `leaver`.
 pub fn renamed(name: Name, leaver: Name, heir: Name) -> Name {
+  claim if name == leaver { result == heir } else { result == name }
+
   if name == leaver { heir } else { name }
 }
 

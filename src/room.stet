@@ -348,7 +348,8 @@ pub fn Room.move_bot(edit self) -> List<Message> fails Refusal {
     after.moves_left() < before.moves_left()
   }
 
-  // It chooses from its own seat's view, and moves only as itself.
+  // It chooses once, from its own seat's view, and moves only as itself.
+  claim bot.choose.calls.size == 1
   claim before bot.choose(view, dealers) {
     (old self).playing() is some(game)
       and view == game.round.view(game.round.on_turn())
