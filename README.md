@@ -52,12 +52,27 @@ records are laid out, and everyone is shown either dates that work or a chain li
 
 When someone has lost three rounds, those with the fewest losses win.
 
+## Computer dealers
+Between games, any member can type `invite` to seat a computer dealer, or `dismiss` to remove the one
+that's listed last. They're named `bot1` to `bot5`, which no guest can be. They count toward the three
+to six, and stay between games. An invitation needs no key, and counts as one of the room's joins.
+
+If you leave, hang up or run out of time during a game, a computer dealer takes over your seat,
+records, losses and claims, and the round goes on. You can't come back during that game. When a
+room's last person goes, the room goes too, with its game and its computer dealers.
+
+A computer dealer moves 1 to 3 seconds into its turn, by the same rules as you, and sees only what you
+would in its seat. It always challenges a pile that's impossible with the deeds and its own records.
+Otherwise it guesses at the others' records, and mostly makes a claim that fits its guesses. Sometimes
+it bluffs, and sometimes it challenges on suspicion.
+
 ## Limits
-- A line counts for the round in which it arrives. If the round is dealt again while you type a
-  claim, and you open the new one, the claim stands.
+- A line counts for the round in which it arrives. If a round ends while you type a claim, and you
+  open the new one, the claim stands.
 - Idle guests can fill a server, since anyone who has given a name may stay for ever.
-- Only a key keeps strangers out. In a room that's open to all, they can use up its joins, or play
-  so fast that the news cuts off a member on a slow line.
+- People's playing isn't limited. Strangers can play so fast that the news cuts off a member on a
+  slow line, and only a key keeps them out.
+- One guest may use up an open room's joins, and so keep others out.
 
 ## What's proved
 These proofs begin at a command that has been parsed, and end at the guests' outboxes. They say what
@@ -81,17 +96,23 @@ is handed to the code that words a message, and not that the words are right.
 
 **Seats**
 - A game has three to six dealers. They're just the room's members, each once, and they play in the
-  order that they sat down. A guest is in one room at most, and in none once they've departed.
-- A dealer who leaves loses their seat, and no guest's command or departure unseats anyone else.
-  The game goes on exactly when three or more are left. They keep their order and their losses, and
-  the dealer in the next seat opens a new round.
+  order that they're listed. A guest is in one room at most, and in none once they've departed.
+- A person who leaves loses their seat, and no guest's command or departure unseats another person.
+  Every room has a person in it.
+- When a person goes, their room's game goes on exactly if another is left. A computer dealer's name
+  then replaces theirs, and nothing else about the seats, losses, records, pile or turn changes. The
+  clock restarts if it was their turn, and otherwise runs on.
 
 **Joining**
 - A guest comes to sit in a room only by their own `join`, with its key if it's locked and with none
   if it isn't. A room's lock doesn't come, go or change while anyone is in it.
 - A room lets a guest in exactly when the key is right, there's no game, a seat is free and it isn't
   busy. Working out whether it's busy is only tested.
-- A refused join changes no room and no outbox. That its sender is then told why is only tested.
+- A room accepts an invitation exactly when it would let in a guest with the right key, and seats a
+  computer dealer last. It accepts a dismissal exactly when it has a computer dealer and no game, and
+  removes just the one that's listed last. A guest is always refused a computer dealer's name.
+- A refused join, invitation or dismissal changes no room and no outbox. That its sender is then told
+  why is only tested.
 
 No message can be made from a key, which the compiler checks: outside src/room_key.stet, a key can
 only be compared with another.
@@ -99,23 +120,32 @@ only be compared with another.
 **Nobody can hold up a game**
 - A round has at most 365 claims, and a game at most 6,588 moves. Those limits are loose, and only
   show that play ends. The dealer on turn always has a move that's accepted.
-- Each turn starts with the whole time. During a game, only what brings its end nearer restarts the
-  clock, so a refused move or a warning doesn't.
-- When a room's clock is checked, the dealer on turn is unseated exactly if their time is up, and
-  nobody else is. That every room is checked each second is only tested.
+- Each turn starts with the whole time. During a game, only a takeover or what brings its end nearer
+  restarts the clock, so a refused move or a warning doesn't.
+- When a room's clock is checked, a person on turn is unseated exactly if their time is up, and no
+  other person is. That every room is checked each second is only tested.
+
+**Computer dealers**
+- When a room's clock is checked 1.5 seconds or more into a computer dealer's turn, it moves, the
+  move is accepted, and the news is sent. It never runs out of time. That its choosing always
+  finishes, with no panic, is only tested.
+- Its move is chosen from chance, its own records, the pile and who is playing, and nothing else.
+- It challenges whenever the deeds, the pile and its own records are impossible together.
+- There's always a name free for a new one.
 
 **Private records** (src/secrecy.stet)
 - Until a challenge is accepted, all that a room tells a guest is the same whatever records the
   others hold. That covers a round's opening, `look`, the room's line in `rooms`, each refusal, the
-  warning, and the news of a claim or of someone's leaving. Each is proved by itself, so a new way
-  for a room to tell something needs a proof of its own, and nothing asks for one.
+  warning, and the news of a claim, an invitation, a departure or a takeover. Each is proved by
+  itself, so a new way for a room to tell something needs a proof of its own, and nothing asks for one.
 - The hall only looks at a room as the guest who asked, and shows that to nobody else. Delivering a
   room's message puts it in the outbox of just the guest that it's for.
 - The hand that's picked out to show a dealer has all of their records, and nobody else's.
 
 That doesn't cover how long a reply takes, or just when a guest who has stopped reading is cut off,
 which depends on the length of all that they were sent. And since all the records are true of the
-same dates, your own hand does hint at the others'.
+same dates, your own hand does hint at the others'. So does any dealer's choice of move, including a
+computer dealer's.
 
 ## What's only tested
 - Reading commands, and putting statements, scores and verdicts into words, including the sentence
@@ -126,18 +156,26 @@ same dates, your own hand does hint at the others'.
   with different deals get the same generated commands, and all that each guest is sent is compared.
 - That a connection acts under its own guest's name, is sent that guest's outbox even partway through
   a line, and has them depart when it ends.
-- The limit of 20 joins in 10 seconds, the order of a join's refusals, and that a lock goes when its
-  room empties. A plain model answers the same generated joins.
+- The limit of 20 joins in 10 seconds, the order of refusals, which name a computer dealer gets, and
+  that a lock goes with its room. A plain model answers the same generated joins, invitations and
+  dismissals.
+- How well computer dealers play, and that they vary their claims, bluff and challenge on suspicion.
+  Against two of them for 2,000 rounds, a player who always challenges loses about 76%, and one who
+  makes any claim that might be true loses about 44%.
+- That every computer dealer moves in 1 to 3 seconds while 200 rooms play, over real sockets.
 - That `rooms` neither lists nor counts locked rooms, and that a room's count of joins goes with it.
 - That joining, starting and leaving don't cut off a guest who reads at 1 Mbit/s, both for generated
   patterns and over real sockets.
 - That a chain has no needless link, the size of a hand, and that anyone may open a game.
 - Names, the limits on a line, when the warning comes, slow readers, simultaneous moves and shutdown.
 - Fifty full tables playing at once, over real sockets.
-- That a full server has enough memory when all of its guests stop reading.
+- That a full server has enough memory when all of its guests stop reading. To fill their outboxes
+  too, the script also runs the server's connection code in its own process.
 
 ## What's checked at run time
 That a guest or a room exists when it's looked up, that someone who joins a room isn't in it yet and
-that someone who leaves it is, that a room which isn't busy can count a join, and that a warning is
-for a game in progress. Only the judge is proved never to panic. A panic in a command ends that
-guest's connection, and the command changes nothing.
+that someone who leaves it is, that neither is a computer dealer, that a room which isn't busy can
+count a join, and that a warning or a takeover is for a game in progress. Only the judge and the
+naming of computer dealers are proved never to panic. A panic in a command ends that guest's
+connection, and the command changes nothing. One in a computer dealer's move is logged, and it
+chooses again a second later.
