@@ -295,6 +295,7 @@ fn Hall.seat(edit self, edit tx: Tx, name: Name, room: Name, key: RoomKey?) fail
 fn Hall.unseat(edit self, edit tx: Tx, name: Name, room: Str, exit: Exit) {
   claim @guests.get(name)?.room is none and @moves_only(name, old self)
   claim if (old self).is_in_step() { @is_in_step() }
+  claim Room.leave(member: name) called
   claim after Room.leave(_, _, _) returned news { Hall.deliver(messages: news) called }
 
   // allow(slow-guard): a room has six members at most.
