@@ -163,6 +163,7 @@ pub proof fn takeover_tells_nothing(
   require after.1.is_handed_over(before.1, leaver, heir)
   claim after.0.looks_like(after.1, guest)
 
+  // In each round, the guest is left with the hand that they had, or with none.
   takeover_keeps_hand(before.0.records, after.0.records, leaver, heir, guest)
   takeover_keeps_hand(before.1.records, after.1.records, leaver, heir, guest)
 }
