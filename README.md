@@ -82,7 +82,7 @@ is handed to the code that words a message, and not that the words are right.
 - A challenge succeeds exactly when no whole years fit the deeds, the records and the claims. The
   judge always finishes, and never panics.
 - A verdict's dates satisfy every statement. Its chain can't be satisfied by any years, and always
-  has a claim in it. Everyone in the room is sent the verdict.
+  has a claim in it. Every person in the room is sent the verdict.
 - The dealt records never contradict each other or the deeds.
 
 **Moves and scores**
