@@ -1,9 +1,13 @@
 # Notes
 
 ## Open questions
-- **Should people be able to call off a game?** Here they can't, since the ticket ends one early only
-  when its last person goes. So a stranger who joins two of us, starts and leaves has put us in a
-  game that keeps our friends out, until we finish it or both leave.
+- **Should someone who reconnects mid-round be shown their seat's records?** The ticket says that ann
+  is. But anyone may take her name once she has hung up, even an opponent who knows the room's key,
+  and showing them would break rule 4. So here a new connection gets the seat back at once, but isn't
+  shown the records that an earlier one was. It's shown those of every later round.
+- **Should coming back take more than a name?** Here it doesn't, since there are no accounts. So
+  whoever takes ann's name first gets her seat and uses up its one return, if the room is open or
+  they have its key.
 
 ## Rules that must always hold
 1. My challenge succeeds exactly when no whole years fit all the claims and everyone's records.
@@ -21,10 +25,12 @@
     would have been told.
 12. A computer dealer never holds up our game: it always moves in time, and its move is always accepted.
 13. Nobody's going changes the records, the pile or any seat's losses, while a person is left to play.
+14. Coming back changes neither the records, the pile nor any seat's losses.
+15. Nobody's coming back takes a seat from a person, or from any computer dealer but their own stand-in.
 
 ## Other rules
 - A guest's name, a room's name or a key is 1 to 16 ASCII letters or digits. Case is ignored everywhere.
-- A guest's name is theirs until they disconnect. They can't reconnect to a game.
+- A guest's name is theirs until they disconnect.
 - A guest who is silent for a minute before giving a name is disconnected. After that, there's no
   limit outside their turn: an idle guest keeps their name, their place in a room with no game and
   their connection, even when the server is full.
@@ -34,18 +40,18 @@
 - A guest goes on hearing the news while their own line is unfinished, however long it is.
 - Once a guest's connection is backed up, they're disconnected if they fall another 64 KiB behind,
   or read nothing for a minute.
-- Nobody can join or watch a room during a game. `rooms` lists at most 20, and counts the rest. It
-  neither lists nor counts a locked room.
+- Nobody can join or watch a room during a game, except to take their own seat back.
+- `rooms` lists at most 20, and counts the rest. It neither lists nor counts a locked room.
 - `join ROOM KEY` opens a locked room, if there's none of that name, and only its opener is told so.
   The lock lasts, through any number of games, until the room goes.
 - Joining a locked room takes its key every time, even for its opener. A missing key and a wrong one
   get the same refusal. A key for a room that's open to all is refused too.
 - A room accepts at most 20 joins in any 10 seconds, whoever makes them. The join that opens it
-  counts, and so does an invitation. A refused one doesn't, and nor does a takeover. Playing isn't
-  limited.
+  counts, and so do an invitation and coming back. A refused one doesn't, and nor does a computer
+  dealer's takeover. Playing isn't limited.
 - Where several refusals apply to a join, the first of these is given: a bad room name, a bad key,
   being in a room already, a key that's missing, wrong or not needed, a game in progress, a full
-  room, a busy room.
+  room, a busy room. Neither a game nor a full room refuses someone whose seat is being kept.
 - `bot1` to `bot5` are the computer dealers' names in every room, and a guest is refused them as
   taken. A new computer dealer gets the first that isn't in its room.
 - Any member may `invite` a computer dealer, with no key. It's refused for a game in progress, a full
@@ -68,6 +74,11 @@
 - When a person goes during a game and another remains, a computer dealer takes over their seat,
   records, losses and claims, under its own name. If it was their turn, the computer dealer's turn
   begins then. Otherwise the turn and its clock run on.
+- Until that game is over, their `join` takes the seat back, with its records, losses and claims as
+  they are by then. The computer dealer goes, and its name is free. The room hears who takes over,
+  and they're sent what `look` would show. If it was the computer dealer's turn, theirs begins then.
+  Otherwise the turn and its clock run on.
+- A seat can be taken back once in a game, and a refused join doesn't use that up.
 - A line counts for the round in which it arrives, even a claim that was typed before a new deal.
 - A person whose time runs out loses their seat, just as if they had left.
 - A person is warned when a quarter of their time is left. A refused move doesn't restart the clock.
