@@ -6,7 +6,12 @@ import ./statement { Statement }
 
 pub const max_losses = 3
 
-pub data Seat { dealer: Name, losses: Size = 0 }
+pub data Seat {
+  dealer: Name,
+  owner: Name,  // Who began the game here. If they've gone, `dealer` is their stand-in.
+  losses: Size = 0,
+  was_taken_back: Bool = false,
+}
 
 pub type Game {
   pub readonly seats: List<Seat>,  // In order round the table.
@@ -47,7 +52,7 @@ pub fn Game.new(dealers: [Name]) -> Game {
   claim dealers_in(result.seats) == dealers
   claim result.is_new()
 
-  seats = dealers.map(dealer => Seat { dealer })
+  seats = dealers.map(dealer => Seat { dealer, owner: dealer })
   Game { seats, round: deal_round(seats, Random.below(seats.size)) }
 }
 
@@ -179,6 +184,17 @@ pub fn Game.hand_over(edit self, leaver: Name, heir: Name) {
   claim @is_handed_over(old self, leaver, heir)
   claim @moves_left() == (old self).moves_left()
 
-  @seats = @seats.map(seat => Seat { ..seat, dealer: renamed(seat.dealer, leaver, heir) })
+  @seats = @seats.map(seat => Seat {
+    ..seat,
+    dealer: renamed(seat.dealer, leaver, heir),
+    was_taken_back: seat.was_taken_back or (seat.dealer == leaver and seat.owner == heir),
+  })
+
   @round.hand_over(leaver, heir)
+}
+
+// The dealer who is keeping this person's seat, if they may still take it back.
+pub fn Game.stand_in_for(self, person: Name) -> Name? {
+  seat = try @seats.first_where(seat => seat.owner == person)
+  if seat.dealer == person or seat.was_taken_back { none } else { seat.dealer }
 }

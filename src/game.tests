@@ -12,7 +12,8 @@ test "the loser of a round takes one loss, and opens the next" {
   var game = Game.new(names[..each(3..=6)])
   game.add_claim(game.round.on_turn(), :after(:entry, 1830))
   loser = game.throw_round()
-  expect game.seats.filter(seat => seat.losses > 0) == [Seat { dealer: loser, losses: 1 }]
+  expect game.seats.filter(seat => seat.losses > 0)
+    == [Seat { dealer: loser, owner: loser, losses: 1 }]
   expect game.round.on_turn() == loser and game.round.pile.is_empty()
 }
 
@@ -43,7 +44,7 @@ test "whoever takes over a seat gets its place, losses, records and claims" {
 
   game.hand_over(leaver, "bot1")
   after = game.round.view("bot1")
-  expect game.seats[at] == Seat { dealer: "bot1", losses: 1 }
+  expect game.seats[at] == Seat { dealer: "bot1", owner: leaver, losses: 1 }
   expect after.hand == before.hand and after.on_turn == before.on_turn
   expect after.pile == [Claim { maker: "bot1", statement: :after(:entry, 1830) }]
   expect game.round.view(leaver).hand.is_empty()

@@ -206,7 +206,7 @@ pub fn Hall.obey(edit self, edit tx: Tx, name: Name, command: Command) fails Ref
     :start => @play(edit tx, name, room => room.start())
     :make_claim(statement) => @play(edit tx, name, room => room.add_claim(name, statement))
     :challenge => @play(edit tx, name, room => room.challenge(name))
-    :look => @tell(edit tx, name, @rooms.at(@room_of(name)).look(name))
+    :look => @show_room(edit tx, name, @room_of(name))
     :leave => {
       room = @room_of(name)
       @unseat(edit tx, name, room, :left)
@@ -290,6 +290,13 @@ fn Hall.seat(edit self, edit tx: Tx, name: Name, room: Name, key: RoomKey?) fail
   messages = @rooms.get_or_insert(room, Room.new(room, key)).join(name, key, Clock.monotonic())
   @guests.at_to_edit(name).room = room
   @deliver(edit tx, messages)
+
+  // Someone who has come back to a game needs to see where it stands.
+  if @rooms.at(room).has_game() { @show_room(edit tx, name, room) }
+}
+
+fn Hall.show_room(edit self, edit tx: Tx, name: Name, room: Str) {
+  @tell(edit tx, name, @rooms.at(room).look(name))
 }
 
 fn Hall.unseat(edit self, edit tx: Tx, name: Name, room: Str, exit: Exit) {

@@ -301,6 +301,8 @@ type PlainRoom {
   key: Text,  // This is empty if the room is open to all.
   members: List<Name> = [],
   is_playing: Bool = false,
+  stand_ins: Map<Text, Name> = Map(),  // For each person who may come back.
+  came_back: List<Name> = [],
   joins: List<MonotonicTime> = [],
 }
 
@@ -315,12 +317,16 @@ fn PlainHall.refusal(self, name: Name, room: Str, key: Str) -> Text? {
   found = try @rooms.get(room)
   if found.key == "" and key != "" { return "That room has no key." }
   if found.key != key { return "That room needs its key." }
-  found.seat_refusal()
+  if found.stand_ins.has(name) { found.busy_refusal() } else { found.seat_refusal() }
 }
 
 fn PlainRoom.seat_refusal(self) -> Text? {
   if @is_playing { return "That room is in the middle of a game." }
   if @members.size == 6 { return "That room is full." }
+  @busy_refusal()
+}
+
+fn PlainRoom.busy_refusal(self) -> Text? {
   if @joins.count(at => Clock.monotonic() - at < 10s) < 20 { return none }
   "That room is too busy. Try again in a few seconds."
 }
@@ -336,6 +342,7 @@ fn PlainHall.unseat(edit self, name: Name) {
   at = found.members.find(name) else panic("{name} has no seat")
   if found.is_playing {
     found.members[at] = next_bot(found.members)
+    if not found.came_back.has(name) { found.stand_ins[name] = found.members[at] }
   } else {
     found.members.remove(at)
   }
@@ -407,6 +414,28 @@ test "of the refusals that apply to a join, the first in the ticket's order is g
   ])
 }
 
+test "people come back in any order, each to their own seat and just once" {
+  key = each(DoorKey.all)
+  going = each(DoorStep.leave, DoorStep.reconnect)
+  join = DoorStep.join(:parlor, key)
+
+  // bot1 stands in for 1 and then for 3. Depending on the visits, any of the returns may be busy.
+  compare_doors([
+    (0, join),
+    (1, :come_and_go(:parlor, key, each(1, 12, 13, 14))),
+    (0, :everyone_joins(:parlor, key)),
+    (0, :start),
+    (1, going),
+    (2, going),
+    (1, :join(:parlor, each(DoorKey.all))),
+    (3, going),
+    (1, going),
+    (0, :everyone_joins(:parlor, key)),
+    (0, :pause(40)),
+    (0, :everyone_joins(:parlor, key)),
+  ])
+}
+
 test "an invitation is refused for a game, a full room and a busy room, in that order" {
   // The twentieth join fills the room.
   steps: List<DoorStep> = [:join(:parlor, each(DoorKey.all)), :invite_and_dismiss(14)]
@@ -466,8 +495,14 @@ fn Hall.compare_join(edit self, edit plain: PlainHall, name: Name, room: DoorRoo
   expect expected is none
   is_locked_now = key != "" and not plain.rooms.has(room.name)
   edit found = plain.rooms.get_or_insert(room.name, PlainRoom { key })
-  found.members.push(name)
   found.joins.push(Clock.monotonic())
+  if found.stand_ins.swap_remove(name) is some(bot) {
+    found.members = found.members.map(member => if member == bot { name } else { member })
+    found.came_back.push(name)
+    return @compare_comeback(name, bot, room.name, found.members)
+  }
+
+  found.members.push(name)
   for at, text in @read_without_keys() {
     if not found.members.has(names[at]) {
       expect text == ""
@@ -477,6 +512,20 @@ fn Hall.compare_join(edit self, edit plain: PlainHall, name: Name, room: DoorRoo
     expect text.starts_with("{name} sits down. Room {room.name}: {found.members.join(", ")}. ")
     expect text.cut('\n').1
       == if is_locked_now { "The room is locked. Others need its key.\n" } else { "" }
+  }
+}
+
+fn Hall.compare_comeback(edit self, name: Name, bot: Name, room: Str, members: [Name]) {
+  heard = @read_without_keys()
+  var tx = Tx.for_test()
+  @obey(edit tx, name, :look)
+  sight = @take_outbox(name).text
+  expect sight.starts_with("Room {room}: {members.join(", ")}.\n")
+
+  turn = if sight.contains("Your turn") { "It's {name}'s turn.\n" } else { "" }
+  for at, text in heard {
+    rest = if names[at] == name { sight } else { turn }
+    expect text == if members.has(names[at]) { "{name} takes over from {bot}.\n{rest}" } else { "" }
   }
 }
 

@@ -362,7 +362,7 @@ test "a dealer who stalls is warned once and then unseated, whatever else they t
     wait(15s)
     expect receive(first) == "You ran out of time, and lost your seat in room parlor.\n"
     expect receive(second).starts_with("{first} runs out of time, and leaves.\n")
-    expect send(first, "join parlor") == mid_game
+    expect send(first, "join parlor").starts_with("{first} takes over from bot1.\n")
   })
 }
 
@@ -629,7 +629,7 @@ test "invitations can make a room busy, but that doesn't prevent a takeover" wit
 }
 
 test "a takeover restarts the clock only if it was the leaver's turn" with scenarios {
-  scenarios.run(main, settings: ["--listen", "127.0.0.1:8090", "--turn-time", "8s"], () => {
+  with_short_turns(() => {
     gather("parlor", ["ann", "bob", "cat"])
     started = Clock.monotonic()
     _ = start_from_first_seat()
@@ -646,7 +646,7 @@ test "a takeover restarts the clock only if it was the leaver's turn" with scena
       and move.ends_with("\nYour turn: claim or challenge.\n")
     expect listed_under(send("bob", "look"), "Your records:") == bob_held
     _ = receive("ann")
-    expect send("ann", "join parlor") == mid_game
+    expect send("ann", "join parlor").starts_with("ann takes over from bot2.\n")
   })
 }
 
@@ -668,5 +668,202 @@ test "help and rules explain computer dealers" with scenarios {
     enter("ann")
     expect send("ann", "help").contains(each("\n  invite ", "\n  dismiss "))
     expect send("ann", "rules").contains("one takes over your seat")
+  })
+}
+
+// Starts a game that ann opens, with bob and cat, and returns her records.
+fn start_with_ann_to_open() -> List<Text> {
+  gather("parlor", ["ann", "bob", "cat"])
+  held = listed_under(start_from_first_seat(), "Your records:")
+  catch_up(["bob", "cat"])
+  held
+}
+
+fn catch_up(names: [Str]) {
+  for name in names { _ = receive(name) }
+}
+
+test "a dealer who leaves can take their seat back, but only once" with scenarios {
+  with_server(() => {
+    enter("eve")
+    held = start_with_ann_to_open()
+    _ = send("ann", "claim attic before 1860\nleave")
+    catch_up(["bob", "cat"])
+    expect send("ann", "join parlor") == """
+      ann takes over from bot1.
+      Room parlor: ann, bob, cat.
+      Losses (out of 3): ann 0, bob 0, cat 0.
+      The deeds: every pane was fitted after 1820 and before 1900.
+      Your records:
+        {held.join("\n  ")}
+      The pile:
+        the attic was fitted before 1860 (ann's claim)
+      It's bob's turn.
+
+      """
+    for name in ["bob", "cat"] { expect receive(name) == "ann takes over from bot1.\n" }
+
+    _ = send("ann", "leave")
+    for name in ["ann", "eve"] { expect send(name, "join parlor") == mid_game }
+    for name in ["bob", "cat"] {
+      expect receive(name) == "ann leaves.\nbot1 takes over from ann.\n"
+    }
+
+    _ = send("cat", "leave")
+    expect send("cat", "join parlor")
+      .starts_with("cat takes over from bot2.\nRoom parlor: bot1, bob, cat.\n")
+  })
+}
+
+test "a dealer who reconnects gets the losses, records and claims that their stand-in has by then"
+    with scenarios {
+  with_server(() => {
+    _ = start_with_ann_to_open()
+    _ = send("ann", "claim attic before 1820")
+    close("ann")
+    _ = receive("bob")
+    expect send("bob", "challenge").contains("\nbot1 loses the round.\n")
+    move = bot_move("bob").lines()[0]
+    made = move.strip_prefix("bot1 claims that ")?.strip_suffix(".") else panic("bot1 didn't claim")
+
+    enter("ann")
+    sight = send("ann", "join parlor")
+    held = listed_under(sight, "Your records:")
+    expect sight.starts_with("ann takes over from bot1.\n") and held.size == 3
+    expect sight.contains("\nLosses (out of 3): ann 1, bob 0, cat 0.\n")
+    expect sight.ends_with("\nThe pile:\n  {made} (ann's claim)\nIt's bob's turn.\n")
+
+    laid_out = listed_under(send("bob", "challenge"), "The records are laid out:")
+    expect laid_out.filter(line => line.ends_with("(ann's record)"))
+      == held.map(record => "{record} (ann's record)")
+  })
+}
+
+fn with_short_turns(scenario: fn()) {
+  scenarios.run(main, settings: ["--listen", "127.0.0.1:8090", "--turn-time", "8s"], scenario)
+}
+
+test "a dealer who comes back on their stand-in's turn gets a whole turn" with scenarios {
+  with_short_turns(() => {
+    _ = start_with_ann_to_open()
+    expect write_bytes("ann", "", 10s).bytes().starts_with("Time is short.")
+    expect write_bytes("ann", "", 10s).bytes()
+      == "You ran out of time, and lost your seat in room parlor.\n"
+    expect send("ann", "join parlor").ends_with("\nYour turn: make the first claim.\n")
+    for name in ["bob", "cat"] {
+      expect receive(name)
+        .ends_with("\nIt's bot1's turn.\nann takes over from bot1.\nIt's ann's turn.\n")
+    }
+
+    wait(5s)
+    expect receive("bob") == ""
+    expect send("ann", "claim attic before 1860").starts_with("ann claims that ")
+  })
+}
+
+test "coming back on another dealer's turn doesn't restart their clock" with scenarios {
+  with_short_turns(() => {
+    gather("parlor", ["ann", "bob", "cat"])
+    started = Clock.monotonic()
+    _ = start_from_first_seat()
+    _ = send("cat", "leave")
+    wait(5s)
+    expect send("cat", "join parlor").ends_with("\nIt's ann's turn.\n")
+    expect write_bytes("cat", "", 10s).bytes().starts_with("ann runs out of time, and leaves.\n")
+    expect 8s <= Clock.monotonic() - started <= 10s
+  })
+}
+
+test "coming back takes the room's key, but not a free seat" with scenarios {
+  with_server(() => {
+    gather("parlor plum42", ["ann", "bob", "cat"])
+    _ = send("ann", "invite\n".repeat(3))
+    _ = start_from_first_seat()
+    for name in ["cat", "bob"] { _ = send(name, "leave") }
+    expect send("cat", "join parlor") == needs_key
+    expect send("cat", "join parlor plum42")
+      .starts_with("cat takes over from bot4.\nRoom parlor: ann, bot5, cat, bot1, bot2, bot3.\n")
+  })
+}
+
+test "a busy room refuses a dealer who comes back, and they can try again" with scenarios {
+  with_server(() => {
+    gather("parlor", ["ann", "bob", "cat"])
+    _ = send("ann", "invite\ndismiss\n".repeat(17))
+    _ = start_from_first_seat()
+    _ = send("cat", "leave")
+    expect send("cat", "join parlor") == too_busy
+    wait(11s)
+    expect send("cat", "join parlor").starts_with("cat takes over from bot1.\n")
+  })
+}
+
+// ann opens each round, and loses it.
+fn throw_game() {
+  for _ in 0..3 {
+    _ = send("ann", "claim attic before 1820")
+    expect send("bob", "challenge").contains("\nann loses the round.\n")
+  }
+}
+
+test "a seat is kept only until its game is over" with scenarios {
+  has_next_begun = each(false, true)
+  with_server(() => {
+    _ = start_with_ann_to_open()
+    _ = send("cat", "leave")
+    throw_game()
+    if has_next_begun {
+      _ = send("bob", "start")
+      expect send("cat", "join parlor") == mid_game
+    } else {
+      expect send("cat", "join parlor")
+        == "cat sits down. Room parlor: ann, bob, bot1, cat. Type start to play.\n"
+    }
+  })
+}
+
+test "a seat can be taken back again in the next game, but not in a later round" with scenarios {
+  with_server(() => {
+    _ = start_with_ann_to_open()
+    expect send("cat", "leave\njoin parlor").contains("\ncat takes over from bot1.\n")
+    throw_game()
+    _ = start_from_first_seat()
+    _ = receive("cat")
+    expect send("cat", "leave\njoin parlor").contains("\ncat takes over from bot1.\n")
+
+    _ = send("ann", "claim attic before 1820")
+    _ = send("bob", "challenge")
+    expect send("cat", "leave\njoin parlor").ends_with(mid_game)
+  })
+}
+
+test "when five of six come back at once, each gets their own seat and records" with scenarios {
+  with_server(() => {
+    leavers = ["bob", "cat", "dan", "eve", "fay"]
+    gather("parlor", ["ann"] + leavers[..])
+    _ = start_from_first_seat()
+    hands = leavers.map(name => listed_under(send(name, "leave"), "Your records:"))
+    replies = simulate(only: [], () => tasks.map(leavers, name => send(name, "join parlor")))
+    for at, name in leavers {
+      expect replies[at].starts_with("{name} takes over from bot{at + 1}.\n")
+      expect listed_under(replies[at], "Your records:") == hands[at]
+    }
+
+    expect send("ann", "look").contains("\nRoom parlor: ann, bob, cat, dan, eve, fay.\n")
+  })
+}
+
+test "if the last person leaves as another comes back, the game goes on or the room is new"
+    with scenarios {
+  with_server(() => {
+    _ = start_with_ann_to_open()
+    for name in ["bob", "cat"] { _ = send(name, "leave") }
+    moves = [("ann", "leave"), ("bob", "join parlor")]
+    replies = simulate(only: [], () => tasks.map(moves, ((name, line)) => send(name, line)))
+    if replies[0].contains("bob takes over from bot1.") {
+      expect send("bob", "look").contains("Room parlor: bot1, bob, bot2.\n")
+    } else {
+      expect replies[1] == "bob sits down. Room parlor: bob. A game needs 2 more.\n"
+    }
   })
 }

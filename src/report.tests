@@ -64,7 +64,8 @@ test "a position has the losses, the reader's records, the pile and the turn" {
   }
 
   expect turn("ann", view) == "It's bob's turn."
-  expect position("bob", [Seat { dealer: "ann", losses: 2 }, Seat { dealer: "bob" }], view) == """
+  seats = [Seat { dealer: "ann", owner: "ann", losses: 2 }, Seat { dealer: "bob", owner: "bob" }]
+  expect position("bob", seats, view) == """
     Losses (out of 3): ann 2, bob 0.
     The deeds: every pane was fitted after 1820 and before 1900.
     Your records:

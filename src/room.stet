@@ -5,7 +5,7 @@ import rate_limit { Window, WindowLimit }
 import ./bot
 import ./command { Refusal }
 import ./deal { max_dealers, min_dealers }
-import ./game { Game, Seat, adds_one_loss, dealers_in, have_fewest_losses }
+import ./game { Game, adds_one_loss, dealers_in, have_fewest_losses }
 import ./name { Name, are_distinct, free_bot_name, has_person, is_bot, renamed }
 import ./report
 import ./room_key { RoomKey }
@@ -80,6 +80,8 @@ spec fn Room.all_hear(self, messages: [Message], text: [u8]) -> Bool {
 
 pub fn Room.new(name: Name, key: RoomKey?) -> Room { Room { name, key } }
 
+pub fn Room.has_game(self) -> Bool { @play is not none }
+
 pub fn Room.has_free_seat(self) -> Bool { @play is none and @members.size < max_dealers }
 
 pub fn Room.roster(self) -> Text { "Room {@name}: {@members.join(", ")}." }
@@ -113,6 +115,12 @@ pub fn Room.join(edit self, guest: Name, key: RoomKey?, now: MonotonicTime) -> L
     }
   }
 
+  if @play?.game.stand_in_for(guest) is some(stand_in) {
+    @count_join(now)
+    return @give_seat_back(guest, stand_in)
+  }
+
+  @refuse_without_free_seat()
   @count_join(now)
   news = @seat(guest)
   is_opener = @members.size == 1
@@ -128,6 +136,7 @@ pub fn Room.invite(edit self, now: MonotonicTime) -> List<Message> fails Refusal
     @members.last() is some(invited) and is_bot(invited) and @members == old @members + [invited]
   }
 
+  @refuse_without_free_seat()
   @count_join(now)
   @seat(free_bot_name(@members))
 }
@@ -158,10 +167,13 @@ fn Room.refuse_during_game(self) fails Refusal {
   }
 }
 
-// Uses up one of the room's joins, unless it can't seat anyone now.
-fn Room.count_join(edit self, now: MonotonicTime) fails Refusal {
+fn Room.refuse_without_free_seat(self) fails Refusal {
   @refuse_during_game()
   if not @has_free_seat() { fail Refusal { reason: "That room is full." } }
+}
+
+// Uses up one of the room's joins, unless it has none to spare.
+fn Room.count_join(edit self, now: MonotonicTime) fails Refusal {
   if @is_busy(now) {
     fail Refusal { reason: "That room is too busy. Try again in a few seconds." }
   }
@@ -175,6 +187,12 @@ fn Room.seat(edit self, newcomer: Name) -> List<Message> {
 
   @members.push(newcomer)
   @announce("{newcomer} sits down. {@roster()} {@readiness()}")
+}
+
+// The owner isn't told whose turn it is, since the hall goes on to show them the whole table.
+fn Room.give_seat_back(edit self, owner: Name, stand_in: Name) -> List<Message> {
+  news = @hand_over(stand_in, owner)
+  to_each(@members, member => if member == owner { takeover(stand_in, owner) } else { news })
 }
 
 // The last person to go leaves the room empty, whoever else was in it.
@@ -215,11 +233,11 @@ pub fn Room.leave(edit self, member: Name, exit: Exit) -> List<Message> {
     return @announce(departure(member, exit))
   }
 
-  takeover = @hand_over(member, free_bot_name(@members))
-  @announce("{departure(member, exit)}\n{takeover}")
+  news = @hand_over(member, free_bot_name(@members))
+  @announce("{departure(member, exit)}\n{news}")
 }
 
-// Gives a seat in the game to a computer dealer, and returns the news of that.
+// Gives a seat in the game to another dealer, and returns the news of that.
 fn Room.hand_over(edit self, leaver: Name, heir: Name) -> Text {
   proved require not @members.has(heir)
   proved require any other in @members { other != leaver and not is_bot(other) }
@@ -228,11 +246,13 @@ fn Room.hand_over(edit self, leaver: Name, heir: Name) -> Text {
   was_on_turn = play.game.round.on_turn() == leaver
   play.game.hand_over(leaver, heir)
   @members = @members.map(member => renamed(member, leaver, heir))
-  news = "{heir} takes over from {leaver}."
+  news = takeover(leaver, heir)
   if not was_on_turn { return news }
   @begin_turn(play.game)
   "{news}\n{report.turn_of(heir)}"
 }
+
+fn takeover(leaver: Name, heir: Name) -> Text { "{heir} takes over from {leaver}." }
 
 fn departure(member: Name, exit: Exit) -> Text { "{member} {exit.wording}." }
 
@@ -304,7 +324,8 @@ pub fn Room.challenge(edit self, challenger: Name) -> List<Message> fails Refusa
   }
 
   claim if succeeds and (old self).playing() is some(before) {
-    (@play is none) == before.seats.has(Seat { dealer: before.round.loser(), losses: 2 })
+    (@play is none)
+      == any seat in before.seats { seat.dealer == before.round.loser() and seat.losses == 2 }
   }
 
   // The new score is kept for the next round, or else everyone is sent it with the winners.
