@@ -4,7 +4,7 @@ import tasks
 import ./command { Command, Refusal, help_text, rules_text }
 import ./game { Game, adds_one_loss }
 import ./name { Name, has_person, is_bot }
-import ./room { Exit, Message, Room }
+import ./room { ConnectionId, Exit, Message, Room }
 import ./room_key { RoomKey }
 import ./round { Claim }
 
@@ -17,11 +17,12 @@ pub shared port Shared = SharedState<Hall>
 // If `is_last` is set, the connection ends once `text` has been sent.
 pub data Outbox { text: Text = "", is_last: Bool = false }
 
-type Guest { outbox: Outbox = Outbox {}, room: Name? = none }
+type Guest { connection: ConnectionId, outbox: Outbox = Outbox {}, room: Name? = none }
 
 // A room exists for as long as it has a person in it.
 pub type Hall {
   turn_time: Duration,
+  last_connection: ConnectionId = 0,
   guests: Table<Text, Guest> = Table(),
   rooms: Table<Text, Room> = Table(),
 }
@@ -122,7 +123,8 @@ pub fn Hall.enter(edit self, edit tx: Tx, name: Name) -> Bool {
   claim result == not (is_bot(name) or (old @guests).has(name))
 
   if is_bot(name) or @guests.has(name) { return false }
-  @guests.put(name, Guest {})
+  @last_connection += 1
+  @guests.put(name, Guest { connection: @last_connection })
   @tell(edit tx, name, "Welcome, {name}.\n{help_text}")
   true
 }
@@ -192,8 +194,8 @@ pub fn Hall.obey(edit self, edit tx: Tx, name: Name, command: Command) fails Ref
   // A guest only ever acts as themselves, and what they look at goes to nobody else.
   claim before Room.add_claim(_, maker, _) { maker == name and command is :make_claim(_) }
   claim before Room.challenge(_, challenger) { challenger == name and command is :challenge }
-  claim before Room.leave(_, member, _) { member == name and command is :leave }
-  claim before Room.look(_, member) { member == name }
+  claim before Room.leave(_, member, _, _) { member == name and command is :leave }
+  claim before Room.look(_, member, _) { member == name }
   claim before Hall.tell(_, _, to, _) { to == name or Room.look never called }
 
   match command {
@@ -227,7 +229,7 @@ pub fn Hall.delayed_rooms(self, now: MonotonicTime) -> List<Text> {
 // and still waiting for them.
 pub fn Hall.hurry(edit self, edit tx: Tx, room: Str, now: MonotonicTime) {
   claim if (old @rooms).has(room) { Room.delay(now: now, turn_time: @turn_time) called }
-  claim before Room.leave(_, member, _) { Room.delay returned some(:out_of_time(member)) }
+  claim before Room.leave(_, member, _, _) { Room.delay returned some(:out_of_time(member)) }
   claim after Room.delay(_, _, _) returned some(:out_of_time(dealer)) {
     Room.leave(member: dealer) called
   }
@@ -296,17 +298,17 @@ fn Hall.seat(edit self, edit tx: Tx, name: Name, room: Name, key: RoomKey?) fail
 }
 
 fn Hall.show_room(edit self, edit tx: Tx, name: Name, room: Str) {
-  @tell(edit tx, name, @rooms.at(room).look(name))
+  @tell(edit tx, name, @rooms.at(room).look(name, @guests.at(name).connection))
 }
 
 fn Hall.unseat(edit self, edit tx: Tx, name: Name, room: Str, exit: Exit) {
   claim @guests.get(name)?.room is none and @moves_only(name, old self)
   claim if (old self).is_in_step() { @is_in_step() }
   claim Room.leave(member: name) called
-  claim after Room.leave(_, _, _) returned news { Hall.deliver(messages: news) called }
+  claim after Room.leave(_, _, _, _) returned news { Hall.deliver(messages: news) called }
 
   // allow(slow-guard): a room has six members at most.
-  messages = @rooms.at_to_edit(room).leave(name, exit)
+  messages = @rooms.at_to_edit(room).leave(name, @guests.at(name).connection, exit)
   if @rooms.at(room).members.is_empty() { @rooms.remove(room) }
   @guests.at_to_edit(name).room = none
   @deliver(edit tx, messages)

@@ -153,7 +153,7 @@ test "the scores, openers and winners that players are sent agree with a plain t
 
       ring[leaver] = next_bot(ring)
       expect hall.hands_of(ring) == hands
-      expect listed_under(hall.rooms.at("parlor").look(ring[0]), "The pile:")
+      expect listed_under(hall.sight_of(ring[0]), "The pile:")
         == ["{statement.sentence()} ({ring[opener]}'s claim)"]
     }
 
@@ -183,7 +183,12 @@ fn people(members: [Name]) -> List<Name> { members.filter(member => not bots.has
 fn next_bot(members: [Name]) -> Name { bots.filter(bot => not members.has(bot))[0] }
 
 fn Hall.hands_of(self, dealers: [Name]) -> List<Text> {
-  dealers.flat_map(name => listed_under(@rooms.at("parlor").look(name), "Your records:"))
+  dealers.flat_map(name => listed_under(@sight_of(name), "Your records:"))
+}
+
+// What `look` shows in the parlor, even for a computer dealer.
+fn Hall.sight_of(self, dealer: Name) -> Text {
+  @rooms.at("parlor").look(dealer, @guests.get(dealer)?.connection else 0)
 }
 
 // Makes a claim or a challenge in the parlor, even for a computer dealer.
@@ -594,6 +599,76 @@ test "nobody who reads at 1 Mbit/s is cut off, however others join, start and le
   expect waiting.all(name => hall.guests.at(name).room == room)
 }
 
+type Errand = leave | reconnect | stall | come_back | claim_boldly | end_round
+
+test "a hand is shown to the first connection that holds it, and to no other" (
+  errands: List<(GuestNumber, Errand)>,
+) {
+  follow_hands(errands)
+}
+
+test "a hand is hidden after a reconnection, however its holder went, until the next deal" {
+  errands: List<Errand> = [
+    each(Errand.leave, Errand.reconnect, Errand.stall),
+    each(Errand.reconnect, Errand.claim_boldly, Errand.end_round),
+    each(Errand.reconnect, Errand.claim_boldly, Errand.end_round),
+    :come_back,
+    :claim_boldly,
+    :end_round,
+  ]
+  guest: GuestNumber = each(0..3)
+  follow_hands(errands.map(errand => (guest, errand)))
+}
+
+fn follow_hands(errands: [(GuestNumber, Errand)]) {
+  dealers = names[..3]
+  var hall = hall_with_game(dealers), tx = Tx.for_test()
+
+  // For each name: whether its connection, or an earlier one, was shown a hand in this round.
+  var has_seen = [true; 3], was_seen_earlier = [false; 3]
+  _ = hall.read_all(dealers)
+  for (number, errand) in errands {
+    hall.run_errand(edit tx, dealers[number % 3], errand)
+    if errand is :reconnect and replace(edit has_seen[number % 3], false) {
+      was_seen_earlier[number % 3] = true
+    }
+
+    if not (hall.rooms.get("parlor")?.has_game() else false) { return }
+    if hall.guests.any((_, guest) => guest.outbox.text.contains("== A new round ==")) {
+      has_seen = [false; 3]
+      was_seen_earlier = [false; 3]
+    }
+
+    for at, name in dealers {
+      hall.take_step(edit tx, name, :send(:look))
+      is_shown = hall.take_outbox(name).text.contains("Your records:")
+      expect is_shown == (hall.guests.at(name).room is not none and not was_seen_earlier[at])
+      if is_shown { has_seen[at] = true }
+    }
+  }
+}
+
+fn Hall.run_errand(edit self, edit tx: Tx, name: Name, errand: Errand) {
+  match errand {
+    :leave => @take_step(edit tx, name, :send(:leave))
+    :reconnect => @take_step(edit tx, name, :reconnect)
+    :stall => @take_step(edit tx, name, :stall)
+    :come_back => @take_step(edit tx, name, :join_parlor)
+    :claim_boldly => @move_on_turn(edit tx, :make_claim(:after(:attic, 1860)))
+    :end_round => {
+      @move_on_turn(edit tx, :make_claim(:before(:attic, 1820)))
+      @move_on_turn(edit tx, :challenge)
+    }
+  }
+}
+
+// The move is made by whoever is on turn, unless it's refused.
+fn Hall.move_on_turn(edit self, edit tx: Tx, move: Command) {
+  members = @rooms.at("parlor").members
+  mover = members[find_turn(members.map(member => @sight_of(member)))]
+  @move_as(edit tx, mover, move) catch _ {}
+}
+
 type Probe =
   | send(Command)
   | look
@@ -706,7 +781,7 @@ fn Hall.obey_short_of_showdown(edit self, edit tx: Tx, name: Name, command: Comm
   // The opener is drawn at random. Drawing again until it's the first member keeps two halls alike.
   if command is :start {
     room = draft.rooms.at(draft.room_of(name))
-    if not room.look(room.members[0]).contains("Your turn") {
+    if not room.look(room.members[0], 0).contains("Your turn") {
       return @obey_short_of_showdown(edit tx, name, command)
     }
   }

@@ -21,6 +21,11 @@ const bot_pause = 1.5s
 // `text` is one or more lines, without the last line's end.
 pub data Message { to: Name, text: Text }
 
+// This tells apart the guests who have had one name.
+pub type ConnectionId = Int
+
+data Leaver { name: Name, connection: ConnectionId }
+
 // A game in progress, with the clock of the dealer on turn.
 type Play { game: Game, turn_began: MonotonicTime, is_warned: Bool = false }
   claim not @game.is_over()
@@ -39,6 +44,7 @@ pub type Room {
   pub readonly members: List<Name> = [],  // Both people and computer dealers.
   joins: Window = Window.new(),
   play: Play? = none,
+  leavers: List<Leaver> = [],  // Those who have gone from a game since the last deal.
 }
   claim @members.size <= max_dealers
   claim are_distinct(@members)
@@ -86,9 +92,15 @@ pub fn Room.has_free_seat(self) -> Bool { @play is none and @members.size < max_
 
 pub fn Room.roster(self) -> Text { "Room {@name}: {@members.join(", ")}." }
 
-pub fn Room.look(self, member: Name) -> Text {
+pub fn Room.look(self, member: Name, connection: ConnectionId) -> Text {
   play = @play else return "{@roster()} {@readiness()}"
-  "{@roster()}\n{position(play.game, member)}"
+  "{@roster()}\n{position(play.game, member, @hides_hand(member, connection))}"
+}
+
+// Anyone may take the name of a person who has hung up, and come back in their place. So a hand
+// that was dealt to one connection is never shown to another.
+fn Room.hides_hand(self, member: Name, connection: ConnectionId) -> Bool {
+  @leavers.any(leaver => leaver.name == member and leaver.connection != connection)
 }
 
 fn Room.readiness(self) -> Text {
@@ -196,7 +208,7 @@ fn Room.give_seat_back(edit self, owner: Name, stand_in: Name) -> List<Message> 
 }
 
 // The last person to go leaves the room empty, whoever else was in it.
-pub fn Room.leave(edit self, member: Name, exit: Exit) -> List<Message> {
+pub fn Room.leave(edit self, member: Name, connection: ConnectionId, exit: Exit) -> List<Message> {
   require @members.has(member), not is_bot(member)
   claim every name: Name {
     if not is_bot(name) {
@@ -233,6 +245,7 @@ pub fn Room.leave(edit self, member: Name, exit: Exit) -> List<Message> {
     return @announce(departure(member, exit))
   }
 
+  @leavers.push(Leaver { name: member, connection })
   news = @hand_over(member, free_bot_name(@members))
   @announce("{departure(member, exit)}\n{news}")
 }
@@ -441,6 +454,7 @@ fn Room.open_round(edit self, game: Game) -> List<Message> {
   claim @playing() == game and @has_new_turn()
   claim @members == old @members and result == opening(@members, game)
 
+  @leavers.clear()
   @begin_turn(game)
   opening(@members, game)
 }
@@ -449,8 +463,8 @@ fn opening(members: [Name], game: Game) -> List<Message> {
   to_each(members, member => "\n== A new round ==\n{position(game, member)}")
 }
 
-fn position(game: Game, member: Name) -> Text {
-  report.position(member, game.seats, game.round.view(member))
+fn position(game: Game, member: Name, hides_hand: Bool = false) -> Text {
+  report.position(member, game.seats, game.round.view(member), hides_hand)
 }
 
 fn Room.announce(self, text: Str) -> List<Message> {

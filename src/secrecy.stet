@@ -30,9 +30,9 @@ fn heard_by(guest: Name, messages: [Message]) -> Heard {
   :news(messages.filter(message => message.to == guest))
 }
 
-pub proof fn looking_tells_nothing(a: Room, b: Room, guest: Name) {
+pub proof fn looking_tells_nothing(a: Room, b: Room, guest: Name, connection: ConnectionId) {
   require a.looks_like(b, guest)
-  claim a.look(guest) == b.look(guest)
+  claim a.look(guest, connection) == b.look(guest, connection)
 }
 
 pub proof fn listing_tells_nothing(a: Room, b: Room, guest: Name) {
@@ -116,15 +116,16 @@ pub fn Twins.start(edit self) -> Bool fails nothing {
   from_a == from_b
 }
 
-pub fn Twins.leave(edit self, member: Name, exit: Exit) -> Bool fails nothing {
+pub fn Twins.leave(edit self, member: Name, connection: ConnectionId, exit: Exit) -> Bool
+    fails nothing {
   claim result
 
   from_a = with Clock = @clock, Random = Dice { rolls: @rolls } {
-    heard_by(@guest, @a.leave(member, exit))
+    heard_by(@guest, @a.leave(member, connection, exit))
   }
 
   from_b = with Clock = @clock, Random = Dice { rolls: @rolls } {
-    heard_by(@guest, @b.leave(member, exit))
+    heard_by(@guest, @b.leave(member, connection, exit))
   }
 
   prove @a.looks_like(@b, @guest) by {
