@@ -58,15 +58,35 @@ that's listed last. They're named `bot1` to `bot5`, which no guest can be. They 
 to six, and stay between games. An invitation needs no key, and counts as one of the room's joins.
 
 If you leave, hang up or run out of time during a game, a computer dealer takes over your seat,
-records, losses and claims, and the round goes on. You can't come back during that game. When a
-room's last person goes, the room goes too, with its game and its computer dealers.
+records, losses and claims, and the round goes on. When a room's last person goes, the room goes too,
+with its game and its computer dealers.
 
 A computer dealer moves 1 to 3 seconds into its turn, by the same rules as you, and sees only what you
 would in its seat. It always challenges a pile that's impossible with the deeds and its own records.
 Otherwise it guesses at the others' records, and mostly makes a claim that fits its guesses. Sometimes
 it bluffs, and sometimes it challenges on suspicion.
 
+## Coming back
+If you went during a game that's still on, `join` the room again under the same name, with its key if
+it's locked. You take your seat back from the computer dealer that took over from you, with its
+records, losses and claims as they are by then, and you're shown where the game stands. If it was that
+dealer's turn, yours begins. Otherwise the turn and its clock run on.
+
+You can do that once in a game, even at a table of six. It counts as one of the room's joins, so a
+busy room refuses it, but a refusal doesn't use up your chance. Once the game is over, your `join` is
+an ordinary one, and the computer dealer stays.
+
+The server can't tell you from someone else who has taken your name. So if you come back on a new
+connection, in the round that you left, you aren't shown that round's records again. They're still
+yours, so scroll back to read them. From the next deal, you're shown your records as usual.
+
 ## Limits
+- Nobody can call off a game. A stranger who joins two people, starts and leaves has put them in a
+  game that keeps their friends out, until they finish it or both leave.
+- Whoever takes your name after you hang up can take your seat back in your place, if the room is
+  open or they have its key.
+- If your connection dies silently, your name is taken until the server notices, so you can't come
+  back before then.
 - A line counts for the round in which it arrives. If a round ends while you type a claim, and you
   open the new one, the claim stands.
 - Idle guests can fill a server, since anyone who has given a name may stay for ever.

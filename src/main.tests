@@ -663,11 +663,12 @@ test "when five of six leave at once, each seat gets a computer dealer of its ow
   })
 }
 
-test "help and rules explain computer dealers" with scenarios {
+test "help and rules explain computer dealers, and coming back" with scenarios {
   with_server(() => {
     enter("ann")
     expect send("ann", "help").contains(each("\n  invite ", "\n  dismiss "))
-    expect send("ann", "rules").contains("one takes over your seat")
+    expect send("ann", "rules")
+      .contains(each("one takes over your seat", "you can take it all back"))
   })
 }
 

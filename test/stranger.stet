@@ -8,7 +8,7 @@ const flood_time = 12s
 const time_per_byte = 8us  // That's 1 Mbit/s.
 
 // What she does on each visit, and how that leaves the end of the room's line in `look`. A game
-// keeps her out once she has started it, so it's the other that tests the limit on joins.
+// that she has started lets her back just once, so it's the other that tests the limit on joins.
 table Mischief | lines: Str        | outcome: Str {
   start        | "start"           | ", bot1."
   invite       | "invite\ndismiss" | ". A game needs 1 more."
