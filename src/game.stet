@@ -1,6 +1,6 @@
 // A game: rounds are played until one dealer has lost three of them.
 import ./deal { max_dealers, min_dealers }
-import ./name { Name, are_distinct, renamed }
+import ./name { Name, are_distinct, is_bot, renamed }
 import ./round { BadMove, Claim, Round, Showdown, max_claims }
 import ./statement { Statement }
 
@@ -19,6 +19,11 @@ pub type Game {
 }
   claim is_seating(@seats)
   claim is_same_ring(@round.dealers, dealers_in(@seats))
+  // A person only ever sits where they began the game, and never in place of anyone else.
+  claim are_distinct(@seats.map(seat => seat.owner))
+  claim every seat in @seats {
+    seat.dealer == seat.owner or (is_bot(seat.dealer) and not is_bot(seat.owner))
+  }
 
 pub spec fn is_seating(seats: [Seat]) -> Bool {
   3 <= seats.size <= 6
@@ -57,7 +62,9 @@ pub fn Game.new(dealers: [Name]) -> Game {
 }
 
 pub spec fn Game.is_new(self) -> Bool {
-  @round.pile.is_empty() and (every seat in @seats { seat.losses == 0 })
+  @round.pile.is_empty() and every seat in @seats {
+    seat.losses == 0 and seat.owner == seat.dealer and not seat.was_taken_back
+  }
 }
 
 // A round is about to begin, with this dealer's claim.
@@ -146,6 +153,7 @@ pub fn Game.challenge(edit self, challenger: Name) -> Showdown fails BadMove {
   claim if succeeds and @is_over() { not @winners().has(result.loser) }
 
   claim dealers_in(@seats) == dealers_in(old @seats)
+  claim @takeovers_left() == (old self).takeovers_left()
   claim if succeeds { total_losses(@seats) == total_losses(old @seats) + 1 }
   claim if succeeds {
     every at, seat in old @seats {
@@ -164,25 +172,55 @@ pub fn Game.challenge(edit self, challenger: Name) -> Showdown fails BadMove {
 pub spec fn adds_one_loss(seats: [Seat], before: [Seat], loser: Name) -> Bool {
   seats.size == before.size and every at, seat in before {
     seats[at].dealer == seat.dealer
+      and seats[at].owner == seat.owner
+      and seats[at].was_taken_back == seat.was_taken_back
       and seats[at].losses == seat.losses + if seat.dealer == loser { 1 } else { 0 }
   }
 }
 
 spec fn total_losses(seats: [Seat]) -> Int { seats.sum(seat => seat.losses) }
 
-// `heir` has the seat, losses, records and claims that `leaver` had, and nothing else has changed.
+// `heir` has the seat, losses, records and claims that `leaver` had. If `heir` owns the seat, it
+// has now been taken back. Nothing else has changed.
 pub spec fn Game.is_handed_over(self, before: Game, leaver: Name, heir: Name) -> Bool {
   @round.is_handed_over(before.round, leaver, heir)
     and @seats.size == before.seats.size
     and every at, seat in before.seats {
-      @seats[at].losses == seat.losses and @seats[at].dealer == renamed(seat.dealer, leaver, heir)
+      @seats[at].losses == seat.losses
+        and @seats[at].dealer == renamed(seat.dealer, leaver, heir)
+        and @seats[at].owner == seat.owner
+        and @seats[at].was_taken_back
+          == (seat.was_taken_back or (seat.dealer == leaver and seat.owner == heir))
     }
 }
 
+// `stand_in` sits where `person` began the game, and that seat hasn't been taken back yet.
+pub spec fn Game.keeps_seat(self, person: Name, stand_in: Name) -> Bool {
+  stand_in != person and any seat in @seats {
+    seat.owner == person and seat.dealer == stand_in and not seat.was_taken_back
+  }
+}
+
+pub spec fn Game.may_hand_over(self, leaver: Name, heir: Name) -> Bool {
+  dealers_in(@seats).has(leaver)
+    and not dealers_in(@seats).has(heir)
+    and ((is_bot(heir) and not is_bot(leaver)) or @keeps_seat(heir, leaver))
+}
+
+// A person can go from their seat, and taking it back allows one more coming and going.
+pub spec fn Game.takeovers_left(self) -> Int {
+  claim result >= 0
+
+  @seats.sum(
+    seat => (if is_bot(seat.dealer) { 0 } else { 1 }) + (if seat.was_taken_back { 0 } else { 2 })
+  )
+}
+
 pub fn Game.hand_over(edit self, leaver: Name, heir: Name) {
-  proved require not dealers_in(@seats).has(heir)
+  proved require @may_hand_over(leaver, heir)
   claim @is_handed_over(old self, leaver, heir)
   claim @moves_left() == (old self).moves_left()
+  claim @takeovers_left() < (old self).takeovers_left()
 
   @seats = @seats.map(seat => Seat {
     ..seat,
@@ -195,6 +233,9 @@ pub fn Game.hand_over(edit self, leaver: Name, heir: Name) {
 
 // The dealer who is keeping this person's seat, if they may still take it back.
 pub fn Game.stand_in_for(self, person: Name) -> Name? {
+  claim every stand_in: Name { (result == stand_in) == @keeps_seat(person, stand_in) }
+  claim if result is some(stand_in) { is_bot(stand_in) }
+
   seat = try @seats.first_where(seat => seat.owner == person)
   if seat.dealer == person or seat.was_taken_back { none } else { seat.dealer }
 }

@@ -39,6 +39,17 @@ pub type Hall {
       @guests.get(name)?.room is none or @guests.get(name)?.room == (old @guests).get(name)?.room
     }
   }
+  // A guest keeps their connection's number, and the numbers only go up.
+  claim every pub method {
+    @last_connection >= old @last_connection and every name: Text {
+      if @guests.get(name) is some(guest) {
+        match (old @guests).get(name) {
+          some(earlier) => guest.connection == earlier.connection
+          none => old @last_connection < guest.connection <= @last_connection
+        }
+      }
+    }
+  }
 
 // Computer dealers don't count.
 spec fn Hall.has_no_empty_room(self) -> Bool {
@@ -70,6 +81,12 @@ spec fn Hall.is_in_step(self) -> Bool {
 spec fn Hall.moves_only(self, name: Name, before: Hall) -> Bool {
   every other: Text {
     other == name or @guests.get(other)?.room == before.guests.get(other)?.room
+  }
+}
+
+spec fn Hall.keeps_connections(self, before: Hall) -> Bool {
+  every name: Text {
+    @guests.get(name)?.connection == before.guests.get(name)?.connection
   }
 }
 
@@ -106,6 +123,7 @@ pub fn Hall.tell(edit self, edit tx: Tx, name: Str, text: Str) {
   // The text is added whole, unless the guest is on their way out or 64 KiB behind.
   claim if (old @guests).get(name) is some(before) and @guests.get(name) is some(after) {
     after.room == before.room
+      and after.connection == before.connection
       and if not before.outbox.is_last and before.outbox.text.size + text.size <= 65_536 {
         after.outbox.text == before.outbox.text + text + "\n" and not after.outbox.is_last
       }
@@ -143,6 +161,13 @@ spec fn Hall.game_of(self, name: Name) -> Game? {
   @rooms.get(room)?.playing()
 }
 
+// This guest's game is `before`, with them in place of their stand-in.
+spec fn Hall.has_given_back(self, name: Name, before: Game) -> Bool {
+  before.stand_in_for(name) is some(stand_in)
+    and @game_of(name) is some(after)
+    and after.is_handed_over(before, stand_in, name)
+}
+
 pub fn Hall.obey(edit self, edit tx: Tx, name: Name, command: Command) fails Refusal {
   // Every valid move is accepted, and the game that follows from it is kept.
   claim if command is :make_claim(statement) and (old self).game_of(name) is some(before) {
@@ -171,6 +196,11 @@ pub fn Hall.obey(edit self, edit tx: Tx, name: Name, command: Command) fails Ref
     @rooms.get(room) is some(joined) and command == :join(room, joined.key)
   }
 
+  // A guest only joins a game by taking over from their own stand-in.
+  claim if succeeds and command is :join(room, _) {
+    if (old @rooms).get(room)?.playing() is some(before) { @has_given_back(name, before) }
+  }
+
   // A join either seats the guest, or changes no room and no outbox. Nor does a refused invitation
   // or dismissal.
   claim if succeeds and command is :join(room, _) { @guests.get(name)?.room == room }
@@ -195,7 +225,10 @@ pub fn Hall.obey(edit self, edit tx: Tx, name: Name, command: Command) fails Ref
   claim before Room.add_claim(_, maker, _) { maker == name and command is :make_claim(_) }
   claim before Room.challenge(_, challenger) { challenger == name and command is :challenge }
   claim before Room.leave(_, member, _, _) { member == name and command is :leave }
-  claim before Room.look(_, member, _) { member == name }
+  claim before Room.look(_, member, connection) {
+    member == name and (old @guests).get(name)?.connection == connection
+  }
+
   claim before Hall.tell(_, _, to, _) { to == name or Room.look never called }
 
   match command {
@@ -280,8 +313,14 @@ fn Hall.seat(edit self, edit tx: Tx, name: Name, room: Name, key: RoomKey?) fail
   // A guest who is in no room is refused only by a room that's there already.
   claim if (old @guests).get(name)?.room is none {
     any Clock.monotonic() returned now {
-      succeeds == ((old @rooms).get(room)?.admits(key, now) else true)
+      succeeds == ((old @rooms).get(room)?.lets_in(name, key, now) else true)
     }
+  }
+
+  claim @keeps_connections(old self)
+  claim if (old self).is_in_step() { @is_in_step() }
+  claim if succeeds and (old @rooms).get(room)?.playing() is some(before) {
+    @has_given_back(name, before)
   }
 
   if @guests.at(name).room is some(current) {
@@ -298,13 +337,18 @@ fn Hall.seat(edit self, edit tx: Tx, name: Name, room: Name, key: RoomKey?) fail
 }
 
 fn Hall.show_room(edit self, edit tx: Tx, name: Name, room: Str) {
+  claim @keeps_connections(old self) and identical(@rooms, old @rooms)
+  claim every other: Text { @guests.get(other)?.room == (old @guests).get(other)?.room }
+
   @tell(edit tx, name, @rooms.at(room).look(name, @guests.at(name).connection))
 }
 
 fn Hall.unseat(edit self, edit tx: Tx, name: Name, room: Str, exit: Exit) {
   claim @guests.get(name)?.room is none and @moves_only(name, old self)
   claim if (old self).is_in_step() { @is_in_step() }
+  claim @keeps_connections(old self)
   claim Room.leave(member: name) called
+  claim before Room.leave(_, _, connection, _) { (old @guests).get(name)?.connection == connection }
   claim after Room.leave(_, _, _, _) returned news { Hall.deliver(messages: news) called }
 
   // allow(slow-guard): a room has six members at most.
@@ -321,6 +365,7 @@ fn Hall.deliver(edit self, edit tx: Tx, messages: [Message]) {
 
   claim every message in messages { Hall.tell(name: message.to, text: message.text) called }
   claim every name: Text { @guests.get(name)?.room == (old @guests).get(name)?.room }
+  claim @keeps_connections(old self)
 
   for message in messages { @tell(edit tx, message.to, message.text) }
 }

@@ -9,7 +9,7 @@ import ./game { Game, adds_one_loss, dealers_in, have_fewest_losses }
 import ./name { Name, are_distinct, free_bot_name, has_person, is_bot, renamed }
 import ./report
 import ./room_key { RoomKey }
-import ./round { Claim, takeover_tells_nothing }
+import ./round { Claim, comeback_tells_nothing, takeover_tells_nothing }
 import ./statement { Statement }
 
 // A guest who doesn't play can only cause news by joining first, so this limits all of that news.
@@ -51,20 +51,31 @@ pub type Room {
   claim @members.is_empty() or has_person(@members)
   // While there's a game, its dealers are just the members, in the order that they sat down.
   claim if @play is some(play) { dealers_in(play.game.seats) == @members }
-  // Nothing restarts the clock or changes the game without bringing its end nearer, or leaving one
-  // person fewer.
+  // Nothing restarts the clock or changes the game without bringing its end nearer, or using up a
+  // takeover.
   claim every pub method {
     if old @play is some(before) and @play is some(after) {
-      after.game.moves_left() + @person_count()
-          < before.game.moves_left() + (old self).person_count()
+      after.game.moves_left() + after.game.takeovers_left()
+          < before.game.moves_left() + before.game.takeovers_left()
         or (after.game == before.game and after.turn_began == before.turn_began)
     }
+  }
+  // A seat has one owner for the whole game, and isn't taken back twice.
+  claim every pub method {
+    if (old self).playing() is some(before) and @playing() is some(after) {
+      after.seats.size == before.seats.size and every at, seat in before.seats {
+        after.seats[at].owner == seat.owner
+          and if seat.was_taken_back { after.seats[at].was_taken_back }
+      }
+    }
+  }
+  // A hand that's hidden stays hidden until the next deal.
+  claim every pub method {
+    (old @leavers).is_prefix_of(@leavers) or Room.open_round called
   }
 
 // The game in progress, if there is one.
 pub spec fn Room.playing(self) -> Game? { @play?.game }
-
-spec fn Room.person_count(self) -> Int { @members.count(member => not is_bot(member)) }
 
 pub spec fn Room.awaits_bot(self) -> Bool {
   @playing() is some(game) and is_bot(game.round.on_turn())
@@ -75,6 +86,17 @@ spec fn Room.has_new_turn(self) -> Bool {
   @play is some(play)
     and not play.is_warned
     and any Clock.monotonic() returned now { now == play.turn_began }
+}
+
+// The clock was restarted if it was `leaver`'s turn, and otherwise ran on.
+spec fn Room.has_clock_after_takeover(self, earlier: Play?, leaver: Name) -> Bool {
+  if earlier is some(before) and @play is some(after) {
+    if before.game.round.on_turn() == leaver {
+      @has_new_turn()
+    } else {
+      after.turn_began == before.turn_began and after.is_warned == before.is_warned
+    }
+  }
 }
 
 spec fn Room.all_hear(self, messages: [Message], text: [u8]) -> Bool {
@@ -114,12 +136,34 @@ pub spec fn Room.admits(self, key: RoomKey?, now: MonotonicTime) -> Bool {
   key == @key and @play is none and @members.size < 6 and not @is_busy(now)
 }
 
+pub spec fn Room.stand_in_for(self, guest: Name) -> Name? { @playing()?.stand_in_for(guest) }
+
+// They may either sit down or come back.
+pub spec fn Room.lets_in(self, guest: Name, key: RoomKey?, now: MonotonicTime) -> Bool {
+  @admits(key, now) or (key == @key and @stand_in_for(guest) is not none and not @is_busy(now))
+}
+
 pub fn Room.join(edit self, guest: Name, key: RoomKey?, now: MonotonicTime) -> List<Message>
     fails Refusal {
   require not @members.has(guest), not is_bot(guest)
-  claim succeeds == (old self).admits(key, now)
+  claim succeeds == (old self).lets_in(guest, key, now)
   claim if fails { identical(self, old self) }
-  claim if succeeds { @members == old @members + [guest] and @play is none }
+  claim if succeeds { identical(@joins, with_one_more(old @joins, now)) }
+  claim if succeeds and old @play is none { @members == old @members + [guest] and @play is none }
+  claim every name: Name {
+    if succeeds and not is_bot(name) {
+      @members.has(name) == ((old @members).has(name) or name == guest)
+    }
+  }
+
+  // Coming back changes only the name on the guest's own seat, which a computer dealer was keeping.
+  claim if succeeds and (old self).playing() is some(before) {
+    before.stand_in_for(guest) is some(stand_in)
+      and is_bot(stand_in)
+      and @playing() is some(after)
+      and after.is_handed_over(before, stand_in, guest)
+      and @has_clock_after_takeover(old @play, stand_in)
+  }
 
   if key != @key {
     fail Refusal {
@@ -127,13 +171,11 @@ pub fn Room.join(edit self, guest: Name, key: RoomKey?, now: MonotonicTime) -> L
     }
   }
 
-  if @play?.game.stand_in_for(guest) is some(stand_in) {
-    @count_join(now)
-    return @give_seat_back(guest, stand_in)
-  }
-
-  @refuse_without_free_seat()
+  stand_in = @play?.game.stand_in_for(guest)
+  if stand_in is none { @refuse_without_free_seat() }
   @count_join(now)
+  if stand_in is some(keeper) { return @give_seat_back(guest, keeper) }
+
   news = @seat(guest)
   is_opener = @members.size == 1
   if @key is none or not is_opener { return news }
@@ -190,7 +232,12 @@ fn Room.count_join(edit self, now: MonotonicTime) fails Refusal {
     fail Refusal { reason: "That room is too busy. Try again in a few seconds." }
   }
 
-  if @joins.try_take(join_limit, now) is :wait(_) { panic("the room had a join to spare") }
+  @joins = with_one_more(@joins, now)
+}
+
+fn with_one_more(take joins: Window, now: MonotonicTime) -> Window {
+  if joins.try_take(join_limit, now) is :wait(_) { panic("the room had a join to spare") }
+  joins
 }
 
 fn Room.seat(edit self, newcomer: Name) -> List<Message> {
@@ -203,6 +250,9 @@ fn Room.seat(edit self, newcomer: Name) -> List<Message> {
 
 // The owner isn't told whose turn it is, since the hall goes on to show them the whole table.
 fn Room.give_seat_back(edit self, owner: Name, stand_in: Name) -> List<Message> {
+  proved require not @members.has(owner), not is_bot(owner)
+  proved require @playing() is some(game) and game.keeps_seat(owner, stand_in)
+
   news = @hand_over(stand_in, owner)
   to_each(@members, member => if member == owner { takeover(stand_in, owner) } else { news })
 }
@@ -226,12 +276,17 @@ pub fn Room.leave(edit self, member: Name, connection: ConnectionId, exit: Exit)
     after.is_handed_over(before, member, free_bot_name(old @members))
   }
 
-  claim if old @play is some(before) and @play is some(after) {
-    if before.game.round.on_turn() == member {
-      @has_new_turn()
-    } else {
-      after.turn_began == before.turn_began and after.is_warned == before.is_warned
-    }
+  claim @has_clock_after_takeover(old @play, member)
+
+  // The seat is kept for them unless they've already come back, and their hand is hidden from
+  // anyone else who gives their name.
+  claim if (old self).playing() is some(before) and @playing() is some(after) {
+    after.keeps_seat(member, free_bot_name(old @members))
+      == any seat in before.seats { seat.dealer == member and not seat.was_taken_back }
+  }
+
+  claim every other: ConnectionId {
+    if @play is not none and other != connection { @hides_hand(member, other) }
   }
 
   if @members.all(other => other == member or is_bot(other)) {
@@ -252,8 +307,15 @@ pub fn Room.leave(edit self, member: Name, connection: ConnectionId, exit: Exit)
 
 // Gives a seat in the game to another dealer, and returns the news of that.
 fn Room.hand_over(edit self, leaver: Name, heir: Name) -> Text {
-  proved require not @members.has(heir)
+  proved require if @playing() is some(game) { game.may_hand_over(leaver, heir) }
   proved require any other in @members { other != leaver and not is_bot(other) }
+  claim @members == (old @members).map(member => renamed(member, leaver, heir))
+  claim @has_clock_after_takeover(old @play, leaver)
+  claim (old self).playing() is some(before)
+    and @playing() is some(after)
+    and after.is_handed_over(before, leaver, heir)
+    and after.moves_left() == before.moves_left()
+    and after.takeovers_left() < before.takeovers_left()
 
   edit play = @play else panic("there's no game")
   was_on_turn = play.game.round.on_turn() == leaver
@@ -274,7 +336,7 @@ pub fn Room.start(edit self) -> List<Message> fails Refusal {
   claim if fails { identical(self, old self) }
   claim @members == old @members
   claim if succeeds {
-    @playing() is some(game) and game.is_new() and @has_new_turn()
+    @playing() is some(game) and game.is_new() and @has_new_turn() and @leavers.is_empty()
   }
 
   // The deal shows only in its opening.
@@ -451,7 +513,7 @@ fn Room.begin_turn(edit self, game: Game) {
 // Carries on with `game`, whose round has just been dealt.
 fn Room.open_round(edit self, game: Game) -> List<Message> {
   proved require not game.is_over(), dealers_in(game.seats) == @members
-  claim @playing() == game and @has_new_turn()
+  claim @playing() == game and @has_new_turn() and @leavers.is_empty()
   claim @members == old @members and result == opening(@members, game)
 
   @leavers.clear()

@@ -184,6 +184,35 @@ proof fn takeover_keeps_hand(
   }
 }
 
+// Whoever takes over a seat learns that seat's hand, and no other.
+pub proof fn comeback_tells_nothing(
+  before: (Round, Round),
+  after: (Round, Round),
+  leaver: Name,
+  heir: Name,
+) {
+  require before.0.looks_like(before.1, leaver), not before.0.dealers.has(heir)
+  require after.0.is_handed_over(before.0, leaver, heir)
+  require after.1.is_handed_over(before.1, leaver, heir)
+  claim after.0.looks_like(after.1, heir)
+
+  heir_gets_hand(before.0.records, after.0.records, leaver, heir)
+  heir_gets_hand(before.1.records, after.1.records, leaver, heir)
+}
+
+proof fn heir_gets_hand(before: [Record], after: [Record], leaver: Name, heir: Name) {
+  require are_handed_over(after, before, leaver, heir)
+  require every record in before { record.holder != heir }
+  claim after.filter(record => record.holder == heir)
+    == before
+      .filter(record => record.holder == leaver)
+      .map(record => Record { ..record, holder: heir })
+
+  if before.size > 0 {
+    heir_gets_hand(before[..before.size - 1], after[..after.size - 1], leaver, heir)
+  }
+}
+
 // What the whole table has been told.
 pub fn known(pile: [Claim]) -> List<Statement> {
   claim every dates: Dates {

@@ -7,20 +7,55 @@
 // of Room.
 part of room
 
-// The two rooms differ only in the records that `guest` doesn't hold.
-pub spec fn Room.looks_like(self, other: Room, guest: Name) -> Bool {
+// The two rooms differ only in the records that `guest` doesn't hold, or that are hidden from them.
+pub spec fn Room.looks_like(self, other: Room, guest: Name, connection: ConnectionId) -> Bool {
   @name == other.name
     and @key == other.key
     and @members == other.members
+    and @leavers == other.leavers
     and identical(@joins, other.joins)
     and match (@play, other.play) {
       (some(a), some(b)) => a.turn_began == b.turn_began
         and a.is_warned == b.is_warned
-        and a.game.seats == b.game.seats
-        and a.game.round.looks_like(b.game.round, guest)
+        and games_look_alike(a.game, b.game, guest, @hides_hand(guest, connection))
       (none, none) => true
       else => false
     }
+}
+
+spec fn games_look_alike(a: Game, b: Game, guest: Name, hides_hand: Bool) -> Bool {
+  a.seats == b.seats
+    and a.round.dealers == b.round.dealers
+    and a.round.pile == b.round.pile
+    and (hides_hand or a.round.looks_like(b.round, guest))
+}
+
+proof fn handing_over_tells_nothing(
+  before: (Game, Game),
+  after: (Game, Game),
+  leaver: Name,
+  heir: Name,
+  guest: Name,
+  hides_hand: Bool,
+) {
+  require games_look_alike(
+    before.0,
+    before.1,
+    if heir == guest { leaver } else { guest },
+    hides_hand,
+  )
+  require not before.0.round.dealers.has(heir)
+  require after.0.is_handed_over(before.0, leaver, heir)
+  require after.1.is_handed_over(before.1, leaver, heir)
+  claim games_look_alike(after.0, after.1, guest, hides_hand)
+
+  if hides_hand { return }
+  (was, now) = ((before.0.round, before.1.round), (after.0.round, after.1.round))
+  if heir == guest {
+    comeback_tells_nothing(was, now, leaver, heir)
+  } else {
+    takeover_tells_nothing(was, now, leaver, heir, guest)
+  }
 }
 
 // A refusal is compared whoever it's for.
@@ -31,12 +66,12 @@ fn heard_by(guest: Name, messages: [Message]) -> Heard {
 }
 
 pub proof fn looking_tells_nothing(a: Room, b: Room, guest: Name, connection: ConnectionId) {
-  require a.looks_like(b, guest)
+  require a.looks_like(b, guest, connection)
   claim a.look(guest, connection) == b.look(guest, connection)
 }
 
-pub proof fn listing_tells_nothing(a: Room, b: Room, guest: Name) {
-  require a.looks_like(b, guest)
+pub proof fn listing_tells_nothing(a: Room, b: Room, guest: Name, connection: ConnectionId) {
+  require a.looks_like(b, guest, connection)
   claim a.has_free_seat() == b.has_free_seat() and a.roster() == b.roster()
 }
 
@@ -44,10 +79,11 @@ pub proof fn clock_tells_nothing(
   a: Room,
   b: Room,
   guest: Name,
+  connection: ConnectionId,
   now: MonotonicTime,
   turn: Duration,
 ) {
-  require a.looks_like(b, guest)
+  require a.looks_like(b, guest, connection)
   claim a.delay(now, turn) == b.delay(now, turn)
 }
 
@@ -68,8 +104,15 @@ pub proof fn bot_sees_nothing(a: Game, b: Game) {
 
 // Two rooms that `guest` can't tell apart. Both get the same time and the same random numbers,
 // whatever those are.
-pub type Twins { guest: Name, a: Room, b: Room, clock: StoppedClock, rolls: List<Size> }
-  claim @a.looks_like(@b, @guest)
+pub type Twins {
+  guest: Name,
+  connection: ConnectionId,
+  a: Room,
+  b: Room,
+  clock: StoppedClock,
+  rolls: List<Size>,
+}
+  claim @a.looks_like(@b, @guest, @connection)
   claim not is_bot(@guest)  // No guest has such a name, so none is handed a leaver's records.
 
 pub fn Twins.warn(edit self) -> Bool fails nothing {
@@ -79,10 +122,55 @@ pub fn Twins.warn(edit self) -> Bool fails nothing {
 }
 
 pub fn Twins.join(edit self, newcomer: Name, key: RoomKey?) -> Bool fails nothing {
+  // A guest who comes back may learn their stand-in's hand, unless it's hidden from them.
+  proved require if newcomer == @guest and not @a.hides_hand(@guest, @connection) {
+    if (@a.stand_in_for(@guest), @a.play, @b.play) is (some(stand_in), some(a), some(b)) {
+      a.game.round.looks_like(b.game.round, stand_in)
+    }
+  }
+
   claim result
 
-  from_a = heard_by(@guest, @a.join(newcomer, key, @clock.at)) catch why { :refused(why) }
-  from_b = heard_by(@guest, @b.join(newcomer, key, @clock.at)) catch why { :refused(why) }
+  from_a = with Clock = @clock, Random = Dice { rolls: @rolls } {
+    heard_by(@guest, @a.join(newcomer, key, @clock.at)) catch why { :refused(why) }
+  }
+
+  from_b = with Clock = @clock, Random = Dice { rolls: @rolls } {
+    heard_by(@guest, @b.join(newcomer, key, @clock.at)) catch why { :refused(why) }
+  }
+
+  prove (old @a).stand_in_for(newcomer) == (old @b).stand_in_for(newcomer)
+  prove (from_a is :news(_)) == (from_b is :news(_))
+  prove @a.leavers == @b.leavers and @a.leavers == old @a.leavers
+  prove @a.members == @b.members
+  prove if (old @a.play) is none { identical(@a.joins, @b.joins) }
+  prove if (old @a.play) is not none { identical(@a.joins, @b.joins) }
+  prove if (@a.play, old @a.play) is (some(a), some(was)) {
+    a.turn_began == was.turn_began or a.turn_began == @clock.at
+  }
+
+  prove (@a.play is none) == (@b.play is none)
+  prove if (@a.play, @b.play) is (some(a), some(b)) {
+    a.turn_began == b.turn_began and a.is_warned == b.is_warned
+  }
+
+  prove if (@a.playing(), @b.playing()) is (some(a), some(b)) {
+    games_look_alike(a, b, @guest, @a.hides_hand(@guest, @connection))
+  } by {
+    if (old @a.play, old @b.play, @a.play, @b.play) is (some(was_a), some(was_b), some(a), some(b))
+        and was_a.game.stand_in_for(newcomer) is some(stand_in)
+        and from_a is :news(_) {
+      handing_over_tells_nothing(
+        (was_a.game, was_b.game),
+        (a.game, b.game),
+        stand_in,
+        newcomer,
+        @guest,
+        @a.hides_hand(@guest, @connection),
+      )
+    }
+  }
+
   from_a == from_b
 }
 
@@ -113,6 +201,9 @@ pub fn Twins.start(edit self) -> Bool fails nothing {
     heard_by(@guest, @b.start()) catch why { :refused(why) }
   }
 
+  prove (from_a is :news(_)) == (from_b is :news(_))
+  prove if from_a is :news(_) { @a.playing() == @b.playing() }
+
   from_a == from_b
 }
 
@@ -128,16 +219,26 @@ pub fn Twins.leave(edit self, member: Name, connection: ConnectionId, exit: Exit
     heard_by(@guest, @b.leave(member, connection, exit))
   }
 
-  prove @a.looks_like(@b, @guest) by {
+  prove @a.leavers == @b.leavers
+  prove if (old @a).hides_hand(@guest, @connection) { @a.hides_hand(@guest, @connection) }
+  prove @a.members == @b.members
+  prove (@a.play is none) == (@b.play is none)
+  prove if (@a.play, @b.play) is (some(a), some(b)) {
+    a.turn_began == b.turn_began and a.is_warned == b.is_warned
+  }
+
+  prove if (@a.playing(), @b.playing()) is (some(a), some(b)) {
+    games_look_alike(a, b, @guest, @a.hides_hand(@guest, @connection))
+  } by {
     if (old @a.play, old @b.play, @a.play, @b.play)
         is (some(was_a), some(was_b), some(a), some(b)) {
-      heir = free_bot_name(old @a.members)
-      takeover_tells_nothing(
-        (was_a.game.round, was_b.game.round),
-        (a.game.round, b.game.round),
+      handing_over_tells_nothing(
+        (was_a.game, was_b.game),
+        (a.game, b.game),
         member,
-        heir,
+        free_bot_name(old @a.members),
         @guest,
+        @a.hides_hand(@guest, @connection),
       )
     }
   }
