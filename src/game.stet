@@ -178,7 +178,7 @@ pub spec fn adds_one_loss(seats: [Seat], before: [Seat], loser: Name) -> Bool {
   }
 }
 
-spec fn total_losses(seats: [Seat]) -> Int { seats.sum(seat => seat.losses) }
+pub spec fn total_losses(seats: [Seat]) -> Int { seats.sum(seat => seat.losses) }
 
 // `heir` has the seat, losses, records and claims that `leaver` had. If `heir` owns the seat, it
 // has now been taken back. Nothing else has changed.

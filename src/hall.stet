@@ -317,8 +317,13 @@ fn Hall.seat(edit self, edit tx: Tx, name: Name, room: Name, key: RoomKey?) fail
     }
   }
 
-  claim @keeps_connections(old self)
+  claim @keeps_connections(old self) and @keeps_locks(old self) and @moves_only(name, old self)
   claim if (old self).is_in_step() { @is_in_step() }
+  claim if (old self).has_no_empty_room() { @has_no_empty_room() }
+  claim if succeeds {
+    @guests.get(name)?.room == room and @rooms.get(room) is some(joined) and joined.key == key
+  }
+
   claim if succeeds and (old @rooms).get(room)?.playing() is some(before) {
     @has_given_back(name, before)
   }
@@ -346,7 +351,8 @@ fn Hall.show_room(edit self, edit tx: Tx, name: Name, room: Str) {
 fn Hall.unseat(edit self, edit tx: Tx, name: Name, room: Str, exit: Exit) {
   claim @guests.get(name)?.room is none and @moves_only(name, old self)
   claim if (old self).is_in_step() { @is_in_step() }
-  claim @keeps_connections(old self)
+  claim if (old self).has_no_empty_room() { @has_no_empty_room() }
+  claim @keeps_connections(old self) and @keeps_locks(old self)
   claim Room.leave(member: name) called
   claim before Room.leave(_, _, connection, _) { (old @guests).get(name)?.connection == connection }
   claim after Room.leave(_, _, _, _) returned news { Hall.deliver(messages: news) called }

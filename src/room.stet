@@ -5,7 +5,7 @@ import rate_limit { Window, WindowLimit }
 import ./bot
 import ./command { Refusal }
 import ./deal { max_dealers, min_dealers }
-import ./game { Game, adds_one_loss, dealers_in, have_fewest_losses }
+import ./game { Game, adds_one_loss, dealers_in, have_fewest_losses, total_losses }
 import ./name { Name, are_distinct, free_bot_name, has_person, is_bot, renamed }
 import ./report
 import ./room_key { RoomKey }
@@ -69,9 +69,12 @@ pub type Room {
       }
     }
   }
-  // A hand that's hidden stays hidden until the next deal.
+  // A hand that's hidden stays hidden until someone loses the round.
   claim every pub method {
-    (old @leavers).is_prefix_of(@leavers) or Room.open_round called
+    if (old self).playing() is some(before) and @playing() is some(after) {
+      (old @leavers).is_prefix_of(@leavers)
+        or total_losses(after.seats) > total_losses(before.seats)
+    }
   }
 
 // The game in progress, if there is one.
@@ -428,6 +431,9 @@ pub fn Room.challenge(edit self, challenger: Name) -> List<Message> fails Refusa
 
   var game = @game()
   showdown = game.challenge(challenger) catch why { fail Refusal { reason: report.bad_move(why) } }
+  prove (old self).playing() is some(before)
+    and game.is_over()
+      == any seat in before.seats { seat.dealer == showdown.loser and seat.losses == 2 }
   news = @announce(report.verdict(showdown))
   if not game.is_over() { return news + @open_round(game) }
 
