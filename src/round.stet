@@ -196,6 +196,7 @@ pub proof fn comeback_tells_nothing(
   require after.1.is_handed_over(before.1, leaver, heir)
   claim after.0.looks_like(after.1, heir)
 
+  // In each round, the heir's hand is the one that the leaver had.
   heir_gets_hand(before.0.records, after.0.records, leaver, heir)
   heir_gets_hand(before.1.records, after.1.records, leaver, heir)
 }

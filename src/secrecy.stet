@@ -141,18 +141,6 @@ pub fn Twins.join(edit self, newcomer: Name, key: RoomKey?) -> Bool fails nothin
 
   prove (old @a).stand_in_for(newcomer) == (old @b).stand_in_for(newcomer)
   prove (from_a is :news(_)) == (from_b is :news(_))
-  prove @a.leavers == @b.leavers and @a.leavers == old @a.leavers
-  prove @a.members == @b.members
-  prove if (old @a.play) is none { identical(@a.joins, @b.joins) }
-  prove if (old @a.play) is not none { identical(@a.joins, @b.joins) }
-  prove if (@a.play, old @a.play) is (some(a), some(was)) {
-    a.turn_began == was.turn_began or a.turn_began == @clock.at
-  }
-
-  prove (@a.play is none) == (@b.play is none)
-  prove if (@a.play, @b.play) is (some(a), some(b)) {
-    a.turn_began == b.turn_began and a.is_warned == b.is_warned
-  }
 
   prove if (@a.playing(), @b.playing()) is (some(a), some(b)) {
     games_look_alike(a, b, @guest, @a.hides_hand(@guest, @connection))
@@ -219,9 +207,7 @@ pub fn Twins.leave(edit self, member: Name, connection: ConnectionId, exit: Exit
     heard_by(@guest, @b.leave(member, connection, exit))
   }
 
-  prove @a.leavers == @b.leavers
   prove if (old @a).hides_hand(@guest, @connection) { @a.hides_hand(@guest, @connection) }
-  prove @a.members == @b.members
   prove (@a.play is none) == (@b.play is none)
   prove if (@a.play, @b.play) is (some(a), some(b)) {
     a.turn_began == b.turn_began and a.is_warned == b.is_warned
