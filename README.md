@@ -126,13 +126,20 @@ is handed to the code that words a message, and not that the words are right.
 **Joining**
 - A guest comes to sit in a room only by their own `join`, with its key if it's locked and with none
   if it isn't. A room's lock doesn't come, go or change while anyone is in it.
-- A room lets a guest in exactly when the key is right, there's no game, a seat is free and it isn't
-  busy. Working out whether it's busy is only tested.
-- A room accepts an invitation exactly when it would let in a guest with the right key, and seats a
+- A room lets a guest in exactly when the key is right, it isn't busy, and either it has a free seat
+  and no game, or their seat is being kept. Working out whether it's busy is only tested.
+- A room accepts an invitation exactly when it would let in a newcomer with the right key, and seats a
   computer dealer last. It accepts a dismissal exactly when it has a computer dealer and no game, and
   removes just the one that's listed last. A guest is always refused a computer dealer's name.
 - A refused join, invitation or dismissal changes no room and no outbox. That its sender is then told
   why is only tested.
+
+**Coming back**
+- When a person goes from a game that carries on, their seat is kept for them, unless they've already
+  taken it back. No seat is taken back twice in a game, and a new game begins with none kept or used.
+- Coming back replaces the computer dealer in the seat where that person began the game. Nothing else
+  about the seats, losses, records, pile or turn changes. The clock restarts if it was that dealer's
+  turn, and otherwise runs on. That they're then shown the table is only tested.
 
 No message can be made from a key, which the compiler checks: outside src/room_key.stet, a key can
 only be compared with another.
@@ -156,8 +163,12 @@ only be compared with another.
 **Private records** (src/secrecy.stet)
 - Until a challenge is accepted, all that a room tells a guest is the same whatever records the
   others hold. That covers a round's opening, `look`, the room's line in `rooms`, each refusal, the
-  warning, and the news of a claim, an invitation, a departure or a takeover. Each is proved by
-  itself, so a new way for a room to tell something needs a proof of its own, and nothing asks for one.
+  warning, and the news of a claim, an invitation, a departure, a takeover or a return. Each is proved
+  by itself, so a new way for a room to tell something needs a proof of its own, and nothing asks for
+  one. A guest who comes back may learn their stand-in's records, and no others.
+- Once a person has gone, a guest with their name on any other connection is told nothing of any
+  records, even that seat's, until the round is over. That the hiding ends with the round, and never
+  applies to the person's own connection, is only tested.
 - The hall only looks at a room as the guest who asked, and shows that to nobody else. Delivering a
   room's message puts it in the outbox of just the guest that it's for.
 - The hand that's picked out to show a dealer has all of their records, and nobody else's.
@@ -176,9 +187,9 @@ computer dealer's.
   with different deals get the same generated commands, and all that each guest is sent is compared.
 - That a connection acts under its own guest's name, is sent that guest's outbox even partway through
   a line, and has them depart when it ends.
-- The limit of 20 joins in 10 seconds, the order of refusals, which name a computer dealer gets, and
-  that a lock goes with its room. A plain model answers the same generated joins, invitations and
-  dismissals.
+- The limit of 20 joins in 10 seconds, the order of refusals, which name a computer dealer gets, what
+  each member hears of a return, and that a lock goes with its room. A plain model answers the same
+  generated joins, returns, invitations and dismissals.
 - How well computer dealers play, and that they vary their claims, bluff and challenge on suspicion.
   Against two of them for 2,000 rounds, a player who always challenges loses about 76%, and one who
   makes any claim that might be true loses about 44%.
