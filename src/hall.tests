@@ -706,6 +706,12 @@ test "no look, listing, refusal, warning or departure tells two deals apart" {
   compare_two_deals(each(3, 6), probes.map(probe => (guest, probe)))
 }
 
+test "coming back from a game in another room doesn't tell two deals apart" {
+  errand: List<Command> = [:leave, :join("den", none), :invite, :invite, :start, :leave]
+  probes = errand.map(command => Probe.send(command)) + [:join_parlor, :look]
+  compare_two_deals(3, probes.map(probe => (1, probe)))
+}
+
 test "more looks than an outbox holds don't tell two deals apart" {
   look: (GuestNumber, Probe) = (2, :look)
   compare_two_deals(3, List.filled(each(226, 300), look))
@@ -730,17 +736,30 @@ fn transcript(count: DealerCount, probes: [(GuestNumber, Probe)]) -> List<Text> 
     for at, text in hall.read_all(names) { heard[at].add(text) }
   }
 
-  heard.map(text => without_hands(text))
+  List.filled_by(names.size, at => without_hands(heard[at], names[at]))
 }
 
-// Only the hand that opened a round is taken out of that round, so any other would be left in.
-fn without_hands(text: Str) -> Text {
-  text.split_text("== A new round ==")
-    .map(round => {
-      if not round.contains("Your records:") { return copy round }
-      round.replace("Your records:\n  " + listed_under(round, "Your records:").join("\n  "), "")
-    })
-    .join("== A new round ==")
+// Only the hand that opened a round is taken out of that round, so any other would be left in. But
+// a guest who comes back is in a round that opened earlier.
+fn without_hands(text: Str, guest: Name) -> Text {
+  var dealt = List<Text>(), rounds = List<Text>()
+  for round in text.split_text("== A new round ==") {
+    if not round.contains("Your records:") {
+      rounds.push(copy round)
+      continue
+    }
+
+    dealt.push("Your records:\n  " + listed_under(round, "Your records:").join("\n  "))
+    has_come_back = round.contains("\n{guest} takes over from ")
+    var rest = copy round
+    for hand in if has_come_back { dealt[..] } else { dealt.last_items(1) } {
+      rest = rest.replace(hand, "")
+    }
+
+    rounds.push(rest)
+  }
+
+  rounds.join("== A new round ==")
 }
 
 fn Hall.probe(edit self, edit tx: Tx, name: Name, probe: Probe) {
