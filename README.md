@@ -95,14 +95,17 @@ yours, so scroll back to read them. From the next deal, you're shown your record
 - One guest may use up an open room's joins, and so keep others out.
 
 ## What's proved
-These proofs begin at a command that has been parsed, and end at the guests' outboxes. They say what
-is handed to the code that words a message, and not that the words are right.
+The proofs begin once a command has been read, and end at each guest's outbox, where messages wait to
+be sent. They cover the facts that go into a message, and not its wording.
+
+They leave out what follows a computer dealer's move. That the game carries on from it, and that the
+room is sent its claim or verdict and nothing more, is only tested.
 
 **Verdicts**
 - A challenge succeeds exactly when no whole years fit the deeds, the records and the claims. The
   judge always finishes, and never panics.
 - A verdict's dates satisfy every statement. Its chain can't be satisfied by any years, and always
-  has a claim in it. Every person in the room is sent the verdict.
+  has a claim in it. When a person challenges, every person in the room is sent the verdict.
 - The dealt records never contradict each other or the deeds.
 
 **Moves and scores**
@@ -130,9 +133,13 @@ is handed to the code that words a message, and not that the words are right.
   and no game, or their seat is being kept. Working out whether it's busy is only tested.
 - A room accepts an invitation exactly when it would let in a newcomer with the right key, and seats a
   computer dealer last. It accepts a dismissal exactly when it has a computer dealer and no game, and
-  removes just the one that's listed last. A guest is always refused a computer dealer's name.
+  removes just the one that's listed last. That typing `invite` or `dismiss` asks the room to do so is
+  only tested.
+- A guest is always refused a computer dealer's name.
 - A refused join, invitation or dismissal changes no room and no outbox. That its sender is then told
   why is only tested.
+- Once a key has been read, it can't be put in a message. The compiler checks that outside
+  src/room_key.stet, it can only be compared with another.
 
 **Coming back**
 - When a person goes from a game that carries on, their seat is kept for them, unless they've already
@@ -141,21 +148,18 @@ is handed to the code that words a message, and not that the words are right.
   about the seats, losses, records, pile or turn changes. The clock restarts if it was that dealer's
   turn, and otherwise runs on. That they're then shown the table is only tested.
 
-No message can be made from a key, which the compiler checks: outside src/room_key.stet, a key can
-only be compared with another.
-
 **Nobody can hold up a game**
 - A round has at most 365 claims, and a game at most 6,588 moves. Those limits are loose, and only
   show that play ends. The dealer on turn always has a move that's accepted.
-- Each turn starts with the whole time. During a game, only a takeover or what brings its end nearer
-  restarts the clock, so a refused move or a warning doesn't.
+- Each turn starts with the whole time. During a game, only an accepted move, a takeover or a return
+  restarts the clock. A refused move or a warning doesn't.
 - When a room's clock is checked, a person on turn is unseated exactly if their time is up, and no
   other person is. That every room is checked each second is only tested.
 
 **Computer dealers**
-- When a room's clock is checked 1.5 seconds or more into a computer dealer's turn, it moves, the
-  move is accepted, and the news is sent. It never runs out of time. That its choosing always
-  finishes, with no panic, is only tested.
+- When a room's clock is checked 1.5 seconds or more into a computer dealer's turn, it chooses a move
+  that the rules accept. It's never unseated for being late. That its choosing always finishes, with
+  no panic, is only tested.
 - Its move is chosen from chance, its own records, the pile and who is playing, and nothing else.
 - It challenges whenever the deeds, the pile and its own records are impossible together.
 - There's always a name free for a new one.
@@ -163,14 +167,14 @@ only be compared with another.
 **Private records** (src/secrecy.stet)
 - Until a challenge is accepted, all that a room tells a guest is the same whatever records the
   others hold. That covers a round's opening, `look`, the room's line in `rooms`, each refusal, the
-  warning, and the news of a claim, an invitation, a departure, a takeover or a return. Each is proved
-  by itself, so a new way for a room to tell something needs a proof of its own, and nothing asks for
-  one. A guest who comes back may learn their stand-in's records, and no others.
+  warning, and the news of a person's claim, an invitation, a departure, a takeover or a return. It
+  doesn't cover the news of a computer dealer's move, or any kind of message that's added later.
+- A guest who comes back may learn their own seat's records, and no others.
 - Once a person has gone, a guest with their name on any other connection is told nothing of any
   records, even that seat's, until the round is over. That the hiding ends with the round, and never
   applies to the person's own connection, is only tested.
-- The hall only looks at a room as the guest who asked, and shows that to nobody else. Delivering a
-  room's message puts it in the outbox of just the guest that it's for.
+- `look` shows a room only as the guest who asked may see it, and shows that to nobody else. Each of
+  a room's messages goes to the outbox of just the guest that it's for.
 - The hand that's picked out to show a dealer has all of their records, and nobody else's.
 
 That doesn't cover how long a reply takes, or just when a guest who has stopped reading is cut off,
@@ -183,8 +187,9 @@ computer dealer's.
   that sums up a chain. A separate referee reads the English that players get in generated rounds,
   and checks each verdict and its evidence by another algorithm. A plain tally does the same for the
   scores, openers and winners of whole games.
-- That nothing else the hall sends, such as the whole list of rooms, gives a record away. Two halls
+- That nothing else the server sends, such as the whole list of rooms, gives a record away. Two games
   with different deals get the same generated commands, and all that each guest is sent is compared.
+  That leaves out the moves that computer dealers choose, whose news is only checked in sample games.
 - That a connection acts under its own guest's name, is sent that guest's outbox even partway through
   a line, and has them depart when it ends.
 - The limit of 20 joins in 10 seconds, the order of refusals, which name a computer dealer gets, what
