@@ -30,6 +30,7 @@
 
 ## Other rules
 - A guest's name, a room's name or a key is 1 to 16 ASCII letters or digits. Case is ignored everywhere.
+- At the name prompt, a second word that isn't 12 letters or digits is refused as a bad name.
 - A guest's name is theirs until they disconnect.
 - A guest who is silent for a minute before giving a name is disconnected. After that, there's no
   limit outside their turn: an idle guest keeps their name, their place in a room with no game and

@@ -20,6 +20,10 @@ open that many sockets. Anyone else is told that the server is full.
 Give a name, and type `join parlor`, or any other room. Once three are there, anyone can type
 `start`. `help` lists the commands, `rules` explains the game, and `look` shows where it stands.
 
+Your welcome has a pass, which is 12 random letters or digits, in a line like
+`If you're cut off, give this as your name: ann k3v9x0qm27ta`. Keep it to yourself. A name by itself
+gets a new pass each time. If you give a free name with a pass, you keep that pass. Case is ignored.
+
 To keep strangers out, open the room with a key, as in `join parlor x7plum42kq9wz3ab`. Everyone then
 has to give that key each time that they join, and `rooms` leaves the room out. The lock lasts until
 the room empties. A key is 1 to 16 letters or digits, and case is ignored. Guesses aren't limited, so

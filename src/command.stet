@@ -3,6 +3,7 @@ import ./deal { max_dealers, min_dealers }
 import ./game { max_losses }
 import ./judge { min_advance }
 import ./name { Name, name_rule, parse_name }
+import ./pass { Pass, parse_pass }
 import ./room_key { RoomKey, key_rule, parse_key }
 import ./statement {
   BadStatement, Pane, Statement, first_year, last_year, max_lead, max_spread, parse_statement,
@@ -66,6 +67,15 @@ pub fn rules_text(turn_time: Duration) -> Text {
     """
 }
 
+// Reads an answer to the name prompt.
+pub fn parse_greeting(line: Str) -> (Name, Pass?)? {
+  match line.words().list() {
+    [name] => (try parse_name(name), none)
+    [name, pass] => (try parse_name(name), try parse_pass(pass))
+    else => none
+  }
+}
+
 pub fn parse_command(line: Str) -> Command fails Refusal {
   lowered = line.lower_ascii()
   words = lowered.words().list()
@@ -103,6 +113,10 @@ fn advice(problem: BadStatement) -> Text {
     :bad_spread => "Give 0 to {max_spread} years."
   }
 }
+
+expect parse_greeting(" Ann ") is some(("ann", none))
+expect parse_greeting(" ANN \t PLUM42PEAR07 ")?.1 == parse_pass("plum42pear07")
+expect parse_greeting(each("", "ann lee", "a-n plum42pear07", "ann plum42pear07 x")) is none
 
 expect parse_command("  JOIN \t Parlor ") == :join("parlor", none)
 expect parse_command("join Parlor Plum42") == :join("parlor", parse_key("plum42"))

@@ -4,6 +4,7 @@ import tasks
 import ./command { Command, Refusal, help_text, rules_text }
 import ./game { Game, adds_one_loss }
 import ./name { Name, has_person, is_bot }
+import ./pass { Pass, draw_pass }
 import ./room { ConnectionId, Exit, Message, Room }
 import ./room_key { RoomKey }
 import ./round { Claim }
@@ -17,7 +18,7 @@ pub shared port Shared = SharedState<Hall>
 // If `is_last` is set, the connection ends once `text` has been sent.
 pub data Outbox { text: Text = "", is_last: Bool = false }
 
-type Guest { connection: ConnectionId, outbox: Outbox = Outbox {}, room: Name? = none }
+type Guest { pass: Pass, connection: ConnectionId, outbox: Outbox = Outbox {}, room: Name? = none }
 
 // A room exists for as long as it has a person in it.
 pub type Hall {
@@ -136,15 +137,20 @@ pub fn Hall.tell(edit self, edit tx: Tx, name: Str, text: Str) {
   tx.wake_all(output_for(name))
 }
 
-// Returns false if the name is taken.
-pub fn Hall.enter(edit self, edit tx: Tx, name: Name) -> Bool {
+// Returns false if the name is taken. A guest who gives no pass gets a new one.
+pub fn Hall.enter(edit self, edit tx: Tx, name: Name, given: Pass? = none) -> Bool {
   claim result == not (is_bot(name) or (old @guests).has(name))
 
   if is_bot(name) or @guests.has(name) { return false }
   @last_connection += 1
-  @guests.put(name, Guest { connection: @last_connection })
-  @tell(edit tx, name, "Welcome, {name}.\n{help_text}")
+  pass = given else draw_pass()
+  @guests.put(name, Guest { pass, connection: @last_connection })
+  @tell(edit tx, name, welcome(name, pass))
   true
+}
+
+fn welcome(name: Name, pass: Pass) -> Text {
+  "Welcome, {name}.\nIf you're cut off, give this as your name: {name} {pass.spell()}\n{help_text}"
 }
 
 pub fn Hall.depart(edit self, edit tx: Tx, name: Name) {

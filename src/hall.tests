@@ -1,4 +1,5 @@
 import ./command { parse_command }
+import ./pass { parse_pass }
 import ./referee { can_all_be_true, check_verdict, listed_under }
 import ./room_key { parse_key }
 import ./statement { Pane, Statement }
@@ -262,8 +263,9 @@ fn Hall.take_step(edit self, edit tx: Tx, name: Name, step: Step) {
     :send(command) => @obey(edit tx, name, command) catch _ {}
     :join_parlor => @obey(edit tx, name, :join("parlor", none)) catch _ {}
     :reconnect => {
+      pass = @guests.at(name).pass
       @depart(edit tx, name)
-      expect @enter(edit tx, name)
+      expect @enter(edit tx, name, pass)
     }
     :stall => @hurry(edit tx, "parlor", Clock.monotonic() + 3m)
     :everyone_moves(statement) => {
@@ -725,7 +727,7 @@ fn compare_two_deals(count: DealerCount, probes: [(GuestNumber, Probe)]) {
 // All that each guest is sent around a newly dealt game, but for the lines of their own hand.
 fn transcript(count: DealerCount, probes: [(GuestNumber, Probe)]) -> List<Text> {
   var hall = Hall.empty(3m), tx = Tx.for_test()
-  for name in names { expect hall.enter(edit tx, name) }
+  for name in names { expect hall.enter(edit tx, name, parse_pass(name.repeat(4))) }
   for name in names[..count] { hall.obey(edit tx, name, :join("parlor", none)) }
   hall.probe(edit tx, "ann", :send(:start))
 

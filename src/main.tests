@@ -1,6 +1,7 @@
 // These tests run the real main on a simulated network and clock.
 import tasks
 import server/scenarios { checkpoint, close, send_sigterm, wait, write_bytes }
+import ./command { help_text }
 import ./referee { listed_under }
 
 fn with_server(scenario: fn()) {
@@ -39,6 +40,36 @@ test "a name is free again once its guest has quit or hung up" with scenarios {
     wait(1s)
     expect send("c", "ann").contains("Welcome, ann.")
   })
+}
+
+fn welcome(name: Str, pass: Str) -> Text {
+  "Welcome, {name}.\nIf you're cut off, give this as your name: {name} {pass}\n{help_text}\n"
+}
+
+const name_prompt = "Dating the Violet Windows\nWhat is your name?\n"
+
+// Connects a guest as `enter` does, and returns their pass.
+fn enter_for_pass(name: Str) -> Text {
+  heard = send(name, name)
+  pass = heard.lines()[3].last_bytes(12)
+  expect heard == name_prompt + welcome(name, pass)
+  pass
+}
+
+test "a bare name gets a new pass each time, and a free name keeps the pass that's given with it"
+    with scenarios {
+  with_server(() => {
+    first = enter_for_pass("ann")
+    hang_up("ann")
+    expect enter_for_pass("ann") != first
+    expect send("bob", "BOB Plum42Pear07") == name_prompt + welcome("bob", "plum42pear07")
+  })
+}
+
+// Closes a connection, and lets the server notice.
+fn hang_up(connection: Str) {
+  close(connection)
+  wait(100ms)
 }
 
 test "of guests who ask for one name at once, just one gets it" with scenarios {

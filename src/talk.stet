@@ -3,9 +3,9 @@ import net
 import shared_state
 import tasks
 import server/listener
-import ./command { parse_command }
+import ./command { parse_command, parse_greeting }
 import ./hall { Shared, max_outbox_size }
-import ./name { Name, name_rule, parse_name }
+import ./name { Name, name_rule }
 
 const max_line_size = 256
 
@@ -76,12 +76,12 @@ fn handle_line(name: Name, line: Str) {
 fn admit(edit connection: listener.Connection) -> Visit {
   loop {
     connection.mark_idle()
-    name = parse_name(connection.read_line(max_line_size).utf8_lossy()) else {
+    (name, pass) = parse_greeting(connection.read_line(max_line_size).utf8_lossy()) else {
       connection.send("! {name_rule} Try another.\n")
       continue
     }
 
-    if shared_state.change(Shared, (state, tx) => state.enter(edit tx, name)) {
+    if shared_state.change(Shared, (state, tx) => state.enter(edit tx, name, pass)) {
       return Visit { name }
     }
 
