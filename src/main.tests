@@ -798,6 +798,40 @@ test "whoever takes a leaver's name gets the seat, but isn't shown that round's 
   })
 }
 
+// Starts a game that ann opens, with bob and cat, and returns their passes.
+fn start_with_passes() -> (Text, Text, Text) {
+  names = ["ann", "bob", "cat"]
+  passes = names.map(name => enter_for_pass(name))
+  for name in names { _ = send(name, "join parlor") }
+  _ = start_from_first_seat()
+  catch_up(["bob", "cat"])
+  (passes[0], passes[1], passes[2])
+}
+
+test "whoever takes a leaver's name without their pass is refused like any stranger"
+    with scenarios {
+  with_server(() => {
+    (_, _, pass) = start_with_passes()
+    hang_up("cat")
+    _ = send("ann", "claim attic before 1820")
+    _ = send("bob", "challenge")
+    _ = receive("ann")
+    for greeting in ["cat", "cat 000000000000"] {
+      heard = send("spy", greeting)
+      expect heard.contains("Welcome, cat.") and not heard.contains(pass)
+      expect send("spy", "join parlor") == mid_game and send("spy", "quit") == "Goodbye.\n"
+      close("spy")
+    }
+
+    expect receive("ann") == "" and receive("bob") == ""
+    expect send("cat", "CAT {pass.upper_ascii()}") == name_prompt + welcome("cat", pass)
+    sight = send("cat", "join parlor")
+    expect sight.starts_with("cat takes over from bot1.\n")
+    expect sight.contains("\nLosses (out of 3): ann 1, bob 0, cat 0.\n")
+    expect listed_under(sight, "Your records:").size == 3
+  })
+}
+
 fn with_short_turns(scenario: fn()) {
   scenarios.run(main, settings: ["--listen", "127.0.0.1:8090", "--turn-time", "8s"], scenario)
 }
