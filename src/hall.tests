@@ -308,12 +308,14 @@ type PlainRoom {
   key: Text,  // This is empty if the room is open to all.
   members: List<Name> = [],
   is_playing: Bool = false,
-  stand_ins: Map<Text, Name> = Map(),  // For each person who may come back.
+  stand_ins: Map<Text, Name> = Map(),  // For each name and pass that may come back.
   came_back: List<Name> = [],
   joins: List<MonotonicTime> = [],
 }
 
-type PlainHall { rooms: Map<Text, PlainRoom> = Map() }
+type PlainHall { passes: Map<Text, Text> = Map(), rooms: Map<Text, PlainRoom> = Map() }
+
+fn PlainHall.person(self, name: Name) -> Text { "{name} {@passes[name]}" }
 
 fn PlainHall.room_of(self, name: Name) -> Text? {
   @rooms.keys().first_where(room => @rooms[room].members.has(name))
@@ -324,7 +326,7 @@ fn PlainHall.refusal(self, name: Name, room: Str, key: Str) -> Text? {
   found = try @rooms.get(room)
   if found.key == "" and key != "" { return "That room has no key." }
   if found.key != key { return "That room needs its key." }
-  if found.stand_ins.has(name) { found.busy_refusal() } else { found.seat_refusal() }
+  if found.stand_ins.has(@person(name)) { found.busy_refusal() } else { found.seat_refusal() }
 }
 
 fn PlainRoom.seat_refusal(self) -> Text? {
@@ -345,11 +347,12 @@ fn PlainHall.unseat(edit self, name: Name) {
     return
   }
 
+  person = @person(name)
   edit found = @rooms[room]
   at = found.members.find(name) else panic("{name} has no seat")
   if found.is_playing {
     found.members[at] = next_bot(found.members)
-    if not found.came_back.has(name) { found.stand_ins[name] = found.members[at] }
+    if not found.came_back.has(name) { found.stand_ins[person] = found.members[at] }
   } else {
     found.members.remove(at)
   }
@@ -379,6 +382,7 @@ fn PlainHall.dismiss(edit self, name: Name) -> Text {
 
 type DoorRoom = parlor | study
 type DoorKey = no_key | plum42 | pear7
+type DoorPass = no_pass | violet123456 | indigo654321
 
 type DoorStep =
   | join(DoorRoom, DoorKey)
@@ -389,7 +393,7 @@ type DoorStep =
   | invite_and_dismiss(BurstSize)
   | start
   | leave
-  | reconnect
+  | reconnect(DoorPass)
   | pause(Gap)
 
 test "every join, invitation and dismissal gets a plain model's answer, and no key is sent" (
@@ -423,7 +427,7 @@ test "of the refusals that apply to a join, the first in the ticket's order is g
 
 test "people come back in any order, each to their own seat and just once" {
   key = each(DoorKey.all)
-  going = each(DoorStep.leave, DoorStep.reconnect)
+  going = each(DoorStep.leave, DoorStep.reconnect(:violet123456))
   join = DoorStep.join(:parlor, key)
 
   // bot1 stands in for 1 and then for 3. Depending on the visits, any of the returns may be busy.
@@ -443,6 +447,21 @@ test "people come back in any order, each to their own seat and just once" {
   ])
 }
 
+test "a seat is kept for the pass that its owner had, whoever has had their name since" {
+  join = DoorStep.join(:parlor, each(DoorKey.no_key, DoorKey.plum42))
+  compare_doors([
+    (1, :reconnect(each(DoorPass.all))),
+    (0, join),
+    (1, join),
+    (2, join),
+    (0, :start),
+    (1, :reconnect(each(DoorPass.all))),
+    (1, join),
+    (1, :reconnect(each(DoorPass.all))),
+    (1, join),
+  ])
+}
+
 test "an invitation is refused for a game, a full room and a busy room, in that order" {
   // The twentieth join fills the room.
   steps: List<DoorStep> = [:join(:parlor, each(DoorKey.all)), :invite_and_dismiss(14)]
@@ -452,7 +471,7 @@ test "an invitation is refused for a game, a full room and a busy room, in that 
 
 fn compare_doors(steps: [(GuestNumber, DoorStep)]) {
   var hall = Hall.empty(3m), plain = PlainHall {}, tx = Tx.for_test()
-  for name in names { expect hall.enter(edit tx, name) }
+  for name in names { hall.enter_both(edit plain, name, :violet123456) }
   for (number, step) in steps {
     name = names[number]
     match step {
@@ -477,20 +496,32 @@ fn compare_doors(steps: [(GuestNumber, DoorStep)]) {
           plain.rooms[room].is_playing = plain.rooms[room].members.size >= 3
         }
       }
-      :leave | :reconnect => {
-        hall.take_step(edit tx, name, if step is :leave { :send(:leave) } else { :reconnect })
+      :leave => {
+        hall.take_step(edit tx, name, :send(:leave))
         plain.unseat(name)
+      }
+      :reconnect(pass) => {
+        hall.depart(edit tx, name)
+        plain.unseat(name)
+        hall.enter_both(edit plain, name, pass)
       }
       :pause(gap) => _ = tasks.sleep(250ms * gap)
     }
 
     for command in [Command.look, :rooms] { hall.take_step(edit tx, name, :send(command)) }
-    _ = hall.read_without_keys()
+    _ = hall.read_without_secrets()
   }
 }
 
+// The model learns the guest's pass from their welcome, which is the only message that may have it.
+fn Hall.enter_both(edit self, edit plain: PlainHall, name: Name, given: DoorPass) {
+  var tx = Tx.for_test()
+  expect @enter(edit tx, name, if given is :no_pass { none } else { parse_pass(given.name) })
+  plain.passes[name] = @take_outbox(name).text.lines()[1].last_bytes(12)
+}
+
 fn Hall.compare_join(edit self, edit plain: PlainHall, name: Name, room: DoorRoom, given: DoorKey) {
-  _ = @read_without_keys()
+  _ = @read_without_secrets()
   key = if given is :no_key { "" } else { given.name }
   expected = plain.refusal(name, room.name, key)
   var tx = Tx.for_test()
@@ -501,16 +532,17 @@ fn Hall.compare_join(edit self, edit plain: PlainHall, name: Name, room: DoorRoo
 
   expect expected is none
   is_locked_now = key != "" and not plain.rooms.has(room.name)
+  person = plain.person(name)
   edit found = plain.rooms.get_or_insert(room.name, PlainRoom { key })
   found.joins.push(Clock.monotonic())
-  if found.stand_ins.swap_remove(name) is some(bot) {
+  if found.stand_ins.swap_remove(person) is some(bot) {
     found.members = found.members.map(member => if member == bot { name } else { member })
     found.came_back.push(name)
     return @compare_comeback(name, bot, room.name, found.members)
   }
 
   found.members.push(name)
-  for at, text in @read_without_keys() {
+  for at, text in @read_without_secrets() {
     if not found.members.has(names[at]) {
       expect text == ""
       continue
@@ -523,7 +555,7 @@ fn Hall.compare_join(edit self, edit plain: PlainHall, name: Name, room: DoorRoo
 }
 
 fn Hall.compare_comeback(edit self, name: Name, bot: Name, room: Str, members: [Name]) {
-  heard = @read_without_keys()
+  heard = @read_without_secrets()
   var tx = Tx.for_test()
   @obey(edit tx, name, :look)
   sight = @take_outbox(name).text
@@ -538,22 +570,25 @@ fn Hall.compare_comeback(edit self, name: Name, bot: Name, room: Str, members: [
 
 // The whole room hears the expected line, unless it's a refusal.
 fn Hall.compare_reply(edit self, name: Name, command: Command, expected: Str) {
-  _ = @read_without_keys()
+  _ = @read_without_secrets()
   var tx = Tx.for_test()
   @obey(edit tx, name, command) catch refusal {
     expect expected == "! {refusal.reason}" and @read_all(names).join("") == ""
     return
   }
 
-  for at, text in @read_without_keys() {
+  for at, text in @read_without_secrets() {
     is_member = @guests.at(names[at]).room == @guests.at(name).room
     expect text == if is_member { "{expected}\n" } else { "" }
   }
 }
 
-fn Hall.read_without_keys(edit self) -> List<Text> {
+fn Hall.read_without_secrets(edit self) -> List<Text> {
   texts = @read_all(names)
-  expect not texts.any(text => text.contains("plum42") or text.contains("pear7"))
+  for secret in ["plum42", "pear7", "violet123456", "indigo654321"] {
+    expect not texts.any(text => text.contains(secret))
+  }
+
   texts
 }
 
