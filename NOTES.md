@@ -5,9 +5,6 @@
   is. But anyone may take her name once she has hung up, even an opponent who knows the room's key,
   and showing them would break rule 4. So here a new connection gets the seat back at once, but isn't
   shown the records that an earlier one was. It's shown those of every later round.
-- **Should coming back take more than a name?** Here it doesn't, since there are no accounts. So
-  whoever takes ann's name first gets her seat and uses up its one return, if the room is open or
-  they have its key.
 
 ## Rules that must always hold
 1. My challenge succeeds exactly when no whole years fit all the claims and everyone's records.
@@ -27,6 +24,8 @@
 13. Nobody's going changes the records, the pile or any seat's losses, while a person is left to play.
 14. Coming back changes neither the records, the pile nor any seat's losses.
 15. Nobody's coming back takes a seat from a person, or from any computer dealer but their own stand-in.
+16. Without my pass, nobody gets my seat or is shown its records before the verdict. The server never
+    sends my pass to anyone else.
 
 ## Other rules
 - A guest's name, a room's name or a key is 1 to 16 ASCII letters or digits. Case is ignored everywhere.
@@ -79,6 +78,8 @@
   they are by then. The computer dealer goes, and its name is free. The room hears who takes over,
   and they're sent what `look` would show. If it was the computer dealer's turn, theirs begins then.
   Otherwise the turn and its clock run on.
+- A seat is kept for the name and pass that its owner had. Anyone else is refused like any stranger,
+  even its owner if they've since been given a new pass.
 - A seat can be taken back once in a game, and a refused join doesn't use that up.
 - A line counts for the round in which it arrives, even a claim that was typed before a new deal.
 - A person whose time runs out loses their seat, just as if they had left.

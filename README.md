@@ -71,10 +71,11 @@ Otherwise it guesses at the others' records, and mostly makes a claim that fits 
 it bluffs, and sometimes it challenges on suspicion.
 
 ## Coming back
-If you went during a game that's still on, `join` the room again under the same name, with its key if
-it's locked. You take your seat back from the computer dealer that took over from you, with its
-records, losses and claims as they are by then, and you're shown where the game stands. If it was that
-dealer's turn, yours begins. Otherwise the turn and its clock run on.
+If you went during a game that's still on, `join` the room again, with its key if it's locked. If
+you've hung up since, first give your name and pass, or you're refused like any stranger. You take
+your seat back from the computer dealer that took over from you, with its records, losses and claims
+as they are by then, and you're shown where the game stands. If it was that dealer's turn, yours
+begins. Otherwise the turn and its clock run on.
 
 You can do that once in a game, even at a table of six. It counts as one of the room's joins, so a
 busy room refuses it, but a refusal doesn't use up your chance. Once the game is over, your `join` is
@@ -87,8 +88,9 @@ yours, so scroll back to read them. From the next deal, you're shown your record
 ## Limits
 - Nobody can call off a game. A stranger who joins two people, starts and leaves has put them in a
   game that keeps their friends out, until they finish it or both leave.
-- Whoever takes your name after you hang up can take your seat back in your place, if the room is
-  open or they have its key.
+- Someone who takes your name while it's free can't have your seat, but keeps you out of it for as
+  long as they stay.
+- A full server can keep a dropped player out, since a seat is kept but a connection isn't.
 - If your connection dies silently, your name is taken until the server notices, so you can't come
   back before then.
 - A line counts for the round in which it arrives. If a round ends while you type a claim, and you

@@ -40,12 +40,12 @@ pub type Hall {
       @guests.get(name)?.room is none or @guests.get(name)?.room == (old @guests).get(name)?.room
     }
   }
-  // A guest keeps their connection's number, and the numbers only go up.
+  // A guest keeps their pass and their connection's number, and the numbers only go up.
   claim every pub method {
     @last_connection >= old @last_connection and every name: Text {
       if @guests.get(name) is some(guest) {
         match (old @guests).get(name) {
-          some(earlier) => guest.connection == earlier.connection
+          some(earlier) => guest.pass == earlier.pass and guest.connection == earlier.connection
           none => old @last_connection < guest.connection <= @last_connection
         }
       }
@@ -88,6 +88,7 @@ spec fn Hall.moves_only(self, name: Name, before: Hall) -> Bool {
 spec fn Hall.keeps_connections(self, before: Hall) -> Bool {
   every name: Text {
     @guests.get(name)?.connection == before.guests.get(name)?.connection
+      and @guests.get(name)?.pass == before.guests.get(name)?.pass
   }
 }
 
@@ -174,6 +175,13 @@ spec fn Hall.has_given_back(self, name: Name, before: Game) -> Bool {
     and after.is_handed_over(before, stand_in, name)
 }
 
+// This guest has the pass that their name had when it went from the room's game.
+spec fn Hall.is_leaver(self, name: Name, room: Name) -> Bool {
+  @guests.get(name) is some(guest)
+    and @rooms.get(room) is some(found)
+    and found.saw_go(name, guest.pass)
+}
+
 pub fn Hall.obey(edit self, edit tx: Tx, name: Name, command: Command) fails Refusal {
   // Every valid move is accepted, and the game that follows from it is kept.
   claim if command is :make_claim(statement) and (old self).game_of(name) is some(before) {
@@ -202,9 +210,11 @@ pub fn Hall.obey(edit self, edit tx: Tx, name: Name, command: Command) fails Ref
     @rooms.get(room) is some(joined) and command == :join(room, joined.key)
   }
 
-  // A guest only joins a game by taking over from their own stand-in.
+  // A guest only joins a game by taking over from their own stand-in, with the pass that they had.
   claim if succeeds and command is :join(room, _) {
-    if (old @rooms).get(room)?.playing() is some(before) { @has_given_back(name, before) }
+    if (old @rooms).get(room)?.playing() is some(before) {
+      @has_given_back(name, before) and (old self).is_leaver(name, room)
+    }
   }
 
   // A join either seats the guest, or changes no room and no outbox. Nor does a refused invitation
@@ -230,7 +240,7 @@ pub fn Hall.obey(edit self, edit tx: Tx, name: Name, command: Command) fails Ref
   // A guest only ever acts as themselves, and what they look at goes to nobody else.
   claim before Room.add_claim(_, maker, _) { maker == name and command is :make_claim(_) }
   claim before Room.challenge(_, challenger) { challenger == name and command is :challenge }
-  claim before Room.leave(_, member, _, _) { member == name and command is :leave }
+  claim before Room.leave(_, member, _, _, _) { member == name and command is :leave }
   claim before Room.look(_, member, connection) {
     member == name and (old @guests).get(name)?.connection == connection
   }
@@ -268,7 +278,7 @@ pub fn Hall.delayed_rooms(self, now: MonotonicTime) -> List<Text> {
 // and still waiting for them.
 pub fn Hall.hurry(edit self, edit tx: Tx, room: Str, now: MonotonicTime) {
   claim if (old @rooms).has(room) { Room.delay(now: now, turn_time: @turn_time) called }
-  claim before Room.leave(_, member, _, _) { Room.delay returned some(:out_of_time(member)) }
+  claim before Room.leave(_, member, _, _, _) { Room.delay returned some(:out_of_time(member)) }
   claim after Room.delay(_, _, _) returned some(:out_of_time(dealer)) {
     Room.leave(member: dealer) called
   }
@@ -317,9 +327,9 @@ fn Hall.play(edit self, edit tx: Tx, name: Name, move: fn(edit Room) -> List<Mes
 
 fn Hall.seat(edit self, edit tx: Tx, name: Name, room: Name, key: RoomKey?) fails Refusal {
   // A guest who is in no room is refused only by a room that's there already.
-  claim if (old @guests).get(name)?.room is none {
+  claim if (old @guests).get(name) is some(guest) and guest.room is none {
     any Clock.monotonic() returned now {
-      succeeds == ((old @rooms).get(room)?.lets_in(name, key, now) else true)
+      succeeds == ((old @rooms).get(room)?.lets_in(name, guest.pass, key, now) else true)
     }
   }
 
@@ -331,15 +341,18 @@ fn Hall.seat(edit self, edit tx: Tx, name: Name, room: Name, key: RoomKey?) fail
   }
 
   claim if succeeds and (old @rooms).get(room)?.playing() is some(before) {
-    @has_given_back(name, before)
+    @has_given_back(name, before) and (old self).is_leaver(name, room)
   }
 
   if @guests.at(name).room is some(current) {
     fail Refusal { reason: "You're in room {current}. Leave it first." }
   }
 
+  pass = @guests.at(name).pass
+
   // allow(slow-guard): a room has six members at most.
-  messages = @rooms.get_or_insert(room, Room.new(room, key)).join(name, key, Clock.monotonic())
+  messages =
+    @rooms.get_or_insert(room, Room.new(room, key)).join(name, pass, key, Clock.monotonic())
   @guests.at_to_edit(name).room = room
   @deliver(edit tx, messages)
 
@@ -360,11 +373,16 @@ fn Hall.unseat(edit self, edit tx: Tx, name: Name, room: Str, exit: Exit) {
   claim if (old self).has_no_empty_room() { @has_no_empty_room() }
   claim @keeps_connections(old self) and @keeps_locks(old self)
   claim Room.leave(member: name) called
-  claim before Room.leave(_, _, connection, _) { (old @guests).get(name)?.connection == connection }
-  claim after Room.leave(_, _, _, _) returned news { Hall.deliver(messages: news) called }
+  claim before Room.leave(_, _, _, connection, _) {
+    (old @guests).get(name)?.connection == connection
+  }
+
+  claim before Room.leave(_, _, pass, _, _) { (old @guests).get(name)?.pass == pass }
+  claim after Room.leave(_, _, _, _, _) returned news { Hall.deliver(messages: news) called }
 
   // allow(slow-guard): a room has six members at most.
-  messages = @rooms.at_to_edit(room).leave(name, @guests.at(name).connection, exit)
+  messages =
+    @rooms.at_to_edit(room).leave(name, @guests.at(name).pass, @guests.at(name).connection, exit)
   if @rooms.at(room).members.is_empty() { @rooms.remove(room) }
   @guests.at_to_edit(name).room = none
   @deliver(edit tx, messages)

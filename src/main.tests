@@ -750,7 +750,7 @@ test "a dealer who leaves can take their seat back, but only once" with scenario
 test "a dealer who reconnects gets the losses, records and claims that their stand-in has by then"
     with scenarios {
   with_server(() => {
-    _ = start_with_ann_to_open()
+    (pass, _, _) = start_with_passes()
     _ = send("ann", "claim attic before 1820")
     close("ann")
     _ = receive("bob")
@@ -758,7 +758,7 @@ test "a dealer who reconnects gets the losses, records and claims that their sta
     move = bot_move("bob").lines()[0]
     made = move.strip_prefix("bot1 claims that ")?.strip_suffix(".") else panic("bot1 didn't claim")
 
-    enter("ann")
+    _ = send("ann", "ann {pass}")
     sight = send("ann", "join parlor")
     held = listed_under(sight, "Your records:")
     expect sight.starts_with("ann takes over from bot1.\n") and held.size == 3
@@ -771,13 +771,13 @@ test "a dealer who reconnects gets the losses, records and claims that their sta
   })
 }
 
-test "whoever takes a leaver's name gets the seat, but isn't shown that round's records"
-    with scenarios {
+test "a dealer who reconnects gets the seat, but isn't shown that round's records" with scenarios {
   with_server(() => {
-    held = start_with_ann_to_open()
+    (pass, _, _) = start_with_passes()
+    held = listed_under(send("ann", "look"), "Your records:")
     close("ann")
     _ = receive("bob")
-    expect send("spy", "ann").contains("Welcome, ann.")
+    expect send("spy", "ann {pass}").contains("Welcome, ann.")
     sight = """
       Room parlor: ann, bob, cat.
       Losses (out of 3): ann 0, bob 0, cat 0.

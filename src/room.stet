@@ -7,6 +7,7 @@ import ./command { Refusal }
 import ./deal { max_dealers, min_dealers }
 import ./game { Game, adds_one_loss, dealers_in, have_fewest_losses, total_losses }
 import ./name { Name, are_distinct, free_bot_name, has_person, is_bot, renamed }
+import ./pass { Pass }
 import ./report
 import ./room_key { RoomKey }
 import ./round { Claim, comeback_tells_nothing, takeover_tells_nothing }
@@ -44,7 +45,8 @@ pub type Room {
   pub readonly members: List<Name> = [],  // Both people and computer dealers.
   joins: Window = Window.new(),
   play: Play? = none,
-  leavers: List<Leaver> = [],  // Those who have gone from a game since the last deal.
+  leavers: List<Leaver> = [],       // Those who have gone from a game since the last deal.
+  passes: Map<Text, Pass> = Map(),  // Of each person who has gone from the latest game.
 }
   claim @members.size <= max_dealers
   claim are_distinct(@members)
@@ -68,6 +70,10 @@ pub type Room {
           and if seat.was_taken_back { after.seats[at].was_taken_back }
       }
     }
+  }
+  // During a game, the pass that a seat is kept for is only set by a person's going.
+  claim every pub method except [leave] {
+    if old @play is not none { identical(@passes, old @passes) }
   }
   // A hand that's hidden stays hidden until someone loses the round.
   claim every pub method {
@@ -139,17 +145,33 @@ pub spec fn Room.admits(self, key: RoomKey?, now: MonotonicTime) -> Bool {
   key == @key and @play is none and @members.size < 6 and not @is_busy(now)
 }
 
-pub spec fn Room.stand_in_for(self, guest: Name) -> Name? { @playing()?.stand_in_for(guest) }
+// The person of this name had this pass when they last went from the game.
+pub spec fn Room.saw_go(self, person: Name, pass: Pass) -> Bool { @passes.get(person) == pass }
 
-// They may either sit down or come back.
-pub spec fn Room.lets_in(self, guest: Name, key: RoomKey?, now: MonotonicTime) -> Bool {
-  @admits(key, now) or (key == @key and @stand_in_for(guest) is not none and not @is_busy(now))
+// The dealer who is keeping this guest's seat. Anyone may take a name that's free, so it's the pass
+// that shows the seat to be theirs.
+fn Room.stand_in_for(self, guest: Name, pass: Pass) -> Name? {
+  if @passes.get(guest) == pass { @play?.game.stand_in_for(guest) } else { none }
 }
 
-pub fn Room.join(edit self, guest: Name, key: RoomKey?, now: MonotonicTime) -> List<Message>
-    fails Refusal {
+// They may either sit down or come back.
+pub spec fn Room.lets_in(self, guest: Name, pass: Pass, key: RoomKey?, now: MonotonicTime) -> Bool {
+  @admits(key, now)
+    or (key == @key
+      and @saw_go(guest, pass)
+      and @playing()?.stand_in_for(guest) is not none
+      and not @is_busy(now))
+}
+
+pub fn Room.join(
+  edit self,
+  guest: Name,
+  pass: Pass,
+  key: RoomKey?,
+  now: MonotonicTime,
+) -> List<Message> fails Refusal {
   require not @members.has(guest), not is_bot(guest)
-  claim succeeds == (old self).lets_in(guest, key, now)
+  claim succeeds == (old self).lets_in(guest, pass, key, now)
   claim if fails { identical(self, old self) }
   claim if succeeds { identical(@joins, with_one_more(old @joins, now)) }
   claim if succeeds and old @play is none { @members == old @members + [guest] and @play is none }
@@ -158,6 +180,9 @@ pub fn Room.join(edit self, guest: Name, key: RoomKey?, now: MonotonicTime) -> L
       @members.has(name) == ((old @members).has(name) or name == guest)
     }
   }
+
+  // Nobody gets into a game without the pass that their name left it with.
+  claim if succeeds and old @play is not none { (old self).saw_go(guest, pass) }
 
   // Coming back changes only the name on the guest's own seat, which a computer dealer was keeping.
   claim if succeeds and (old self).playing() is some(before) {
@@ -174,7 +199,7 @@ pub fn Room.join(edit self, guest: Name, key: RoomKey?, now: MonotonicTime) -> L
     }
   }
 
-  stand_in = @play?.game.stand_in_for(guest)
+  stand_in = @stand_in_for(guest, pass)
   if stand_in is none { @refuse_without_free_seat() }
   @count_join(now)
   if stand_in is some(keeper) { return @give_seat_back(guest, keeper) }
@@ -261,7 +286,13 @@ fn Room.give_seat_back(edit self, owner: Name, stand_in: Name) -> List<Message> 
 }
 
 // The last person to go leaves the room empty, whoever else was in it.
-pub fn Room.leave(edit self, member: Name, connection: ConnectionId, exit: Exit) -> List<Message> {
+pub fn Room.leave(
+  edit self,
+  member: Name,
+  pass: Pass,
+  connection: ConnectionId,
+  exit: Exit,
+) -> List<Message> {
   require @members.has(member), not is_bot(member)
   claim every name: Name {
     if not is_bot(name) {
@@ -288,6 +319,11 @@ pub fn Room.leave(edit self, member: Name, connection: ConnectionId, exit: Exit)
       == any seat in before.seats { seat.dealer == member and not seat.was_taken_back }
   }
 
+  claim if @play is not none { @saw_go(member, pass) }
+  claim every other: Text {
+    other == member or @passes.get(other) == (old @passes).get(other)
+  }
+
   claim every other: ConnectionId {
     if @play is not none and other != connection { @hides_hand(member, other) }
   }
@@ -303,6 +339,7 @@ pub fn Room.leave(edit self, member: Name, connection: ConnectionId, exit: Exit)
     return @announce(departure(member, exit))
   }
 
+  @passes[member] = pass
   @leavers.push(Leaver { name: member, connection })
   news = @hand_over(member, free_bot_name(@members))
   @announce("{departure(member, exit)}\n{news}")
@@ -350,6 +387,7 @@ pub fn Room.start(edit self) -> List<Message> fails Refusal {
     fail Refusal { reason: "{@readiness()} Type invite for a computer dealer." }
   }
 
+  @passes.clear()
   @open_round(Game.new(@members))
 }
 

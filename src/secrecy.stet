@@ -13,6 +13,7 @@ pub spec fn Room.looks_like(self, other: Room, guest: Name, connection: Connecti
     and @key == other.key
     and @members == other.members
     and @leavers == other.leavers
+    and identical(@passes, other.passes)
     and identical(@joins, other.joins)
     and match (@play, other.play) {
       (some(a), some(b)) => a.turn_began == b.turn_began
@@ -121,10 +122,10 @@ pub fn Twins.warn(edit self) -> Bool fails nothing {
   @a.warn() == @b.warn()
 }
 
-pub fn Twins.join(edit self, newcomer: Name, key: RoomKey?) -> Bool fails nothing {
+pub fn Twins.join(edit self, newcomer: Name, pass: Pass, key: RoomKey?) -> Bool fails nothing {
   // A guest who comes back may learn their stand-in's hand, unless it's hidden from them.
   proved require if newcomer == @guest and not @a.hides_hand(@guest, @connection) {
-    if (@a.stand_in_for(@guest), @a.play, @b.play) is (some(stand_in), some(a), some(b)) {
+    if (@a.stand_in_for(@guest, pass), @a.play, @b.play) is (some(stand_in), some(a), some(b)) {
       a.game.round.looks_like(b.game.round, stand_in)
     }
   }
@@ -132,14 +133,14 @@ pub fn Twins.join(edit self, newcomer: Name, key: RoomKey?) -> Bool fails nothin
   claim result
 
   from_a = with Clock = @clock, Random = Dice { rolls: @rolls } {
-    heard_by(@guest, @a.join(newcomer, key, @clock.at)) catch why { :refused(why) }
+    heard_by(@guest, @a.join(newcomer, pass, key, @clock.at)) catch why { :refused(why) }
   }
 
   from_b = with Clock = @clock, Random = Dice { rolls: @rolls } {
-    heard_by(@guest, @b.join(newcomer, key, @clock.at)) catch why { :refused(why) }
+    heard_by(@guest, @b.join(newcomer, pass, key, @clock.at)) catch why { :refused(why) }
   }
 
-  prove (old @a).stand_in_for(newcomer) == (old @b).stand_in_for(newcomer)
+  prove (old @a).stand_in_for(newcomer, pass) == (old @b).stand_in_for(newcomer, pass)
   prove (from_a is :news(_)) == (from_b is :news(_))
 
   prove if (@a.playing(), @b.playing()) is (some(a), some(b)) {
@@ -195,16 +196,21 @@ pub fn Twins.start(edit self) -> Bool fails nothing {
   from_a == from_b
 }
 
-pub fn Twins.leave(edit self, member: Name, connection: ConnectionId, exit: Exit) -> Bool
-    fails nothing {
+pub fn Twins.leave(
+  edit self,
+  member: Name,
+  pass: Pass,
+  connection: ConnectionId,
+  exit: Exit,
+) -> Bool fails nothing {
   claim result
 
   from_a = with Clock = @clock, Random = Dice { rolls: @rolls } {
-    heard_by(@guest, @a.leave(member, connection, exit))
+    heard_by(@guest, @a.leave(member, pass, connection, exit))
   }
 
   from_b = with Clock = @clock, Random = Dice { rolls: @rolls } {
-    heard_by(@guest, @b.leave(member, connection, exit))
+    heard_by(@guest, @b.leave(member, pass, connection, exit))
   }
 
   prove if (old @a).hides_hand(@guest, @connection) { @a.hides_hand(@guest, @connection) }
