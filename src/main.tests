@@ -832,6 +832,26 @@ test "whoever takes a leaver's name without their pass is refused like any stran
   })
 }
 
+test "a dealer whose link died before a deal is shown its records when they come back"
+    with scenarios {
+  with_server(() => {
+    (_, _, pass) = start_with_passes()
+    _ = send("ann", "claim attic before 1820")
+    _ = send("bob", "challenge")
+    hang_up("cat")  // She has read none of that.
+    _ = send("cat", "cat {pass}")
+    sight = send("cat", "join parlor")
+    expect sight.starts_with("cat takes over from bot1.\n") and sight.contains("\nYour records:\n")
+    held = listed_under(sight, "Your records:")
+    expect held.size == 3 and listed_under(send("cat", "look"), "Your records:") == held
+
+    _ = send("ann", "claim attic before 1820")
+    laid_out = listed_under(send("bob", "challenge"), "The records are laid out:")
+    expect laid_out.filter(line => line.ends_with("(cat's record)"))
+      == held.map(record => "{record} (cat's record)")
+  })
+}
+
 fn with_short_turns(scenario: fn()) {
   scenarios.run(main, settings: ["--listen", "127.0.0.1:8090", "--turn-time", "8s"], scenario)
 }
