@@ -638,13 +638,13 @@ test "nobody who reads at 1 Mbit/s is cut off, however others join, start and le
 
 type Errand = leave | reconnect | stall | come_back | claim_boldly | end_round
 
-test "a hand is shown to the first connection that holds it, and to no other" (
+test "everyone in a seat is shown its hand, and nobody else is shown one" (
   errands: List<(GuestNumber, Errand)>,
 ) {
   follow_hands(errands)
 }
 
-test "a hand is hidden after a reconnection, however its holder went, until the next deal" {
+test "whoever comes back is shown their hand, however they went and whatever they missed" {
   errands: List<Errand> = [
     each(Errand.leave, Errand.reconnect, Errand.stall),
     each(Errand.reconnect, Errand.claim_boldly, Errand.end_round),
@@ -660,27 +660,22 @@ test "a hand is hidden after a reconnection, however its holder went, until the 
 fn follow_hands(errands: [(GuestNumber, Errand)]) {
   dealers = names[..3]
   var hall = hall_with_game(dealers), tx = Tx.for_test()
-
-  // For each name: whether its connection, or an earlier one, was shown a hand in this round.
-  var has_seen = [true; 3], was_seen_earlier = [false; 3]
-  _ = hall.read_all(dealers)
+  var hands = hall.read_all(dealers).map(opening => listed_under(opening, "Your records:"))
   for (number, errand) in errands {
     hall.run_errand(edit tx, dealers[number % 3], errand)
-    if errand is :reconnect and replace(edit has_seen[number % 3], false) {
-      was_seen_earlier[number % 3] = true
-    }
-
     if not (hall.rooms.get("parlor")?.has_game() else false) { return }
-    if hall.guests.any((_, guest) => guest.outbox.text.contains("== A new round ==")) {
-      has_seen = [false; 3]
-      was_seen_earlier = [false; 3]
+    heard = hall.read_all(dealers)
+    if heard.any(text => text.contains("== A new round ==")) {
+      hands = hall.rooms.at("parlor").members.map(member => hall.hands_of([member]))
     }
 
     for at, name in dealers {
       hall.take_step(edit tx, name, :send(:look))
-      is_shown = hall.take_outbox(name).text.contains("Your records:")
-      expect is_shown == (hall.guests.at(name).room is not none and not was_seen_earlier[at])
-      if is_shown { has_seen[at] = true }
+      sight = hall.take_outbox(name).text
+      is_seated = hall.guests.at(name).room is not none
+      expect sight.contains("Your records:") == is_seated
+      expect not is_seated or listed_under(sight, "Your records:") == hands[at]
+      expect not heard[at].starts_with("{name} takes over") or heard[at].ends_with(sight)
     }
   }
 }
