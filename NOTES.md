@@ -1,11 +1,5 @@
 # Notes
 
-## Open questions
-- **Should someone who reconnects mid-round be shown their seat's records?** The ticket says that ann
-  is. But anyone may take her name once she has hung up, even an opponent who knows the room's key,
-  and showing them would break rule 4. So here a new connection gets the seat back at once, but isn't
-  shown the records that an earlier one was. It's shown those of every later round.
-
 ## Rules that must always hold
 1. My challenge succeeds exactly when no whole years fit all the claims and everyone's records.
 2. Every verdict shows me dates that work, or a chain of statements that really conflict.
@@ -76,8 +70,8 @@
   begins then. Otherwise the turn and its clock run on.
 - Until that game is over, their `join` takes the seat back, with its records, losses and claims as
   they are by then. The computer dealer goes, and its name is free. The room hears who takes over,
-  and they're sent what `look` would show. If it was the computer dealer's turn, theirs begins then.
-  Otherwise the turn and its clock run on.
+  and they're sent what `look` would show, always with their records. If it was the computer dealer's
+  turn, theirs begins then. Otherwise the turn and its clock run on.
 - A seat is kept for the name and pass that its owner had. Anyone else is refused like any stranger,
   even its owner if they've since been given a new pass.
 - A seat can be taken back once in a game, and a refused join doesn't use that up.

@@ -74,16 +74,12 @@ it bluffs, and sometimes it challenges on suspicion.
 If you went during a game that's still on, `join` the room again, with its key if it's locked. If
 you've hung up since, first give your name and pass, or you're refused like any stranger. You take
 your seat back from the computer dealer that took over from you, with its records, losses and claims
-as they are by then, and you're shown where the game stands. If it was that dealer's turn, yours
-begins. Otherwise the turn and its clock run on.
+as they are by then, and you're shown those records and where the game stands. If it was that
+dealer's turn, yours begins. Otherwise the turn and its clock run on.
 
 You can do that once in a game, even at a table of six. It counts as one of the room's joins, so a
 busy room refuses it, but a refusal doesn't use up your chance. Once the game is over, your `join` is
 an ordinary one, and the computer dealer stays.
-
-The server can't tell you from someone else who has taken your name. So if you come back on a new
-connection, in the round that you left, you aren't shown that round's records again. They're still
-yours, so scroll back to read them. From the next deal, you're shown your records as usual.
 
 ## Limits
 - Nobody can call off a game. A stranger who joins two people, starts and leaves has put them in a
@@ -175,10 +171,8 @@ room is sent its claim or verdict and nothing more, is only tested.
   others hold. That covers a round's opening, `look`, the room's line in `rooms`, each refusal, the
   warning, and the news of a person's claim, an invitation, a departure, a takeover or a return. It
   doesn't cover the news of a computer dealer's move, or any kind of message that's added later.
-- A guest who comes back may learn their own seat's records, and no others.
-- Once a person has gone, a guest with their name on any other connection is told nothing of any
-  records, even that seat's, until the round is over. That the hiding ends with the round, and never
-  applies to the person's own connection, is only tested.
+- A guest who comes back may learn their own seat's records, and no others. One who has their name
+  but another pass learns none.
 - `look` shows a room only as the guest who asked may see it, and shows that to nobody else. Each of
   a room's messages goes to the outbox of just the guest that it's for.
 - The hand that's picked out to show a dealer has all of their records, and nobody else's.

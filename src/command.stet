@@ -60,8 +60,7 @@ pub fn rules_text(turn_time: Duration) -> Text {
     Type invite to seat a computer dealer, or dismiss to remove one. It sees only
     what you would in its seat, and moves in 1 to 3 seconds. If you go during a
     game, one takes over your seat, records, losses and claims. Once in that game,
-    you can take it all back: with the same name and pass, join the room again. On a
-    new connection, you aren't shown the records that you already had in that round.
+    you can take it all back: with the same name and pass, join the room again.
     A room goes when its last person does.
     A dealer who takes more than {turn_time} over a turn loses their seat.
     """

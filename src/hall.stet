@@ -5,7 +5,7 @@ import ./command { Command, Refusal, help_text, rules_text }
 import ./game { Game, adds_one_loss }
 import ./name { Name, has_person, is_bot }
 import ./pass { Pass, draw_pass }
-import ./room { ConnectionId, Exit, Message, Room }
+import ./room { Exit, Message, Room }
 import ./room_key { RoomKey }
 import ./round { Claim }
 
@@ -17,6 +17,9 @@ pub shared port Shared = SharedState<Hall>
 
 // If `is_last` is set, the connection ends once `text` has been sent.
 pub data Outbox { text: Text = "", is_last: Bool = false }
+
+// This tells apart the connections that have had one name.
+type ConnectionId = Int
 
 type Guest { pass: Pass, connection: ConnectionId, outbox: Outbox = Outbox {}, room: Name? = none }
 
@@ -240,11 +243,8 @@ pub fn Hall.obey(edit self, edit tx: Tx, name: Name, command: Command) fails Ref
   // A guest only ever acts as themselves, and what they look at goes to nobody else.
   claim before Room.add_claim(_, maker, _) { maker == name and command is :make_claim(_) }
   claim before Room.challenge(_, challenger) { challenger == name and command is :challenge }
-  claim before Room.leave(_, member, _, _, _) { member == name and command is :leave }
-  claim before Room.look(_, member, connection) {
-    member == name and (old @guests).get(name)?.connection == connection
-  }
-
+  claim before Room.leave(_, member, _, _) { member == name and command is :leave }
+  claim before Room.look(_, member) { member == name }
   claim before Hall.tell(_, _, to, _) { to == name or Room.look never called }
 
   match command {
@@ -278,7 +278,7 @@ pub fn Hall.delayed_rooms(self, now: MonotonicTime) -> List<Text> {
 // and still waiting for them.
 pub fn Hall.hurry(edit self, edit tx: Tx, room: Str, now: MonotonicTime) {
   claim if (old @rooms).has(room) { Room.delay(now: now, turn_time: @turn_time) called }
-  claim before Room.leave(_, member, _, _, _) { Room.delay returned some(:out_of_time(member)) }
+  claim before Room.leave(_, member, _, _) { Room.delay returned some(:out_of_time(member)) }
   claim after Room.delay(_, _, _) returned some(:out_of_time(dealer)) {
     Room.leave(member: dealer) called
   }
@@ -364,7 +364,7 @@ fn Hall.show_room(edit self, edit tx: Tx, name: Name, room: Str) {
   claim @keeps_connections(old self) and identical(@rooms, old @rooms)
   claim every other: Text { @guests.get(other)?.room == (old @guests).get(other)?.room }
 
-  @tell(edit tx, name, @rooms.at(room).look(name, @guests.at(name).connection))
+  @tell(edit tx, name, @rooms.at(room).look(name))
 }
 
 fn Hall.unseat(edit self, edit tx: Tx, name: Name, room: Str, exit: Exit) {
@@ -373,16 +373,11 @@ fn Hall.unseat(edit self, edit tx: Tx, name: Name, room: Str, exit: Exit) {
   claim if (old self).has_no_empty_room() { @has_no_empty_room() }
   claim @keeps_connections(old self) and @keeps_locks(old self)
   claim Room.leave(member: name) called
-  claim before Room.leave(_, _, _, connection, _) {
-    (old @guests).get(name)?.connection == connection
-  }
-
-  claim before Room.leave(_, _, pass, _, _) { (old @guests).get(name)?.pass == pass }
-  claim after Room.leave(_, _, _, _, _) returned news { Hall.deliver(messages: news) called }
+  claim before Room.leave(_, _, pass, _) { (old @guests).get(name)?.pass == pass }
+  claim after Room.leave(_, _, _, _) returned news { Hall.deliver(messages: news) called }
 
   // allow(slow-guard): a room has six members at most.
-  messages =
-    @rooms.at_to_edit(room).leave(name, @guests.at(name).pass, @guests.at(name).connection, exit)
+  messages = @rooms.at_to_edit(room).leave(name, @guests.at(name).pass, exit)
   if @rooms.at(room).members.is_empty() { @rooms.remove(room) }
   @guests.at_to_edit(name).room = none
   @deliver(edit tx, messages)

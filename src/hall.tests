@@ -188,9 +188,7 @@ fn Hall.hands_of(self, dealers: [Name]) -> List<Text> {
 }
 
 // What `look` shows in the parlor, even for a computer dealer.
-fn Hall.sight_of(self, dealer: Name) -> Text {
-  @rooms.at("parlor").look(dealer, @guests.get(dealer)?.connection else 0)
-}
+fn Hall.sight_of(self, dealer: Name) -> Text { @rooms.at("parlor").look(dealer) }
 
 // Makes a claim or a challenge in the parlor, even for a computer dealer.
 fn Hall.move_as(edit self, edit tx: Tx, dealer: Name, move: Command) {
@@ -832,7 +830,7 @@ fn Hall.obey_short_of_showdown(edit self, edit tx: Tx, name: Name, command: Comm
   // The opener is drawn at random. Drawing again until it's the first member keeps two halls alike.
   if command is :start {
     room = draft.rooms.at(draft.room_of(name))
-    if not room.look(room.members[0], 0).contains("Your turn") {
+    if not room.look(room.members[0]).contains("Your turn") {
       return @obey_short_of_showdown(edit tx, name, command)
     }
   }

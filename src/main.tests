@@ -771,33 +771,6 @@ test "a dealer who reconnects gets the losses, records and claims that their sta
   })
 }
 
-test "a dealer who reconnects gets the seat, but isn't shown that round's records" with scenarios {
-  with_server(() => {
-    (pass, _, _) = start_with_passes()
-    held = listed_under(send("ann", "look"), "Your records:")
-    close("ann")
-    _ = receive("bob")
-    expect send("spy", "ann {pass}").contains("Welcome, ann.")
-    sight = """
-      Room parlor: ann, bob, cat.
-      Losses (out of 3): ann 0, bob 0, cat 0.
-      The deeds: every pane was fitted after 1820 and before 1900.
-      Your records were shown to an earlier connection, so they're hidden for this round.
-      Your turn: make the first claim.
-
-      """
-    expect send("spy", "join parlor") == "ann takes over from bot1.\n{sight}"
-    _ = send("spy", "claim attic before 1820")
-    expect not held.any(record => send("spy", "look").contains("  {record}\n"))
-
-    _ = send("bob", "challenge")
-    heard = receive("spy")
-    expect held.all(record => heard.contains("  {record} (ann's record)\n"))
-    dealt = listed_under(heard, "Your records:")
-    expect dealt.size == 3 and listed_under(send("spy", "look"), "Your records:") == dealt
-  })
-}
-
 // Starts a game that ann opens, with bob and cat, and returns their passes.
 fn start_with_passes() -> (Text, Text, Text) {
   names = ["ann", "bob", "cat"]

@@ -7,17 +7,11 @@ import ./round { BadMove, Claim, Showdown, View }
 import ./statement { Pane, first_year, last_year }
 
 // The table as `reader` sees it.
-pub fn position(reader: Name, seats: [Seat], view: View, hides_hand: Bool = false) -> Text {
-  hand = if hides_hand {
-    "Your records were shown to an earlier connection, so they're hidden for this round."
-  } else {
-    listing("Your records:", view.hand.map(statement => statement.sentence()))
-  }
-
+pub fn position(reader: Name, seats: [Seat], view: View) -> Text {
   var lines: List<Text> = [
     losses(seats),
     "The deeds: every pane was fitted after {first_year} and before {last_year}.",
-    hand,
+    listing("Your records:", view.hand.map(statement => statement.sentence())),
   ]
   if not view.pile.is_empty() {
     lines.push(listing("The pile:", view.pile.map(made => cite_claim(made))))

@@ -22,11 +22,6 @@ const bot_pause = 1.5s
 // `text` is one or more lines, without the last line's end.
 pub data Message { to: Name, text: Text }
 
-// This tells apart the guests who have had one name.
-pub type ConnectionId = Int
-
-data Leaver { name: Name, connection: ConnectionId }
-
 // A game in progress, with the clock of the dealer on turn.
 type Play { game: Game, turn_began: MonotonicTime, is_warned: Bool = false }
   claim not @game.is_over()
@@ -45,7 +40,6 @@ pub type Room {
   pub readonly members: List<Name> = [],  // Both people and computer dealers.
   joins: Window = Window.new(),
   play: Play? = none,
-  leavers: List<Leaver> = [],       // Those who have gone from a game since the last deal.
   passes: Map<Text, Pass> = Map(),  // Of each person who has gone from the latest game.
 }
   claim @members.size <= max_dealers
@@ -74,13 +68,6 @@ pub type Room {
   // During a game, the pass that a seat is kept for is only set by a person's going.
   claim every pub method except [leave] {
     if old @play is not none { identical(@passes, old @passes) }
-  }
-  // A hand that's hidden stays hidden until someone loses the round.
-  claim every pub method {
-    if (old self).playing() is some(before) and @playing() is some(after) {
-      (old @leavers).is_prefix_of(@leavers)
-        or total_losses(after.seats) > total_losses(before.seats)
-    }
   }
 
 // The game in progress, if there is one.
@@ -123,15 +110,9 @@ pub fn Room.has_free_seat(self) -> Bool { @play is none and @members.size < max_
 
 pub fn Room.roster(self) -> Text { "Room {@name}: {@members.join(", ")}." }
 
-pub fn Room.look(self, member: Name, connection: ConnectionId) -> Text {
+pub fn Room.look(self, member: Name) -> Text {
   play = @play else return "{@roster()} {@readiness()}"
-  "{@roster()}\n{position(play.game, member, @hides_hand(member, connection))}"
-}
-
-// Anyone may take the name of a person who has hung up, and come back in their place. So a hand
-// that was dealt to one connection is never shown to another.
-fn Room.hides_hand(self, member: Name, connection: ConnectionId) -> Bool {
-  @leavers.any(leaver => leaver.name == member and leaver.connection != connection)
+  "{@roster()}\n{position(play.game, member)}"
 }
 
 fn Room.readiness(self) -> Text {
@@ -286,13 +267,7 @@ fn Room.give_seat_back(edit self, owner: Name, stand_in: Name) -> List<Message> 
 }
 
 // The last person to go leaves the room empty, whoever else was in it.
-pub fn Room.leave(
-  edit self,
-  member: Name,
-  pass: Pass,
-  connection: ConnectionId,
-  exit: Exit,
-) -> List<Message> {
+pub fn Room.leave(edit self, member: Name, pass: Pass, exit: Exit) -> List<Message> {
   require @members.has(member), not is_bot(member)
   claim every name: Name {
     if not is_bot(name) {
@@ -312,8 +287,7 @@ pub fn Room.leave(
 
   claim @has_clock_after_takeover(old @play, member)
 
-  // The seat is kept for them unless they've already come back, and their hand is hidden from
-  // anyone else who gives their name.
+  // The seat is kept for them unless they've already come back, and their pass is noted.
   claim if (old self).playing() is some(before) and @playing() is some(after) {
     after.keeps_seat(member, free_bot_name(old @members))
       == any seat in before.seats { seat.dealer == member and not seat.was_taken_back }
@@ -322,10 +296,6 @@ pub fn Room.leave(
   claim if @play is not none { @saw_go(member, pass) }
   claim every other: Text {
     other == member or @passes.get(other) == (old @passes).get(other)
-  }
-
-  claim every other: ConnectionId {
-    if @play is not none and other != connection { @hides_hand(member, other) }
   }
 
   if @members.all(other => other == member or is_bot(other)) {
@@ -340,7 +310,6 @@ pub fn Room.leave(
   }
 
   @passes[member] = pass
-  @leavers.push(Leaver { name: member, connection })
   news = @hand_over(member, free_bot_name(@members))
   @announce("{departure(member, exit)}\n{news}")
 }
@@ -376,7 +345,7 @@ pub fn Room.start(edit self) -> List<Message> fails Refusal {
   claim if fails { identical(self, old self) }
   claim @members == old @members
   claim if succeeds {
-    @playing() is some(game) and game.is_new() and @has_new_turn() and @leavers.is_empty()
+    @playing() is some(game) and game.is_new() and @has_new_turn()
   }
 
   // The deal shows only in its opening.
@@ -557,10 +526,9 @@ fn Room.begin_turn(edit self, game: Game) {
 // Carries on with `game`, whose round has just been dealt.
 fn Room.open_round(edit self, game: Game) -> List<Message> {
   proved require not game.is_over(), dealers_in(game.seats) == @members
-  claim @playing() == game and @has_new_turn() and @leavers.is_empty()
+  claim @playing() == game and @has_new_turn()
   claim @members == old @members and result == opening(@members, game)
 
-  @leavers.clear()
   @begin_turn(game)
   opening(@members, game)
 }
@@ -569,8 +537,8 @@ fn opening(members: [Name], game: Game) -> List<Message> {
   to_each(members, member => "\n== A new round ==\n{position(game, member)}")
 }
 
-fn position(game: Game, member: Name, hides_hand: Bool = false) -> Text {
-  report.position(member, game.seats, game.round.view(member), hides_hand)
+fn position(game: Game, member: Name) -> Text {
+  report.position(member, game.seats, game.round.view(member))
 }
 
 fn Room.announce(self, text: Str) -> List<Message> {

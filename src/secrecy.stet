@@ -7,28 +7,24 @@
 // of Room.
 part of room
 
-// The two rooms differ only in the records that `guest` doesn't hold, or that are hidden from them.
-pub spec fn Room.looks_like(self, other: Room, guest: Name, connection: ConnectionId) -> Bool {
+// The two rooms differ only in the records that `guest` doesn't hold.
+pub spec fn Room.looks_like(self, other: Room, guest: Name) -> Bool {
   @name == other.name
     and @key == other.key
     and @members == other.members
-    and @leavers == other.leavers
     and identical(@passes, other.passes)
     and identical(@joins, other.joins)
     and match (@play, other.play) {
       (some(a), some(b)) => a.turn_began == b.turn_began
         and a.is_warned == b.is_warned
-        and games_look_alike(a.game, b.game, guest, @hides_hand(guest, connection))
+        and games_look_alike(a.game, b.game, guest)
       (none, none) => true
       else => false
     }
 }
 
-spec fn games_look_alike(a: Game, b: Game, guest: Name, hides_hand: Bool) -> Bool {
-  a.seats == b.seats
-    and a.round.dealers == b.round.dealers
-    and a.round.pile == b.round.pile
-    and (hides_hand or a.round.looks_like(b.round, guest))
+spec fn games_look_alike(a: Game, b: Game, guest: Name) -> Bool {
+  a.seats == b.seats and a.round.looks_like(b.round, guest)
 }
 
 proof fn handing_over_tells_nothing(
@@ -37,20 +33,13 @@ proof fn handing_over_tells_nothing(
   leaver: Name,
   heir: Name,
   guest: Name,
-  hides_hand: Bool,
 ) {
-  require games_look_alike(
-    before.0,
-    before.1,
-    if heir == guest { leaver } else { guest },
-    hides_hand,
-  )
+  require games_look_alike(before.0, before.1, if heir == guest { leaver } else { guest })
   require not before.0.round.dealers.has(heir)
   require after.0.is_handed_over(before.0, leaver, heir)
   require after.1.is_handed_over(before.1, leaver, heir)
-  claim games_look_alike(after.0, after.1, guest, hides_hand)
+  claim games_look_alike(after.0, after.1, guest)
 
-  if hides_hand { return }
   (was, now) = ((before.0.round, before.1.round), (after.0.round, after.1.round))
   if heir == guest {
     comeback_tells_nothing(was, now, leaver, heir)
@@ -66,13 +55,13 @@ fn heard_by(guest: Name, messages: [Message]) -> Heard {
   :news(messages.filter(message => message.to == guest))
 }
 
-pub proof fn looking_tells_nothing(a: Room, b: Room, guest: Name, connection: ConnectionId) {
-  require a.looks_like(b, guest, connection)
-  claim a.look(guest, connection) == b.look(guest, connection)
+pub proof fn looking_tells_nothing(a: Room, b: Room, guest: Name) {
+  require a.looks_like(b, guest)
+  claim a.look(guest) == b.look(guest)
 }
 
-pub proof fn listing_tells_nothing(a: Room, b: Room, guest: Name, connection: ConnectionId) {
-  require a.looks_like(b, guest, connection)
+pub proof fn listing_tells_nothing(a: Room, b: Room, guest: Name) {
+  require a.looks_like(b, guest)
   claim a.has_free_seat() == b.has_free_seat() and a.roster() == b.roster()
 }
 
@@ -80,11 +69,10 @@ pub proof fn clock_tells_nothing(
   a: Room,
   b: Room,
   guest: Name,
-  connection: ConnectionId,
   now: MonotonicTime,
   turn: Duration,
 ) {
-  require a.looks_like(b, guest, connection)
+  require a.looks_like(b, guest)
   claim a.delay(now, turn) == b.delay(now, turn)
 }
 
@@ -105,15 +93,8 @@ pub proof fn bot_sees_nothing(a: Game, b: Game) {
 
 // Two rooms that `guest` can't tell apart. Both get the same time and the same random numbers,
 // whatever those are.
-pub type Twins {
-  guest: Name,
-  connection: ConnectionId,
-  a: Room,
-  b: Room,
-  clock: StoppedClock,
-  rolls: List<Size>,
-}
-  claim @a.looks_like(@b, @guest, @connection)
+pub type Twins { guest: Name, a: Room, b: Room, clock: StoppedClock, rolls: List<Size> }
+  claim @a.looks_like(@b, @guest)
   claim not is_bot(@guest)  // No guest has such a name, so none is handed a leaver's records.
 
 pub fn Twins.warn(edit self) -> Bool fails nothing {
@@ -123,8 +104,8 @@ pub fn Twins.warn(edit self) -> Bool fails nothing {
 }
 
 pub fn Twins.join(edit self, newcomer: Name, pass: Pass, key: RoomKey?) -> Bool fails nothing {
-  // A guest who comes back may learn their stand-in's hand, unless it's hidden from them.
-  proved require if newcomer == @guest and not @a.hides_hand(@guest, @connection) {
+  // A guest who comes back with the right pass may learn their stand-in's hand.
+  proved require if newcomer == @guest {
     if (@a.stand_in_for(@guest, pass), @a.play, @b.play) is (some(stand_in), some(a), some(b)) {
       a.game.round.looks_like(b.game.round, stand_in)
     }
@@ -144,7 +125,7 @@ pub fn Twins.join(edit self, newcomer: Name, pass: Pass, key: RoomKey?) -> Bool 
   prove (from_a is :news(_)) == (from_b is :news(_))
 
   prove if (@a.playing(), @b.playing()) is (some(a), some(b)) {
-    games_look_alike(a, b, @guest, @a.hides_hand(@guest, @connection))
+    games_look_alike(a, b, @guest)
   } by {
     if (old @a.play, old @b.play, @a.play, @b.play) is (some(was_a), some(was_b), some(a), some(b))
         and was_a.game.stand_in_for(newcomer) is some(stand_in)
@@ -155,7 +136,6 @@ pub fn Twins.join(edit self, newcomer: Name, pass: Pass, key: RoomKey?) -> Bool 
         stand_in,
         newcomer,
         @guest,
-        @a.hides_hand(@guest, @connection),
       )
     }
   }
@@ -196,31 +176,24 @@ pub fn Twins.start(edit self) -> Bool fails nothing {
   from_a == from_b
 }
 
-pub fn Twins.leave(
-  edit self,
-  member: Name,
-  pass: Pass,
-  connection: ConnectionId,
-  exit: Exit,
-) -> Bool fails nothing {
+pub fn Twins.leave(edit self, member: Name, pass: Pass, exit: Exit) -> Bool fails nothing {
   claim result
 
   from_a = with Clock = @clock, Random = Dice { rolls: @rolls } {
-    heard_by(@guest, @a.leave(member, pass, connection, exit))
+    heard_by(@guest, @a.leave(member, pass, exit))
   }
 
   from_b = with Clock = @clock, Random = Dice { rolls: @rolls } {
-    heard_by(@guest, @b.leave(member, pass, connection, exit))
+    heard_by(@guest, @b.leave(member, pass, exit))
   }
 
-  prove if (old @a).hides_hand(@guest, @connection) { @a.hides_hand(@guest, @connection) }
   prove (@a.play is none) == (@b.play is none)
   prove if (@a.play, @b.play) is (some(a), some(b)) {
     a.turn_began == b.turn_began and a.is_warned == b.is_warned
   }
 
   prove if (@a.playing(), @b.playing()) is (some(a), some(b)) {
-    games_look_alike(a, b, @guest, @a.hides_hand(@guest, @connection))
+    games_look_alike(a, b, @guest)
   } by {
     if (old @a.play, old @b.play, @a.play, @b.play)
         is (some(was_a), some(was_b), some(a), some(b)) {
@@ -230,7 +203,6 @@ pub fn Twins.leave(
         member,
         free_bot_name(old @a.members),
         @guest,
-        @a.hides_hand(@guest, @connection),
       )
     }
   }
