@@ -953,3 +953,64 @@ test "if the last person leaves as another comes back, the game goes on or the r
     }
   })
 }
+
+const name_taken = "! That name is taken. Try another.\n"
+const replaced = "! You connected again elsewhere.\n"
+
+test "a name and its pass replace a connection that's still open, and nobody else hears of it"
+    with scenarios {
+  with_server(() => {
+    (_, pass, _) = start_with_passes()
+    _ = send("ann", "claim attic before 1860")
+    catch_up(["bob", "cat", "new"])
+    sight = send("bob", "look")
+    for greeting in ["bob", "bob 000000000000", "bot1 000000000000"] {
+      expect send("new", greeting) == name_taken
+    }
+
+    expect send("new", "bob smith") == "! A name is 1 to 16 letters or digits. Try another.\n"
+    expect send("new", "bob {pass}") == welcome("bob", pass) + sight
+    expect sight.starts_with("Room parlor: ann, bob, cat.\n")
+    expect listed_under(sight, "Your records:").size == 3
+    expect sight.ends_with("\nYour turn: claim or challenge.\n")
+
+    reply = write_bytes("bob", "challenge\nleave\n", 1s)
+    expect reply.bytes() == replaced and reply.is_closed()
+    expect receive("ann") == "" and receive("cat") == "" and send("new", "look") == sight
+    expect send("new", "leave\njoin parlor").contains("\nbob takes over from bot1.\n")
+    expect send("new", "leave\njoin parlor").ends_with(mid_game)
+  })
+}
+
+test "a lone person whose link dies gets their locked game back, and keeps it when the link ends"
+    with scenarios {
+  with_server(() => {
+    pass = enter_for_pass("ann")
+    _ = send("ann", "join parlor plum42\ninvite\ninvite")
+    _ = start_from_first_seat()
+    sight = send("ann", "look")
+    expect send("new", "ann {pass}") == name_prompt + welcome("ann", pass) + sight
+    hang_up("ann")
+    wait(10s)
+    expect send("new", "look") == sight and send("eve", "ann") == name_prompt + name_taken
+  })
+}
+
+test "replacing a connection every second doesn't hold up the clock" with scenarios {
+  with_short_turns(() => {
+    (pass, _, _) = start_with_passes()
+    _ = send("ann", "claim attic before 1820")
+    began = Clock.monotonic()
+    _ = send("bob", "challenge")
+    _ = receive("cat")
+    for second in 1..=7 {
+      wait(began + 1s * second - Clock.monotonic())
+      expect send("link{second}", "ann {pass}").contains("\nYour turn: make the first claim.\n")
+    }
+
+    for name in ["bob", "cat"] {
+      expect write_bytes(name, "", 10s).bytes().starts_with("ann runs out of time, and leaves.\n")
+      expect 8s <= Clock.monotonic() - began <= 10s
+    }
+  })
+}
