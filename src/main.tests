@@ -1014,3 +1014,115 @@ test "replacing a connection every second doesn't hold up the clock" with scenar
     }
   })
 }
+
+type LinkNumber = Int where 0 <= it <= 2
+type Greeting = bare | own_pass | other_pass
+type LinkStep = greet(Greeting) | join_or_leave | hang_up
+
+// Who has the name ann, from the ticket's words.
+data Holder { link: Text, pass: Text, is_seated: Bool = false }
+
+test "only the newest connection that gave a name's pass acts for it, or is sent its news" (
+  steps: [(LinkNumber, LinkStep); 10],
+) with scenarios {
+  with_server(() => {
+    gather("parlor", ["bob"])
+    var holder: Holder? = none, links: List<Text> = ["first", "second", "third"]
+    for link in links { expect receive(link) == name_prompt }
+    for at, (number, step) in steps {
+      link = links[number]
+      ended = if holder?.link == link {
+        act_as_holder(edit holder, step)
+      } else {
+        greet_as_ann(edit holder, link, if step is :greet(how) { how } else { :own_pass })
+      }
+
+      if ended is some(gone) and links.find(gone) is some(place) {
+        hang_up(gone)
+        links[place] = "link{at}"
+        expect receive(links[place]) == name_prompt
+      }
+
+      // All that bob may have yet to hear is that ann has hung up.
+      heard = send("bob", "look")
+      expect (if holder is none { heard.trim_prefix("ann leaves.\n") } else { heard })
+        == parlor_sight(holder?.is_seated else false)
+    }
+  })
+}
+
+fn parlor_sight(has_ann: Bool) -> Text {
+  if has_ann {
+    "Room parlor: bob, ann. A game needs 1 more.\n"
+  } else {
+    "Room parlor: bob. A game needs 2 more.\n"
+  }
+}
+
+// This and `greet_as_ann` return the link that's to end, if there is one.
+fn act_as_holder(edit holder: Holder?, step: LinkStep) -> Text? {
+  if step is :hang_up { return holder.take()?.link }
+  edit ann = holder else panic("nobody has the name")
+  if step is :greet(_) {
+    expect send(ann.link, "ann") == "! That isn't a command. Type help for the list.\n"
+  } else if ann.is_seated {
+    expect send(ann.link, "leave") == "You leave room parlor.\n"
+      and receive("bob") == "ann leaves.\n"
+    ann.is_seated = false
+  } else {
+    news = "ann sits down. {parlor_sight(true)}"
+    expect send(ann.link, "join parlor") == news and receive("bob") == news
+    ann.is_seated = true
+  }
+
+  none
+}
+
+fn greet_as_ann(edit holder: Holder?, link: Str, how: Greeting) -> Text? {
+  given: Text = match how {
+    :bare => ""
+    :own_pass => holder?.pass else "violet123456"
+    :other_pass => link.pad_end(12, 'x')
+  }
+
+  reply = send(link, "ann {given}")
+  edit ann = holder else {
+    pass = if how is :bare { reply.lines()[1].last_bytes(12) } else { given }
+    expect reply == welcome("ann", pass)
+    holder = Holder { link, pass }
+    return none
+  }
+
+  if given != ann.pass {
+    expect reply == name_taken
+    return none
+  }
+
+  expect reply == welcome("ann", ann.pass) + if ann.is_seated { parlor_sight(true) } else { "" }
+  expect send(ann.link, "leave\njoin parlor") == replaced
+  replace(edit ann.link, link)
+}
+
+test "a command that races its connection's replacement either comes first or does nothing"
+    with scenarios {
+  with_server(() => {
+    (pass, _, _) = start_with_passes()
+    sight = send("ann", "look")
+    _ = receive("new")
+    lines: List<(Text, Text)> = [("ann", "dance\nleave"), ("new", "ann {pass}")]
+    replies = simulate(only: [], () => tasks.map(lines, ((link, line)) => send(link, line)))
+    expect replies[0].ends_with(replaced)
+    has_left = receive("bob").starts_with("ann leaves.\n")
+    expect replies[1] == welcome("ann", pass) + if has_left { "" } else { sight }
+  })
+}
+
+test "of connections that give one name and pass at once, just one is left" with scenarios {
+  with_server(() => {
+    (pass, _, _) = start_with_passes()
+    replies = simulate(only: [], () => tasks.map_index(3, i => send("link{i}", "ann {pass}")))
+    expect replies.count(reply => reply.ends_with(replaced)) == 2
+    expect replies.count(reply => reply.ends_with("\nYour turn: make the first claim.\n")) == 1
+    expect receive("ann") == replaced and receive("bob") == ""
+  })
+}
