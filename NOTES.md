@@ -20,11 +20,13 @@
 15. Nobody's coming back takes a seat from a person, or from any computer dealer but their own stand-in.
 16. Without my pass, nobody gets my seat or is shown its records before the verdict. The server never
     sends my pass to anyone else.
+17. Only my newest connection acts for me, and replacing a connection changes no room, game or clock.
 
 ## Other rules
 - A guest's name, a room's name or a key is 1 to 16 ASCII letters or digits. Case is ignored everywhere.
 - At the name prompt, a second word that isn't 12 letters or digits is refused as a bad name.
-- A guest's name is theirs until they disconnect.
+- A guest's name is theirs until their newest connection ends.
+- News that a replaced connection had yet to be sent is dropped, since the new one is shown the room.
 - A guest who is silent for a minute before giving a name is disconnected. After that, there's no
   limit outside their turn: an idle guest keeps their name, their place in a room with no game and
   their connection, even when the server is full.

@@ -71,6 +71,12 @@ Otherwise it guesses at the others' records, and mostly makes a claim that fits 
 it bluffs, and sometimes it challenges on suspicion.
 
 ## Coming back
+If you're cut off, connect again and give your name and pass. If the server hasn't noticed that you
+went, the new connection replaces the old. You get the welcome and what `look` would show, with no
+`join` or key. Your room, seat and clock are untouched, nobody else hears of it, and you can do it as
+often as you need. The old connection is sent `! You connected again elsewhere.` and closed. A name
+that's in use is refused to anyone without its pass.
+
 If you went during a game that's still on, `join` the room again, with its key if it's locked. If
 you've hung up since, first give your name and pass, or you're refused like any stranger. You take
 your seat back from the computer dealer that took over from you, with its records, losses and claims
@@ -87,8 +93,6 @@ an ordinary one, and the computer dealer stays.
 - Someone who takes your name while it's free can't have your seat, but keeps you out of it for as
   long as they stay.
 - A full server can keep a dropped player out, since a seat is kept but a connection isn't.
-- If your connection dies silently, your name is taken until the server notices, so you can't come
-  back before then.
 - A line counts for the round in which it arrives. If a round ends while you type a claim, and you
   open the new one, the claim stands.
 - Idle guests can fill a server, since anyone who has given a name may stay for ever.

@@ -61,6 +61,9 @@ pub fn rules_text(turn_time: Duration) -> Text {
     what you would in its seat, and moves in 1 to 3 seconds. If you go during a
     game, one takes over your seat, records, losses and claims. Once in that game,
     you can take it all back: with the same name and pass, join the room again.
+    Your pass is in your welcome, and is for you alone. If you're cut off, give
+    your name and then your pass, on one line. That replaces your old connection
+    if it's still open, and you carry on where you were.
     A room goes when its last person does.
     A dealer who takes more than {turn_time} over a turn loses their seat.
     """

@@ -21,6 +21,9 @@ pub data Outbox { text: Text = "", is_last: Bool = false }
 // This tells apart the connections that have had one name.
 type ConnectionId = Int
 
+// A connection that has been welcomed. It acts for its guest only while it's their newest.
+pub data Link { name: Name, connection: ConnectionId }
+
 type Guest { pass: Pass, connection: ConnectionId, outbox: Outbox = Outbox {}, room: Name? = none }
 
 // A room exists for as long as it has a person in it.
@@ -43,17 +46,18 @@ pub type Hall {
       @guests.get(name)?.room is none or @guests.get(name)?.room == (old @guests).get(name)?.room
     }
   }
-  // A guest keeps their pass and their connection's number, and the numbers only go up.
+  // A guest keeps their pass. A connection gets a number higher than any before, so one that has
+  // been replaced or has ended is never the newest again.
   claim every pub method {
     @last_connection >= old @last_connection and every name: Text {
       if @guests.get(name) is some(guest) {
-        match (old @guests).get(name) {
-          some(earlier) => guest.pass == earlier.pass and guest.connection == earlier.connection
-          none => old @last_connection < guest.connection <= @last_connection
-        }
+        (if (old @guests).get(name) is some(earlier) { guest.pass == earlier.pass })
+          and ((old @guests).get(name)?.connection == guest.connection
+            or old @last_connection < guest.connection <= @last_connection)
       }
     }
   }
+  claim every pub method except [enter, depart] { @keeps_connections(old self) }
 
 // Computer dealers don't count.
 spec fn Hall.has_no_empty_room(self) -> Bool {
@@ -141,16 +145,42 @@ pub fn Hall.tell(edit self, edit tx: Tx, name: Str, text: Str) {
   tx.wake_all(output_for(name))
 }
 
-// Returns false if the name is taken. A guest who gives no pass gets a new one.
+// Returns false if the name is taken. A guest who gives no pass gets a new one, and one who is here
+// already has their connection replaced.
 pub fn Hall.enter(edit self, edit tx: Tx, name: Name, given: Pass? = none) -> Bool {
-  claim result == not (is_bot(name) or (old @guests).has(name))
+  claim result
+    == (not is_bot(name) and if (old @guests).get(name) is some(holder) { given == holder.pass })
+  claim if not result { @guests.get(name) == (old @guests).get(name) }
+  claim if result {
+    @guests.get(name) is some(guest)
+      and guest.connection > old @last_connection
+      and (given is none or given == guest.pass)
+  }
 
-  if is_bot(name) or @guests.has(name) { return false }
+  // No room, game or clock changes, and nobody else hears of it.
+  claim identical(@rooms, old @rooms) and @guests.get(name)?.room == (old @guests).get(name)?.room
+  claim every other: Text {
+    other == name or @guests.get(other) == (old @guests).get(other)
+  }
+
+  if is_bot(name) or (@guests.get(name) is some(holder) and given != holder.pass) { return false }
   @last_connection += 1
   pass = given else draw_pass()
-  @guests.put(name, Guest { pass, connection: @last_connection })
+  room = @guests.get(name)?.room
+  @guests.put(name, Guest { pass, connection: @last_connection, room })
   @tell(edit tx, name, welcome(name, pass))
+  if room is some(current) { @show_room(edit tx, name, current) }
   true
+}
+
+pub fn Hall.newest_link(self, name: Name) -> Link {
+  Link { name, connection: @guests.at(name).connection }
+}
+
+pub fn Hall.is_newest(self, link: Link) -> Bool {
+  claim result == (@guests.has(link.name) and link == @newest_link(link.name))
+
+  @guests.get(link.name)?.connection == link.connection
 }
 
 fn welcome(name: Name, pass: Pass) -> Text {
@@ -159,6 +189,10 @@ fn welcome(name: Name, pass: Pass) -> Text {
 
 pub fn Hall.depart(edit self, edit tx: Tx, name: Name) {
   claim not @guests.has(name)
+  claim every other: Text {
+    other == name or @guests.get(other)?.connection == (old @guests).get(other)?.connection
+  }
+
   claim @moves_only(name, old self)
 
   if @guests.at(name).room is some(room) { @unseat(edit tx, name, room, :left) }

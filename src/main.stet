@@ -4,9 +4,11 @@
 
 import cli
 import net
+import shared_state
 import tasks
 import server/listener
 import ./hall { Hall, Shared }
+import ./pass { Pass }
 import ./room { Room }
 import ./round { Round }
 import ./talk
@@ -28,9 +30,16 @@ claim never uses Round.view except [
 
 claim never uses Round.challenge except [Room.challenge]
 
-// Only a guest's own command shows their hand, and only that or a bot's move lays out everyone's.
-claim never uses Room.look except [Hall.obey]
+// Only a guest's own command or welcome shows their hand, and only a command or a bot's move lays
+// out everyone's.
+claim never uses Room.look except [Hall.obey, Hall.enter]
 claim never uses Room.challenge except [Hall.obey, Room.move_bot]
+
+// A pass is only ever put in its guest's welcome.
+claim never uses Pass.spell except [Hall.enter]
+
+// A connection that has been replaced has no way to change the hall.
+claim never uses shared_state.change except [talk.admit, talk.change_if_newest, timekeeper.run]
 
 // The exit code is 2 for a bad option, and 1 for any other failure.
 fn main() {

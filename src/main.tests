@@ -694,12 +694,13 @@ test "when five of six leave at once, each seat gets a computer dealer of its ow
   })
 }
 
-test "help and rules explain computer dealers, and coming back" with scenarios {
+test "help and rules explain computer dealers, coming back and the pass" with scenarios {
   with_server(() => {
     enter("ann")
     expect send("ann", "help").contains(each("\n  invite ", "\n  dismiss "))
-    expect send("ann", "rules")
-      .contains(each("one takes over your seat", "you can take it all back"))
+    expect send("ann", "rules").contains(
+      each("one takes over your seat", "you can take it all back", "your name and then your pass")
+    )
   })
 }
 

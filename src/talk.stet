@@ -1,11 +1,11 @@
 // Handles one connection: it asks for a name, and then passes lines in and the guest's outbox out.
 import net
-import shared_state
+import shared_state { Tx }
 import tasks
 import server/listener
 import ./command { parse_command, parse_greeting }
-import ./hall { Shared, max_outbox_size }
-import ./name { Name, name_rule }
+import ./hall { Hall, Link, Outbox, Shared, max_outbox_size }
+import ./name { name_rule }
 
 const max_line_size = 256
 
@@ -21,29 +21,46 @@ pub const options: listener.Options = listener.Options {
 }
 
 // However the connection ends, even in a panic, this is dropped and the guest departs.
-unique type Visit { name: Name } cleanup depart(name)
+unique type Visit { link: Link } cleanup depart(link)
 
-fn depart(name: Name) {
-  shared_state.change(Shared, (state, tx) => state.depart(edit tx, name))
+fn depart(link: Link) {
+  _ = change_if_newest(link, (state, tx) => state.depart(edit tx, link.name))
+}
+
+// Once a connection has been welcomed, it changes the hall only through this. Returns none if it
+// has been replaced.
+fn change_if_newest<R: Owned, E>(link: Link, act: fn(edit Hall, edit Tx) -> R fails E) -> R? {
+  shared_state.change(Shared, (state, tx) => {
+    claim if not (old state).is_newest(link) {
+      identical(state, old state) and succeeds and result is none
+    }
+
+    if state.is_newest(link) { some(act(edit state, edit tx)) } else { none }
+  })
 }
 
 pub fn handle_connection(edit connection: listener.Connection) {
   connection.send("Dating the Violet Windows\nWhat is your name?\n")
   visit = admit(edit connection)
+  link = visit.link
 
   // A guest may wait a long time for company. TCP keepalive drops a dead one.
   connection.idle_timeout = forever
   var is_line_too_long = false
   loop {
-    outbox = shared_state.change(Shared, (state, _) => state.take_outbox(visit.name))
+    outbox = change_if_newest(link, (state, _) => state.take_outbox(link.name))
+      else Outbox { text: "! You connected again elsewhere.\n", is_last: true }
     connection.send(outbox.text)
     if outbox.is_last { return }
 
     connection.mark_idle()
     line = connection.read_line_or(
       max_line_size,
-      hall.output_for(visit.name),
-      () => shared_state.read(Shared, state => state.has_output(visit.name)),
+      hall.output_for(link.name),
+      () => shared_state.read(
+        Shared,
+        state => not state.is_newest(link) or state.has_output(link.name),
+      ),
     ) catch :too_long {
       // The line is dropped a piece at a time, since waiting for its end would hold up the outbox.
       connection.skip(max_line_size)
@@ -56,23 +73,23 @@ pub fn handle_connection(edit connection: listener.Connection) {
       connection.send("! That line is too long.\n")
       is_line_too_long = false
     } else {
-      handle_line(visit.name, bytes.utf8_lossy())
+      handle_line(link, bytes.utf8_lossy())
     }
   }
 }
 
 // A refusal fails the change, so nothing that the command had begun is kept.
-fn handle_line(name: Name, line: Str) {
+fn handle_line(link: Link, line: Str) {
   if line.is_blank() { return }
-  shared_state.change(
-    Shared,
-    (state, tx) => state.obey(edit tx, name, parse_command(line)),
+  _ = change_if_newest(
+    link,
+    (state, tx) => state.obey(edit tx, link.name, parse_command(line)),
   ) catch refusal {
-    shared_state.change(Shared, (state, tx) => state.tell(edit tx, name, "! {refusal.reason}"))
+    _ = change_if_newest(link, (state, tx) => state.tell(edit tx, link.name, "! {refusal.reason}"))
   }
 }
 
-// Reads lines until one is a name that's free.
+// Reads lines until one is a name that's free, or a name with its pass.
 fn admit(edit connection: listener.Connection) -> Visit {
   loop {
     connection.mark_idle()
@@ -81,10 +98,11 @@ fn admit(edit connection: listener.Connection) -> Visit {
       continue
     }
 
-    if shared_state.change(Shared, (state, tx) => state.enter(edit tx, name, pass)) {
-      return Visit { name }
-    }
+    admitted = shared_state.change(Shared, (state, tx) => {
+      if state.enter(edit tx, name, pass) { state.newest_link(name) } else { none }
+    })
 
+    if admitted is some(link) { return Visit { link } }
     connection.send("! That name is taken. Try another.\n")
   }
 }
