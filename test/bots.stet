@@ -54,7 +54,7 @@ fn play_game(guest: Guest) {
 
 // The longest game usually takes under half a minute, but that's a matter of chance.
 fn main() {
-  with_server(port => {
+  with_server((port, _) => {
     guests = tasks.map_index(room_count, i => open_room(port, "guest{i}"))
     _ = tasks.map(guests, guest => play_game(guest))
   }, time_limit: 3m)

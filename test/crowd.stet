@@ -86,6 +86,6 @@ fn crowd_with_full_outboxes() {
 fn main() {
   tasks.set_process_memory_limit(16 << 20)
   memory = exec.EnvVar { name: "STET_MEMORY", value: "16M" }
-  with_server(port => crowd(port, _ => {}), environment: [memory])
+  with_server((port, _) => crowd(port, _ => {}), environment: [memory])
   crowd_with_full_outboxes()
 }

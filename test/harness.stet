@@ -6,18 +6,20 @@ import tasks
 
 // Runs the server for as long as `visit` takes.
 pub fn with_server<E>(
-  visit: fn(net.Port) fails E,
+  visit: fn(net.Port, exec.Child) fails E,
+  turn_time: Duration = 3m,
   environment: List<exec.EnvVar> = [],
   time_limit: Duration = 60s,
 ) {
   program = Env.get("PROGRAM") else panic("PROGRAM isn't set")
   port = settings.port("PORT") else panic("PORT isn't set")
-  command = exec.any_program(program, ["--listen", "127.0.0.1:{port}"])
+  command =
+    exec.any_program(program, ["--listen", "127.0.0.1:{port}", "--turn-time", "{turn_time}"])
   start = exec.Start { output: :pipe, error: :inherit, settings: environment }
   :started(server) = exec.start(command, start) else panic("the server didn't start")
   if Exec.stream(server, :output)?.next() is none { panic("the server didn't start") }
 
-  if tasks.within(time_limit, () => visit(port)) is :cut_short(_) {
+  if tasks.within(time_limit, () => visit(port, server)) is :cut_short(_) {
     panic("the script took too long")
   }
 
@@ -44,4 +46,33 @@ pub fn Guest.send(self, lines: Str) {
 pub fn Guest.ask(self, lines: Str, ending: Str) {
   @send(lines)
   if not @hears(ending) { panic("{@name} was cut off") }
+}
+
+// A guest who reads by lines.
+pub type Player { name: Text, socket: net.Conn, unread: Text = "" }
+
+pub fn Player.send(self, line: Str) { @socket.add("{line}\r\n".bytes) }
+
+// Returns all up to and including the first line that has one of `marks`.
+pub fn Player.read_until(edit self, marks: [Str]) -> Text {
+  var heard = ""
+  loop {
+    end = @unread.find('\n') else {
+      bytes = @socket.next() else panic("{@name} was cut off after: {heard}")
+      @unread.add(bytes.utf8_lossy())
+      continue
+    }
+
+    heard.add(@unread[..end + 1])
+    @unread = copy @unread[end + 1..]
+    if marks.any(mark => heard.contains(mark)) { return heard }
+  }
+}
+
+pub fn sit_down(port: net.Port, name: Str, room: Str) -> Player {
+  var player = Player { name, socket: net.connect("127.0.0.1", port) }
+  player.send(name)
+  player.send("join {room}")
+  _ = player.read_until(["{name} sits down."])
+  player
 }

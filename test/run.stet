@@ -1,37 +1,9 @@
 // Plays many full tables at once against the built server, over real sockets.
 import net
 import tasks
-import ./harness { with_server }
+import ./harness { Player, sit_down, with_server }
 
 const table_count = 50
-
-type Player { name: Text, socket: net.Conn, unread: Text = "" }
-
-fn Player.send(self, line: Str) { @socket.add("{line}\r\n".bytes) }
-
-// Returns all up to and including the first line that has one of `marks`.
-fn Player.read_until(edit self, marks: [Str]) -> Text {
-  var heard = ""
-  loop {
-    end = @unread.find('\n') else {
-      bytes = @socket.next() else panic("{@name} was cut off after: {heard}")
-      @unread.add(bytes.utf8_lossy())
-      continue
-    }
-
-    heard.add(@unread[..end + 1])
-    @unread = copy @unread[end + 1..]
-    if marks.any(mark => heard.contains(mark)) { return heard }
-  }
-}
-
-fn sit_down(port: net.Port, name: Str, room: Str) -> Player {
-  var player = Player { name, socket: net.connect("127.0.0.1", port) }
-  player.send(name)
-  player.send("join {room}")
-  _ = player.read_until(["{name} sits down."])
-  player
-}
 
 // Each round, the players push the attic later, and then challenge.
 fn play_game(port: net.Port, room: Str) {
@@ -54,7 +26,7 @@ fn play_game(port: net.Port, room: Str) {
 }
 
 fn main() {
-  with_server(port => {
+  with_server((port, _) => {
     _ = tasks.map_index(table_count, i => play_game(port, "room{i}"))
   })
 }

@@ -68,7 +68,7 @@ fn flood_under_new_names(port: net.Port, mischief: Mischief) {
 }
 
 fn main() {
-  with_server(port => {
+  with_server((port, _) => {
     _ = tasks.map(
       Mischief.all,
       mischief => tasks.all(
