@@ -1127,3 +1127,35 @@ test "of connections that give one name and pass at once, just one is left" with
     expect receive("ann") == replaced and receive("bob") == ""
   })
 }
+
+type Tenths = Int where 0 <= it <= 78        // Of a second.
+type PauseLength = Int where 1 <= it <= 120  // In tenths of a second.
+
+// Has ann open a game. Her turn began 100 ms before this returns.
+fn start_against_bots() {
+  gather("parlor", ["ann"])
+  _ = send("ann", "invite\ninvite")
+  _ = start_from_first_seat()
+}
+
+test "a move that's sent in time is accepted, whenever the server pauses and for however long" (
+  first: Tenths,
+  second: Tenths,
+  length: PauseLength,
+) with scenarios {
+  (pause_at, move_at) = (min(first, second), max(first, second))
+  with_short_turns(() => {
+    start_against_bots()
+    wait(100ms * pause_at)
+    scenarios.main_host().pause(100ms * length)
+    wait(100ms * (move_at - pause_at))
+    heard = send_until("ann", "look\nclaim attic before 1860\n", "ann claims that ")
+    expect heard.contains("ann claims that ") and not heard.contains("lost your seat")
+  })
+}
+
+// Returns what arrives in half a minute, or as soon as that has `mark` in it.
+fn send_until(connection: Str, lines: Str, mark: Str) -> Text {
+  reply = scenarios.write_bytes_until(connection, lines, 30s, heard => heard.bytes().contains(mark))
+  reply.bytes().utf8_lossy()
+}
