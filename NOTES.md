@@ -80,4 +80,3 @@
 - A line counts for the round in which it arrives, even a claim that was typed before a new deal.
 - A person whose time runs out loses their seat, just as if they had left.
 - A person is warned when a quarter of their time is left. A refused move doesn't restart the clock.
-- Clocks are checked each second, so a move that's less than a second late may still count.

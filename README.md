@@ -56,6 +56,12 @@ records are laid out, and everyone is shown either dates that work or a chain li
 
 When someone has lost three rounds, those with the fewest losses win.
 
+## The clock
+A dealer who takes too long over a turn loses their seat. The server checks the clocks four times a
+second. When it finds that your time is up, it waits one more second before it takes your seat, and
+any move that it reads by then counts. So a move that you sent in time survives a pause of the
+server, however long, and one that's about a second late may count too.
+
 ## Computer dealers
 Between games, any member can type `invite` to seat a computer dealer, or `dismiss` to remove the one
 that's listed last. They're named `bot1` to `bot5`, which no guest can be. They count toward the three
@@ -93,6 +99,9 @@ an ordinary one, and the computer dealer stays.
 - Someone who takes your name while it's free can't have your seat, but keeps you out of it for as
   long as they stay.
 - A full server can keep a dropped player out, since a seat is kept but a connection isn't.
+- A pause of the server doesn't stop your clock. If your time runs out during one, you have only that
+  last second once it's over. A move that was sent in time can still be lost if the server can't read
+  it in that second, because it's paused again or overloaded.
 - A line counts for the round in which it arrives. If a round ends while you type a claim, and you
   open the new one, the claim stands.
 - Idle guests can fill a server, since anyone who has given a name may stay for ever.
@@ -218,4 +227,4 @@ that someone who leaves it is, that neither is a computer dealer, that a room wh
 count a join, and that a warning or a takeover is for a game in progress. Only the judge and the
 naming of computer dealers are proved never to panic. A panic in a command ends that guest's
 connection, and the command changes nothing. One in a computer dealer's move is logged, and it
-chooses again a second later.
+chooses again at the next check.

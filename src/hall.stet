@@ -317,7 +317,9 @@ pub fn Hall.hurry(edit self, edit tx: Tx, room: Str, now: MonotonicTime) {
     Room.leave(member: dealer) called
   }
 
-  // That dealer is then in no room, and everyone else stays where they were.
+  claim after Room.delay(_, _, _) returned some(:needs_grace) { Room.begin_grace(now: now) called }
+
+  // The dealer who is out of time is then in no room, and everyone else stays where they were.
   claim every name: Name {
     if Room.delay returned some(:out_of_time(name)) {
       @guests.get(name)?.room is none
@@ -340,6 +342,7 @@ pub fn Hall.hurry(edit self, edit tx: Tx, room: Str, now: MonotonicTime) {
       warning = @rooms.at_to_edit(room).warn()
       @deliver(edit tx, [warning])
     }
+    :needs_grace => @rooms.at_to_edit(room).begin_grace(now)
     :out_of_time(dealer) => {
       @unseat(edit tx, dealer, room, :timed_out)
       @tell(edit tx, dealer, "You ran out of time, and lost your seat in room {room}.")

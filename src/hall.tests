@@ -220,7 +220,7 @@ fn standing(ring: [Name], losses: [Int]) -> Text {
 test "a game of four goes on without a dealer who stalls" {
   var hall = hall_with_game(names[..4]), tx = Tx.for_test()
   staller = names[find_turn(hall.read_all(names[..4]))]
-  hall.hurry(edit tx, "parlor", Clock.monotonic() + 3m)
+  hall.run_out_clock(edit tx)
   for text in hall.read_all(names[..4].filter(name => name != staller)) {
     expect text
       == "{staller} runs out of time, and leaves.\n"
@@ -265,13 +265,24 @@ fn Hall.take_step(edit self, edit tx: Tx, name: Name, step: Step) {
       @depart(edit tx, name)
       expect @enter(edit tx, name, pass)
     }
-    :stall => @hurry(edit tx, "parlor", Clock.monotonic() + 3m)
+    :stall => @run_out_clock(edit tx)
     :everyone_moves(statement) => {
       for mover in names { @take_step(edit tx, mover, :send(:make_claim(statement))) }
       for mover in names { @take_step(edit tx, mover, :send(:challenge)) }
       @take_step(edit tx, name, :send(:start))
     }
   }
+}
+
+// Checks the parlor's clock until the person on turn is unseated, or the computer dealer has moved.
+fn Hall.run_out_clock(edit self, edit tx: Tx) {
+  end = Clock.monotonic() + 3m
+  if not @awaits_bot() { @hurry(edit tx, "parlor", end) }
+  @hurry(edit tx, "parlor", end + 1s)
+}
+
+fn Hall.awaits_bot(self) -> Bool {
+  @rooms.get("parlor")?.delay(Clock.monotonic() + 3m, @turn_time) == :bot_is_ready
 }
 
 type Gap = Int where 0 <= it <= 40  // In quarters of a second.
@@ -799,8 +810,11 @@ fn Hall.probe(edit self, edit tx: Tx, name: Name, probe: Probe) {
     :list_rooms => @obey_short_of_showdown(edit tx, name, :rooms)
     :join_parlor => @obey_short_of_showdown(edit tx, name, :join("parlor", none))
     :reconnect => @take_step(edit tx, name, :reconnect)
-    :dawdle => @hurry_people(edit tx, Clock.monotonic() + 150s)
-    :stall => @hurry_people(edit tx, Clock.monotonic() + 3m)
+
+    // A computer dealer's choice depends on its own hand, as a person's would. So it doesn't choose
+    // here, and both halls make the same claims for it.
+    :dawdle => if not @awaits_bot() { @hurry(edit tx, "parlor", Clock.monotonic() + 150s) }
+    :stall => if not @awaits_bot() { @run_out_clock(edit tx) }
     :everyone_claims(statement) => {
       for maker in names {
         @obey_short_of_showdown(edit tx, maker, :make_claim(statement))
@@ -811,13 +825,6 @@ fn Hall.probe(edit self, edit tx: Tx, name: Name, probe: Probe) {
       }
     }
   }
-}
-
-// A computer dealer's choice depends on its own hand, as a person's would. So it doesn't choose
-// here, and both halls make the same claims for it.
-fn Hall.hurry_people(edit self, edit tx: Tx, now: MonotonicTime) {
-  if @rooms.get("parlor")?.delay(now, @turn_time) == :bot_is_ready { return }
-  @hurry(edit tx, "parlor", now)
 }
 
 // A refusal is sent as talk.stet sends it. An accepted challenge is undone.

@@ -826,6 +826,8 @@ test "a dealer whose link died before a deal is shown its records when they come
   })
 }
 
+const warning = "Time is short. Move soon, or lose your seat.\n"
+
 fn with_short_turns(scenario: fn()) {
   scenarios.run(main, settings: ["--listen", "127.0.0.1:8090", "--turn-time", "8s"], scenario)
 }
@@ -843,7 +845,7 @@ test "a dealer who comes back on their stand-in's turn gets a whole turn" with s
     }
 
     wait(5s)
-    expect receive("bob") == ""
+    expect receive("bob") == "" and receive("ann") == warning
     expect send("ann", "claim attic before 1860").starts_with("ann claims that ")
   })
 }

@@ -16,18 +16,28 @@ import ./statement { Statement }
 // A guest who doesn't play can only cause news by joining first, so this limits all of that news.
 const join_limit = WindowLimit { n: 20, per: 10s }
 
-// Clocks are checked each second, so a computer dealer moves 1.5 to 2.5 seconds into its turn.
+// A computer dealer moves at the first check of its clock after this much of its turn.
 const bot_pause = 1.5s
+
+// A move that was sent in time may still be unread when the server finds the time up, above all
+// after a pause. So the seat is kept for this long from that check, and not from the end of the
+// turn.
+const grace = 1s
 
 // `text` is one or more lines, without the last line's end.
 pub data Message { to: Name, text: Text }
 
 // A game in progress, with the clock of the dealer on turn.
-type Play { game: Game, turn_began: MonotonicTime, is_warned: Bool = false }
+type Play {
+  game: Game,
+  turn_began: MonotonicTime,
+  is_warned: Bool = false,
+  grace_began: MonotonicTime? = none,
+}
   claim not @game.is_over()
 
 // What's due when the dealer on turn hasn't moved yet.
-pub type Delay = bot_is_ready | needs_warning | out_of_time(Name)
+pub type Delay = bot_is_ready | needs_warning | needs_grace | out_of_time(Name)
 
 pub table Exit | wording: Str {
   left         | "leaves"
@@ -81,6 +91,7 @@ pub spec fn Room.awaits_bot(self) -> Bool {
 spec fn Room.has_new_turn(self) -> Bool {
   @play is some(play)
     and not play.is_warned
+    and play.grace_began is none
     and any Clock.monotonic() returned now { now == play.turn_began }
 }
 
@@ -90,7 +101,9 @@ spec fn Room.has_clock_after_takeover(self, earlier: Play?, leaver: Name) -> Boo
     if before.game.round.on_turn() == leaver {
       @has_new_turn()
     } else {
-      after.turn_began == before.turn_began and after.is_warned == before.is_warned
+      after.turn_began == before.turn_began
+        and after.is_warned == before.is_warned
+        and after.grace_began == before.grace_began
     }
   }
 }
@@ -481,10 +494,17 @@ pub fn Room.move_bot(edit self) -> List<Message> fails Refusal {
   }
 }
 
+// A person is on turn, and their time is up.
+spec fn Room.is_overdue(self, now: MonotonicTime, turn_time: Duration) -> Bool {
+  @play is some(play) and not @awaits_bot() and now - play.turn_began >= turn_time
+}
+
 // A person is warned once, when a quarter of their time is left.
 pub fn Room.delay(self, now: MonotonicTime, turn_time: Duration) -> Delay? {
+  claim (result is some(:needs_grace))
+    == (@is_overdue(now, turn_time) and @play?.grace_began is none)
   claim (result is some(:out_of_time(_)))
-    == (@play is some(play) and not @awaits_bot() and now - play.turn_began >= turn_time)
+    == (@is_overdue(now, turn_time) and @play?.grace_began is some(began) and now - began >= 1s)
   claim if result is some(:out_of_time(dealer)) {
     @playing() is some(game) and dealer == game.round.on_turn() and @members.has(dealer)
   }
@@ -500,7 +520,11 @@ pub fn Room.delay(self, now: MonotonicTime, turn_time: Duration) -> Delay? {
   }
 
   time_left = turn_time - time_taken
-  if time_left <= 0s { return :out_of_time(play.game.round.on_turn()) }
+  if time_left <= 0s {
+    began = play.grace_began else return :needs_grace
+    return if now - began >= grace { :out_of_time(play.game.round.on_turn()) } else { none }
+  }
+
   if time_left <= turn_time / 4 and not play.is_warned { :needs_warning } else { none }
 }
 
@@ -511,6 +535,13 @@ pub fn Room.warn(edit self) -> Message {
   edit play = @play else panic("nobody is on turn")
   play.is_warned = true
   Message { to: play.game.round.on_turn(), text: "Time is short. Move soon, or lose your seat." }
+}
+
+pub fn Room.begin_grace(edit self, now: MonotonicTime) {
+  claim @playing() == (old self).playing() and @play?.grace_began == now
+
+  edit play = @play else panic("nobody is on turn")
+  play.grace_began = now
 }
 
 fn Room.game(self) -> Game fails Refusal {

@@ -17,6 +17,7 @@ pub spec fn Room.looks_like(self, other: Room, guest: Name) -> Bool {
     and match (@play, other.play) {
       (some(a), some(b)) => a.turn_began == b.turn_began
         and a.is_warned == b.is_warned
+        and a.grace_began == b.grace_began
         and games_look_alike(a.game, b.game, guest)
       (none, none) => true
       else => false
@@ -101,6 +102,11 @@ pub fn Twins.warn(edit self) -> Bool fails nothing {
   claim result
 
   @a.warn() == @b.warn()
+}
+
+pub fn Twins.begin_grace(edit self) {
+  @a.begin_grace(@clock.at)
+  @b.begin_grace(@clock.at)
 }
 
 pub fn Twins.join(edit self, newcomer: Name, pass: Pass, key: RoomKey?) -> Bool fails nothing {
@@ -189,7 +195,7 @@ pub fn Twins.leave(edit self, member: Name, pass: Pass, exit: Exit) -> Bool fail
 
   prove (@a.play is none) == (@b.play is none)
   prove if (@a.play, @b.play) is (some(a), some(b)) {
-    a.turn_began == b.turn_began and a.is_warned == b.is_warned
+    a.turn_began == b.turn_began and a.is_warned == b.is_warned and a.grace_began == b.grace_began
   }
 
   prove if (@a.playing(), @b.playing()) is (some(a), some(b)) {

@@ -4,7 +4,8 @@ import shared_state
 import tasks
 import ./hall { Shared }
 
-const tick = 1s
+// It takes two checks to unseat someone, and each may be this late.
+const tick = 250ms
 
 // The last quarter of a turn has to hold a tick, or the warning could be missed.
 pub type TurnTime = Duration where it >= 5s, "must be at least 5s"
@@ -15,13 +16,14 @@ pub fn run() {
     now = Clock.monotonic()
     for room in shared_state.read(Shared, state => state.delayed_rooms(now)) {
       // A bug in one room mustn't end the server.
-      tasks.isolated(() => hurry(room, now)) catch why {
+      tasks.isolated(() => hurry(room)) catch why {
         Log.line("couldn't keep time in room {room}: {why}")
       }
     }
   }
 }
 
-fn hurry(room: Str, now: MonotonicTime) {
-  shared_state.change(Shared, (state, tx) => state.hurry(edit tx, room, now))
+// The time is read afresh, since the rooms before this one may have taken seconds.
+fn hurry(room: Str) {
+  shared_state.change(Shared, (state, tx) => state.hurry(edit tx, room, Clock.monotonic()))
 }
