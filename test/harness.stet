@@ -49,7 +49,7 @@ pub fn Guest.ask(self, lines: Str, ending: Str) {
 }
 
 // A guest who reads by lines.
-pub type Player { name: Text, socket: net.Conn, unread: Text = "" }
+pub type Player { pub readonly name: Text, socket: net.Conn, unread: Text = "" }
 
 pub fn Player.send(self, line: Str) { @socket.add("{line}\r\n".bytes) }
 
@@ -75,4 +75,14 @@ pub fn sit_down(port: net.Port, name: Str, room: Str) -> Player {
   player.send("join {room}")
   _ = player.read_until(["{name} sits down."])
   player
+}
+
+// Says nothing until the seat is lost, which has to be at least a second after just one warning.
+pub fn Player.run_out_of_time(edit self) {
+  marks = ["Time is short. Move soon, or lose your seat.", "You ran out of time"]
+  if not @read_until(marks).contains(marks[0]) { panic("{@name} lost their seat unwarned") }
+  warned = Clock.monotonic()
+  if not @read_until(marks).contains(marks[1]) { panic("{@name} was warned twice") }
+  notice = Clock.monotonic() - warned
+  if notice < 1s { panic("{@name} lost their seat {notice} after the warning") }
 }

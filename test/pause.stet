@@ -1,5 +1,6 @@
 // Two hundred tables start together, and the server is paused until the openers' time is up. Those
-// who claim during the pause have to keep their seats, and those who are silent have to lose them.
+// who claim during the pause have to keep their seats, and those who are silent have to be warned
+// and then lose them.
 import exec
 import net
 import tasks
@@ -32,7 +33,7 @@ fn make_claim(edit opener: Player) {
 }
 
 fn stay_silent(edit opener: Player, latest: MonotonicTime) {
-  _ = opener.read_until(["lost your seat"])
+  opener.run_out_of_time()
   if Clock.monotonic() > latest { panic("a silent opener kept their seat for too long") }
 }
 
