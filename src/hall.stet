@@ -328,6 +328,15 @@ pub fn Hall.hurry(edit self, edit tx: Tx, room: Str, now: MonotonicTime) {
     }
   }
 
+  // However late the checks come, nobody loses their seat until a second after their warning.
+  claim every name: Name {
+    if @guests.get(name)?.room != (old @guests).get(name)?.room {
+      (old @rooms).get(room) is some(before) and before.has_given_notice(name, now)
+    }
+  }
+
+  claim after Room.warn(_) returned warning { Hall.deliver(messages: [warning]) called }
+
   claim before Room.challenge(_, challenger) { is_bot(challenger) }
   claim after Room.delay(_, _, _) returned some(:bot_is_ready) { Room.move_bot returned _ }
   claim after Room.move_bot(_) returned moved { Hall.deliver(messages: moved) called }

@@ -1161,3 +1161,26 @@ fn send_until(connection: Str, lines: Str, mark: Str) -> Text {
   reply = scenarios.write_bytes_until(connection, lines, 30s, heard => heard.bytes().contains(mark))
   reply.bytes().utf8_lossy()
 }
+
+test "a silent person is warned once and unseated a second or more later, around any pause" (
+  pause_at: Tenths,
+  length: PauseLength,
+) with scenarios {
+  with_short_turns(() => {
+    start_against_bots()
+    began = Clock.monotonic() - 100ms
+    _ = tasks.all(
+      () => {
+        expect send_until("ann", "", "\n") == warning
+        warned = Clock.monotonic()
+        expect send_until("ann", "", "\n").starts_with("You ran out of time")
+        expect Clock.monotonic() - warned >= 1s
+        expect 8s <= Clock.monotonic() - began <= max(8s, 100ms * (pause_at + length)) + 2s
+      },
+      () => {
+        wait(100ms * pause_at)
+        scenarios.main_host().pause(100ms * length)
+      },
+    )
+  })
+}

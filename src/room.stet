@@ -35,6 +35,7 @@ type Play {
   grace_began: MonotonicTime? = none,
 }
   claim not @game.is_over()
+  claim @is_warned or @grace_began is none
 
 // What's due when the dealer on turn hasn't moved yet.
 pub type Delay = bot_is_ready | needs_warning | needs_grace | out_of_time(Name)
@@ -64,6 +65,16 @@ pub type Room {
       after.game.moves_left() + after.game.takeovers_left()
           < before.game.moves_left() + before.game.takeovers_left()
         or (after.game == before.game and after.turn_began == before.turn_began)
+    }
+  }
+  // A dealer only counts as warned, or as having had their grace, if that was done in this turn.
+  claim every pub method except [warn, begin_grace] {
+    if @play is some(after) and after.is_warned {
+      old @play is some(before)
+        and before.is_warned
+        and after.grace_began == before.grace_began
+        and after.turn_began == before.turn_began
+        and after.game.round.on_turn() == before.game.round.on_turn()
     }
   }
   // A seat has one owner for the whole game, and isn't taken back twice.
@@ -497,6 +508,15 @@ pub fn Room.move_bot(edit self) -> List<Message> fails Refusal {
 // A person is on turn, and their time is up.
 spec fn Room.is_overdue(self, now: MonotonicTime, turn_time: Duration) -> Bool {
   @play is some(play) and not @awaits_bot() and now - play.turn_began >= turn_time
+}
+
+// This person is on turn, and had been warned by a check that was at least a second ago.
+pub spec fn Room.has_given_notice(self, person: Name, now: MonotonicTime) -> Bool {
+  @play is some(play)
+    and play.game.round.on_turn() == person
+    and play.is_warned
+    and play.grace_began is some(began)
+    and now - began >= 1s
 }
 
 // A person is warned once, when a quarter of their time is left.
