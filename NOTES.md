@@ -21,6 +21,7 @@
 16. Without my pass, nobody gets my seat or is shown its records before the verdict. The server never
     sends my pass to anyone else.
 17. Only my newest connection acts for me, and replacing a connection changes no room, game or clock.
+18. I never lose my seat to the clock without being warned first.
 
 ## Other rules
 - A guest's name, a room's name or a key is 1 to 16 ASCII letters or digits. Case is ignored everywhere.
@@ -79,4 +80,4 @@
 - A seat can be taken back once in a game, and a refused join doesn't use that up.
 - A line counts for the round in which it arrives, even a claim that was typed before a new deal.
 - A person whose time runs out loses their seat, just as if they had left.
-- A person is warned when a quarter of their time is left. A refused move doesn't restart the clock.
+- A refused move doesn't restart the clock.

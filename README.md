@@ -62,6 +62,9 @@ second. When it finds that your time is up, it waits one more second before it t
 any move that it reads by then counts. So a move that you sent in time survives a pause of the
 server, however long, and one that's about a second late may count too.
 
+You're warned once, when a quarter of your time is left. If the server is paused or busy, the warning
+comes late, but always at least a second before you lose your seat.
+
 ## Computer dealers
 Between games, any member can type `invite` to seat a computer dealer, or `dismiss` to remove the one
 that's listed last. They're named `bot1` to `bot5`, which no guest can be. They count toward the three

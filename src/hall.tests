@@ -277,7 +277,10 @@ fn Hall.take_step(edit self, edit tx: Tx, name: Name, step: Step) {
 // Checks the parlor's clock until the person on turn is unseated, or the computer dealer has moved.
 fn Hall.run_out_clock(edit self, edit tx: Tx) {
   end = Clock.monotonic() + 3m
-  if not @awaits_bot() { @hurry(edit tx, "parlor", end) }
+  if not @awaits_bot() {
+    for _ in 0..2 { @hurry(edit tx, "parlor", end) }
+  }
+
   @hurry(edit tx, "parlor", end + 1s)
 }
 

@@ -505,9 +505,9 @@ pub fn Room.move_bot(edit self) -> List<Message> fails Refusal {
   }
 }
 
-// A person is on turn, and their time is up.
-spec fn Room.is_overdue(self, now: MonotonicTime, turn_time: Duration) -> Bool {
-  @play is some(play) and not @awaits_bot() and now - play.turn_began >= turn_time
+// A person has been on turn for at least this long.
+spec fn Room.has_waited(self, now: MonotonicTime, time: Duration) -> Bool {
+  @play is some(play) and not @awaits_bot() and now - play.turn_began >= time
 }
 
 // This person is on turn, and had been warned by a check that was at least a second ago.
@@ -519,19 +519,21 @@ pub spec fn Room.has_given_notice(self, person: Name, now: MonotonicTime) -> Boo
     and now - began >= 1s
 }
 
-// A person is warned once, when a quarter of their time is left.
+// A person is warned once, when a quarter of their time is left. A check takes only one step, so
+// however late it comes, the warning and the grace aren't skipped.
 pub fn Room.delay(self, now: MonotonicTime, turn_time: Duration) -> Delay? {
   claim (result is some(:needs_grace))
-    == (@is_overdue(now, turn_time) and @play?.grace_began is none)
+    == (@has_waited(now, turn_time) and @has_warned() and @play?.grace_began is none)
   claim (result is some(:out_of_time(_)))
-    == (@is_overdue(now, turn_time) and @play?.grace_began is some(began) and now - began >= 1s)
+    == (@has_waited(now, turn_time) and @play?.grace_began is some(began) and now - began >= 1s)
   claim if result is some(:out_of_time(dealer)) {
     @playing() is some(game) and dealer == game.round.on_turn() and @members.has(dealer)
   }
 
   claim (result is some(:bot_is_ready))
     == (@play is some(play) and @awaits_bot() and now - play.turn_began >= 1.5s)
-  claim if result is some(:needs_warning) { @play is some(play) and not play.is_warned }
+  claim (result is some(:needs_warning))
+    == (@has_waited(now, turn_time - turn_time / 4) and not @has_warned())
 
   play = try @play
   time_taken = now - play.turn_began
@@ -540,13 +542,17 @@ pub fn Room.delay(self, now: MonotonicTime, turn_time: Duration) -> Delay? {
   }
 
   time_left = turn_time - time_taken
-  if time_left <= 0s {
-    began = play.grace_began else return :needs_grace
-    return if now - began >= grace { :out_of_time(play.game.round.on_turn()) } else { none }
+  if not play.is_warned {
+    return if time_left <= turn_time / 4 { :needs_warning } else { none }
   }
 
-  if time_left <= turn_time / 4 and not play.is_warned { :needs_warning } else { none }
+  if time_left > 0s { return none }
+  began = play.grace_began else return :needs_grace
+  if now - began >= grace { :out_of_time(play.game.round.on_turn()) } else { none }
 }
+
+// The dealer on turn has been warned.
+pub fn Room.has_warned(self) -> Bool { @play?.is_warned else false }
 
 pub fn Room.warn(edit self) -> Message {
   claim @playing() == (old self).playing()
@@ -558,6 +564,7 @@ pub fn Room.warn(edit self) -> Message {
 }
 
 pub fn Room.begin_grace(edit self, now: MonotonicTime) {
+  proved require @has_warned()
   claim @playing() == (old self).playing() and @play?.grace_began == now
 
   edit play = @play else panic("nobody is on turn")

@@ -105,6 +105,8 @@ pub fn Twins.warn(edit self) -> Bool fails nothing {
 }
 
 pub fn Twins.begin_grace(edit self) {
+  proved require @a.has_warned()
+
   @a.begin_grace(@clock.at)
   @b.begin_grace(@clock.at)
 }

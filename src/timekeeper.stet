@@ -7,7 +7,7 @@ import ./hall { Shared }
 // It takes two checks to unseat someone, and each may be this late.
 const tick = 250ms
 
-// The last quarter of a turn has to hold a tick, or the warning could be missed.
+// The warning comes with a quarter of a turn left, which has to be enough to act on.
 pub type TurnTime = Duration where it >= 5s, "must be at least 5s"
 
 // Runs until it's canceled.
