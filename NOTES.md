@@ -1,5 +1,10 @@
 # Notes
 
+## Open questions
+- **Should a new connection be sent a warning that its old one was given?** The ticket gives it just
+  the welcome and what `look` would show. But a warning that went to a dead link was never seen, and
+  losing the seat then would break rule 18. So here it's repeated last, if it's still that turn.
+
 ## Rules that must always hold
 1. My challenge succeeds exactly when no whole years fit all the claims and everyone's records.
 2. Every verdict shows me dates that work, or a chain of statements that really conflict.

@@ -63,7 +63,8 @@ any move that it reads by then counts. So a move that you sent in time survives 
 server, however long, and one that's about a second late may count too.
 
 You're warned once, when a quarter of your time is left. If the server is paused or busy, the warning
-comes late, but always at least a second before you lose your seat.
+comes late, but always at least a second before you lose your seat. If you replace your connection
+later in that turn, the new one is warned too.
 
 ## Computer dealers
 Between games, any member can type `invite` to seat a computer dealer, or `dismiss` to remove the one

@@ -169,7 +169,13 @@ pub fn Hall.enter(edit self, edit tx: Tx, name: Name, given: Pass? = none) -> Bo
   room = @guests.get(name)?.room
   @guests.put(name, Guest { pass, connection: @last_connection, room })
   @tell(edit tx, name, welcome(name, pass))
-  if room is some(current) { @show_room(edit tx, name, current) }
+  if room is some(current) {
+    @show_room(edit tx, name, current)
+
+    // The old connection may have been dead when the warning was given, or not been sent it yet.
+    if @rooms.at(current).standing_warning(name) is some(warning) { @tell(edit tx, name, warning) }
+  }
+
   true
 }
 

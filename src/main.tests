@@ -1184,3 +1184,15 @@ test "a silent person is warned once and unseated a second or more later, around
     )
   })
 }
+
+test "a warning that went to a dead link is repeated on the new one, but only during that turn"
+    with scenarios {
+  with_short_turns(() => {
+    (ann, bob, _) = start_with_passes()
+    wait(6.3s)
+    expect send("second", "ann {ann}").ends_with("\nYour turn: make the first claim.\n{warning}")
+    expect send("other", "bob {bob}").ends_with("\nIt's ann's turn.\n")
+    _ = send("second", "claim attic before 1860")
+    expect send("third", "ann {ann}").ends_with("\nIt's bob's turn.\n")
+  })
+}

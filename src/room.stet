@@ -24,6 +24,8 @@ const bot_pause = 1.5s
 // turn.
 const grace = 1s
 
+const warning_text = "Time is short. Move soon, or lose your seat."
+
 // `text` is one or more lines, without the last line's end.
 pub data Message { to: Name, text: Text }
 
@@ -560,7 +562,12 @@ pub fn Room.warn(edit self) -> Message {
 
   edit play = @play else panic("nobody is on turn")
   play.is_warned = true
-  Message { to: play.game.round.on_turn(), text: "Time is short. Move soon, or lose your seat." }
+  Message { to: play.game.round.on_turn(), text: warning_text }
+}
+
+// The warning that this member has been given, if it's still their turn.
+pub fn Room.standing_warning(self, member: Name) -> Text? {
+  if @has_warned() and @play?.game.round.on_turn() == member { warning_text } else { none }
 }
 
 pub fn Room.begin_grace(edit self, now: MonotonicTime) {

@@ -75,6 +75,7 @@ pub proof fn clock_tells_nothing(
 ) {
   require a.looks_like(b, guest)
   claim a.delay(now, turn) == b.delay(now, turn)
+  claim a.has_warned() == b.has_warned() and a.standing_warning(guest) == b.standing_warning(guest)
 }
 
 // Twins get the same new deal, so they'd miss a leak of that. But `start` and `challenge` each
