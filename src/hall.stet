@@ -157,6 +157,9 @@ pub fn Hall.enter(edit self, edit tx: Tx, name: Name, given: Pass? = none) -> Bo
       and (given is none or given == guest.pass)
   }
 
+  // The welcome has nobody's pass but the guest's own.
+  claim after Pass.spell(spelled) returned _ { @guests.get(name)?.pass == spelled }
+
   // No room, game or clock changes, and nobody else hears of it.
   claim identical(@rooms, old @rooms) and @guests.get(name)?.room == (old @guests).get(name)?.room
   claim every other: Text {
@@ -323,7 +326,11 @@ pub fn Hall.hurry(edit self, edit tx: Tx, room: Str, now: MonotonicTime) {
     Room.leave(member: dealer) called
   }
 
-  claim after Room.delay(_, _, _) returned some(:needs_grace) { Room.begin_grace(now: now) called }
+  claim after Room.delay(_, _, _) returned some(:needs_warning) { Room.warn returned _ }
+  claim after Room.delay(_, _, _) returned some(:needs_grace) { Room.begin_grace called }
+  claim before Room.begin_grace(_, began) {
+    began == now and Room.delay returned some(:needs_grace)
+  }
 
   // The dealer who is out of time is then in no room, and everyone else stays where they were.
   claim every name: Name {

@@ -41,6 +41,10 @@ claim never uses Pass.spell except [Hall.enter]
 // A connection that has been replaced has no way to change the hall.
 claim never uses shared_state.change except [talk.admit, talk.change_if_newest, timekeeper.run]
 
+// Only a check of the clock brings a person nearer to losing their seat.
+claim never uses Room.warn except [Hall.hurry]
+claim never uses Room.begin_grace except [Hall.hurry]
+
 // The exit code is 2 for a bad option, and 1 for any other failure.
 fn main() {
   Options { listen: address, turn_time } = cli.read<Options>("violet")

@@ -557,7 +557,7 @@ pub fn Room.delay(self, now: MonotonicTime, turn_time: Duration) -> Delay? {
 pub fn Room.has_warned(self) -> Bool { @play?.is_warned else false }
 
 pub fn Room.warn(edit self) -> Message {
-  claim @playing() == (old self).playing()
+  claim @playing() == (old self).playing() and @play?.grace_began == (old @play)?.grace_began
   claim @play is some(play) and play.is_warned and result.to == play.game.round.on_turn()
 
   edit play = @play else panic("nobody is on turn")

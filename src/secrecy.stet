@@ -192,10 +192,12 @@ pub fn Twins.leave(edit self, member: Name, pass: Pass, exit: Exit) -> Bool fail
     heard_by(@guest, @a.leave(member, pass, exit))
   }
 
+  prove is_timed_from(@a.play, old @a.play, member, @clock.at)
   from_b = with Clock = @clock, Random = Dice { rolls: @rolls } {
     heard_by(@guest, @b.leave(member, pass, exit))
   }
 
+  prove is_timed_from(@b.play, old @b.play, member, @clock.at)
   prove (@a.play is none) == (@b.play is none)
   prove if (@a.play, @b.play) is (some(a), some(b)) {
     a.turn_began == b.turn_began and a.is_warned == b.is_warned and a.grace_began == b.grace_began
@@ -219,6 +221,13 @@ pub fn Twins.leave(edit self, member: Name, pass: Pass, exit: Exit) -> Bool fail
   from_a == from_b
 }
 
+// The turn began at `now` if it was the leaver's, and otherwise when it did before.
+spec fn is_timed_from(play: Play?, earlier: Play?, leaver: Name, now: MonotonicTime) -> Bool {
+  if play is some(after) and earlier is some(before) {
+    after.turn_began == if before.game.round.on_turn() == leaver { now } else { before.turn_began }
+  }
+}
+
 pub fn Twins.add_claim(edit self, maker: Name, statement: Statement) -> Bool fails nothing {
   claim result
 
@@ -229,6 +238,8 @@ pub fn Twins.add_claim(edit self, maker: Name, statement: Statement) -> Bool fai
   from_b = with Clock = @clock, Random = Dice { rolls: @rolls } {
     heard_by(@guest, @b.add_claim(maker, statement)) catch why { :refused(why) }
   }
+
+  prove (from_a is :news(_)) == (from_b is :news(_))
 
   from_a == from_b
 }
@@ -241,6 +252,12 @@ pub fn Twins.challenge(self, challenger: Name) -> Bool fails nothing {
 }
 
 fn refusal_of_challenge(take room: Room, challenger: Name) -> Refusal? {
+  claim result == match (old room).playing() {
+    none => Refusal { reason: "No game has begun." }
+    some(game) if game.round.allows_challenge(challenger) => none
+    some(game) => Refusal { reason: report.bad_move(game.round.objection_to_challenge(challenger)) }
+  }
+
   _ = room.challenge(challenger) catch why { return why }
   none
 }
