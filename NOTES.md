@@ -19,7 +19,9 @@
 10. A join that's refused changes nothing, and only its sender hears of it.
 11. A computer dealer never peeks. Its move depends only on chance and on what a person in its seat
     would have been told.
-12. A computer dealer never holds up our game: it always moves in time, and its move is always accepted.
+12. A computer dealer never holds up our game: it always moves, and its move is always accepted. It
+    moves in time up to the measured load, which is 5,000 rooms playing, or 200 while 10,000 guests
+    each send 16 KiB of newlines.
 13. Nobody's going changes the records, the pile or any seat's losses, while a person is left to play.
 14. Coming back changes neither the records, the pile nor any seat's losses.
 15. Nobody's coming back takes a seat from a person, or from any computer dealer but their own stand-in.
@@ -62,9 +64,9 @@
   and however it came, even in a busy room.
 - Computer dealers count as dealers, and stay between games. When a room's last person goes, so does
   the room, with its game, computer dealers, lock and count of joins.
-- A computer dealer moves 1 to 3 seconds after its turn begins. It always challenges when the deeds,
-  the pile and its own records conflict. Otherwise it varies its claims, and sometimes bluffs or
-  challenges on suspicion. It remembers nothing from earlier rounds.
+- A computer dealer moves 1 to 3 seconds after its turn begins, up to rule 12's load. It always
+  challenges when the deeds, the pile and its own records conflict. Otherwise it varies its claims, and
+  sometimes bluffs or challenges on suspicion. It remembers nothing from earlier rounds.
 - The deeds date every pane after 1820 and before 1900. They are records that everyone holds, so
   they count in a verdict and can be part of its chain.
 - Each dealer gets three records at a table of three or four, and two at a larger one.

@@ -66,6 +66,20 @@ You're warned once, when a quarter of your time is left. If the server is paused
 comes late, but always at least a second before you lose your seat. If you replace your connection
 later in that turn, the new one is warned too.
 
+The clocks are punctual, so that computer dealers keep to 3 seconds, with up to 5,000 rooms playing,
+or with 200 while 10,000 guests each send 16 KiB of newlines. Beyond that they may run late. These
+were measured on four cores, with one person and five computer dealers in each room:
+
+| Rooms | Other guests | A computer dealer's slowest move |
+|-|-|-|
+| 5,000 | none | 2.3 s |
+| 200 | 10,000, who each send 16 KiB of newlines | 2.3 s |
+| 10,000 | none | 3.7 s |
+| 200 | 14,000, who each send 16 KiB of `look` | 3.9 s |
+| 14,900 | none | 4.0 s |
+
+slow/load.stet checks the first two on your own machine.
+
 ## Computer dealers
 Between games, any member can type `invite` to seat a computer dealer, or `dismiss` to remove the one
 that's listed last. They're named `bot1` to `bot5`, which no guest can be. They count toward the three
@@ -149,7 +163,8 @@ room is sent its claim or verdict and nothing more, is only tested.
 - A guest comes to sit in a room only by their own `join`, with its key if it's locked and with none
   if it isn't. A room's lock doesn't come, go or change while anyone is in it.
 - A room lets a guest in exactly when the key is right, it isn't busy, and either it has a free seat
-  and no game, or their seat is being kept. Working out whether it's busy is only tested.
+  and no game, or a seat is being kept for their name and pass. Working out whether it's busy is only
+  tested.
 - A room accepts an invitation exactly when it would let in a newcomer with the right key, and seats a
   computer dealer last. It accepts a dismissal exactly when it has a computer dealer and no game, and
   removes just the one that's listed last. That typing `invite` or `dismiss` asks the room to do so is
@@ -160,7 +175,16 @@ room is sent its claim or verdict and nothing more, is only tested.
 - Once a key has been read, it can't be put in a message. The compiler checks that outside
   src/room_key.stet, it can only be compared with another.
 
+**Passes**
+- A name is accepted exactly when it isn't a computer dealer's, and is either free or given with its
+  holder's pass. A guest has the pass that they gave, if any, and it doesn't change while they're here.
+- Replacing a connection changes no room, game or clock, and nobody else's outbox.
+- Once it has been welcomed, a connection changes nothing unless it's its guest's newest. That the old
+  one is told so and closed, and what the new one is shown, are only tested.
+- A pass is put in no message but its own guest's welcome. That passes are hard to guess is only tested.
+
 **Coming back**
+- Nobody gets into a game in progress without the pass that their name had when it went from that game.
 - When a person goes from a game that carries on, their seat is kept for them, unless they've already
   taken it back. No seat is taken back twice in a game, and a new game begins with none kept or used.
 - Coming back replaces the computer dealer in the seat where that person began the game. Nothing else
@@ -172,8 +196,12 @@ room is sent its claim or verdict and nothing more, is only tested.
   show that play ends. The dealer on turn always has a move that's accepted.
 - Each turn starts with the whole time. During a game, only an accepted move, a takeover or a return
   restarts the clock. A refused move or a warning doesn't.
-- When a room's clock is checked, a person on turn is unseated exactly if their time is up, and no
-  other person is. That every room is checked each second is only tested.
+- When a room's clock is checked, a person on turn is warned exactly if no more than a quarter of their
+  time is left and they haven't been yet. A later check notes that their time is up. They're unseated
+  exactly when one comes a second or more after that, and no other person is. So nobody loses their
+  seat to the clock until a second after their warning, however late the checks are.
+- That every room is checked four times a second, that a warning goes promptly from the outbox to the
+  socket, and that a move sent during a pause is read in time are only tested.
 
 **Computer dealers**
 - When a room's clock is checked 1.5 seconds or more into a computer dealer's turn, it chooses a move
@@ -220,6 +248,8 @@ computer dealer's.
 - That joining, starting and leaving don't cut off a guest who reads at 1 Mbit/s, both for generated
   patterns and over real sockets.
 - That a chain has no needless link, the size of a hand, and that anyone may open a game.
+- That 200 tables keep their seats through a pause, and that silent people are warned in time while
+  2,000 rooms play, over real sockets.
 - Names, the limits on a line, when the warning comes, slow readers, simultaneous moves and shutdown.
 - Fifty full tables playing at once, over real sockets.
 - That a full server has enough memory when all of its guests stop reading. To fill their outboxes
@@ -228,7 +258,7 @@ computer dealer's.
 ## What's checked at run time
 That a guest or a room exists when it's looked up, that someone who joins a room isn't in it yet and
 that someone who leaves it is, that neither is a computer dealer, that a room which isn't busy can
-count a join, and that a warning or a takeover is for a game in progress. Only the judge and the
-naming of computer dealers are proved never to panic. A panic in a command ends that guest's
-connection, and the command changes nothing. One in a computer dealer's move is logged, and it
-chooses again at the next check.
+count a join, and that a warning, a last second or a takeover is for a game in progress. Only the
+judge and the naming of computer dealers are proved never to panic. A panic in a command ends that
+guest's connection, and the command changes nothing. One in a computer dealer's move is logged, and
+it chooses again at the next check.
