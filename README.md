@@ -180,8 +180,9 @@ room is sent its claim or verdict and nothing more, is only tested.
   holder's pass. A guest has the pass that they gave, if any, and it doesn't change while they're here.
 - Replacing a connection changes no room, game or clock, and nobody else's outbox.
 - Once it has been welcomed, a connection changes nothing unless it's its guest's newest. That the old
-  one is told so and closed, and what the new one is shown, are only tested.
-- A pass is put in no message but its own guest's welcome. That passes are hard to guess is only tested.
+  one is told so and closed, and that the new one is shown the room, are only tested.
+- A pass is put in no message but its own guest's welcome, which shows a room only as that guest may
+  see it. How passes are drawn is only tested.
 
 **Coming back**
 - Nobody gets into a game in progress without the pass that their name had when it went from that game.

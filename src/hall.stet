@@ -157,7 +157,8 @@ pub fn Hall.enter(edit self, edit tx: Tx, name: Name, given: Pass? = none) -> Bo
       and (given is none or given == guest.pass)
   }
 
-  // The welcome has nobody's pass but the guest's own.
+  // The welcome has nobody's pass or hand but the guest's own.
+  claim before Room.look(_, member) { member == name }
   claim after Pass.spell(spelled) returned _ { @guests.get(name)?.pass == spelled }
 
   // No room, game or clock changes, and nobody else hears of it.

@@ -719,6 +719,7 @@ type Probe =
   | list_rooms
   | join_parlor
   | reconnect
+  | replace_connection
   | dawdle
   | stall
   | everyone_claims(Statement)
@@ -741,6 +742,7 @@ test "no look, listing, refusal, warning or departure tells two deals apart" {
     :join_parlor,
     :send(:start),
     :dawdle,
+    :replace_connection,
     :stall,
     :reconnect,
     :join_parlor,
@@ -813,6 +815,7 @@ fn Hall.probe(edit self, edit tx: Tx, name: Name, probe: Probe) {
     :list_rooms => @obey_short_of_showdown(edit tx, name, :rooms)
     :join_parlor => @obey_short_of_showdown(edit tx, name, :join("parlor", none))
     :reconnect => @take_step(edit tx, name, :reconnect)
+    :replace_connection => { expect @enter(edit tx, name, @guests.at(name).pass) }
 
     // A computer dealer's choice depends on its own hand, as a person's would. So it doesn't choose
     // here, and both halls make the same claims for it.
