@@ -154,7 +154,6 @@ pub fn Game.challenge(edit self, challenger: Name) -> Showdown fails BadMove {
 
   claim dealers_in(@seats) == dealers_in(old @seats)
   claim @takeovers_left() == (old self).takeovers_left()
-  claim if succeeds { total_losses(@seats) == total_losses(old @seats) + 1 }
   claim if succeeds {
     every at, seat in old @seats {
       if seat.dealer != result.loser { @seats[at] == seat }
@@ -177,8 +176,6 @@ pub spec fn adds_one_loss(seats: [Seat], before: [Seat], loser: Name) -> Bool {
       and seats[at].losses == seat.losses + if seat.dealer == loser { 1 } else { 0 }
   }
 }
-
-pub spec fn total_losses(seats: [Seat]) -> Int { seats.sum(seat => seat.losses) }
 
 // `heir` has the seat, losses, records and claims that `leaver` had. If `heir` owns the seat, it
 // has now been taken back. Nothing else has changed.

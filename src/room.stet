@@ -5,7 +5,7 @@ import rate_limit { Window, WindowLimit }
 import ./bot
 import ./command { Refusal }
 import ./deal { max_dealers, min_dealers }
-import ./game { Game, adds_one_loss, dealers_in, have_fewest_losses, total_losses }
+import ./game { Game, adds_one_loss, dealers_in, have_fewest_losses }
 import ./name { Name, are_distinct, free_bot_name, has_person, is_bot, renamed }
 import ./pass { Pass }
 import ./report

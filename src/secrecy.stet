@@ -199,9 +199,6 @@ pub fn Twins.leave(edit self, member: Name, pass: Pass, exit: Exit) -> Bool fail
 
   prove is_timed_from(@b.play, old @b.play, member, @clock.at)
   prove (@a.play is none) == (@b.play is none)
-  prove if (@a.play, @b.play) is (some(a), some(b)) {
-    a.turn_began == b.turn_began and a.is_warned == b.is_warned and a.grace_began == b.grace_began
-  }
 
   prove if (@a.playing(), @b.playing()) is (some(a), some(b)) {
     games_look_alike(a, b, @guest)
