@@ -242,6 +242,7 @@ type GuestNumber = Int where 0 <= it <= 6
 type Step = send(Command) | join_parlor | reconnect | stall | everyone_moves(Statement)
 
 test "guests and rooms stay in step, whatever anyone does" (steps: List<(GuestNumber, Step)>) {
+  set_time_limit(120s)
   var hall = hall_with_game(names[..5]), tx = Tx.for_test()
   for name in names[5..] { expect hall.enter(edit tx, name) }
   for (number, step) in steps {
