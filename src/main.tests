@@ -1196,3 +1196,85 @@ test "a warning that went to a dead link is repeated on the new one, but only du
     expect send("third", "ann {ann}").ends_with("\nIt's bob's turn.\n")
   })
 }
+
+test "a blank line or a third word is refused as a bad name, and the guest is asked again"
+    with scenarios {
+  with_server(() => {
+    expect receive("ann") == name_prompt
+    for greeting in ["", "ann plum42pear07 x"] {
+      expect send("ann", greeting) == "! A name is 1 to 16 letters or digits. Try another.\n"
+    }
+
+    expect send("ann", "ann").starts_with("Welcome, ann.\n")
+  })
+}
+
+test "a guest in no room is told to join one, unless their claim is badly made" with scenarios {
+  with_server(() => {
+    enter("ann")
+    expect send("ann", "claim a before 1700") == "! Give a year from 1820 to 1900.\n"
+    for line in ["claim a before 1860", "challenge", "start", "leave"] {
+      expect send("ann", line) == "! Join a room first.\n"
+    }
+  })
+}
+
+test "stand-ins can win in their seats' order, and the last listed is the one dismissed"
+    with scenarios {
+  with_server(() => {
+    gather("parlor", ["ann", "bob", "cat", "dan"])
+    Random.below.answer_next(1)
+    _ = send("ann", "start")
+    for name in ["dan", "ann"] { _ = send(name, "leave") }
+    var heard = ""
+    for _ in 0..3 {
+      _ = send("bob", "claim attic before 1820")
+      heard = send("cat", "challenge")
+    }
+
+    expect heard.contains("\nThe game is over: bot2 and cat and bot1 share the win.")
+    expect send("cat", "dismiss") == "bot1 leaves.\n"
+    expect send("cat", "look") == "Room parlor: bot2, bob, cat. Type start to play.\n"
+  })
+}
+
+test "a kept seat takes its owner's name as well as their pass, on any connection" with scenarios {
+  with_server(() => {
+    (_, _, pass) = start_with_passes()
+    _ = send("cat", "leave")
+    expect send("dan", "dan {pass}") == name_prompt + welcome("dan", pass)
+    expect send("dan", "join parlor") == mid_game
+    expect send("new", "cat {pass}") == name_prompt + welcome("cat", pass)
+    expect receive("cat") == replaced
+    expect send("new", "join parlor").starts_with("cat takes over from bot1.\n")
+  })
+}
+
+test "a move in the last second is accepted, and the next turn has a clock of its own"
+    with scenarios {
+  with_short_turns(() => {
+    gather("parlor", ["ann", "bob", "cat"])
+    began = Clock.monotonic()
+    _ = start_from_first_seat()
+    catch_up(["bob"])
+    wait(began + 8.5s - Clock.monotonic())
+    news = "ann claims that the attic was fitted before 1860.\n"
+    expect send("ann", "claim attic before 1860") == "{warning}{news}It's bob's turn.\n"
+    wait(3s)
+    expect receive("ann") == "" and receive("bob") == "{news}Your turn: claim or challenge.\n"
+  })
+}
+
+test "a lone person who runs out of time takes their room's game and lock with them"
+    with scenarios {
+  with_short_turns(() => {
+    gather("parlor plum42", ["ann"])
+    _ = send("ann", "invite\ninvite")
+    began = Clock.monotonic()
+    _ = start_from_first_seat()
+    expect send_until("ann", "", "lost your seat")
+      == "{warning}You ran out of time, and lost your seat in room parlor.\n"
+    expect Clock.monotonic() - began <= 10s
+    expect send("ann", "join parlor") == "ann sits down. Room parlor: ann. A game needs 2 more.\n"
+  })
+}

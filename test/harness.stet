@@ -4,6 +4,11 @@ import net
 import settings
 import tasks
 
+// The built program, with these arguments.
+pub fn program(arguments: [Text]) -> exec.Command {
+  exec.any_program(Env.get("PROGRAM") else panic("PROGRAM isn't set"), arguments)
+}
+
 // Runs the server for as long as `visit` takes.
 pub fn with_server<E>(
   visit: fn(net.Port, exec.Child) fails E,
@@ -11,10 +16,8 @@ pub fn with_server<E>(
   environment: List<exec.EnvVar> = [],
   time_limit: Duration = 60s,
 ) {
-  program = Env.get("PROGRAM") else panic("PROGRAM isn't set")
   port = settings.port("PORT") else panic("PORT isn't set")
-  command =
-    exec.any_program(program, ["--listen", "127.0.0.1:{port}", "--turn-time", "{turn_time}"])
+  command = program(["--listen", "127.0.0.1:{port}", "--turn-time", "{turn_time}"])
   start = exec.Start { output: :pipe, error: :inherit, settings: environment }
   :started(server) = exec.start(command, start) else panic("the server didn't start")
   if Exec.stream(server, :output)?.next() is none { panic("the server didn't start") }
