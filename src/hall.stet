@@ -314,28 +314,29 @@ pub fn Hall.obey(edit self, edit tx: Tx, name: Name, command: Command) fails Ref
   }
 }
 
-pub fn Hall.delayed_rooms(self, now: MonotonicTime) -> List<Text> {
-  @rooms.keys_where((_, room) => room.delay(now, @turn_time) is not none)
+pub fn Hall.rooms_due(self, now: MonotonicTime) -> List<Text> {
+  @rooms.keys_where((_, room) => room.due(now, @turn_time) is not none)
 }
 
-// Moves for the computer dealer on turn, or warns or unseats the person, if the room is still there
-// and still waiting for them.
-pub fn Hall.hurry(edit self, edit tx: Tx, room: Str, now: MonotonicTime) {
-  claim if (old @rooms).has(room) { Room.delay(now: now, turn_time: @turn_time) called }
-  claim before Room.leave(_, member, _, _) { Room.delay returned some(:out_of_time(member)) }
-  claim after Room.delay(_, _, _) returned some(:out_of_time(dealer)) {
+// Does what's due in this room, if it's still there. That's how a computer dealer makes each of its
+// moves. A person on turn is warned, given their last second and unseated, by three separate
+// checks.
+pub fn Hall.check_clock(edit self, edit tx: Tx, room: Str, now: MonotonicTime) {
+  claim if (old @rooms).has(room) { Room.due(now: now, turn_time: @turn_time) called }
+  claim before Room.leave(_, member, _, _) { Room.due returned some(:unseating(member)) }
+  claim after Room.due(_, _, _) returned some(:unseating(dealer)) {
     Room.leave(member: dealer) called
   }
 
-  claim after Room.delay(_, _, _) returned some(:needs_warning) { Room.warn returned _ }
-  claim after Room.delay(_, _, _) returned some(:needs_grace) { Room.begin_grace called }
-  claim before Room.begin_grace(_, began) {
-    began == now and Room.delay returned some(:needs_grace)
+  claim after Room.due(_, _, _) returned some(:warning) { Room.warn returned _ }
+  claim after Room.due(_, _, _) returned some(:last_second) { Room.begin_last_second called }
+  claim before Room.begin_last_second(_, began) {
+    began == now and Room.due returned some(:last_second)
   }
 
   // The dealer who is out of time is then in no room, and everyone else stays where they were.
   claim every name: Name {
-    if Room.delay returned some(:out_of_time(name)) {
+    if Room.due returned some(:unseating(name)) {
       @guests.get(name)?.room is none
     } else {
       @guests.get(name)?.room == (old @guests).get(name)?.room
@@ -352,21 +353,21 @@ pub fn Hall.hurry(edit self, edit tx: Tx, room: Str, now: MonotonicTime) {
   claim after Room.warn(_) returned warning { Hall.deliver(messages: [warning]) called }
 
   claim before Room.challenge(_, challenger) { is_bot(challenger) }
-  claim after Room.delay(_, _, _) returned some(:bot_is_ready) { Room.move_bot returned _ }
+  claim after Room.due(_, _, _) returned some(:bot_move) { Room.move_bot returned _ }
   claim after Room.move_bot(_) returned moved { Hall.deliver(messages: moved) called }
 
-  delay = @rooms.get(room)?.delay(now, @turn_time) else return
-  match delay {
-    :bot_is_ready => {
+  due = @rooms.get(room)?.due(now, @turn_time) else return
+  match due {
+    :bot_move => {
       news = @rooms.at_to_edit(room).move_bot() catch _ { panic("a bot's move was refused") }
       @deliver(edit tx, news)
     }
-    :needs_warning => {
+    :warning => {
       warning = @rooms.at_to_edit(room).warn()
       @deliver(edit tx, [warning])
     }
-    :needs_grace => @rooms.at_to_edit(room).begin_grace(now)
-    :out_of_time(dealer) => {
+    :last_second => @rooms.at_to_edit(room).begin_last_second(now)
+    :unseating(dealer) => {
       @unseat(edit tx, dealer, room, :timed_out)
       @tell(edit tx, dealer, "You ran out of time, and lost your seat in room {room}.")
     }

@@ -234,7 +234,7 @@ test "a computer dealer moves however late its clock is checked, and isn't warne
   next = names[(opener + 1) % 3]
   hall.obey(edit tx, names[opener], :leave)
   _ = hall.take_outbox(next)
-  hall.hurry(edit tx, "parlor", Clock.monotonic() + each(150s, 24h))
+  hall.check_clock(edit tx, "parlor", Clock.monotonic() + each(150s, 24h))
   expect hall.take_outbox(next).text.starts_with("bot1 claims that ")
 }
 
@@ -279,14 +279,14 @@ fn Hall.take_step(edit self, edit tx: Tx, name: Name, step: Step) {
 fn Hall.run_out_clock(edit self, edit tx: Tx) {
   end = Clock.monotonic() + 3m
   if not @awaits_bot() {
-    for _ in 0..2 { @hurry(edit tx, "parlor", end) }
+    for _ in 0..2 { @check_clock(edit tx, "parlor", end) }
   }
 
-  @hurry(edit tx, "parlor", end + 1s)
+  @check_clock(edit tx, "parlor", end + 1s)
 }
 
 fn Hall.awaits_bot(self) -> Bool {
-  @rooms.get("parlor")?.delay(Clock.monotonic() + 3m, @turn_time) == :bot_is_ready
+  @rooms.get("parlor")?.due(Clock.monotonic() + 3m, @turn_time) == :bot_move
 }
 
 type Gap = Int where 0 <= it <= 40  // In quarters of a second.
@@ -820,7 +820,7 @@ fn Hall.probe(edit self, edit tx: Tx, name: Name, probe: Probe) {
 
     // A computer dealer's choice depends on its own hand, as a person's would. So it doesn't choose
     // here, and both halls make the same claims for it.
-    :dawdle => if not @awaits_bot() { @hurry(edit tx, "parlor", Clock.monotonic() + 150s) }
+    :dawdle => if not @awaits_bot() { @check_clock(edit tx, "parlor", Clock.monotonic() + 150s) }
     :stall => if not @awaits_bot() { @run_out_clock(edit tx) }
     :everyone_claims(statement) => {
       for maker in names {

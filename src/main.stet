@@ -42,8 +42,8 @@ claim never uses Pass.spell except [Hall.enter]
 claim never uses shared_state.change except [talk.admit, talk.change_if_newest, timekeeper.run]
 
 // Only a check of the clock brings a person nearer to losing their seat.
-claim never uses Room.warn except [Hall.hurry]
-claim never uses Room.begin_grace except [Hall.hurry]
+claim never uses Room.warn except [Hall.check_clock]
+claim never uses Room.begin_last_second except [Hall.check_clock]
 
 // The exit code is 2 for a bad option, and 1 for any other failure.
 fn main() {

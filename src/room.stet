@@ -1,5 +1,5 @@
 // A room, where dealers gather and play. Each change returns the messages that it causes.
-part secrecy
+part secrecy, turn_clock
 
 import rate_limit { Window, WindowLimit }
 import ./bot
@@ -16,31 +16,12 @@ import ./statement { Statement }
 // A guest who doesn't play can only cause news by joining first, so this limits all of that news.
 const join_limit = WindowLimit { n: 20, per: 10s }
 
-// A computer dealer moves at the first check of its clock after this much of its turn.
-const bot_pause = 1.5s
-
-// A move that was sent in time may still be unread when the server finds the time up, above all
-// after a pause. So the seat is kept for this long from that check, and not from the end of the
-// turn.
-const grace = 1s
-
-const warning_text = "Time is short. Move soon, or lose your seat."
-
 // `text` is one or more lines, without the last line's end.
 pub data Message { to: Name, text: Text }
 
 // A game in progress, with the clock of the dealer on turn.
-type Play {
-  game: Game,
-  turn_began: MonotonicTime,
-  is_warned: Bool = false,
-  grace_began: MonotonicTime? = none,
-}
+type Play { game: Game, clock: TurnClock }
   claim not @game.is_over()
-  claim @is_warned or @grace_began is none
-
-// What's due when the dealer on turn hasn't moved yet.
-pub type Delay = bot_is_ready | needs_warning | needs_grace | out_of_time(Name)
 
 pub table Exit | wording: Str {
   left         | "leaves"
@@ -66,16 +47,14 @@ pub type Room {
     if old @play is some(before) and @play is some(after) {
       after.game.moves_left() + after.game.takeovers_left()
           < before.game.moves_left() + before.game.takeovers_left()
-        or (after.game == before.game and after.turn_began == before.turn_began)
+        or (after.game == before.game and after.clock.began == before.clock.began)
     }
   }
-  // A dealer only counts as warned, or as having had their grace, if that was done in this turn.
-  claim every pub method except [warn, begin_grace] {
-    if @play is some(after) and after.is_warned {
+  // A dealer only counts as warned, or as in their last second, if that was done in this turn.
+  claim every pub method except [warn, begin_last_second] {
+    if @play is some(after) and after.clock.stage is not :running {
       old @play is some(before)
-        and before.is_warned
-        and after.grace_began == before.grace_began
-        and after.turn_began == before.turn_began
+        and after.clock == before.clock
         and after.game.round.on_turn() == before.game.round.on_turn()
     }
   }
@@ -98,27 +77,6 @@ pub spec fn Room.playing(self) -> Game? { @play?.game }
 
 pub spec fn Room.awaits_bot(self) -> Bool {
   @playing() is some(game) and is_bot(game.round.on_turn())
-}
-
-// The clock was started during this call, so the dealer on turn has all of their time.
-spec fn Room.has_new_turn(self) -> Bool {
-  @play is some(play)
-    and not play.is_warned
-    and play.grace_began is none
-    and any Clock.monotonic() returned now { now == play.turn_began }
-}
-
-// The clock was restarted if it was `leaver`'s turn, and otherwise ran on.
-spec fn Room.has_clock_after_takeover(self, earlier: Play?, leaver: Name) -> Bool {
-  if earlier is some(before) and @play is some(after) {
-    if before.game.round.on_turn() == leaver {
-      @has_new_turn()
-    } else {
-      after.turn_began == before.turn_began
-        and after.is_warned == before.is_warned
-        and after.grace_began == before.grace_began
-    }
-  }
 }
 
 spec fn Room.all_hear(self, messages: [Message], text: [u8]) -> Bool {
@@ -507,77 +465,6 @@ pub fn Room.move_bot(edit self) -> List<Message> fails Refusal {
   }
 }
 
-// A person has been on turn for at least this long.
-spec fn Room.has_waited(self, now: MonotonicTime, time: Duration) -> Bool {
-  @play is some(play) and not @awaits_bot() and now - play.turn_began >= time
-}
-
-// This person is on turn, and had been warned by a check that was at least a second ago.
-pub spec fn Room.has_given_notice(self, person: Name, now: MonotonicTime) -> Bool {
-  @play is some(play)
-    and play.game.round.on_turn() == person
-    and play.is_warned
-    and play.grace_began is some(began)
-    and now - began >= 1s
-}
-
-// A person is warned once, when a quarter of their time is left. A check takes only one step, so
-// however late it comes, the warning and the grace aren't skipped.
-pub fn Room.delay(self, now: MonotonicTime, turn_time: Duration) -> Delay? {
-  claim (result is some(:needs_grace))
-    == (@has_waited(now, turn_time) and @has_warned() and @play?.grace_began is none)
-  claim (result is some(:out_of_time(_)))
-    == (@has_waited(now, turn_time) and @play?.grace_began is some(began) and now - began >= 1s)
-  claim if result is some(:out_of_time(dealer)) {
-    @playing() is some(game) and dealer == game.round.on_turn() and @members.has(dealer)
-  }
-
-  claim (result is some(:bot_is_ready))
-    == (@play is some(play) and @awaits_bot() and now - play.turn_began >= 1.5s)
-  claim (result is some(:needs_warning))
-    == (@has_waited(now, turn_time - turn_time / 4) and not @has_warned())
-
-  play = try @play
-  time_taken = now - play.turn_began
-  if is_bot(play.game.round.on_turn()) {
-    return if time_taken >= bot_pause { :bot_is_ready } else { none }
-  }
-
-  time_left = turn_time - time_taken
-  if not play.is_warned {
-    return if time_left <= turn_time / 4 { :needs_warning } else { none }
-  }
-
-  if time_left > 0s { return none }
-  began = play.grace_began else return :needs_grace
-  if now - began >= grace { :out_of_time(play.game.round.on_turn()) } else { none }
-}
-
-// The dealer on turn has been warned.
-pub fn Room.has_warned(self) -> Bool { @play?.is_warned else false }
-
-pub fn Room.warn(edit self) -> Message {
-  claim @playing() == (old self).playing() and @play?.grace_began == (old @play)?.grace_began
-  claim @play is some(play) and play.is_warned and result.to == play.game.round.on_turn()
-
-  edit play = @play else panic("nobody is on turn")
-  play.is_warned = true
-  Message { to: play.game.round.on_turn(), text: warning_text }
-}
-
-// The warning that this member has been given, if it's still their turn.
-pub fn Room.standing_warning(self, member: Name) -> Text? {
-  if @has_warned() and @play?.game.round.on_turn() == member { warning_text } else { none }
-}
-
-pub fn Room.begin_grace(edit self, now: MonotonicTime) {
-  proved require @has_warned()
-  claim @playing() == (old self).playing() and @play?.grace_began == now
-
-  edit play = @play else panic("nobody is on turn")
-  play.grace_began = now
-}
-
 fn Room.game(self) -> Game fails Refusal {
   @play?.game else fail Refusal { reason: "No game has begun." }
 }
@@ -585,7 +472,7 @@ fn Room.game(self) -> Game fails Refusal {
 fn Room.begin_turn(edit self, game: Game) {
   proved require not game.is_over(), dealers_in(game.seats) == @members
 
-  @play = Play { game, turn_began: Clock.monotonic() }
+  @play = Play { game, clock: TurnClock { began: Clock.monotonic() } }
 }
 
 // Carries on with `game`, whose round has just been dealt.

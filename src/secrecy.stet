@@ -15,10 +15,7 @@ pub spec fn Room.looks_like(self, other: Room, guest: Name) -> Bool {
     and identical(@passes, other.passes)
     and identical(@joins, other.joins)
     and match (@play, other.play) {
-      (some(a), some(b)) => a.turn_began == b.turn_began
-        and a.is_warned == b.is_warned
-        and a.grace_began == b.grace_began
-        and games_look_alike(a.game, b.game, guest)
+      (some(a), some(b)) => a.clock == b.clock and games_look_alike(a.game, b.game, guest)
       (none, none) => true
       else => false
     }
@@ -74,8 +71,8 @@ pub proof fn clock_tells_nothing(
   turn: Duration,
 ) {
   require a.looks_like(b, guest)
-  claim a.delay(now, turn) == b.delay(now, turn)
-  claim a.has_warned() == b.has_warned() and a.standing_warning(guest) == b.standing_warning(guest)
+  claim a.due(now, turn) == b.due(now, turn)
+  claim a.stage() == b.stage() and a.standing_warning(guest) == b.standing_warning(guest)
 }
 
 // Twins get the same new deal, so they'd miss a leak of that. But `start` and `challenge` each
@@ -100,16 +97,17 @@ pub type Twins { guest: Name, a: Room, b: Room, clock: StoppedClock, rolls: List
   claim not is_bot(@guest)  // No guest has such a name, so none is handed a leaver's records.
 
 pub fn Twins.warn(edit self) -> Bool fails nothing {
+  proved require @a.stage() is some(:running)
   claim result
 
   @a.warn() == @b.warn()
 }
 
-pub fn Twins.begin_grace(edit self) {
-  proved require @a.has_warned()
+pub fn Twins.begin_last_second(edit self) {
+  proved require @a.stage() is some(:warned)
 
-  @a.begin_grace(@clock.at)
-  @b.begin_grace(@clock.at)
+  @a.begin_last_second(@clock.at)
+  @b.begin_last_second(@clock.at)
 }
 
 pub fn Twins.join(edit self, newcomer: Name, pass: Pass, key: RoomKey?) -> Bool fails nothing {
@@ -221,7 +219,8 @@ pub fn Twins.leave(edit self, member: Name, pass: Pass, exit: Exit) -> Bool fail
 // The turn began at `now` if it was the leaver's, and otherwise when it did before.
 spec fn is_timed_from(play: Play?, earlier: Play?, leaver: Name, now: MonotonicTime) -> Bool {
   if play is some(after) and earlier is some(before) {
-    after.turn_began == if before.game.round.on_turn() == leaver { now } else { before.turn_began }
+    after.clock.began
+      == if before.game.round.on_turn() == leaver { now } else { before.clock.began }
   }
 }
 

@@ -14,9 +14,9 @@ pub type TurnTime = Duration where it >= 5s, "must be at least 5s"
 pub fn run() {
   while tasks.sleep(tick) is :woke {
     now = Clock.monotonic()
-    for room in shared_state.read(Shared, state => state.delayed_rooms(now)) {
+    for room in shared_state.read(Shared, state => state.rooms_due(now)) {
       // A bug in one room mustn't end the server.
-      tasks.isolated(() => hurry(room)) catch why {
+      tasks.isolated(() => check_clock(room)) catch why {
         Log.line("couldn't keep time in room {room}: {why}")
       }
     }
@@ -24,6 +24,6 @@ pub fn run() {
 }
 
 // The time is read afresh, since the rooms before this one may have taken seconds.
-fn hurry(room: Str) {
-  shared_state.change(Shared, (state, tx) => state.hurry(edit tx, room, Clock.monotonic()))
+fn check_clock(room: Str) {
+  shared_state.change(Shared, (state, tx) => state.check_clock(edit tx, room, Clock.monotonic()))
 }
