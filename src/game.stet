@@ -1,6 +1,7 @@
 // A game: rounds are played until one dealer has lost three of them.
 import ./deal { max_dealers, min_dealers }
 import ./name { Name, are_distinct, is_bot, renamed }
+import ./pass { Pass }
 import ./round { BadMove, Claim, Round, Showdown, max_claims }
 import ./statement { Statement }
 
@@ -10,8 +11,12 @@ pub data Seat {
   dealer: Name,
   owner: Name,  // Who began the game here. If they've gone, `dealer` is their stand-in.
   losses: Size = 0,
-  was_taken_back: Bool = false,
+  comeback: Comeback = :unused,
 }
+
+// An owner may come back once in a game. While they're away, the seat is kept for the pass that
+// they had, since anyone may take a name that's free.
+pub type Comeback = unused | kept_for(Pass) | used
 
 pub type Game {
   pub readonly seats: List<Seat>,  // In order round the table.
@@ -23,6 +28,10 @@ pub type Game {
   claim are_distinct(@seats.map(seat => seat.owner))
   claim every seat in @seats {
     seat.dealer == seat.owner or (is_bot(seat.dealer) and not is_bot(seat.owner))
+  }
+  // A seat is kept from when its owner first goes until they come back.
+  claim every seat in @seats {
+    seat.comeback is :used or (seat.comeback is :unused) == (seat.dealer == seat.owner)
   }
 
 pub spec fn is_seating(seats: [Seat]) -> Bool {
@@ -63,7 +72,7 @@ pub fn Game.new(dealers: [Name]) -> Game {
 
 pub spec fn Game.is_new(self) -> Bool {
   @round.pile.is_empty() and every seat in @seats {
-    seat.losses == 0 and seat.owner == seat.dealer and not seat.was_taken_back
+    seat.losses == 0 and seat.owner == seat.dealer and seat.comeback is :unused
   }
 }
 
@@ -172,36 +181,47 @@ pub spec fn adds_one_loss(seats: [Seat], before: [Seat], loser: Name) -> Bool {
   seats.size == before.size and every at, seat in before {
     seats[at].dealer == seat.dealer
       and seats[at].owner == seat.owner
-      and seats[at].was_taken_back == seat.was_taken_back
+      and seats[at].comeback == seat.comeback
       and seats[at].losses == seat.losses + if seat.dealer == loser { 1 } else { 0 }
   }
 }
 
-// `heir` has the seat, losses, records and claims that `leaver` had. If `heir` owns the seat, it
-// has now been taken back. Nothing else has changed.
-pub spec fn Game.is_handed_over(self, before: Game, leaver: Name, heir: Name) -> Bool {
-  @round.is_handed_over(before.round, leaver, heir)
+// `incoming` has the seat, losses, records and claims that `outgoing` had. One of them is a person,
+// who has this pass, and the other is their stand-in. If it's the person's first going, the seat is
+// now kept for them, and otherwise it isn't. Nothing else has changed.
+pub spec fn Game.is_handed_over(
+  self,
+  before: Game,
+  outgoing: Name,
+  incoming: Name,
+  pass: Pass,
+) -> Bool {
+  @round.is_handed_over(before.round, outgoing, incoming)
     and @seats.size == before.seats.size
     and every at, seat in before.seats {
       @seats[at].losses == seat.losses
-        and @seats[at].dealer == renamed(seat.dealer, leaver, heir)
+        and @seats[at].dealer == renamed(seat.dealer, outgoing, incoming)
         and @seats[at].owner == seat.owner
-        and @seats[at].was_taken_back
-          == (seat.was_taken_back or (seat.dealer == leaver and seat.owner == heir))
+        and @seats[at].comeback == match seat.comeback {
+          _ if seat.dealer != outgoing => seat.comeback
+          :unused => :kept_for(pass)
+          :kept_for(_) | :used => :used
+        }
     }
 }
 
-// `stand_in` sits where `person` began the game, and that seat hasn't been taken back yet.
-pub spec fn Game.keeps_seat(self, person: Name, stand_in: Name) -> Bool {
-  stand_in != person and any seat in @seats {
-    seat.owner == person and seat.dealer == stand_in and not seat.was_taken_back
+// `stand_in` sits where `person` began the game, and is keeping the seat for this pass.
+pub spec fn Game.keeps_seat(self, person: Name, pass: Pass, stand_in: Name) -> Bool {
+  any seat in @seats {
+    seat.owner == person and seat.dealer == stand_in and seat.comeback == :kept_for(pass)
   }
 }
 
-pub spec fn Game.may_hand_over(self, leaver: Name, heir: Name) -> Bool {
-  dealers_in(@seats).has(leaver)
-    and not dealers_in(@seats).has(heir)
-    and ((is_bot(heir) and not is_bot(leaver)) or @keeps_seat(heir, leaver))
+// Either a person is going, or they're coming back to a seat that's kept for their pass.
+pub spec fn Game.may_hand_over(self, outgoing: Name, incoming: Name, pass: Pass) -> Bool {
+  dealers_in(@seats).has(outgoing)
+    and not dealers_in(@seats).has(incoming)
+    and ((is_bot(incoming) and not is_bot(outgoing)) or @keeps_seat(incoming, pass, outgoing))
 }
 
 // A person can go from their seat, and taking it back allows one more coming and going.
@@ -209,30 +229,35 @@ pub spec fn Game.takeovers_left(self) -> Int {
   claim result >= 0
 
   @seats.sum(
-    seat => (if is_bot(seat.dealer) { 0 } else { 1 }) + (if seat.was_taken_back { 0 } else { 2 })
+    seat => (if is_bot(seat.dealer) { 0 } else { 1 }) + (if seat.comeback is :used { 0 } else { 2 })
   )
 }
 
-pub fn Game.hand_over(edit self, leaver: Name, heir: Name) {
-  proved require @may_hand_over(leaver, heir)
-  claim @is_handed_over(old self, leaver, heir)
+// Passes a seat from a person to their stand-in, or back again. `pass` is the person's.
+pub fn Game.hand_over(edit self, outgoing: Name, incoming: Name, pass: Pass) {
+  proved require @may_hand_over(outgoing, incoming, pass)
+  claim @is_handed_over(old self, outgoing, incoming, pass)
   claim @moves_left() == (old self).moves_left()
   claim @takeovers_left() < (old self).takeovers_left()
 
   @seats = @seats.map(seat => Seat {
     ..seat,
-    dealer: renamed(seat.dealer, leaver, heir),
-    was_taken_back: seat.was_taken_back or (seat.dealer == leaver and seat.owner == heir),
+    dealer: renamed(seat.dealer, outgoing, incoming),
+    comeback: if seat.dealer == outgoing { seat.comeback.next(pass) } else { seat.comeback },
   })
 
-  @round.hand_over(leaver, heir)
+  @round.hand_over(outgoing, incoming)
 }
 
-// The dealer who is keeping this person's seat, if they may still take it back.
-pub fn Game.stand_in_for(self, person: Name) -> Name? {
-  claim every stand_in: Name { (result == stand_in) == @keeps_seat(person, stand_in) }
+fn Comeback.next(self, pass: Pass) -> Comeback {
+  if self is :unused { :kept_for(pass) } else { :used }
+}
+
+// The dealer who is keeping a seat for this name and pass, if there is one.
+pub fn Game.stand_in_for(self, person: Name, pass: Pass) -> Name? {
+  claim every stand_in: Name { (result == stand_in) == @keeps_seat(person, pass, stand_in) }
   claim if result is some(stand_in) { is_bot(stand_in) }
 
   seat = try @seats.first_where(seat => seat.owner == person)
-  if seat.dealer == person or seat.was_taken_back { none } else { seat.dealer }
+  if seat.comeback == :kept_for(pass) { seat.dealer } else { none }
 }

@@ -1,3 +1,5 @@
+import ./pass { draw_pass }
+
 const names: List<Name> = ["ann", "bob", "cat", "dan", "eve", "fay"]
 
 // The dealer on turn defies the deeds, and is challenged. Returns that dealer.
@@ -42,9 +44,11 @@ test "whoever takes over a seat gets its place, losses, records and claims" {
   before = game.round.view(leaver)
   at = seat_of(game.seats, leaver)
 
-  game.hand_over(leaver, "bot1")
+  pass = draw_pass()
+  game.hand_over(leaver, "bot1", pass)
   after = game.round.view("bot1")
-  expect game.seats[at] == Seat { dealer: "bot1", owner: leaver, losses: 1 }
+  expect game.seats[at]
+    == Seat { dealer: "bot1", owner: leaver, losses: 1, comeback: :kept_for(pass) }
   expect after.hand == before.hand and after.on_turn == before.on_turn
   expect after.pile == [Claim { maker: "bot1", statement: :after(:entry, 1830) }]
   expect game.round.view(leaver).hand.is_empty()

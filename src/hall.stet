@@ -215,18 +215,13 @@ spec fn Hall.game_of(self, name: Name) -> Game? {
   @rooms.get(room)?.playing()
 }
 
-// This guest's game is `before`, with them in place of their stand-in.
+// In `before`, a seat was kept for this guest's name and pass. Their game is that one, with them in
+// place of their stand-in.
 spec fn Hall.has_given_back(self, name: Name, before: Game) -> Bool {
-  before.stand_in_for(name) is some(stand_in)
-    and @game_of(name) is some(after)
-    and after.is_handed_over(before, stand_in, name)
-}
-
-// This guest has the pass that their name had when it went from the room's game.
-spec fn Hall.is_leaver(self, name: Name, room: Name) -> Bool {
   @guests.get(name) is some(guest)
-    and @rooms.get(room) is some(found)
-    and found.saw_go(name, guest.pass)
+    and before.stand_in_for(name, guest.pass) is some(stand_in)
+    and @game_of(name) is some(after)
+    and after.is_handed_over(before, stand_in, name, guest.pass)
 }
 
 pub fn Hall.obey(edit self, edit tx: Tx, name: Name, command: Command) fails Refusal {
@@ -259,9 +254,7 @@ pub fn Hall.obey(edit self, edit tx: Tx, name: Name, command: Command) fails Ref
 
   // A guest only joins a game by taking over from their own stand-in, with the pass that they had.
   claim if succeeds and command is :join(room, _) {
-    if (old @rooms).get(room)?.playing() is some(before) {
-      @has_given_back(name, before) and (old self).is_leaver(name, room)
-    }
+    if (old @rooms).get(room)?.playing() is some(before) { @has_given_back(name, before) }
   }
 
   // A join either seats the guest, or changes no room and no outbox. Nor does a refused invitation
@@ -402,7 +395,7 @@ fn Hall.seat(edit self, edit tx: Tx, name: Name, room: Name, key: RoomKey?) fail
   }
 
   claim if succeeds and (old @rooms).get(room)?.playing() is some(before) {
-    @has_given_back(name, before) and (old self).is_leaver(name, room)
+    @has_given_back(name, before)
   }
 
   if @guests.at(name).room is some(current) {

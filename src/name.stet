@@ -39,11 +39,11 @@ pub fn free_bot_name(members: [Name]) -> Name {
   bot_names.first_where(name => not members.has(name)) else panic("the room has five bots")
 }
 
-// What `name` becomes when `heir` takes over from `leaver`.
-pub fn renamed(name: Name, leaver: Name, heir: Name) -> Name {
-  claim if name == leaver { result == heir } else { result == name }
+// What `name` becomes when `incoming` takes over from `outgoing`.
+pub fn renamed(name: Name, outgoing: Name, incoming: Name) -> Name {
+  claim if name == outgoing { result == incoming } else { result == name }
 
-  if name == leaver { heir } else { name }
+  if name == outgoing { incoming } else { name }
 }
 
 pub fn parse_name(text: Str) -> Name? { Name.of(text.trim().lower_ascii()) }

@@ -34,7 +34,6 @@ pub type Room {
   pub readonly members: List<Name> = [],  // Both people and computer dealers.
   joins: Window = Window.new(),
   play: Play? = none,
-  passes: Map<Text, Pass> = Map(),  // Of each person who has gone from the latest game.
 }
   claim @members.size <= max_dealers
   claim are_distinct(@members)
@@ -63,13 +62,17 @@ pub type Room {
     if (old self).playing() is some(before) and @playing() is some(after) {
       after.seats.size == before.seats.size and every at, seat in before.seats {
         after.seats[at].owner == seat.owner
-          and if seat.was_taken_back { after.seats[at].was_taken_back }
+          and if seat.comeback is :used { after.seats[at].comeback is :used }
       }
     }
   }
   // During a game, the pass that a seat is kept for is only set by a person's going.
   claim every pub method except [leave] {
-    if old @play is not none { identical(@passes, old @passes) }
+    if (old self).playing() is some(before) and @playing() is some(after) {
+      after.seats.size == before.seats.size and every at, seat in before.seats {
+        after.seats[at].comeback == seat.comeback or after.seats[at].comeback is :used
+      }
+    }
   }
 
 // The game in progress, if there is one.
@@ -110,22 +113,10 @@ pub spec fn Room.admits(self, key: RoomKey?, now: MonotonicTime) -> Bool {
   key == @key and @play is none and @members.size < 6 and not @is_busy(now)
 }
 
-// The person of this name had this pass when they last went from the game.
-pub spec fn Room.saw_go(self, person: Name, pass: Pass) -> Bool { @passes.get(person) == pass }
-
-// The dealer who is keeping this guest's seat. Anyone may take a name that's free, so it's the pass
-// that shows the seat to be theirs.
-fn Room.stand_in_for(self, guest: Name, pass: Pass) -> Name? {
-  if @passes.get(guest) == pass { @play?.game.stand_in_for(guest) } else { none }
-}
-
 // They may either sit down or come back.
 pub spec fn Room.lets_in(self, guest: Name, pass: Pass, key: RoomKey?, now: MonotonicTime) -> Bool {
   @admits(key, now)
-    or (key == @key
-      and @saw_go(guest, pass)
-      and @playing()?.stand_in_for(guest) is not none
-      and not @is_busy(now))
+    or (key == @key and @playing()?.stand_in_for(guest, pass) is not none and not @is_busy(now))
 }
 
 pub fn Room.join(
@@ -146,15 +137,13 @@ pub fn Room.join(
     }
   }
 
-  // Nobody gets into a game without the pass that their name left it with.
-  claim if succeeds and old @play is not none { (old self).saw_go(guest, pass) }
-
-  // Coming back changes only the name on the guest's own seat, which a computer dealer was keeping.
+  // Nobody gets into a game unless a computer dealer is keeping a seat for their name and pass.
+  // Coming back changes only the name on that seat.
   claim if succeeds and (old self).playing() is some(before) {
-    before.stand_in_for(guest) is some(stand_in)
+    before.stand_in_for(guest, pass) is some(stand_in)
       and is_bot(stand_in)
       and @playing() is some(after)
-      and after.is_handed_over(before, stand_in, guest)
+      and after.is_handed_over(before, stand_in, guest, pass)
       and @has_clock_after_takeover(old @play, stand_in)
   }
 
@@ -164,15 +153,37 @@ pub fn Room.join(
     }
   }
 
-  stand_in = @stand_in_for(guest, pass)
-  if stand_in is none { @refuse_without_free_seat() }
-  @count_join(now)
-  if stand_in is some(keeper) { return @give_seat_back(guest, keeper) }
+  match @play?.game.stand_in_for(guest, pass) {
+    some(stand_in) => @come_back(guest, pass, stand_in, now)
+    none => @sit_down(guest, now)
+  }
+}
 
+fn Room.sit_down(edit self, guest: Name, now: MonotonicTime) -> List<Message> fails Refusal {
+  proved require not @members.has(guest), not is_bot(guest)
+
+  @refuse_without_free_seat()
+  @count_join(now)
   news = @seat(guest)
   is_opener = @members.size == 1
   if @key is none or not is_opener { return news }
   news + @announce("The room is locked. Others need its key.")
+}
+
+// The owner isn't told whose turn it is, since the hall goes on to show them the whole table.
+fn Room.come_back(
+  edit self,
+  owner: Name,
+  pass: Pass,
+  stand_in: Name,
+  now: MonotonicTime,
+) -> List<Message> fails Refusal {
+  proved require not @members.has(owner), not is_bot(owner)
+  proved require @playing() is some(game) and game.keeps_seat(owner, pass, stand_in)
+
+  @count_join(now)
+  news = @hand_over(stand_in, owner, pass)
+  to_each(@members, member => if member == owner { takeover(stand_in, owner) } else { news })
 }
 
 pub fn Room.invite(edit self, now: MonotonicTime) -> List<Message> fails Refusal {
@@ -241,15 +252,6 @@ fn Room.seat(edit self, newcomer: Name) -> List<Message> {
   @announce("{newcomer} sits down. {@roster()} {@readiness()}")
 }
 
-// The owner isn't told whose turn it is, since the hall goes on to show them the whole table.
-fn Room.give_seat_back(edit self, owner: Name, stand_in: Name) -> List<Message> {
-  proved require not @members.has(owner), not is_bot(owner)
-  proved require @playing() is some(game) and game.keeps_seat(owner, stand_in)
-
-  news = @hand_over(stand_in, owner)
-  to_each(@members, member => if member == owner { takeover(stand_in, owner) } else { news })
-}
-
 // The last person to go leaves the room empty, whoever else was in it.
 pub fn Room.leave(edit self, member: Name, pass: Pass, exit: Exit) -> List<Message> {
   require @members.has(member), not is_bot(member)
@@ -266,20 +268,15 @@ pub fn Room.leave(edit self, member: Name, pass: Pass, exit: Exit) -> List<Messa
   // While a person is left, the game goes on, and only the name on the leaver's seat changes.
   claim (@play is not none) == (old @play is not none and has_person(@members))
   claim if (old self).playing() is some(before) and @playing() is some(after) {
-    after.is_handed_over(before, member, free_bot_name(old @members))
+    after.is_handed_over(before, member, free_bot_name(old @members), pass)
   }
 
   claim @has_clock_after_takeover(old @play, member)
 
-  // The seat is kept for them unless they've already come back, and their pass is noted.
+  // The seat is kept for their pass, unless they've already come back.
   claim if (old self).playing() is some(before) and @playing() is some(after) {
-    after.keeps_seat(member, free_bot_name(old @members))
-      == any seat in before.seats { seat.dealer == member and not seat.was_taken_back }
-  }
-
-  claim if @play is not none { @saw_go(member, pass) }
-  claim every other: Text {
-    other == member or @passes.get(other) == (old @passes).get(other)
+    after.keeps_seat(member, pass, free_bot_name(old @members))
+      == any seat in before.seats { seat.dealer == member and seat.comeback is not :used }
   }
 
   if @members.all(other => other == member or is_bot(other)) {
@@ -293,34 +290,33 @@ pub fn Room.leave(edit self, member: Name, pass: Pass, exit: Exit) -> List<Messa
     return @announce(departure(member, exit))
   }
 
-  @passes[member] = pass
-  news = @hand_over(member, free_bot_name(@members))
+  news = @hand_over(member, free_bot_name(@members), pass)
   @announce("{departure(member, exit)}\n{news}")
 }
 
-// Gives a seat in the game to another dealer, and returns the news of that.
-fn Room.hand_over(edit self, leaver: Name, heir: Name) -> Text {
-  proved require if @playing() is some(game) { game.may_hand_over(leaver, heir) }
-  proved require any other in @members { other != leaver and not is_bot(other) }
-  claim @members == (old @members).map(member => renamed(member, leaver, heir))
-  claim @has_clock_after_takeover(old @play, leaver)
+// Passes a seat from a person to their stand-in, or back again, and returns the news of that.
+fn Room.hand_over(edit self, outgoing: Name, incoming: Name, pass: Pass) -> Text {
+  proved require if @playing() is some(game) { game.may_hand_over(outgoing, incoming, pass) }
+  proved require any other in @members { other != outgoing and not is_bot(other) }
+  claim @members == (old @members).map(member => renamed(member, outgoing, incoming))
+  claim @has_clock_after_takeover(old @play, outgoing)
   claim (old self).playing() is some(before)
     and @playing() is some(after)
-    and after.is_handed_over(before, leaver, heir)
+    and after.is_handed_over(before, outgoing, incoming, pass)
     and after.moves_left() == before.moves_left()
     and after.takeovers_left() < before.takeovers_left()
 
   edit play = @play else panic("there's no game")
-  was_on_turn = play.game.round.on_turn() == leaver
-  play.game.hand_over(leaver, heir)
-  @members = @members.map(member => renamed(member, leaver, heir))
-  news = takeover(leaver, heir)
+  was_on_turn = play.game.round.on_turn() == outgoing
+  play.game.hand_over(outgoing, incoming, pass)
+  @members = @members.map(member => renamed(member, outgoing, incoming))
+  news = takeover(outgoing, incoming)
   if not was_on_turn { return news }
   @begin_turn(play.game)
-  "{news}\n{report.turn_of(heir)}"
+  "{news}\n{report.turn_of(incoming)}"
 }
 
-fn takeover(leaver: Name, heir: Name) -> Text { "{heir} takes over from {leaver}." }
+fn takeover(outgoing: Name, incoming: Name) -> Text { "{incoming} takes over from {outgoing}." }
 
 fn departure(member: Name, exit: Exit) -> Text { "{member} {exit.wording}." }
 
@@ -340,7 +336,6 @@ pub fn Room.start(edit self) -> List<Message> fails Refusal {
     fail Refusal { reason: "{@readiness()} Type invite for a computer dealer." }
   }
 
-  @passes.clear()
   @open_round(Game.new(@members))
 }
 

@@ -124,63 +124,75 @@ pub fn Round.add_claim(edit self, maker: Name, statement: Statement) fails BadMo
   @dealers = @dealers[1..] + [maker]
 }
 
-// This is `before`, with `heir` named wherever `leaver` was, and no other change.
-pub spec fn Round.is_handed_over(self, before: Round, leaver: Name, heir: Name) -> Bool {
-  @dealers == before.dealers.map(dealer => renamed(dealer, leaver, heir))
-    and are_handed_over(@records, before.records, leaver, heir)
+// This is `before`, with `incoming` named wherever `outgoing` was, and no other change.
+pub spec fn Round.is_handed_over(self, before: Round, outgoing: Name, incoming: Name) -> Bool {
+  @dealers == before.dealers.map(dealer => renamed(dealer, outgoing, incoming))
+    and are_handed_over(@records, before.records, outgoing, incoming)
     and @pile.size == before.pile.size
     and every at, made in before.pile {
-      @pile[at].statement == made.statement and @pile[at].maker == renamed(made.maker, leaver, heir)
+      @pile[at].statement == made.statement
+        and @pile[at].maker == renamed(made.maker, outgoing, incoming)
     }
 }
 
-spec fn are_handed_over(records: [Record], before: [Record], leaver: Name, heir: Name) -> Bool {
+spec fn are_handed_over(
+  records: [Record],
+  before: [Record],
+  outgoing: Name,
+  incoming: Name,
+) -> Bool {
   records.size == before.size and every at, record in before {
     records[at].statement == record.statement
-      and records[at].holder == renamed(record.holder, leaver, heir)
+      and records[at].holder == renamed(record.holder, outgoing, incoming)
   }
 }
 
-pub fn Round.hand_over(edit self, leaver: Name, heir: Name) {
-  proved require not @dealers.has(heir)
-  claim @is_handed_over(old self, leaver, heir)
+pub fn Round.hand_over(edit self, outgoing: Name, incoming: Name) {
+  proved require not @dealers.has(incoming)
+  claim @is_handed_over(old self, outgoing, incoming)
 
-  @dealers = @dealers.map(dealer => renamed(dealer, leaver, heir))
-  @pile = @pile.map(made => Claim { ..made, maker: renamed(made.maker, leaver, heir) })
+  @dealers = @dealers.map(dealer => renamed(dealer, outgoing, incoming))
+  @pile = @pile.map(made => Claim { ..made, maker: renamed(made.maker, outgoing, incoming) })
   @records =
-    @records.map(record => Record { ..record, holder: renamed(record.holder, leaver, heir) })
+    @records.map(record => Record { ..record, holder: renamed(record.holder, outgoing, incoming) })
 }
 
 pub proof fn takeover_tells_nothing(
   before: (Round, Round),
   after: (Round, Round),
-  leaver: Name,
-  heir: Name,
+  outgoing: Name,
+  incoming: Name,
   guest: Name,
 ) {
-  require before.0.looks_like(before.1, guest), heir != guest
-  require after.0.is_handed_over(before.0, leaver, heir)
-  require after.1.is_handed_over(before.1, leaver, heir)
+  require before.0.looks_like(before.1, guest), incoming != guest
+  require after.0.is_handed_over(before.0, outgoing, incoming)
+  require after.1.is_handed_over(before.1, outgoing, incoming)
   claim after.0.looks_like(after.1, guest)
 
   // In each round, the guest is left with the hand that they had, or with none.
-  takeover_keeps_hand(before.0.records, after.0.records, leaver, heir, guest)
-  takeover_keeps_hand(before.1.records, after.1.records, leaver, heir, guest)
+  takeover_keeps_hand(before.0.records, after.0.records, outgoing, incoming, guest)
+  takeover_keeps_hand(before.1.records, after.1.records, outgoing, incoming, guest)
 }
 
 proof fn takeover_keeps_hand(
   before: [Record],
   after: [Record],
-  leaver: Name,
-  heir: Name,
+  outgoing: Name,
+  incoming: Name,
   guest: Name,
 ) {
-  require are_handed_over(after, before, leaver, heir), heir != guest
+  require are_handed_over(after, before, outgoing, incoming), incoming != guest
   claim after.filter(record => record.holder == guest)
-    == if guest == leaver { [] } else { before.filter(record => record.holder == guest) }
+    == if guest == outgoing { [] } else { before.filter(record => record.holder == guest) }
 
   if before.size > 0 {
-    takeover_keeps_hand(before[..before.size - 1], after[..after.size - 1], leaver, heir, guest)
+    takeover_keeps_hand(
+      before[..before.size - 1],
+      after[..after.size - 1],
+      outgoing,
+      incoming,
+      guest,
+    )
   }
 }
 
@@ -188,29 +200,29 @@ proof fn takeover_keeps_hand(
 pub proof fn comeback_tells_nothing(
   before: (Round, Round),
   after: (Round, Round),
-  leaver: Name,
-  heir: Name,
+  outgoing: Name,
+  incoming: Name,
 ) {
-  require before.0.looks_like(before.1, leaver), not before.0.dealers.has(heir)
-  require after.0.is_handed_over(before.0, leaver, heir)
-  require after.1.is_handed_over(before.1, leaver, heir)
-  claim after.0.looks_like(after.1, heir)
+  require before.0.looks_like(before.1, outgoing), not before.0.dealers.has(incoming)
+  require after.0.is_handed_over(before.0, outgoing, incoming)
+  require after.1.is_handed_over(before.1, outgoing, incoming)
+  claim after.0.looks_like(after.1, incoming)
 
-  // In each round, the heir's hand is the one that the leaver had.
-  heir_gets_hand(before.0.records, after.0.records, leaver, heir)
-  heir_gets_hand(before.1.records, after.1.records, leaver, heir)
+  // In each round, the incoming dealer's hand is the one that the outgoing dealer had.
+  incoming_gets_hand(before.0.records, after.0.records, outgoing, incoming)
+  incoming_gets_hand(before.1.records, after.1.records, outgoing, incoming)
 }
 
-proof fn heir_gets_hand(before: [Record], after: [Record], leaver: Name, heir: Name) {
-  require are_handed_over(after, before, leaver, heir)
-  require every record in before { record.holder != heir }
-  claim after.filter(record => record.holder == heir)
+proof fn incoming_gets_hand(before: [Record], after: [Record], outgoing: Name, incoming: Name) {
+  require are_handed_over(after, before, outgoing, incoming)
+  require every record in before { record.holder != incoming }
+  claim after.filter(record => record.holder == incoming)
     == before
-      .filter(record => record.holder == leaver)
-      .map(record => Record { ..record, holder: heir })
+      .filter(record => record.holder == outgoing)
+      .map(record => Record { ..record, holder: incoming })
 
   if before.size > 0 {
-    heir_gets_hand(before[..before.size - 1], after[..after.size - 1], leaver, heir)
+    incoming_gets_hand(before[..before.size - 1], after[..after.size - 1], outgoing, incoming)
   }
 }
 

@@ -12,7 +12,6 @@ pub spec fn Room.looks_like(self, other: Room, guest: Name) -> Bool {
   @name == other.name
     and @key == other.key
     and @members == other.members
-    and identical(@passes, other.passes)
     and identical(@joins, other.joins)
     and match (@play, other.play) {
       (some(a), some(b)) => a.clock == b.clock and games_look_alike(a.game, b.game, guest)
@@ -28,21 +27,22 @@ spec fn games_look_alike(a: Game, b: Game, guest: Name) -> Bool {
 proof fn handing_over_tells_nothing(
   before: (Game, Game),
   after: (Game, Game),
-  leaver: Name,
-  heir: Name,
+  outgoing: Name,
+  incoming: Name,
+  pass: Pass,
   guest: Name,
 ) {
-  require games_look_alike(before.0, before.1, if heir == guest { leaver } else { guest })
-  require not before.0.round.dealers.has(heir)
-  require after.0.is_handed_over(before.0, leaver, heir)
-  require after.1.is_handed_over(before.1, leaver, heir)
+  require games_look_alike(before.0, before.1, if incoming == guest { outgoing } else { guest })
+  require not before.0.round.dealers.has(incoming)
+  require after.0.is_handed_over(before.0, outgoing, incoming, pass)
+  require after.1.is_handed_over(before.1, outgoing, incoming, pass)
   claim games_look_alike(after.0, after.1, guest)
 
   (was, now) = ((before.0.round, before.1.round), (after.0.round, after.1.round))
-  if heir == guest {
-    comeback_tells_nothing(was, now, leaver, heir)
+  if incoming == guest {
+    comeback_tells_nothing(was, now, outgoing, incoming)
   } else {
-    takeover_tells_nothing(was, now, leaver, heir, guest)
+    takeover_tells_nothing(was, now, outgoing, incoming, guest)
   }
 }
 
@@ -113,7 +113,8 @@ pub fn Twins.begin_last_second(edit self) {
 pub fn Twins.join(edit self, newcomer: Name, pass: Pass, key: RoomKey?) -> Bool fails nothing {
   // A guest who comes back with the right pass may learn their stand-in's hand.
   proved require if newcomer == @guest {
-    if (@a.stand_in_for(@guest, pass), @a.play, @b.play) is (some(stand_in), some(a), some(b)) {
+    if (@a.play, @b.play) is (some(a), some(b))
+        and a.game.stand_in_for(@guest, pass) is some(stand_in) {
       a.game.round.looks_like(b.game.round, stand_in)
     }
   }
@@ -128,20 +129,22 @@ pub fn Twins.join(edit self, newcomer: Name, pass: Pass, key: RoomKey?) -> Bool 
     heard_by(@guest, @b.join(newcomer, pass, key, @clock.at)) catch why { :refused(why) }
   }
 
-  prove (old @a).stand_in_for(newcomer, pass) == (old @b).stand_in_for(newcomer, pass)
+  prove (old @a).playing()?.stand_in_for(newcomer, pass)
+    == (old @b).playing()?.stand_in_for(newcomer, pass)
   prove (from_a is :news(_)) == (from_b is :news(_))
 
   prove if (@a.playing(), @b.playing()) is (some(a), some(b)) {
     games_look_alike(a, b, @guest)
   } by {
     if (old @a.play, old @b.play, @a.play, @b.play) is (some(was_a), some(was_b), some(a), some(b))
-        and was_a.game.stand_in_for(newcomer) is some(stand_in)
+        and was_a.game.stand_in_for(newcomer, pass) is some(stand_in)
         and from_a is :news(_) {
       handing_over_tells_nothing(
         (was_a.game, was_b.game),
         (a.game, b.game),
         stand_in,
         newcomer,
+        pass,
         @guest,
       )
     }
@@ -208,6 +211,7 @@ pub fn Twins.leave(edit self, member: Name, pass: Pass, exit: Exit) -> Bool fail
         (a.game, b.game),
         member,
         free_bot_name(old @a.members),
+        pass,
         @guest,
       )
     }
@@ -216,11 +220,11 @@ pub fn Twins.leave(edit self, member: Name, pass: Pass, exit: Exit) -> Bool fail
   from_a == from_b
 }
 
-// The turn began at `now` if it was the leaver's, and otherwise when it did before.
-spec fn is_timed_from(play: Play?, earlier: Play?, leaver: Name, now: MonotonicTime) -> Bool {
+// The turn began at `now` if it was `outgoing`'s, and otherwise when it did before.
+spec fn is_timed_from(play: Play?, earlier: Play?, outgoing: Name, now: MonotonicTime) -> Bool {
   if play is some(after) and earlier is some(before) {
     after.clock.began
-      == if before.game.round.on_turn() == leaver { now } else { before.clock.began }
+      == if before.game.round.on_turn() == outgoing { now } else { before.clock.began }
   }
 }
 

@@ -26,10 +26,10 @@ spec fn Room.has_new_turn(self) -> Bool {
     and any Clock.monotonic() returned now { now == play.clock.began }
 }
 
-// The clock was restarted if it was `leaver`'s turn, and otherwise ran on.
-spec fn Room.has_clock_after_takeover(self, earlier: Play?, leaver: Name) -> Bool {
+// The clock was restarted if it was `outgoing`'s turn, and otherwise ran on.
+spec fn Room.has_clock_after_takeover(self, earlier: Play?, outgoing: Name) -> Bool {
   if earlier is some(before) and @play is some(after) {
-    if before.game.round.on_turn() == leaver {
+    if before.game.round.on_turn() == outgoing {
       @has_new_turn()
     } else {
       after.clock == before.clock
