@@ -57,7 +57,7 @@ pub type Hall {
       }
     }
   }
-  claim every pub method except [enter, depart] { @keeps_connections(old self) }
+  claim every pub method except [enter, depart] { @keeps_connections_and_passes(old self) }
 
 // Computer dealers don't count.
 spec fn Hall.has_no_empty_room(self) -> Bool {
@@ -92,7 +92,7 @@ spec fn Hall.moves_only(self, name: Name, before: Hall) -> Bool {
   }
 }
 
-spec fn Hall.keeps_connections(self, before: Hall) -> Bool {
+spec fn Hall.keeps_connections_and_passes(self, before: Hall) -> Bool {
   every name: Text {
     @guests.get(name)?.connection == before.guests.get(name)?.connection
       and @guests.get(name)?.pass == before.guests.get(name)?.pass
@@ -145,14 +145,15 @@ pub fn Hall.tell(edit self, edit tx: Tx, name: Str, text: Str) {
   tx.wake_all(output_for(name))
 }
 
-// Returns false if the name is taken. A guest who gives no pass gets a new one, and one who is here
-// already has their connection replaced.
-pub fn Hall.enter(edit self, edit tx: Tx, name: Name, given: Pass? = none) -> Bool {
-  claim result
+// Returns the guest's new link, or none if the name is taken. A guest who gives no pass gets a new
+// one, and one who is here already has their connection replaced.
+pub fn Hall.enter(edit self, edit tx: Tx, name: Name, given: Pass? = none) -> Link? {
+  claim (result is not none)
     == (not is_bot(name) and if (old @guests).get(name) is some(holder) { given == holder.pass })
-  claim if not result { @guests.get(name) == (old @guests).get(name) }
-  claim if result {
+  claim if result is none { @guests.get(name) == (old @guests).get(name) }
+  claim if result is some(link) {
     @guests.get(name) is some(guest)
+      and link == Link { name, connection: guest.connection }
       and guest.connection > old @last_connection
       and (given is none or given == guest.pass)
   }
@@ -167,7 +168,7 @@ pub fn Hall.enter(edit self, edit tx: Tx, name: Name, given: Pass? = none) -> Bo
     other == name or @guests.get(other) == (old @guests).get(other)
   }
 
-  if is_bot(name) or (@guests.get(name) is some(holder) and given != holder.pass) { return false }
+  if is_bot(name) or (@guests.get(name) is some(holder) and given != holder.pass) { return none }
   @last_connection += 1
   pass = given else draw_pass()
   room = @guests.get(name)?.room
@@ -180,15 +181,11 @@ pub fn Hall.enter(edit self, edit tx: Tx, name: Name, given: Pass? = none) -> Bo
     if @rooms.at(current).standing_warning(name) is some(warning) { @tell(edit tx, name, warning) }
   }
 
-  true
-}
-
-pub fn Hall.newest_link(self, name: Name) -> Link {
-  Link { name, connection: @guests.at(name).connection }
+  Link { name, connection: @last_connection }
 }
 
 pub fn Hall.is_newest(self, link: Link) -> Bool {
-  claim result == (@guests.has(link.name) and link == @newest_link(link.name))
+  claim result == (@guests.get(link.name) is some(guest) and guest.connection == link.connection)
 
   @guests.get(link.name)?.connection == link.connection
 }
@@ -387,7 +384,9 @@ fn Hall.seat(edit self, edit tx: Tx, name: Name, room: Name, key: RoomKey?) fail
     }
   }
 
-  claim @keeps_connections(old self) and @keeps_locks(old self) and @moves_only(name, old self)
+  claim @keeps_connections_and_passes(old self)
+    and @keeps_locks(old self)
+    and @moves_only(name, old self)
   claim if (old self).is_in_step() { @is_in_step() }
   claim if (old self).has_no_empty_room() { @has_no_empty_room() }
   claim if succeeds {
@@ -415,7 +414,7 @@ fn Hall.seat(edit self, edit tx: Tx, name: Name, room: Name, key: RoomKey?) fail
 }
 
 fn Hall.show_room(edit self, edit tx: Tx, name: Name, room: Str) {
-  claim @keeps_connections(old self) and identical(@rooms, old @rooms)
+  claim @keeps_connections_and_passes(old self) and identical(@rooms, old @rooms)
   claim every other: Text { @guests.get(other)?.room == (old @guests).get(other)?.room }
 
   @tell(edit tx, name, @rooms.at(room).look(name))
@@ -425,7 +424,7 @@ fn Hall.unseat(edit self, edit tx: Tx, name: Name, room: Str, exit: Exit) {
   claim @guests.get(name)?.room is none and @moves_only(name, old self)
   claim if (old self).is_in_step() { @is_in_step() }
   claim if (old self).has_no_empty_room() { @has_no_empty_room() }
-  claim @keeps_connections(old self) and @keeps_locks(old self)
+  claim @keeps_connections_and_passes(old self) and @keeps_locks(old self)
   claim Room.leave(member: name) called
   claim before Room.leave(_, _, pass, _) { (old @guests).get(name)?.pass == pass }
   claim after Room.leave(_, _, _, _) returned news { Hall.deliver(messages: news) called }
@@ -444,7 +443,7 @@ fn Hall.deliver(edit self, edit tx: Tx, messages: [Message]) {
 
   claim every message in messages { Hall.tell(name: message.to, text: message.text) called }
   claim every name: Text { @guests.get(name)?.room == (old @guests).get(name)?.room }
-  claim @keeps_connections(old self)
+  claim @keeps_connections_and_passes(old self)
 
   for message in messages { @tell(edit tx, message.to, message.text) }
 }

@@ -11,7 +11,7 @@ test "a long list of rooms is cut short" {
   var hall = Hall { turn_time: 3m }, tx = Tx.for_test()
   for i in 0..25 {
     name: Name = "guest{i}"
-    expect hall.enter(edit tx, name)
+    expect hall.enter(edit tx, name) is not none
     hall.obey(edit tx, name, :join(name, none))
   }
 
@@ -23,13 +23,14 @@ test "locked rooms are neither listed nor counted" {
   var hall = Hall.empty(3m), without_locked = Hall.empty(3m), tx = Tx.for_test()
   for i in 0..25 {
     name: Name = "locked{i}"
-    expect hall.enter(edit tx, name)
+    expect hall.enter(edit tx, name) is not none
     hall.obey(edit tx, name, :join(name, parse_key("plum42")))
   }
 
   for i in 0..open_count {
     name: Name = "open{i}"
-    expect hall.enter(edit tx, name) and without_locked.enter(edit tx, name)
+    expect hall.enter(edit tx, name) is not none
+    expect without_locked.enter(edit tx, name) is not none
     hall.obey(edit tx, name, :join(name, none))
     without_locked.obey(edit tx, name, :join(name, none))
   }
@@ -39,7 +40,7 @@ test "locked rooms are neither listed nor counted" {
 
 test "a guest who stops reading is cut off, and their outbox stops growing" {
   var hall = Hall { turn_time: 3m }, tx = Tx.for_test()
-  expect hall.enter(edit tx, "ann")
+  expect hall.enter(edit tx, "ann") is not none
   for _ in 0..200 { hall.tell(edit tx, "ann", "x".repeat(1000)) }
   outbox = hall.take_outbox("ann")
   expect outbox.is_last and outbox.text.ends_with("x\n! You fell too far behind.\n")
@@ -50,7 +51,7 @@ test "a guest who stops reading is cut off, and their outbox stops growing" {
 fn hall_with_game(dealers: [Name]) -> Hall {
   var hall = Hall { turn_time: 3m }, tx = Tx.for_test()
   for name in dealers {
-    expect hall.enter(edit tx, name)
+    expect hall.enter(edit tx, name) is not none
     hall.obey(edit tx, name, :join("parlor", none))
   }
 
@@ -244,7 +245,7 @@ type Step = send(Command) | join_parlor | reconnect | stall | everyone_moves(Sta
 test "guests and rooms stay in step, whatever anyone does" (steps: List<(GuestNumber, Step)>) {
   set_time_limit(120s)
   var hall = hall_with_game(names[..5]), tx = Tx.for_test()
-  for name in names[5..] { expect hall.enter(edit tx, name) }
+  for name in names[5..] { expect hall.enter(edit tx, name) is not none }
   for (number, step) in steps {
     hall.take_step(edit tx, names[number], step)
     for name in names {
@@ -264,7 +265,7 @@ fn Hall.take_step(edit self, edit tx: Tx, name: Name, step: Step) {
     :reconnect => {
       pass = @guests.at(name).pass
       @depart(edit tx, name)
-      expect @enter(edit tx, name, pass)
+      expect @enter(edit tx, name, pass) is not none
     }
     :stall => @run_out_clock(edit tx)
     :everyone_moves(statement) => {
@@ -296,7 +297,7 @@ test "a join is refused as busy exactly when 20 were accepted in the last 10 sec
   bursts: List<(Gap, GuestNumber, BurstSize)>,
 ) {
   var hall = Hall.empty(3m), tx = Tx.for_test()
-  for name in names + ["host"] { expect hall.enter(edit tx, name) }
+  for name in names + ["host"] { expect hall.enter(edit tx, name) is not none }
   hall.obey(edit tx, "host", :join("parlor", none))
   var accepted: List<MonotonicTime> = [Clock.monotonic()]
   for (gap, number, size) in bursts {
@@ -530,6 +531,7 @@ fn compare_doors(steps: [(GuestNumber, DoorStep)]) {
 fn Hall.enter_both(edit self, edit plain: PlainHall, name: Name, given: DoorPass) {
   var tx = Tx.for_test()
   expect @enter(edit tx, name, if given is :no_pass { none } else { parse_pass(given.name) })
+    is not none
   plain.passes[name] = @take_outbox(name).text.lines()[1].last_bytes(12)
 }
 
@@ -618,7 +620,7 @@ test "nobody who reads at 1 Mbit/s is cut off, however others join, start and le
   room: Name = "parlor".pad_end(16, 'x')
   waiting: List<Name> = List.filled_by(count, i => "guest{i}".pad_end(16, 'x'))
   strangers: List<Name> = names.map(name => name.pad_end(16, 'x'))
-  for name in waiting + strangers { expect hall.enter(edit tx, name) }
+  for name in waiting + strangers { expect hall.enter(edit tx, name) is not none }
   for name in waiting { hall.obey(edit tx, name, :join(room, none)) }
 
   var busy_until = Clock.monotonic()
@@ -772,7 +774,10 @@ fn compare_two_deals(count: DealerCount, probes: [(GuestNumber, Probe)]) {
 // All that each guest is sent around a newly dealt game, but for the lines of their own hand.
 fn transcript(count: DealerCount, probes: [(GuestNumber, Probe)]) -> List<Text> {
   var hall = Hall.empty(3m), tx = Tx.for_test()
-  for name in names { expect hall.enter(edit tx, name, parse_pass(name.repeat(4))) }
+  for name in names {
+    expect hall.enter(edit tx, name, parse_pass(name.repeat(4))) is not none
+  }
+
   for name in names[..count] { hall.obey(edit tx, name, :join("parlor", none)) }
   hall.probe(edit tx, "ann", :send(:start))
 
@@ -816,7 +821,9 @@ fn Hall.probe(edit self, edit tx: Tx, name: Name, probe: Probe) {
     :list_rooms => @obey_short_of_showdown(edit tx, name, :rooms)
     :join_parlor => @obey_short_of_showdown(edit tx, name, :join("parlor", none))
     :reconnect => @take_step(edit tx, name, :reconnect)
-    :replace_connection => { expect @enter(edit tx, name, @guests.at(name).pass) }
+    :replace_connection => {
+      expect @enter(edit tx, name, @guests.at(name).pass) is not none
+    }
 
     // A computer dealer's choice depends on its own hand, as a person's would. So it doesn't choose
     // here, and both halls make the same claims for it.

@@ -98,10 +98,7 @@ fn admit(edit connection: listener.Connection) -> Visit {
       continue
     }
 
-    admitted = shared_state.change(Shared, (state, tx) => {
-      if state.enter(edit tx, name, pass) { state.newest_link(name) } else { none }
-    })
-
+    admitted = shared_state.change(Shared, (state, tx) => state.enter(edit tx, name, pass))
     if admitted is some(link) { return Visit { link } }
     connection.send("! That name is taken. Try another.\n")
   }
