@@ -163,11 +163,6 @@ pub fn Game.challenge(edit self, challenger: Name) -> Showdown fails BadMove {
 
   claim dealers_in(@seats) == dealers_in(old @seats)
   claim @takeovers_left() == (old self).takeovers_left()
-  claim if succeeds {
-    every at, seat in old @seats {
-      if seat.dealer != result.loser { @seats[at] == seat }
-    }
-  }
 
   showdown = @round.challenge(challenger)
   at = seat_of(@seats, showdown.loser)

@@ -24,25 +24,33 @@ spec fn games_look_alike(a: Game, b: Game, guest: Name) -> Bool {
   a.seats == b.seats and a.round.looks_like(b.round, guest)
 }
 
+// Each pair is the two rooms' games. There's nothing to show unless all four are in progress.
 proof fn handing_over_tells_nothing(
-  before: (Game, Game),
-  after: (Game, Game),
+  before: (Game?, Game?),
+  after: (Game?, Game?),
   outgoing: Name,
   incoming: Name,
   pass: Pass,
   guest: Name,
 ) {
-  require games_look_alike(before.0, before.1, if incoming == guest { outgoing } else { guest })
-  require not before.0.round.dealers.has(incoming)
-  require after.0.is_handed_over(before.0, outgoing, incoming, pass)
-  require after.1.is_handed_over(before.1, outgoing, incoming, pass)
-  claim games_look_alike(after.0, after.1, guest)
+  require if (before, after) is ((some(was_a), some(was_b)), (some(a), some(b))) {
+    games_look_alike(was_a, was_b, if incoming == guest { outgoing } else { guest })
+      and not dealers_in(was_a.seats).has(incoming)
+      and a.is_handed_over(was_a, outgoing, incoming, pass)
+      and b.is_handed_over(was_b, outgoing, incoming, pass)
+  }
 
-  (was, now) = ((before.0.round, before.1.round), (after.0.round, after.1.round))
-  if incoming == guest {
-    comeback_tells_nothing(was, now, outgoing, incoming)
-  } else {
-    takeover_tells_nothing(was, now, outgoing, incoming, guest)
+  claim if (before, after) is ((some(_), some(_)), (some(a), some(b))) {
+    games_look_alike(a, b, guest)
+  }
+
+  if (before, after) is ((some(was_a), some(was_b)), (some(a), some(b))) {
+    (was, now) = ((was_a.round, was_b.round), (a.round, b.round))
+    if incoming == guest {
+      comeback_tells_nothing(was, now, outgoing, incoming)
+    } else {
+      takeover_tells_nothing(was, now, outgoing, incoming, guest)
+    }
   }
 }
 
@@ -96,6 +104,34 @@ pub type Twins { guest: Name, a: Room, b: Room, clock: StoppedClock, rolls: List
   claim @a.looks_like(@b, @guest)
   claim not is_bot(@guest)  // No guest has such a name, so none is handed a leaver's records.
 
+// The changes that may read the clock or roll the dice. They're cases and not closures, since a
+// helper's `with` doesn't reach into a closure that it's given.
+type Change =
+  | join(Name, Pass, RoomKey?)
+  | start
+  | leave(Name, Pass, Exit)
+  | add_claim(Name, Statement)
+
+// Makes a change with the clock stopped and these rolls, and returns what `guest` hears of it.
+inline fn replay(
+  edit room: Room,
+  change: Change,
+  guest: Name,
+  clock: StoppedClock,
+  rolls: List<Size>,
+) -> Heard {
+  with Clock = clock, Random = Dice { rolls } {
+    heard_by(guest, match change {
+      :join(newcomer, pass, key) => room.join(newcomer, pass, key, clock.at)
+      :start => room.start()
+      :leave(member, pass, exit) => room.leave(member, pass, exit)
+      :add_claim(maker, statement) => room.add_claim(maker, statement)
+    }) catch why {
+      :refused(why)
+    }
+  }
+}
+
 pub fn Twins.warn(edit self) -> Bool fails nothing {
   proved require @a.stage() is some(:running)
   claim result
@@ -121,33 +157,18 @@ pub fn Twins.join(edit self, newcomer: Name, pass: Pass, key: RoomKey?) -> Bool 
 
   claim result
 
-  from_a = with Clock = @clock, Random = Dice { rolls: @rolls } {
-    heard_by(@guest, @a.join(newcomer, pass, key, @clock.at)) catch why { :refused(why) }
-  }
-
-  from_b = with Clock = @clock, Random = Dice { rolls: @rolls } {
-    heard_by(@guest, @b.join(newcomer, pass, key, @clock.at)) catch why { :refused(why) }
-  }
-
-  prove (old @a).playing()?.stand_in_for(newcomer, pass)
-    == (old @b).playing()?.stand_in_for(newcomer, pass)
+  from_a = replay(edit @a, :join(newcomer, pass, key), @guest, @clock, @rolls)
+  from_b = replay(edit @b, :join(newcomer, pass, key), @guest, @clock, @rolls)
+  spec before = ((old @a).playing(), (old @b).playing())
+  spec after = (@a.playing(), @b.playing())
+  prove before.0?.stand_in_for(newcomer, pass) == before.1?.stand_in_for(newcomer, pass)
   prove (from_a is :news(_)) == (from_b is :news(_))
-
-  prove if (@a.playing(), @b.playing()) is (some(a), some(b)) {
-    games_look_alike(a, b, @guest)
-  } by {
-    if (old @a.play, old @b.play, @a.play, @b.play) is (some(was_a), some(was_b), some(a), some(b))
-        and was_a.game.stand_in_for(newcomer, pass) is some(stand_in)
-        and from_a is :news(_) {
-      handing_over_tells_nothing(
-        (was_a.game, was_b.game),
-        (a.game, b.game),
-        stand_in,
-        newcomer,
-        pass,
-        @guest,
-      )
-    }
+  prove if from_a is :refused(_) { from_a == from_b }
+  prove if from_a is :news(_) and before.0 is none { from_a == from_b }
+  prove @a.members == @b.members
+  prove if from_a is :news(_) and before.0 is not none { from_a == from_b }
+  proof if before.0?.stand_in_for(newcomer, pass) is some(stand_in) and from_a is :news(_) {
+    handing_over_tells_nothing(before, after, stand_in, newcomer, pass, @guest)
   }
 
   from_a == from_b
@@ -172,14 +193,8 @@ pub fn Twins.dismiss(edit self) -> Bool fails nothing {
 pub fn Twins.start(edit self) -> Bool fails nothing {
   claim result
 
-  from_a = with Clock = @clock, Random = Dice { rolls: @rolls } {
-    heard_by(@guest, @a.start()) catch why { :refused(why) }
-  }
-
-  from_b = with Clock = @clock, Random = Dice { rolls: @rolls } {
-    heard_by(@guest, @b.start()) catch why { :refused(why) }
-  }
-
+  from_a = replay(edit @a, :start, @guest, @clock, @rolls)
+  from_b = replay(edit @b, :start, @guest, @clock, @rolls)
   prove (from_a is :news(_)) == (from_b is :news(_))
   prove if from_a is :news(_) { @a.playing() == @b.playing() }
 
@@ -189,32 +204,19 @@ pub fn Twins.start(edit self) -> Bool fails nothing {
 pub fn Twins.leave(edit self, member: Name, pass: Pass, exit: Exit) -> Bool fails nothing {
   claim result
 
-  from_a = with Clock = @clock, Random = Dice { rolls: @rolls } {
-    heard_by(@guest, @a.leave(member, pass, exit))
-  }
-
+  from_a = replay(edit @a, :leave(member, pass, exit), @guest, @clock, @rolls)
   prove is_timed_from(@a.play, old @a.play, member, @clock.at)
-  from_b = with Clock = @clock, Random = Dice { rolls: @rolls } {
-    heard_by(@guest, @b.leave(member, pass, exit))
-  }
-
+  from_b = replay(edit @b, :leave(member, pass, exit), @guest, @clock, @rolls)
   prove is_timed_from(@b.play, old @b.play, member, @clock.at)
   prove (@a.play is none) == (@b.play is none)
+  prove @a.members == @b.members
+  prove if old @a.play is none or @a.play is none { from_a == from_b }
+  prove if @a.play is not none { from_a == from_b }
 
-  prove if (@a.playing(), @b.playing()) is (some(a), some(b)) {
-    games_look_alike(a, b, @guest)
-  } by {
-    if (old @a.play, old @b.play, @a.play, @b.play)
-        is (some(was_a), some(was_b), some(a), some(b)) {
-      handing_over_tells_nothing(
-        (was_a.game, was_b.game),
-        (a.game, b.game),
-        member,
-        free_bot_name(old @a.members),
-        pass,
-        @guest,
-      )
-    }
+  spec before = ((old @a).playing(), (old @b).playing())
+  spec after = (@a.playing(), @b.playing())
+  proof if @a.play is not none {
+    handing_over_tells_nothing(before, after, member, free_bot_name(old @a.members), pass, @guest)
   }
 
   from_a == from_b
@@ -231,15 +233,19 @@ spec fn is_timed_from(play: Play?, earlier: Play?, outgoing: Name, now: Monotoni
 pub fn Twins.add_claim(edit self, maker: Name, statement: Statement) -> Bool fails nothing {
   claim result
 
-  from_a = with Clock = @clock, Random = Dice { rolls: @rolls } {
-    heard_by(@guest, @a.add_claim(maker, statement)) catch why { :refused(why) }
-  }
-
-  from_b = with Clock = @clock, Random = Dice { rolls: @rolls } {
-    heard_by(@guest, @b.add_claim(maker, statement)) catch why { :refused(why) }
-  }
-
+  from_a = replay(edit @a, :add_claim(maker, statement), @guest, @clock, @rolls)
+  from_b = replay(edit @b, :add_claim(maker, statement), @guest, @clock, @rolls)
   prove (from_a is :news(_)) == (from_b is :news(_))
+  prove if from_a is :refused(_) { from_a == from_b }
+  prove if (@a.playing(), @b.playing()) is (some(a), some(b)) {
+    a.round.looks_like(b.round, @guest)
+  }
+
+  prove if (@a.playing(), @b.playing()) is (some(a), some(b)) {
+    a.round.view(@guest) == b.round.view(@guest)
+  }
+
+  prove if from_a is :news(_) { from_a == from_b }
 
   from_a == from_b
 }
