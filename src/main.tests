@@ -4,8 +4,24 @@ import server/scenarios { checkpoint, close, send_sigterm, wait, write_bytes }
 import ./command { help_text }
 import ./referee { listed_under }
 
-fn with_server(scenario: fn()) {
-  scenarios.run(main, settings: ["--listen", "127.0.0.1:8090"], scenario)
+const name_prompt = "Dating the Violet Windows\nWhat is your name?\n"
+const bad_name = "! A name is 1 to 16 letters or digits. Try another.\n"
+const name_taken = "! That name is taken. Try another.\n"
+const replaced = "! You connected again elsewhere.\n"
+const too_long = "! That line is too long.\n"
+const no_room = "! Join a room first.\n"
+const needs_key = "! That room needs its key.\n"
+const mid_game = "! That room is in the middle of a game.\n"
+const room_full = "! That room is full.\n"
+const too_busy = "! That room is too busy. Try again in a few seconds.\n"
+const warning = "Time is short. Move soon, or lose your seat.\n"
+const seat_lost = "You ran out of time, and lost your seat in room parlor.\n"
+
+// With no `turn_time`, the server uses its own default.
+fn with_server(turn_time: Duration? = none, scenario: fn()) {
+  var settings: List<Text> = ["--listen", "127.0.0.1:8090"]
+  if turn_time is some(time) { settings.append(["--turn-time", "{time}"]) }
+  scenarios.run(main, settings: settings.map(word => word[..]), scenario)
 }
 
 // Sends a line on the named connection, which stays open, and returns what has arrived since the
@@ -22,9 +38,9 @@ fn enter(name: Str) { expect send(name, name).contains("Welcome, {name}.") }
 test "a guest is asked until they give a name that's free" with scenarios {
   with_server(() => {
     enter("ann")
-    expect receive("b") == "Dating the Violet Windows\nWhat is your name?\n"
-    expect send("b", "Ann") == "! That name is taken. Try another.\n"
-    expect send("b", "b b") == "! A name is 1 to 16 letters or digits. Try another.\n"
+    expect receive("b") == name_prompt
+    expect send("b", "Ann") == name_taken
+    expect send("b", "b b") == bad_name
     expect send("b", "Bob\r").starts_with("Welcome, bob.")
   })
 }
@@ -45,8 +61,6 @@ test "a name is free again once its guest has quit or hung up" with scenarios {
 fn welcome(name: Str, pass: Str) -> Text {
   "Welcome, {name}.\nIf you're cut off, give this as your name: {name} {pass}\n{help_text}\n"
 }
-
-const name_prompt = "Dating the Violet Windows\nWhat is your name?\n"
 
 // Connects a guest as `enter` does, and returns their pass.
 fn enter_for_pass(name: Str) -> Text {
@@ -76,14 +90,14 @@ test "of guests who ask for one name at once, just one gets it" with scenarios {
   with_server(() => {
     replies = simulate(only: [], () => tasks.map_index(3, i => send("client-{i}", "ann")))
     expect replies.count(reply => reply.contains("Welcome, ann.")) == 1
-    expect replies.count(reply => reply.contains("That name is taken.")) == 2
+    expect replies.count(reply => reply.contains(name_taken)) == 2
   })
 }
 
 test "a line that's too long is refused, and the guest stays" with scenarios {
   with_server(() => {
     enter("ann")
-    expect send("ann", "x".repeat(5000)) == "! That line is too long.\n"
+    expect send("ann", "x".repeat(5000)) == too_long
     expect send("ann", "quit") == "Goodbye.\n"
   })
 }
@@ -100,20 +114,20 @@ test "a shutdown tells an idle guest, and doesn't wait" with scenarios {
 }
 
 // Brings guests into a room, and reads what they've been sent so far.
-fn gather(room: Str, names: [Str]) {
+fn gather(names: [Str], room: Str = "parlor", key: Str = "") {
   for name in names {
     enter(name)
-    expect send(name, "join {room}").starts_with("{name} sits down.")
+    expect send(name, "join {room} {key}").starts_with("{name} sits down.")
   }
 
-  for name in names { _ = receive(name) }
+  catch_up(names)
 }
 
 test "members hear who comes and goes, and an empty room is gone" with scenarios {
   with_server(() => {
-    gather("parlor", ["ann"])
+    gather(["ann"])
     enter("bob")
-    expect send("bob", "look") == "! Join a room first.\n"
+    expect send("bob", "look") == no_room
     expect send("bob", "rooms") == "Room parlor: ann.\n"
     news = "bob sits down. Room parlor: ann, bob. A game needs 1 more.\n"
     expect send("bob", "join parlor") == news and receive("ann") == news
@@ -128,16 +142,14 @@ test "members hear who comes and goes, and an empty room is gone" with scenarios
 
 test "of guests who ask for the sixth seat at once, just one gets it" with scenarios {
   with_server(() => {
-    gather("parlor", ["ann", "bob", "cat", "dan", "eve"])
+    gather(["ann", "bob", "cat", "dan", "eve"])
     late = ["fay", "gus", "hal"]
     for name in late { enter(name) }
     replies = simulate(only: [], () => tasks.map(late, name => send(name, "join parlor")))
     expect replies.count(reply => reply.contains("sits down.")) == 1
-    expect replies.count(reply => reply == "! That room is full.\n") == 2
+    expect replies.count(reply => reply == room_full) == 2
   })
 }
-
-const too_busy = "! That room is too busy. Try again in a few seconds.\n"
 
 test "a room takes 20 joins in 10 seconds, whoever makes them" with scenarios {
   with_server(() => {
@@ -164,7 +176,7 @@ test "of guests who ask for a room's twentieth join at once, just one gets it" w
   with_server(() => {
     late = ["fay", "gus", "hal"]
     for name in late[..] + ["eve"] { enter(name) }
-    gather("parlor", ["ann"])
+    gather(["ann"])
     _ = send("eve", "join parlor\nleave\n".repeat(18))
     replies = simulate(only: [], () => tasks.map(late, name => send(name, "join parlor")))
     expect replies.count(reply => reply.contains("sits down.")) == 1
@@ -176,11 +188,11 @@ test "a busy room can still start, play and be left, and its count goes when it 
     with scenarios {
   with_server(() => {
     enter("eve")
-    gather("parlor", ["ann", "bob", "cat"])
+    gather(["ann", "bob", "cat"])
     _ = send("eve", "join parlor\nleave\n".repeat(17))
     expect send("eve", "join parlor") == too_busy
     expect send("ann", "start").contains("== A new round ==")
-    expect send("eve", "join parlor") == "! That room is in the middle of a game.\n"
+    expect send("eve", "join parlor") == mid_game
 
     // Whoever opens, one of these is in turn.
     names = ["ann", "bob", "cat"]
@@ -192,8 +204,6 @@ test "a busy room can still start, play and be left, and its count goes when it 
     expect send("eve", "join parlor").starts_with("eve sits down.")
   })
 }
-
-const needs_key = "! That room needs its key.\n"
 
 test "a locked room lets in just those who give its key" with scenarios {
   with_server(() => {
@@ -214,10 +224,10 @@ test "a locked room lets in just those who give its key" with scenarios {
 test "a lock lasts through a game, even for its opener, until the room empties" with scenarios {
   with_server(() => {
     enter("eve")
-    gather("parlor plum42", ["ann", "bob", "cat"])
+    gather(["ann", "bob", "cat"], key: "plum42")
     _ = start_from_first_seat()
     expect send("eve", "join parlor") == needs_key
-    expect send("eve", "join parlor plum42") == "! That room is in the middle of a game.\n"
+    expect send("eve", "join parlor plum42") == mid_game
     expect send("ann", "leave") == "You leave room parlor.\n"
     expect receive("bob").ends_with("ann leaves.\nbot1 takes over from ann.\nIt's bot1's turn.\n")
     expect send("ann", "join parlor") == needs_key
@@ -230,10 +240,10 @@ test "a lock lasts through a game, even for its opener, until the room empties" 
 
 test "a key is refused if it's not needed or badly spelled" with scenarios {
   with_server(() => {
-    gather("parlor", ["ann"])
+    gather(["ann"])
     enter("bob")
     expect send("bob", "join parlor plum42") == "! That room has no key.\n"
-    expect send("bob", "look") == "! Join a room first.\n"
+    expect send("bob", "look") == no_room
     bad_key = "! A key is 1 to 16 letters or digits.\n"
     expect send("bob", "join study plum-42") == bad_key
     expect send("bob", "join study abcdefghijklmnopq") == bad_key
@@ -246,7 +256,7 @@ test "a key is refused if it's not needed or badly spelled" with scenarios {
 test "wrong keys don't make a room busy" with scenarios {
   with_server(() => {
     for name in ["bob", "eve"] { enter(name) }
-    gather("parlor plum42", ["ann"])
+    gather(["ann"], key: "plum42")
     guesses = List.filled_by(100, i => "join parlor pear{i}")
     expect send("eve", guesses.join("\n")) == needs_key.repeat(100)
     expect send("bob", "join parlor plum42").starts_with("bob sits down.")
@@ -273,7 +283,7 @@ test "of guests who open one room at once, each with their own key or none, just
 // Starts a game of three, and returns its dealers in order of play.
 fn start_game() -> (Text, Text, Text) {
   names = ["ann", "bob", "cat"]
-  gather("parlor", names)
+  gather(names)
   openings = [send("ann", "start"), receive("bob"), receive("cat")]
   opener = openings.find_where(text => text.contains("Your turn")) else panic("nobody opens")
   (names[opener], names[(opener + 1) % 3], names[(opener + 2) % 3])
@@ -281,7 +291,7 @@ fn start_game() -> (Text, Text, Text) {
 
 test "a game needs three dealers" with scenarios {
   with_server(() => {
-    gather("parlor", ["ann", "bob"])
+    gather(["ann", "bob"])
     expect send("ann", "start") == "! A game needs 1 more. Type invite for a computer dealer.\n"
     expect send("ann", "claim a after 1850") == "! No game has begun.\n"
     expect send("ann", "challenge") == "! No game has begun.\n"
@@ -326,7 +336,7 @@ test "an outsider can't join a game, or hear it" with scenarios {
     enter("dan")
     (first, _, _) = start_game()
     _ = send(first, "claim a after 1850")
-    expect send("dan", "join parlor") == "! That room is in the middle of a game.\n"
+    expect send("dan", "join parlor") == mid_game
     expect send("dan", "rooms").starts_with("No room has a free seat.")
   })
 }
@@ -346,7 +356,7 @@ test "when all challenge at once, there's one verdict" with scenarios {
 
 test "a dealer who hangs up can't deny the others their win" with scenarios {
   with_server(() => {
-    gather("parlor", ["ann", "bob", "cat"])
+    gather(["ann", "bob", "cat"])
     _ = start_from_first_seat()
     for _ in 0..2 {
       _ = send("ann", "claim attic before 1820")
@@ -387,11 +397,11 @@ test "a dealer who stalls is warned once and then unseated, whatever else they t
     wait(2m)
     expect send(first, "claim a after 1821").starts_with("! Too timid.")
     wait(45s)
-    expect receive(first) == "Time is short. Move soon, or lose your seat.\n"
+    expect receive(first) == warning
     expect receive(second) == ""
 
     wait(15s)
-    expect receive(first) == "You ran out of time, and lost your seat in room parlor.\n"
+    expect receive(first) == seat_lost
     expect receive(second).starts_with("{first} runs out of time, and leaves.\n")
     expect send(first, "join parlor").starts_with("{first} takes over from bot1.\n")
   })
@@ -399,7 +409,7 @@ test "a dealer who stalls is warned once and then unseated, whatever else they t
 
 test "each turn gets the whole time, and a room with no game has no clock" with scenarios {
   with_server(() => {
-    gather("den", ["dan"])
+    gather(["dan"], room: "den")
     (first, second, third) = start_game()
     for (name, move) in [
       (first, "claim a before 1820"),
@@ -416,13 +426,13 @@ test "each turn gets the whole time, and a room with no game has no clock" with 
 }
 
 test "the turn time can be set, and the rules give it" with scenarios {
-  scenarios.run(main, settings: ["--listen", "127.0.0.1:8090", "--turn-time", "40s"], () => {
+  with_server(turn_time: 40s, () => {
     (first, second, _) = start_game()
     expect send(second, "rules").ends_with("more than 40s over a turn loses their seat.\n")
     wait(33s)
-    expect receive(first) == "Time is short. Move soon, or lose your seat.\n"
+    expect receive(first) == warning
     wait(9s)
-    expect receive(first) == "You ran out of time, and lost your seat in room parlor.\n"
+    expect receive(first) == seat_lost
   })
 }
 
@@ -458,7 +468,7 @@ test "a challenge and a departure at once are heard in the same order by all" wi
 
 test "a guest who stops reading delays nobody, and loses their seat" with scenarios {
   with_server(() => {
-    gather("parlor", ["ann", "cat", "bob"])
+    gather(["ann", "cat", "bob"])
 
     // This is more news than bob's socket and outbox hold.
     var news = ""
@@ -495,11 +505,11 @@ test "a line may have 256 bytes, and a blank one is ignored" with scenarios {
   with_server(() => {
     enter("ann")
     expect send("ann", " \t") == ""
-    expect send("ann", "look".pad_end(256)) == "! Join a room first.\n"
-    expect send("ann", "look".pad_end(257)) == "! That line is too long.\n"
+    expect send("ann", "look".pad_end(256)) == no_room
+    expect send("ann", "look".pad_end(257)) == too_long
 
     reply = write_bytes("b", "{"b".pad_end(257)}\n", 1s)
-    expect reply.bytes().ends_with("! That line is too long.\n") and reply.is_closed()
+    expect reply.bytes().ends_with(too_long) and reply.is_closed()
   })
 }
 
@@ -519,7 +529,7 @@ test "a guest hears the news at every point in a line, and the line gets one rep
   sizes: [PieceSize; 3],
 ) with scenarios {
   with_server(() => {
-    gather("parlor", ["ann"])
+    gather(["ann"])
     enter("bob")
     for size in sizes {
       expect write_bytes("ann", " ".repeat(size), 1s).bytes() == ""
@@ -531,19 +541,19 @@ test "a guest hears the news at every point in a line, and the line gets one rep
     // The end of a line that's too long isn't taken for a command.
     sight = "Room parlor: ann. A game needs 2 more.\n"
     is_too_long = sizes.sum() + "look".size > 256
-    expect send("ann", "look") == if is_too_long { "! That line is too long.\n" } else { sight }
+    expect send("ann", "look") == if is_too_long { too_long } else { sight }
     expect send("ann", "look") == sight
   })
 }
 
 test "dealers who stall in many rooms at once are all warned and unseated on time" with scenarios {
-  scenarios.run(main, settings: ["--listen", "127.0.0.1:8090", "--turn-time", "40s"], () => {
+  with_server(turn_time: 40s, () => {
     tables = List.filled_by(8, i => ["ann{i}", "bob{i}", "cat{i}"])
-    for i, names in tables { gather("room{i}", [names[0], names[1], names[2]]) }
+    for i, names in tables { gather([names[0], names[1], names[2]], room: "room{i}") }
     _ = tasks.map(tables, names => {
       _ = send(names[0], "start")
       wait(31s)
-      expect tasks.map(names, name => receive(name)).join("").count("Time is short.") == 1
+      expect tasks.map(names, name => receive(name)).join("").count(warning) == 1
       wait(9s)
       expect tasks.map(names, name => receive(name)).all(text => text.contains(" out of time"))
     })
@@ -553,7 +563,7 @@ test "dealers who stall in many rooms at once are all warned and unseated on tim
 test "any member may invite or dismiss a computer dealer, and no guest has its name"
     with scenarios {
   with_server(() => {
-    gather("parlor", ["ann"])
+    gather(["ann"])
     expect send("ann", "start") == "! A game needs 2 more. Type invite for a computer dealer.\n"
     expect send("ann", "dismiss") == "! There's no computer dealer here.\n"
     expect send("ann", "invite") == "bot1 sits down. Room parlor: ann, bot1. A game needs 1 more.\n"
@@ -561,32 +571,28 @@ test "any member may invite or dismiss a computer dealer, and no guest has its n
       == "bot2 sits down. Room parlor: ann, bot1, bot2. Type start to play.\n"
 
     enter("bob")
-    expect send("bob", "invite\ndismiss") == "! Join a room first.\n".repeat(2)
+    expect send("bob", "invite\ndismiss") == no_room.repeat(2)
     expect send("bob", "rooms") == "Room parlor: ann, bot1, bot2.\n"
     _ = send("bob", "join parlor")
     _ = receive("ann")
     expect send("bob", "dismiss") == "bot2 leaves.\n" and receive("ann") == "bot2 leaves.\n"
 
-    gather("study", ["cat"])
+    gather(["cat"], room: "study")
     expect send("cat", "invite") == "bot1 sits down. Room study: cat, bot1. A game needs 1 more.\n"
     _ = receive("new")
-    for name in ["bot1", "bot2", "bot3", "bot4", "BOT5"] {
-      expect send("new", name) == "! That name is taken. Try another.\n"
-    }
+    for name in ["bot1", "bot2", "bot3", "bot4", "BOT5"] { expect send("new", name) == name_taken }
 
     expect send("new", "bot6").starts_with("Welcome, bot6.")
   })
 }
 
-const mid_game = "! That room is in the middle of a game.\n"
-
 test "a room goes with its last person, along with its game, computer dealers and lock"
     with scenarios {
   with_server(() => {
     enter("eve")
-    gather("parlor plum42", ["ann"])
+    gather(["ann"], key: "plum42")
     expect send("ann", "invite\n".repeat(5)).count(" sits down.") == 5
-    expect send("ann", "invite") == "! That room is full.\n"
+    expect send("ann", "invite") == room_full
     expect listed_under(send("ann", "start"), "Your records:").size == 2
     expect send("ann", "invite") == mid_game and send("ann", "dismiss") == mid_game
     expect send("ann", "leave") == "You leave room parlor.\n"
@@ -612,7 +618,7 @@ test "one person plays a game with two computer dealers, who stay for the next" 
   // A turn may begin at any point between the timekeeper's ticks.
   lag = 250ms * each(0..4)
   with_server(() => {
-    gather("parlor", ["ann"])
+    gather(["ann"])
     _ = send("ann", "invite\ninvite")
     var heard = start_from_first_seat()
     for _ in 0..3 {
@@ -635,17 +641,17 @@ test "of invitations and joins that ask for the sixth seat at once, just one get
     with scenarios {
   with_server(() => {
     enter("fay")
-    gather("parlor", ["ann", "bob", "cat", "dan", "eve"])
+    gather(["ann", "bob", "cat", "dan", "eve"])
     asks = [("ann", "invite"), ("bob", "invite"), ("fay", "join parlor")]
     replies = simulate(only: [], () => tasks.map(asks, ((name, line)) => send(name, line)))
-    expect replies.count(reply => reply.ends_with("! That room is full.\n")) == 2
+    expect replies.count(reply => reply.ends_with(room_full)) == 2
     expect receive("cat").count("sits down.") == 1
   })
 }
 
 test "invitations can make a room busy, but that doesn't prevent a takeover" with scenarios {
   with_server(() => {
-    gather("parlor", ["ann", "bob", "cat"])
+    gather(["ann", "bob", "cat"])
     visit = "bot1 sits down. Room parlor: ann, bob, cat, bot1. Type start to play.\nbot1 leaves.\n"
     expect send("ann", "invite\ndismiss\n".repeat(17)) == visit.repeat(17)
     expect send("ann", "invite") == too_busy and receive("bob") == visit.repeat(17)
@@ -660,8 +666,8 @@ test "invitations can make a room busy, but that doesn't prevent a takeover" wit
 }
 
 test "a takeover restarts the clock only if it was the leaver's turn" with scenarios {
-  with_short_turns(() => {
-    gather("parlor", ["ann", "bob", "cat"])
+  with_server(turn_time: 8s, () => {
+    gather(["ann", "bob", "cat"])
     started = Clock.monotonic()
     _ = start_from_first_seat()
     bob_held = listed_under(receive("bob"), "Your records:")
@@ -684,7 +690,7 @@ test "a takeover restarts the clock only if it was the leaver's turn" with scena
 test "when five of six leave at once, each seat gets a computer dealer of its own" with scenarios {
   with_server(() => {
     leavers = ["bob", "cat", "dan", "eve", "fay"]
-    gather("parlor", ["ann"] + leavers[..])
+    gather(["ann"] + leavers[..])
     _ = start_from_first_seat()
     _ = simulate(only: [], () => tasks.map(leavers, name => send(name, "leave")))
     heard = receive("ann")
@@ -706,7 +712,7 @@ test "help and rules explain computer dealers, coming back and the pass" with sc
 
 // Starts a game that ann opens, with bob and cat, and returns her records.
 fn start_with_ann_to_open() -> List<Text> {
-  gather("parlor", ["ann", "bob", "cat"])
+  gather(["ann", "bob", "cat"])
   held = listed_under(start_from_first_seat(), "Your records:")
   catch_up(["bob", "cat"])
   held
@@ -826,18 +832,11 @@ test "a dealer whose link died before a deal is shown its records when they come
   })
 }
 
-const warning = "Time is short. Move soon, or lose your seat.\n"
-
-fn with_short_turns(scenario: fn()) {
-  scenarios.run(main, settings: ["--listen", "127.0.0.1:8090", "--turn-time", "8s"], scenario)
-}
-
 test "a dealer who comes back on their stand-in's turn gets a whole turn" with scenarios {
-  with_short_turns(() => {
+  with_server(turn_time: 8s, () => {
     _ = start_with_ann_to_open()
-    expect write_bytes("ann", "", 10s).bytes().starts_with("Time is short.")
-    expect write_bytes("ann", "", 10s).bytes()
-      == "You ran out of time, and lost your seat in room parlor.\n"
+    expect write_bytes("ann", "", 10s).bytes().starts_with(warning)
+    expect write_bytes("ann", "", 10s).bytes() == seat_lost
     expect send("ann", "join parlor").ends_with("\nYour turn: make the first claim.\n")
     for name in ["bob", "cat"] {
       expect receive(name)
@@ -851,8 +850,8 @@ test "a dealer who comes back on their stand-in's turn gets a whole turn" with s
 }
 
 test "coming back on another dealer's turn doesn't restart their clock" with scenarios {
-  with_short_turns(() => {
-    gather("parlor", ["ann", "bob", "cat"])
+  with_server(turn_time: 8s, () => {
+    gather(["ann", "bob", "cat"])
     started = Clock.monotonic()
     _ = start_from_first_seat()
     _ = send("cat", "leave")
@@ -865,7 +864,7 @@ test "coming back on another dealer's turn doesn't restart their clock" with sce
 
 test "coming back takes the room's key, but not a free seat" with scenarios {
   with_server(() => {
-    gather("parlor plum42", ["ann", "bob", "cat"])
+    gather(["ann", "bob", "cat"], key: "plum42")
     _ = send("ann", "invite\n".repeat(3))
     _ = start_from_first_seat()
     for name in ["cat", "bob"] { _ = send(name, "leave") }
@@ -877,7 +876,7 @@ test "coming back takes the room's key, but not a free seat" with scenarios {
 
 test "a busy room refuses a dealer who comes back, and they can try again" with scenarios {
   with_server(() => {
-    gather("parlor", ["ann", "bob", "cat"])
+    gather(["ann", "bob", "cat"])
     _ = send("ann", "invite\ndismiss\n".repeat(17))
     _ = start_from_first_seat()
     _ = send("cat", "leave")
@@ -929,7 +928,7 @@ test "a seat can be taken back again in the next game, but not in a later round"
 test "when five of six come back at once, each gets their own seat and records" with scenarios {
   with_server(() => {
     leavers = ["bob", "cat", "dan", "eve", "fay"]
-    gather("parlor", ["ann"] + leavers[..])
+    gather(["ann"] + leavers[..])
     _ = start_from_first_seat()
     hands = leavers.map(name => listed_under(send(name, "leave"), "Your records:"))
     replies = simulate(only: [], () => tasks.map(leavers, name => send(name, "join parlor")))
@@ -957,9 +956,6 @@ test "if the last person leaves as another comes back, the game goes on or the r
   })
 }
 
-const name_taken = "! That name is taken. Try another.\n"
-const replaced = "! You connected again elsewhere.\n"
-
 test "a name and its pass replace a connection that's still open, and nobody else hears of it"
     with scenarios {
   with_server(() => {
@@ -971,7 +967,7 @@ test "a name and its pass replace a connection that's still open, and nobody els
       expect send("new", greeting) == name_taken
     }
 
-    expect send("new", "bob smith") == "! A name is 1 to 16 letters or digits. Try another.\n"
+    expect send("new", "bob smith") == bad_name
     expect send("new", "bob {pass}") == welcome("bob", pass) + sight
     expect sight.starts_with("Room parlor: ann, bob, cat.\n")
     expect listed_under(sight, "Your records:").size == 3
@@ -1000,7 +996,7 @@ test "a lone person whose link dies gets their locked game back, and keeps it wh
 }
 
 test "replacing a connection every second doesn't hold up the clock" with scenarios {
-  with_short_turns(() => {
+  with_server(turn_time: 8s, () => {
     (pass, _, _) = start_with_passes()
     _ = send("ann", "claim attic before 1820")
     began = Clock.monotonic()
@@ -1022,14 +1018,14 @@ type LinkNumber = Int where 0 <= it <= 2
 type Greeting = bare | own_pass | other_pass
 type LinkStep = greet(Greeting) | join_or_leave | hang_up
 
-// Who has the name ann, from the ticket's words.
+// A plain model of who has the name ann.
 data Holder { link: Text, pass: Text, is_seated: Bool = false }
 
 test "only the newest connection that gave a name's pass acts for it, or is sent its news" (
   steps: [(LinkNumber, LinkStep); 10],
 ) with scenarios {
   with_server(() => {
-    gather("parlor", ["bob"])
+    gather(["bob"])
     var holder: Holder? = none, links: List<Text> = ["first", "second", "third"]
     for link in links { expect receive(link) == name_prompt }
     for at, (number, step) in steps {
@@ -1135,7 +1131,7 @@ type PauseLength = Int where 1 <= it <= 120  // In tenths of a second.
 
 // Has ann open a game. Her turn began 100 ms before this returns.
 fn start_against_bots() {
-  gather("parlor", ["ann"])
+  gather(["ann"])
   _ = send("ann", "invite\ninvite")
   _ = start_from_first_seat()
 }
@@ -1146,7 +1142,7 @@ test "a move that's sent in time is accepted, whenever the server pauses and for
   length: PauseLength,
 ) with scenarios {
   (pause_at, move_at) = (min(first, second), max(first, second))
-  with_short_turns(() => {
+  with_server(turn_time: 8s, () => {
     start_against_bots()
     wait(100ms * pause_at)
     scenarios.main_host().pause(100ms * length)
@@ -1166,14 +1162,14 @@ test "a silent person is warned once and unseated a second or more later, around
   pause_at: Tenths,
   length: PauseLength,
 ) with scenarios {
-  with_short_turns(() => {
+  with_server(turn_time: 8s, () => {
     start_against_bots()
     began = Clock.monotonic() - 100ms
     _ = tasks.all(
       () => {
         expect send_until("ann", "", "\n") == warning
         warned = Clock.monotonic()
-        expect send_until("ann", "", "\n").starts_with("You ran out of time")
+        expect send_until("ann", "", "\n").starts_with(seat_lost)
         expect Clock.monotonic() - warned >= 1s
         expect 8s <= Clock.monotonic() - began <= max(8s, 100ms * (pause_at + length)) + 2s
       },
@@ -1187,7 +1183,7 @@ test "a silent person is warned once and unseated a second or more later, around
 
 test "a warning that went to a dead link is repeated on the new one, but only during that turn"
     with scenarios {
-  with_short_turns(() => {
+  with_server(turn_time: 8s, () => {
     (ann, bob, _) = start_with_passes()
     wait(6.3s)
     expect send("second", "ann {ann}").ends_with("\nYour turn: make the first claim.\n{warning}")
@@ -1201,9 +1197,7 @@ test "a blank line or a third word is refused as a bad name, and the guest is as
     with scenarios {
   with_server(() => {
     expect receive("ann") == name_prompt
-    for greeting in ["", "ann plum42pear07 x"] {
-      expect send("ann", greeting) == "! A name is 1 to 16 letters or digits. Try another.\n"
-    }
+    for greeting in ["", "ann plum42pear07 x"] { expect send("ann", greeting) == bad_name }
 
     expect send("ann", "ann").starts_with("Welcome, ann.\n")
   })
@@ -1214,7 +1208,7 @@ test "a guest in no room is told to join one, unless their claim is badly made" 
     enter("ann")
     expect send("ann", "claim a before 1700") == "! Give a year from 1820 to 1900.\n"
     for line in ["claim a before 1860", "challenge", "start", "leave"] {
-      expect send("ann", line) == "! Join a room first.\n"
+      expect send("ann", line) == no_room
     }
   })
 }
@@ -1222,7 +1216,7 @@ test "a guest in no room is told to join one, unless their claim is badly made" 
 test "stand-ins can win in their seats' order, and the last listed is the one dismissed"
     with scenarios {
   with_server(() => {
-    gather("parlor", ["ann", "bob", "cat", "dan"])
+    gather(["ann", "bob", "cat", "dan"])
     Random.below.answer_next(1)
     _ = send("ann", "start")
     for name in ["dan", "ann"] { _ = send(name, "leave") }
@@ -1252,8 +1246,8 @@ test "a kept seat takes its owner's name as well as their pass, on any connectio
 
 test "a move in the last second is accepted, and the next turn has a clock of its own"
     with scenarios {
-  with_short_turns(() => {
-    gather("parlor", ["ann", "bob", "cat"])
+  with_server(turn_time: 8s, () => {
+    gather(["ann", "bob", "cat"])
     began = Clock.monotonic()
     _ = start_from_first_seat()
     catch_up(["bob"])
@@ -1267,13 +1261,12 @@ test "a move in the last second is accepted, and the next turn has a clock of it
 
 test "a lone person who runs out of time takes their room's game and lock with them"
     with scenarios {
-  with_short_turns(() => {
-    gather("parlor plum42", ["ann"])
+  with_server(turn_time: 8s, () => {
+    gather(["ann"], key: "plum42")
     _ = send("ann", "invite\ninvite")
     began = Clock.monotonic()
     _ = start_from_first_seat()
-    expect send_until("ann", "", "lost your seat")
-      == "{warning}You ran out of time, and lost your seat in room parlor.\n"
+    expect send_until("ann", "", "lost your seat") == warning + seat_lost
     expect Clock.monotonic() - began <= 10s
     expect send("ann", "join parlor") == "ann sits down. Room parlor: ann. A game needs 2 more.\n"
   })
