@@ -117,10 +117,14 @@ test "a shutdown tells an idle guest, and doesn't wait" with scenarios {
 fn gather(names: [Str], room: Str = "parlor", key: Str = "") {
   for name in names {
     enter(name)
-    expect send(name, "join {room} {key}").starts_with("{name} sits down.")
+    sit_down(name, room, key)
   }
 
   catch_up(names)
+}
+
+fn sit_down(name: Str, room: Str, key: Str) {
+  expect send(name, "join {room} {key}").starts_with("{name} sits down.")
 }
 
 test "members hear who comes and goes, and an empty room is gone" with scenarios {
@@ -224,8 +228,7 @@ test "a locked room lets in just those who give its key" with scenarios {
 test "a lock lasts through a game, even for its opener, until the room empties" with scenarios {
   with_server(() => {
     enter("eve")
-    gather(["ann", "bob", "cat"], key: "plum42")
-    _ = start_from_first_seat()
+    _ = start_game(key: "plum42")
     expect send("eve", "join parlor") == needs_key
     expect send("eve", "join parlor plum42") == mid_game
     expect send("ann", "leave") == "You leave room parlor.\n"
@@ -280,13 +283,46 @@ test "of guests who open one room at once, each with their own key or none, just
   })
 }
 
-// Starts a game of three, and returns its dealers in order of play.
-fn start_game() -> (Text, Text, Text) {
-  names = ["ann", "bob", "cat"]
-  gather(names)
-  openings = [send("ann", "start"), receive("bob"), receive("cat")]
-  opener = openings.find_where(text => text.contains("Your turn")) else panic("nobody opens")
-  (names[opener], names[(opener + 1) % 3], names[(opener + 2) % 3])
+// A game that has just begun. `order` is its people in order of play.
+data Opening {
+  began: MonotonicTime,
+  order: List<Text>,
+  passes: Map<Text, Text>,
+  hands: Map<Text, List<Text>>,
+}
+
+fn Opening.first_three(self) -> (Text, Text, Text) { (@order[0], @order[1], @order[2]) }
+
+// Seats people in the parlor, with ann first and any computer dealers last, and starts a game. Each
+// has read its opening, which takes 100 ms for each of them.
+fn start_game(
+  people: [Str] = ["ann", "bob", "cat"],
+  key: Str = "",
+  bot_count: Int = 0,
+  opener: Int = 0,
+) -> Opening {
+  var passes = Map<Text, Text>(), hands = Map<Text, List<Text>>()
+  for name in people {
+    passes[name] = enter_for_pass(name)
+    sit_down(name, "parlor", key)
+  }
+
+  for _ in 0..bot_count { expect send("ann", "invite").contains(" sits down.") }
+  began = Clock.monotonic()
+  for at, name in people {
+    heard = if at == 0 { send_start(opener) } else { receive(name) }
+    expect heard.contains("Your turn") == (at == opener)
+    hands[name] = listed_under(heard, "Your records:")
+  }
+
+  order = (people[opener..] + people[..opener]).map(name => copy name)
+  Opening { began, order, passes, hands }
+}
+
+// Has ann type `start`, and fixes the draw so that the dealer in seat `opener` opens.
+fn send_start(opener: Int = 0) -> Text {
+  Random.below.answer_next(opener)
+  send("ann", "start")
 }
 
 test "a game needs three dealers" with scenarios {
@@ -300,7 +336,7 @@ test "a game needs three dealers" with scenarios {
 
 test "a game is played to its end, and another can follow" with scenarios {
   with_server(() => {
-    (first, second, third) = start_game()
+    (first, second, third) = start_game(opener: each(0..3)).first_three()
     for losses in 1..=3 {
       _ = send(first, "claim attic older chapel 80")
       expect receive(second)
@@ -320,7 +356,7 @@ test "a game is played to its end, and another can follow" with scenarios {
 
 test "only its sender hears of a refused move" with scenarios {
   with_server(() => {
-    (first, second, third) = start_game()
+    (first, second, third) = start_game(opener: each(0..3)).first_three()
     before = send(first, "look")
     expect send(second, "claim a after 1850") == "! It isn't your turn.\n"
     expect send(first, "challenge") == "! There's no claim to challenge yet.\n"
@@ -334,7 +370,7 @@ test "only its sender hears of a refused move" with scenarios {
 test "an outsider can't join a game, or hear it" with scenarios {
   with_server(() => {
     enter("dan")
-    (first, _, _) = start_game()
+    (first, _, _) = start_game(opener: each(0..3)).first_three()
     _ = send(first, "claim a after 1850")
     expect send("dan", "join parlor") == mid_game
     expect send("dan", "rooms").starts_with("No room has a free seat.")
@@ -343,7 +379,7 @@ test "an outsider can't join a game, or hear it" with scenarios {
 
 test "when all challenge at once, there's one verdict" with scenarios {
   with_server(() => {
-    (first, second, third) = start_game()
+    (first, second, third) = start_game(opener: each(0..3)).first_three()
     _ = send(first, "claim a after 1850")
     names = [first, second, third]
     replies = simulate(only: [], () => tasks.map(names, name => send(name, "challenge")))
@@ -356,8 +392,7 @@ test "when all challenge at once, there's one verdict" with scenarios {
 
 test "a dealer who hangs up can't deny the others their win" with scenarios {
   with_server(() => {
-    gather(["ann", "bob", "cat"])
-    _ = start_from_first_seat()
+    _ = start_game()
     for _ in 0..2 {
       _ = send("ann", "claim attic before 1820")
       _ = send("bob", "challenge")
@@ -393,7 +428,7 @@ test "a dealer who hangs up can't deny the others their win" with scenarios {
 test "a dealer who stalls is warned once and then unseated, whatever else they type"
     with scenarios {
   with_server(() => {
-    (first, second, _) = start_game()
+    (first, second, _) = start_game(opener: each(0..3)).first_three()
     wait(2m)
     expect send(first, "claim a after 1821").starts_with("! Too timid.")
     wait(45s)
@@ -410,7 +445,7 @@ test "a dealer who stalls is warned once and then unseated, whatever else they t
 test "each turn gets the whole time, and a room with no game has no clock" with scenarios {
   with_server(() => {
     gather(["dan"], room: "den")
-    (first, second, third) = start_game()
+    (first, second, third) = start_game(opener: each(0..3)).first_three()
     for (name, move) in [
       (first, "claim a before 1820"),
       (second, "challenge"),
@@ -427,7 +462,7 @@ test "each turn gets the whole time, and a room with no game has no clock" with 
 
 test "the turn time can be set, and the rules give it" with scenarios {
   with_server(turn_time: 40s, () => {
-    (first, second, _) = start_game()
+    (first, second, _) = start_game(opener: each(0..3)).first_three()
     expect send(second, "rules").ends_with("more than 40s over a turn loses their seat.\n")
     wait(33s)
     expect receive(first) == warning
@@ -439,7 +474,7 @@ test "the turn time can be set, and the rules give it" with scenarios {
 test "a dealer can't hold up a game by never finishing a line" with scenarios {
   size = each(10, 5000)
   with_server(() => {
-    (first, second, _) = start_game()
+    (first, second, _) = start_game(opener: each(0..3)).first_three()
     _ = write_bytes(first, "x".repeat(size), 1s)
     wait(3m)
     expect receive(second).starts_with("{first} runs out of time, and leaves.\n")
@@ -448,7 +483,7 @@ test "a dealer can't hold up a game by never finishing a line" with scenarios {
 
 test "a challenge and a departure at once are heard in the same order by all" with scenarios {
   with_server(() => {
-    (first, second, third) = start_game()
+    (first, second, third) = start_game(opener: each(0..3)).first_three()
     _ = send(first, "claim a after 1850")
     for name in [second, third] { _ = receive(name) }
     moves = [(first, "leave"), (second, "challenge")]
@@ -473,7 +508,7 @@ test "a guest who stops reading delays nobody, and loses their seat" with scenar
     // This is more news than bob's socket and outbox hold.
     var news = ""
     while news.size < 180_000 {
-      _ = start_from_first_seat()
+      _ = send_start()
       for _ in 0..3 {
         news.add(send("ann", "claim a before 1820"))
         expect send("cat", "challenge").contains("ann loses the round.")
@@ -515,7 +550,7 @@ test "a line may have 256 bytes, and a blank one is ignored" with scenarios {
 
 test "a dealer partway through a line that's too long is still sent the verdict" with scenarios {
   with_server(() => {
-    (first, second, third) = start_game()
+    (first, second, third) = start_game(opener: each(0..3)).first_three()
     _ = write_bytes(third, "x".repeat(300), 1s)
     _ = send(first, "claim a before 1820")
     _ = send(second, "challenge")
@@ -602,12 +637,6 @@ test "a room goes with its last person, along with its game, computer dealers an
   })
 }
 
-// Has ann start a game that the dealer in the first seat opens.
-fn start_from_first_seat() -> Text {
-  Random.below.answer_next(0)
-  send("ann", "start")
-}
-
 // Returns what arrives 1 to 3 seconds after the reply that has just been read, 100 ms ago.
 fn bot_move(connection: Str) -> Text {
   expect write_bytes(connection, "", 900ms).bytes() == ""
@@ -618,9 +647,8 @@ test "one person plays a game with two computer dealers, who stay for the next" 
   // A turn may begin at any point between the timekeeper's ticks.
   lag = 250ms * each(0..4)
   with_server(() => {
-    gather(["ann"])
-    _ = send("ann", "invite\ninvite")
-    var heard = start_from_first_seat()
+    _ = start_game(["ann"], bot_count: 2)
+    var heard = ""
     for _ in 0..3 {
       wait(lag)
       expect send("ann", "claim attic before 1820").ends_with("\nIt's bot1's turn.\n")
@@ -656,7 +684,7 @@ test "invitations can make a room busy, but that doesn't prevent a takeover" wit
     expect send("ann", "invite\ndismiss\n".repeat(17)) == visit.repeat(17)
     expect send("ann", "invite") == too_busy and receive("bob") == visit.repeat(17)
 
-    _ = start_from_first_seat()
+    _ = send_start()
     _ = receive("bob")
     _ = send("cat", "leave")
     for name in ["ann", "bob"] {
@@ -667,21 +695,18 @@ test "invitations can make a room busy, but that doesn't prevent a takeover" wit
 
 test "a takeover restarts the clock only if it was the leaver's turn" with scenarios {
   with_server(turn_time: 8s, () => {
-    gather(["ann", "bob", "cat"])
-    started = Clock.monotonic()
-    _ = start_from_first_seat()
-    bob_held = listed_under(receive("bob"), "Your records:")
+    opening = start_game()
     wait(4s)
     _ = send("cat", "leave")
     expect receive("bob") == "cat leaves.\nbot1 takes over from cat.\n"
 
     expect write_bytes("bob", "", 10s).bytes()
       == "ann runs out of time, and leaves.\nbot2 takes over from ann.\nIt's bot2's turn.\n"
-    expect Clock.monotonic() - started <= 10s
+    expect Clock.monotonic() - opening.began <= 10s
     move = bot_move("bob")
     expect move.starts_with("bot2 claims that ")
       and move.ends_with("\nYour turn: claim or challenge.\n")
-    expect listed_under(send("bob", "look"), "Your records:") == bob_held
+    expect listed_under(send("bob", "look"), "Your records:") == opening.hands["bob"]
     _ = receive("ann")
     expect send("ann", "join parlor").starts_with("ann takes over from bot2.\n")
   })
@@ -690,8 +715,7 @@ test "a takeover restarts the clock only if it was the leaver's turn" with scena
 test "when five of six leave at once, each seat gets a computer dealer of its own" with scenarios {
   with_server(() => {
     leavers = ["bob", "cat", "dan", "eve", "fay"]
-    gather(["ann"] + leavers[..])
-    _ = start_from_first_seat()
+    _ = start_game(["ann"] + leavers[..])
     _ = simulate(only: [], () => tasks.map(leavers, name => send(name, "leave")))
     heard = receive("ann")
     for number in 1..=5 { expect heard.count("bot{number} takes over from ") == 1 }
@@ -710,14 +734,6 @@ test "help and rules explain computer dealers, coming back and the pass" with sc
   })
 }
 
-// Starts a game that ann opens, with bob and cat, and returns her records.
-fn start_with_ann_to_open() -> List<Text> {
-  gather(["ann", "bob", "cat"])
-  held = listed_under(start_from_first_seat(), "Your records:")
-  catch_up(["bob", "cat"])
-  held
-}
-
 fn catch_up(names: [Str]) {
   for name in names { _ = receive(name) }
 }
@@ -725,7 +741,7 @@ fn catch_up(names: [Str]) {
 test "a dealer who leaves can take their seat back, but only once" with scenarios {
   with_server(() => {
     enter("eve")
-    held = start_with_ann_to_open()
+    held = start_game().hands["ann"]
     _ = send("ann", "claim attic before 1860\nleave")
     catch_up(["bob", "cat"])
     expect send("ann", "join parlor") == """
@@ -757,7 +773,7 @@ test "a dealer who leaves can take their seat back, but only once" with scenario
 test "a dealer who reconnects gets the losses, records and claims that their stand-in has by then"
     with scenarios {
   with_server(() => {
-    (pass, _, _) = start_with_passes()
+    pass = start_game().passes["ann"]
     _ = send("ann", "claim attic before 1820")
     close("ann")
     _ = receive("bob")
@@ -778,20 +794,10 @@ test "a dealer who reconnects gets the losses, records and claims that their sta
   })
 }
 
-// Starts a game that ann opens, with bob and cat, and returns their passes.
-fn start_with_passes() -> (Text, Text, Text) {
-  names = ["ann", "bob", "cat"]
-  passes = names.map(name => enter_for_pass(name))
-  for name in names { _ = send(name, "join parlor") }
-  _ = start_from_first_seat()
-  catch_up(["bob", "cat"])
-  (passes[0], passes[1], passes[2])
-}
-
 test "whoever takes a leaver's name without their pass is refused like any stranger"
     with scenarios {
   with_server(() => {
-    (_, _, pass) = start_with_passes()
+    pass = start_game().passes["cat"]
     hang_up("cat")
     _ = send("ann", "claim attic before 1820")
     _ = send("bob", "challenge")
@@ -815,7 +821,7 @@ test "whoever takes a leaver's name without their pass is refused like any stran
 test "a dealer whose link died before a deal is shown its records when they come back"
     with scenarios {
   with_server(() => {
-    (_, _, pass) = start_with_passes()
+    pass = start_game().passes["cat"]
     _ = send("ann", "claim attic before 1820")
     _ = send("bob", "challenge")
     hang_up("cat")  // She has read none of that.
@@ -834,7 +840,7 @@ test "a dealer whose link died before a deal is shown its records when they come
 
 test "a dealer who comes back on their stand-in's turn gets a whole turn" with scenarios {
   with_server(turn_time: 8s, () => {
-    _ = start_with_ann_to_open()
+    _ = start_game()
     expect write_bytes("ann", "", 10s).bytes().starts_with(warning)
     expect write_bytes("ann", "", 10s).bytes() == seat_lost
     expect send("ann", "join parlor").ends_with("\nYour turn: make the first claim.\n")
@@ -851,9 +857,7 @@ test "a dealer who comes back on their stand-in's turn gets a whole turn" with s
 
 test "coming back on another dealer's turn doesn't restart their clock" with scenarios {
   with_server(turn_time: 8s, () => {
-    gather(["ann", "bob", "cat"])
-    started = Clock.monotonic()
-    _ = start_from_first_seat()
+    started = start_game().began
     _ = send("cat", "leave")
     wait(5s)
     expect send("cat", "join parlor").ends_with("\nIt's ann's turn.\n")
@@ -864,9 +868,7 @@ test "coming back on another dealer's turn doesn't restart their clock" with sce
 
 test "coming back takes the room's key, but not a free seat" with scenarios {
   with_server(() => {
-    gather(["ann", "bob", "cat"], key: "plum42")
-    _ = send("ann", "invite\n".repeat(3))
-    _ = start_from_first_seat()
+    _ = start_game(key: "plum42", bot_count: 3)
     for name in ["cat", "bob"] { _ = send(name, "leave") }
     expect send("cat", "join parlor") == needs_key
     expect send("cat", "join parlor plum42")
@@ -878,7 +880,7 @@ test "a busy room refuses a dealer who comes back, and they can try again" with 
   with_server(() => {
     gather(["ann", "bob", "cat"])
     _ = send("ann", "invite\ndismiss\n".repeat(17))
-    _ = start_from_first_seat()
+    _ = send_start()
     _ = send("cat", "leave")
     expect send("cat", "join parlor") == too_busy
     wait(11s)
@@ -897,7 +899,7 @@ fn throw_game() {
 test "a seat is kept only until its game is over" with scenarios {
   has_next_begun = each(false, true)
   with_server(() => {
-    _ = start_with_ann_to_open()
+    _ = start_game()
     _ = send("cat", "leave")
     throw_game()
     if has_next_begun {
@@ -912,10 +914,10 @@ test "a seat is kept only until its game is over" with scenarios {
 
 test "a seat can be taken back again in the next game, but not in a later round" with scenarios {
   with_server(() => {
-    _ = start_with_ann_to_open()
+    _ = start_game()
     expect send("cat", "leave\njoin parlor").contains("\ncat takes over from bot1.\n")
     throw_game()
-    _ = start_from_first_seat()
+    _ = send_start()
     _ = receive("cat")
     expect send("cat", "leave\njoin parlor").contains("\ncat takes over from bot1.\n")
 
@@ -928,13 +930,12 @@ test "a seat can be taken back again in the next game, but not in a later round"
 test "when five of six come back at once, each gets their own seat and records" with scenarios {
   with_server(() => {
     leavers = ["bob", "cat", "dan", "eve", "fay"]
-    gather(["ann"] + leavers[..])
-    _ = start_from_first_seat()
-    hands = leavers.map(name => listed_under(send(name, "leave"), "Your records:"))
+    hands = start_game(["ann"] + leavers[..]).hands
+    for name in leavers { _ = send(name, "leave") }
     replies = simulate(only: [], () => tasks.map(leavers, name => send(name, "join parlor")))
     for at, name in leavers {
       expect replies[at].starts_with("{name} takes over from bot{at + 1}.\n")
-      expect listed_under(replies[at], "Your records:") == hands[at]
+      expect listed_under(replies[at], "Your records:") == hands[name]
     }
 
     expect send("ann", "look").contains("\nRoom parlor: ann, bob, cat, dan, eve, fay.\n")
@@ -944,7 +945,7 @@ test "when five of six come back at once, each gets their own seat and records" 
 test "if the last person leaves as another comes back, the game goes on or the room is new"
     with scenarios {
   with_server(() => {
-    _ = start_with_ann_to_open()
+    _ = start_game()
     for name in ["bob", "cat"] { _ = send(name, "leave") }
     moves = [("ann", "leave"), ("bob", "join parlor")]
     replies = simulate(only: [], () => tasks.map(moves, ((name, line)) => send(name, line)))
@@ -959,7 +960,7 @@ test "if the last person leaves as another comes back, the game goes on or the r
 test "a name and its pass replace a connection that's still open, and nobody else hears of it"
     with scenarios {
   with_server(() => {
-    (_, pass, _) = start_with_passes()
+    pass = start_game().passes["bob"]
     _ = send("ann", "claim attic before 1860")
     catch_up(["bob", "cat", "new"])
     sight = send("bob", "look")
@@ -984,9 +985,7 @@ test "a name and its pass replace a connection that's still open, and nobody els
 test "a lone person whose link dies gets their locked game back, and keeps it when the link ends"
     with scenarios {
   with_server(() => {
-    pass = enter_for_pass("ann")
-    _ = send("ann", "join parlor plum42\ninvite\ninvite")
-    _ = start_from_first_seat()
+    pass = start_game(["ann"], key: "plum42", bot_count: 2).passes["ann"]
     sight = send("ann", "look")
     expect send("new", "ann {pass}") == name_prompt + welcome("ann", pass) + sight
     hang_up("ann")
@@ -997,7 +996,7 @@ test "a lone person whose link dies gets their locked game back, and keeps it wh
 
 test "replacing a connection every second doesn't hold up the clock" with scenarios {
   with_server(turn_time: 8s, () => {
-    (pass, _, _) = start_with_passes()
+    pass = start_game().passes["ann"]
     _ = send("ann", "claim attic before 1820")
     began = Clock.monotonic()
     _ = send("bob", "challenge")
@@ -1105,7 +1104,7 @@ fn greet_as_ann(edit holder: Holder?, link: Str, how: Greeting) -> Text? {
 test "a command that races its connection's replacement either comes first or does nothing"
     with scenarios {
   with_server(() => {
-    (pass, _, _) = start_with_passes()
+    pass = start_game().passes["ann"]
     sight = send("ann", "look")
     _ = receive("new")
     lines: List<(Text, Text)> = [("ann", "dance\nleave"), ("new", "ann {pass}")]
@@ -1118,7 +1117,7 @@ test "a command that races its connection's replacement either comes first or do
 
 test "of connections that give one name and pass at once, just one is left" with scenarios {
   with_server(() => {
-    (pass, _, _) = start_with_passes()
+    pass = start_game().passes["ann"]
     replies = simulate(only: [], () => tasks.map_index(3, i => send("link{i}", "ann {pass}")))
     expect replies.count(reply => reply.ends_with(replaced)) == 2
     expect replies.count(reply => reply.ends_with("\nYour turn: make the first claim.\n")) == 1
@@ -1129,13 +1128,6 @@ test "of connections that give one name and pass at once, just one is left" with
 type Tenths = Int where 0 <= it <= 78        // Of a second.
 type PauseLength = Int where 1 <= it <= 120  // In tenths of a second.
 
-// Has ann open a game. Her turn began 100 ms before this returns.
-fn start_against_bots() {
-  gather(["ann"])
-  _ = send("ann", "invite\ninvite")
-  _ = start_from_first_seat()
-}
-
 test "a move that's sent in time is accepted, whenever the server pauses and for however long" (
   first: Tenths,
   second: Tenths,
@@ -1143,7 +1135,7 @@ test "a move that's sent in time is accepted, whenever the server pauses and for
 ) with scenarios {
   (pause_at, move_at) = (min(first, second), max(first, second))
   with_server(turn_time: 8s, () => {
-    start_against_bots()
+    _ = start_game(["ann"], bot_count: 2)
     wait(100ms * pause_at)
     scenarios.main_host().pause(100ms * length)
     wait(100ms * (move_at - pause_at))
@@ -1163,8 +1155,7 @@ test "a silent person is warned once and unseated a second or more later, around
   length: PauseLength,
 ) with scenarios {
   with_server(turn_time: 8s, () => {
-    start_against_bots()
-    began = Clock.monotonic() - 100ms
+    began = start_game(["ann"], bot_count: 2).began
     _ = tasks.all(
       () => {
         expect send_until("ann", "", "\n") == warning
@@ -1184,7 +1175,8 @@ test "a silent person is warned once and unseated a second or more later, around
 test "a warning that went to a dead link is repeated on the new one, but only during that turn"
     with scenarios {
   with_server(turn_time: 8s, () => {
-    (ann, bob, _) = start_with_passes()
+    passes = start_game().passes
+    (ann, bob) = (passes["ann"], passes["bob"])
     wait(6.3s)
     expect send("second", "ann {ann}").ends_with("\nYour turn: make the first claim.\n{warning}")
     expect send("other", "bob {bob}").ends_with("\nIt's ann's turn.\n")
@@ -1216,9 +1208,7 @@ test "a guest in no room is told to join one, unless their claim is badly made" 
 test "stand-ins can win in their seats' order, and the last listed is the one dismissed"
     with scenarios {
   with_server(() => {
-    gather(["ann", "bob", "cat", "dan"])
-    Random.below.answer_next(1)
-    _ = send("ann", "start")
+    _ = start_game(["ann", "bob", "cat", "dan"], opener: 1)
     for name in ["dan", "ann"] { _ = send(name, "leave") }
     var heard = ""
     for _ in 0..3 {
@@ -1234,7 +1224,7 @@ test "stand-ins can win in their seats' order, and the last listed is the one di
 
 test "a kept seat takes its owner's name as well as their pass, on any connection" with scenarios {
   with_server(() => {
-    (_, _, pass) = start_with_passes()
+    pass = start_game().passes["cat"]
     _ = send("cat", "leave")
     expect send("dan", "dan {pass}") == name_prompt + welcome("dan", pass)
     expect send("dan", "join parlor") == mid_game
@@ -1247,10 +1237,7 @@ test "a kept seat takes its owner's name as well as their pass, on any connectio
 test "a move in the last second is accepted, and the next turn has a clock of its own"
     with scenarios {
   with_server(turn_time: 8s, () => {
-    gather(["ann", "bob", "cat"])
-    began = Clock.monotonic()
-    _ = start_from_first_seat()
-    catch_up(["bob"])
+    began = start_game().began
     wait(began + 8.5s - Clock.monotonic())
     news = "ann claims that the attic was fitted before 1860.\n"
     expect send("ann", "claim attic before 1860") == "{warning}{news}It's bob's turn.\n"
@@ -1262,10 +1249,7 @@ test "a move in the last second is accepted, and the next turn has a clock of it
 test "a lone person who runs out of time takes their room's game and lock with them"
     with scenarios {
   with_server(turn_time: 8s, () => {
-    gather(["ann"], key: "plum42")
-    _ = send("ann", "invite\ninvite")
-    began = Clock.monotonic()
-    _ = start_from_first_seat()
+    began = start_game(["ann"], key: "plum42", bot_count: 2).began
     expect send_until("ann", "", "lost your seat") == warning + seat_lost
     expect Clock.monotonic() - began <= 10s
     expect send("ann", "join parlor") == "ann sits down. Room parlor: ann. A game needs 2 more.\n"
