@@ -7,8 +7,141 @@ import ./statement { Pane, Statement }
 const names: List<Name> = ["ann", "bob", "cat", "dan", "eve", "fay", "gus"]
 const bots: List<Name> = ["bot1", "bot2", "bot3", "bot4", "bot5"]
 
+// The room where the games are played. Its name is as long as any can be.
+const parlor: Name = "parlorxxxxxxxxxx"
+
+// Seats `dealers` in one room, and starts a game. Its opening is all that's in their outboxes.
+fn hall_with_game(dealers: [Name]) -> Hall {
+  var hall = Hall.empty(3m), tx = Tx.for_test()
+  for name in dealers {
+    expect hall.enter(edit tx, name) is not none
+    hall.obey(edit tx, name, :join(parlor, none))
+  }
+
+  _ = hall.read_all(dealers)
+  hall.obey(edit tx, dealers[0], :start)
+  hall
+}
+
+fn Hall.read_all(edit self, readers: [Name]) -> List<Text> {
+  readers.map(name => @take_outbox(name).text)
+}
+
+fn find_turn(texts: [Text]) -> Int {
+  expect texts.count(text => text.contains("Your turn")) == 1
+  texts.find_where(text => text.contains("Your turn")) else panic("nobody is on turn")
+}
+
+// What `look` shows in the parlor, even for a computer dealer.
+fn Hall.sight_of(self, dealer: Name) -> Text { @rooms.at(parlor).look(dealer) }
+
+// Makes a claim or a challenge in the parlor, even for a computer dealer.
+fn Hall.move_as(edit self, edit tx: Tx, dealer: Name, move: Command) {
+  if not bots.has(dealer) { return @obey(edit tx, dealer, move) }
+  edit room = @rooms.get_to_edit(parlor) else return
+  news = if move is :make_claim(statement) {
+    room.add_claim(dealer, statement)
+  } else {
+    room.challenge(dealer)
+  }
+
+  @deliver(edit tx, news)
+}
+
+// The move is made by whoever is on turn, unless it's refused.
+fn Hall.move_on_turn(edit self, edit tx: Tx, move: Command) {
+  members = @rooms.at(parlor).members
+  mover = members[find_turn(members.map(member => @sight_of(member)))]
+  @move_as(edit tx, mover, move) catch _ {}
+}
+
+// Checks the parlor's clock until the person on turn is unseated, or the computer dealer has moved.
+// A check takes only one step, and a person's turn has three.
+fn Hall.run_out_clock(edit self, edit tx: Tx) {
+  end = Clock.monotonic() + 3m
+  if not @awaits_bot() {
+    @check_clock(edit tx, parlor, end)  // This warns them.
+    @check_clock(edit tx, parlor, end)  // This begins their last second.
+  }
+
+  @check_clock(edit tx, parlor, end + 1s)
+}
+
+fn Hall.awaits_bot(self) -> Bool {
+  @rooms.get(parlor)?.due(Clock.monotonic() + 3m, @turn_time) == :bot_move
+}
+
+type GuestNumber = Int where 0 <= it <= 6
+type Pause = Int where 0 <= it <= 12_000  // In milliseconds.
+
+// What can happen in a hall. Each generated test draws from a subset of these. The usual commands
+// have cases of their own, since a generated `send` would give each of them too seldom.
+type Step =
+  | send(Command)
+  | join_parlor
+  | invite
+  | dismiss
+  | start
+  | leave
+  | look
+  | list_rooms
+  | hang_up_and_return  // They lose their seat, and then give their name and pass.
+  | replace_connection  // They give their name and pass without hanging up, and so keep their seat.
+  | pause(Pause)
+  | dawdle  // The dealer on turn waits until the warning is due.
+  | stall   // The dealer on turn waits until their time is up.
+  | claim_boldly
+  | end_round
+  | everyone_claims(Statement)
+  | everyone_moves(Statement)
+
+// Any command may be refused here, but nothing may panic.
+fn Hall.take_step(edit self, edit tx: Tx, name: Name, step: Step) {
+  match step {
+    :hang_up_and_return => {
+      pass = @guests.at(name).pass
+      @depart(edit tx, name)
+      expect @enter(edit tx, name, pass) is not none
+    }
+    :replace_connection => {
+      expect @enter(edit tx, name, @guests.at(name).pass) is not none
+    }
+    :pause(ms) => _ = tasks.sleep(Duration.from_ms(ms))
+    :dawdle => @check_clock(edit tx, parlor, Clock.monotonic() + 150s)
+    :stall => @run_out_clock(edit tx)
+    :claim_boldly => @move_on_turn(edit tx, :make_claim(:after(:attic, 1860)))
+    :end_round => {
+      @move_on_turn(edit tx, :make_claim(:before(:attic, 1820)))
+      @move_on_turn(edit tx, :challenge)
+    }
+    else => for (sender, command) in step.commands(name) {
+      @obey(edit tx, sender, command) catch _ {}
+    }
+  }
+}
+
+// The commands that a step of this guest's is made of, if any, with who sends each.
+fn Step.commands(self, name: Name) -> List<(Name, Command)> {
+  match self {
+    :send(command) => [(name, command)]
+    :join_parlor => [(name, :join(parlor, none))]
+    :invite => [(name, :invite)]
+    :dismiss => [(name, :dismiss)]
+    :start => [(name, :start)]
+    :leave => [(name, :leave)]
+    :look => [(name, :look)]
+    :list_rooms => [(name, :rooms)]
+    :everyone_claims(statement) => from_everyone(:make_claim(statement))
+    :everyone_moves(statement) =>
+      from_everyone(:make_claim(statement)) + from_everyone(:challenge) + [(name, :start)]
+    else => []
+  }
+}
+
+fn from_everyone(command: Command) -> List<(Name, Command)> { names.map(name => (name, command)) }
+
 test "a long list of rooms is cut short" {
-  var hall = Hall { turn_time: 3m }, tx = Tx.for_test()
+  var hall = Hall.empty(3m), tx = Tx.for_test()
   for i in 0..25 {
     name: Name = "guest{i}"
     expect hall.enter(edit tx, name) is not none
@@ -39,34 +172,12 @@ test "locked rooms are neither listed nor counted" {
 }
 
 test "a guest who stops reading is cut off, and their outbox stops growing" {
-  var hall = Hall { turn_time: 3m }, tx = Tx.for_test()
+  var hall = Hall.empty(3m), tx = Tx.for_test()
   expect hall.enter(edit tx, "ann") is not none
   for _ in 0..200 { hall.tell(edit tx, "ann", "x".repeat(1000)) }
   outbox = hall.take_outbox("ann")
   expect outbox.is_last and outbox.text.ends_with("x\n! You fell too far behind.\n")
   expect outbox.text.size < max_outbox_size + 100
-}
-
-// Seats `dealers` in one room, and starts a game. Its opening is all that's in their outboxes.
-fn hall_with_game(dealers: [Name]) -> Hall {
-  var hall = Hall { turn_time: 3m }, tx = Tx.for_test()
-  for name in dealers {
-    expect hall.enter(edit tx, name) is not none
-    hall.obey(edit tx, name, :join("parlor", none))
-  }
-
-  _ = hall.read_all(dealers)
-  hall.obey(edit tx, dealers[0], :start)
-  hall
-}
-
-fn Hall.read_all(edit self, readers: [Name]) -> List<Text> {
-  readers.map(name => @take_outbox(name).text)
-}
-
-fn find_turn(texts: [Text]) -> Int {
-  expect texts.count(text => text.contains("Your turn")) == 1
-  texts.find_where(text => text.contains("Your turn")) else panic("nobody is on turn")
 }
 
 const deeds = Pane.all.flat_map(pane => [
@@ -147,7 +258,8 @@ test "the scores, openers and winners that players are sent agree with a plain t
     hands = hall.hands_of(ring)
     leaver = if incident is :walkout(number) { number % count } else { next }
     if incident is not :nothing_after(_) and not bots.has(ring[leaver]) {
-      hall.take_step(edit tx, ring[leaver], if incident is :timeout { :stall } else { :reconnect })
+      going: Step = if incident is :timeout { :stall } else { :hang_up_and_return }
+      hall.take_step(edit tx, ring[leaver], going)
       if people(ring).size == 1 {
         expect hall.rooms.is_empty()
         return
@@ -188,22 +300,6 @@ fn Hall.hands_of(self, dealers: [Name]) -> List<Text> {
   dealers.flat_map(name => listed_under(@sight_of(name), "Your records:"))
 }
 
-// What `look` shows in the parlor, even for a computer dealer.
-fn Hall.sight_of(self, dealer: Name) -> Text { @rooms.at("parlor").look(dealer) }
-
-// Makes a claim or a challenge in the parlor, even for a computer dealer.
-fn Hall.move_as(edit self, edit tx: Tx, dealer: Name, move: Command) {
-  if not bots.has(dealer) { return @obey(edit tx, dealer, move) }
-  edit room = @rooms.get_to_edit("parlor") else return
-  news = if move is :make_claim(statement) {
-    room.add_claim(dealer, statement)
-  } else {
-    room.challenge(dealer)
-  }
-
-  @deliver(edit tx, news)
-}
-
 // What everyone should be told between rounds.
 fn standing(ring: [Name], losses: [Int]) -> Text {
   var scores = List<Text>(), winners = List<Text>()
@@ -235,14 +331,14 @@ test "a computer dealer moves however late its clock is checked, and isn't warne
   next = names[(opener + 1) % 3]
   hall.obey(edit tx, names[opener], :leave)
   _ = hall.take_outbox(next)
-  hall.check_clock(edit tx, "parlor", Clock.monotonic() + each(150s, 24h))
+  hall.check_clock(edit tx, parlor, Clock.monotonic() + each(150s, 24h))
   expect hall.take_outbox(next).text.starts_with("bot1 claims that ")
 }
 
-type GuestNumber = Int where 0 <= it <= 6
-type Step = send(Command) | join_parlor | reconnect | stall | everyone_moves(Statement)
+type RoomStep = (GuestNumber, Step)
+  where it.1 is :send(_) | :join_parlor | :hang_up_and_return | :stall | :everyone_moves(_)
 
-test "guests and rooms stay in step, whatever anyone does" (steps: List<(GuestNumber, Step)>) {
+test "guests and rooms stay in step, whatever anyone does" (steps: List<RoomStep>) {
   set_time_limit(120s)
   var hall = hall_with_game(names[..5]), tx = Tx.for_test()
   for name in names[5..] { expect hall.enter(edit tx, name) is not none }
@@ -257,39 +353,6 @@ test "guests and rooms stay in step, whatever anyone does" (steps: List<(GuestNu
   }
 }
 
-// Any command may be refused here, but nothing may panic.
-fn Hall.take_step(edit self, edit tx: Tx, name: Name, step: Step) {
-  match step {
-    :send(command) => @obey(edit tx, name, command) catch _ {}
-    :join_parlor => @obey(edit tx, name, :join("parlor", none)) catch _ {}
-    :reconnect => {
-      pass = @guests.at(name).pass
-      @depart(edit tx, name)
-      expect @enter(edit tx, name, pass) is not none
-    }
-    :stall => @run_out_clock(edit tx)
-    :everyone_moves(statement) => {
-      for mover in names { @take_step(edit tx, mover, :send(:make_claim(statement))) }
-      for mover in names { @take_step(edit tx, mover, :send(:challenge)) }
-      @take_step(edit tx, name, :send(:start))
-    }
-  }
-}
-
-// Checks the parlor's clock until the person on turn is unseated, or the computer dealer has moved.
-fn Hall.run_out_clock(edit self, edit tx: Tx) {
-  end = Clock.monotonic() + 3m
-  if not @awaits_bot() {
-    for _ in 0..2 { @check_clock(edit tx, "parlor", end) }
-  }
-
-  @check_clock(edit tx, "parlor", end + 1s)
-}
-
-fn Hall.awaits_bot(self) -> Bool {
-  @rooms.get("parlor")?.due(Clock.monotonic() + 3m, @turn_time) == :bot_move
-}
-
 type Gap = Int where 0 <= it <= 40  // In quarters of a second.
 type BurstSize = Int where 1 <= it <= 25
 
@@ -298,14 +361,14 @@ test "a join is refused as busy exactly when 20 were accepted in the last 10 sec
 ) {
   var hall = Hall.empty(3m), tx = Tx.for_test()
   for name in names + ["host"] { expect hall.enter(edit tx, name) is not none }
-  hall.obey(edit tx, "host", :join("parlor", none))
+  hall.obey(edit tx, "host", :join(parlor, none))
   var accepted: List<MonotonicTime> = [Clock.monotonic()]
   for (gap, number, size) in bursts {
     _ = tasks.sleep(250ms * gap)
     for _ in 0..size {
       now = Clock.monotonic()
       is_busy = accepted.count(at => now - at < 10s) >= 20
-      hall.obey(edit tx, names[number], :join("parlor", none)) catch refusal {
+      hall.obey(edit tx, names[number], :join(parlor, none)) catch refusal {
         expect is_busy and refusal.reason == "That room is too busy. Try again in a few seconds."
         continue
       }
@@ -317,7 +380,7 @@ test "a join is refused as busy exactly when 20 were accepted in the last 10 sec
   }
 }
 
-// The rules for joining, from the ticket's words. It shares no code with the server.
+// The rules for joining, from README.md and NOTES.md. It shares no code with the server.
 type PlainRoom {
   key: Text,  // This is empty if the room is open to all.
   members: List<Name> = [],
@@ -398,6 +461,7 @@ type DoorRoom = parlor | study
 type DoorKey = no_key | plum42 | pear7
 type DoorPass = no_pass | violet123456 | indigo654321
 
+// The model has steps of its own, since it has to answer each one, and it knows nothing of play.
 type DoorStep =
   | join(DoorRoom, DoorKey)
   | everyone_joins(DoorRoom, DoorKey)
@@ -407,7 +471,7 @@ type DoorStep =
   | invite_and_dismiss(BurstSize)
   | start
   | leave
-  | reconnect(DoorPass)
+  | hang_up_and_give(DoorPass)
   | pause(Gap)
 
 test "every join, invitation and dismissal gets a plain model's answer, and no key is sent" (
@@ -416,7 +480,7 @@ test "every join, invitation and dismissal gets a plain model's answer, and no k
   compare_doors(steps)
 }
 
-test "of the refusals that apply to a join, the first in the ticket's order is given" {
+test "a join is refused for the key, a game, a full room and a busy room, in that order" {
   key = each(DoorKey.all)
   attempt = DoorStep.everyone_joins(:parlor, each(DoorKey.all))
 
@@ -441,7 +505,7 @@ test "of the refusals that apply to a join, the first in the ticket's order is g
 
 test "people come back in any order, each to their own seat and just once" {
   key = each(DoorKey.all)
-  going = each(DoorStep.leave, DoorStep.reconnect(:violet123456))
+  going = each(DoorStep.leave, DoorStep.hang_up_and_give(:violet123456))
   join = DoorStep.join(:parlor, key)
 
   // bot1 stands in for 1 and then for 3. Depending on the visits, any of the returns may be busy.
@@ -464,14 +528,14 @@ test "people come back in any order, each to their own seat and just once" {
 test "a seat is kept for the pass that its owner had, whoever has had their name since" {
   join = DoorStep.join(:parlor, each(DoorKey.no_key, DoorKey.plum42))
   compare_doors([
-    (1, :reconnect(each(DoorPass.all))),
+    (1, :hang_up_and_give(each(DoorPass.all))),
     (0, join),
     (1, join),
     (2, join),
     (0, :start),
-    (1, :reconnect(each(DoorPass.all))),
+    (1, :hang_up_and_give(each(DoorPass.all))),
     (1, join),
-    (1, :reconnect(each(DoorPass.all))),
+    (1, :hang_up_and_give(each(DoorPass.all))),
     (1, join),
   ])
 }
@@ -495,7 +559,7 @@ fn compare_doors(steps: [(GuestNumber, DoorStep)]) {
       }
       :come_and_go(room, key, times) => for _ in 0..times {
         hall.compare_join(edit plain, name, room, key)
-        hall.take_step(edit tx, name, :send(:leave))
+        hall.take_step(edit tx, name, :leave)
         plain.unseat(name)
       }
       :invite => hall.compare_reply(name, :invite, plain.invite(name))
@@ -505,16 +569,16 @@ fn compare_doors(steps: [(GuestNumber, DoorStep)]) {
         hall.compare_reply(name, :dismiss, plain.dismiss(name))
       }
       :start => {
-        hall.take_step(edit tx, name, :send(:start))
+        hall.take_step(edit tx, name, :start)
         if plain.room_of(name) is some(room) {
           plain.rooms[room].is_playing = plain.rooms[room].members.size >= 3
         }
       }
       :leave => {
-        hall.take_step(edit tx, name, :send(:leave))
+        hall.take_step(edit tx, name, :leave)
         plain.unseat(name)
       }
-      :reconnect(pass) => {
+      :hang_up_and_give(pass) => {
         hall.depart(edit tx, name)
         plain.unseat(name)
         hall.enter_both(edit plain, name, pass)
@@ -522,7 +586,7 @@ fn compare_doors(steps: [(GuestNumber, DoorStep)]) {
       :pause(gap) => _ = tasks.sleep(250ms * gap)
     }
 
-    for command in [Command.look, :rooms] { hall.take_step(edit tx, name, :send(command)) }
+    for query in [Step.look, :list_rooms] { hall.take_step(edit tx, name, query) }
     _ = hall.read_without_secrets()
   }
 }
@@ -608,35 +672,31 @@ fn Hall.read_without_secrets(edit self) -> List<Text> {
 }
 
 type WaitingCount = Int where 1 <= it <= 5
-type Pause = Int where 0 <= it <= 12_000  // In milliseconds.
-type Coming = come | invite | dismiss | start | go | reconnect | pause(Pause)
+
+type StrangerStep = (GuestNumber, Step)
+  where it.1 is :join_parlor
+    | :invite
+    | :dismiss
+    | :start
+    | :leave
+    | :hang_up_and_return
+    | :pause(_)
 
 // No socket takes up any slack here, and the names are as long as they can be.
 test "nobody who reads at 1 Mbit/s is cut off, however others join, start and leave" (
   count: WaitingCount,
-  steps: List<(GuestNumber, Coming)>,
+  steps: List<StrangerStep>,
 ) {
   var hall = Hall.empty(3m), tx = Tx.for_test()
-  room: Name = "parlor".pad_end(16, 'x')
   waiting: List<Name> = List.filled_by(count, i => "guest{i}".pad_end(16, 'x'))
   strangers: List<Name> = names.map(name => name.pad_end(16, 'x'))
   for name in waiting + strangers { expect hall.enter(edit tx, name) is not none }
-  for name in waiting { hall.obey(edit tx, name, :join(room, none)) }
+  for name in waiting { hall.obey(edit tx, name, :join(parlor, none)) }
 
   var busy_until = Clock.monotonic()
   for _ in 0..500 {
     for (number, step) in steps {
-      stranger = strangers[number]
-      match step {
-        :come => hall.take_step(edit tx, stranger, :send(:join(room, none)))
-        :invite => hall.take_step(edit tx, stranger, :send(:invite))
-        :dismiss => hall.take_step(edit tx, stranger, :send(:dismiss))
-        :start => hall.take_step(edit tx, stranger, :send(:start))
-        :go => hall.take_step(edit tx, stranger, :send(:leave))
-        :reconnect => hall.take_step(edit tx, stranger, :reconnect)
-        :pause(ms) => _ = tasks.sleep(Duration.from_ms(ms))
-      }
-
+      hall.take_step(edit tx, strangers[number], step)
       expect waiting.all(name => not hall.guests.at(name).outbox.is_last)
 
       // A connection takes an outbox only once it has sent the one before.
@@ -648,44 +708,43 @@ test "nobody who reads at 1 Mbit/s is cut off, however others join, start and le
     _ = hall.read_all(strangers)
   }
 
-  expect waiting.all(name => hall.guests.at(name).room == room)
+  expect waiting.all(name => hall.guests.at(name).room == parlor)
 }
 
-type Errand = leave | reconnect | stall | come_back | claim_boldly | end_round
+type SeatStep = (GuestNumber, Step)
+  where it.1 is :leave | :hang_up_and_return | :stall | :join_parlor | :claim_boldly | :end_round
 
-test "everyone in a seat is shown its hand, and nobody else is shown one" (
-  errands: List<(GuestNumber, Errand)>,
-) {
-  follow_hands(errands)
+test "everyone in a seat is shown its hand, and nobody else is shown one" (steps: List<SeatStep>) {
+  follow_hands(steps)
 }
 
 test "whoever comes back is shown their hand, however they went and whatever they missed" {
-  errands: List<Errand> = [
-    each(Errand.leave, Errand.reconnect, Errand.stall),
-    each(Errand.reconnect, Errand.claim_boldly, Errand.end_round),
-    each(Errand.reconnect, Errand.claim_boldly, Errand.end_round),
-    :come_back,
+  steps: List<Step> = [
+    each(Step.leave, Step.hang_up_and_return, Step.stall),
+    each(Step.hang_up_and_return, Step.claim_boldly, Step.end_round),
+    each(Step.hang_up_and_return, Step.claim_boldly, Step.end_round),
+    :join_parlor,
     :claim_boldly,
     :end_round,
   ]
   guest: GuestNumber = each(0..3)
-  follow_hands(errands.map(errand => (guest, errand)))
+  follow_hands(steps.map(step => (guest, step)))
 }
 
-fn follow_hands(errands: [(GuestNumber, Errand)]) {
+fn follow_hands(steps: [(GuestNumber, Step)]) {
   dealers = names[..3]
   var hall = hall_with_game(dealers), tx = Tx.for_test()
   var hands = hall.read_all(dealers).map(opening => listed_under(opening, "Your records:"))
-  for (number, errand) in errands {
-    hall.run_errand(edit tx, dealers[number % 3], errand)
-    if not (hall.rooms.get("parlor")?.has_game() else false) { return }
+  for (number, step) in steps {
+    hall.take_step(edit tx, dealers[number % 3], step)
+    if not (hall.rooms.get(parlor)?.has_game() else false) { return }
     heard = hall.read_all(dealers)
     if heard.any(text => text.contains("== A new round ==")) {
-      hands = hall.rooms.at("parlor").members.map(member => hall.hands_of([member]))
+      hands = hall.rooms.at(parlor).members.map(member => hall.hands_of([member]))
     }
 
     for at, name in dealers {
-      hall.take_step(edit tx, name, :send(:look))
+      hall.take_step(edit tx, name, :look)
       sight = hall.take_outbox(name).text
       is_seated = hall.guests.at(name).room is not none
       expect sight.contains("Your records:") == is_seated
@@ -695,96 +754,83 @@ fn follow_hands(errands: [(GuestNumber, Errand)]) {
   }
 }
 
-fn Hall.run_errand(edit self, edit tx: Tx, name: Name, errand: Errand) {
-  match errand {
-    :leave => @take_step(edit tx, name, :send(:leave))
-    :reconnect => @take_step(edit tx, name, :reconnect)
-    :stall => @take_step(edit tx, name, :stall)
-    :come_back => @take_step(edit tx, name, :join_parlor)
-    :claim_boldly => @move_on_turn(edit tx, :make_claim(:after(:attic, 1860)))
-    :end_round => {
-      @move_on_turn(edit tx, :make_claim(:before(:attic, 1820)))
-      @move_on_turn(edit tx, :challenge)
-    }
-  }
-}
-
-// The move is made by whoever is on turn, unless it's refused.
-fn Hall.move_on_turn(edit self, edit tx: Tx, move: Command) {
-  members = @rooms.at("parlor").members
-  mover = members[find_turn(members.map(member => @sight_of(member)))]
-  @move_as(edit tx, mover, move) catch _ {}
-}
-
-type Probe =
-  | send(Command)
-  | look
-  | list_rooms
-  | join_parlor
-  | reconnect
-  | replace_connection
-  | dawdle
-  | stall
-  | everyone_claims(Statement)
+type QuietStep = (GuestNumber, Step)
+  where it.1 is :send(_)
+    | :look
+    | :list_rooms
+    | :join_parlor
+    | :hang_up_and_return
+    | :replace_connection
+    | :dawdle
+    | :stall
+    | :everyone_claims(_)
 
 test "before a challenge, two deals sound alike to everyone, apart from their own hand" (
   count: DealerCount,
-  probes: List<(GuestNumber, Probe)>,
+  steps: List<QuietStep>,
 ) {
-  compare_two_deals(count, probes)
+  compare_two_deals(count, steps)
 }
 
 test "no look, listing, refusal, warning or departure tells two deals apart" {
   guest: GuestNumber = each(0..=6)
-  probes: List<Probe> = [
+  steps: List<Step> = [
     :send(:challenge),
     :everyone_claims(:after(:attic, 1870)),
     :everyone_claims(:older(:dairy, :chapel, 30)),
     :look,
     :list_rooms,
     :join_parlor,
-    :send(:start),
+    :start,
     :dawdle,
     :replace_connection,
     :stall,
-    :reconnect,
+    :hang_up_and_return,
     :join_parlor,
-    :send(:start),
+    :start,
     :look,
   ]
-  compare_two_deals(each(3, 6), probes.map(probe => (guest, probe)))
+  compare_two_deals(each(3, 6), steps.map(step => (guest, step)))
 }
 
 test "coming back from a game in another room doesn't tell two deals apart" {
-  errand: List<Command> = [:leave, :join("den", none), :invite, :invite, :start, :leave]
-  probes = errand.map(command => Probe.send(command)) + [:join_parlor, :look]
-  compare_two_deals(3, probes.map(probe => (1, probe)))
+  steps: List<Step> = [
+    :leave,
+    :send(:join("den", none)),
+    :invite,
+    :invite,
+    :start,
+    :leave,
+    :join_parlor,
+    :look,
+  ]
+  compare_two_deals(3, steps.map(step => (1, step)))
 }
 
 test "more looks than an outbox holds don't tell two deals apart" {
-  look: (GuestNumber, Probe) = (2, :look)
+  look: (GuestNumber, Step) = (2, :look)
   compare_two_deals(3, List.filled(each(226, 300), look))
 }
 
 // Makes the same things happen in two halls whose games differ only in their records.
-fn compare_two_deals(count: DealerCount, probes: [(GuestNumber, Probe)]) {
-  expect transcript(count, probes) == transcript(count, probes)
+fn compare_two_deals(count: DealerCount, steps: [(GuestNumber, Step)]) {
+  expect transcript(count, steps) == transcript(count, steps)
 }
 
 // All that each guest is sent around a newly dealt game, but for the lines of their own hand.
-fn transcript(count: DealerCount, probes: [(GuestNumber, Probe)]) -> List<Text> {
+fn transcript(count: DealerCount, steps: [(GuestNumber, Step)]) -> List<Text> {
   var hall = Hall.empty(3m), tx = Tx.for_test()
   for name in names {
     expect hall.enter(edit tx, name, parse_pass(name.repeat(4))) is not none
   }
 
-  for name in names[..count] { hall.obey(edit tx, name, :join("parlor", none)) }
-  hall.probe(edit tx, "ann", :send(:start))
+  for name in names[..count] { hall.obey(edit tx, name, :join(parlor, none)) }
+  hall.step_short_of_showdown(edit tx, "ann", :start)
 
   // Guests read as they go. When one who doesn't is cut off depends on their own hand's length.
   var heard = hall.read_all(names)
-  for (number, probe) in probes {
-    hall.probe(edit tx, names[number], probe)
+  for (number, step) in steps {
+    hall.step_short_of_showdown(edit tx, names[number], step)
     for at, text in hall.read_all(names) { heard[at].add(text) }
   }
 
@@ -814,29 +860,17 @@ fn without_hands(text: Str, guest: Name) -> Text {
   rounds.join("== A new round ==")
 }
 
-fn Hall.probe(edit self, edit tx: Tx, name: Name, probe: Probe) {
-  match probe {
-    :send(command) => @obey_short_of_showdown(edit tx, name, command)
-    :look => @obey_short_of_showdown(edit tx, name, :look)
-    :list_rooms => @obey_short_of_showdown(edit tx, name, :rooms)
-    :join_parlor => @obey_short_of_showdown(edit tx, name, :join("parlor", none))
-    :reconnect => @take_step(edit tx, name, :reconnect)
-    :replace_connection => {
-      expect @enter(edit tx, name, @guests.at(name).pass) is not none
-    }
+// A computer dealer's choice depends on its own hand, as a person's would. So it doesn't choose
+// here, and both halls make the same claims for it.
+fn Hall.step_short_of_showdown(edit self, edit tx: Tx, name: Name, step: Step) {
+  if step is :dawdle | :stall and @awaits_bot() { return }
+  commands = step.commands(name)
+  if commands.is_empty() { return @take_step(edit tx, name, step) }
 
-    // A computer dealer's choice depends on its own hand, as a person's would. So it doesn't choose
-    // here, and both halls make the same claims for it.
-    :dawdle => if not @awaits_bot() { @check_clock(edit tx, "parlor", Clock.monotonic() + 150s) }
-    :stall => if not @awaits_bot() { @run_out_clock(edit tx) }
-    :everyone_claims(statement) => {
-      for maker in names {
-        @obey_short_of_showdown(edit tx, maker, :make_claim(statement))
-      }
-
-      for maker in bots {
-        @move_as(edit tx, maker, :make_claim(statement)) catch _ {}
-      }
+  for (sender, command) in commands { @obey_short_of_showdown(edit tx, sender, command) }
+  if step is :everyone_claims(statement) {
+    for maker in bots {
+      @move_as(edit tx, maker, :make_claim(statement)) catch _ {}
     }
   }
 }
