@@ -10,14 +10,12 @@ const bots: List<Name> = ["bot1", "bot2", "bot3", "bot4", "bot5"]
 // The room where the games are played. Its name is as long as any can be.
 const parlor: Name = "parlorxxxxxxxxxx"
 
-// Seats `dealers` in one room, and starts a game. Its opening is all that's in their outboxes.
+// Lets in all the guests, seats `dealers` in the parlor, and starts a game. Its opening is all
+// that's in the dealers' outboxes.
 fn hall_with_game(dealers: [Name]) -> Hall {
   var hall = Hall.empty(3m), tx = Tx.for_test()
-  for name in dealers {
-    expect hall.enter(edit tx, name) is not none
-    hall.obey(edit tx, name, :join(parlor, none))
-  }
-
+  for name in names { expect hall.enter(edit tx, name) is not none }
+  for name in dealers { hall.obey(edit tx, name, :join(parlor, none)) }
   _ = hall.read_all(dealers)
   hall.obey(edit tx, dealers[0], :start)
   hall
@@ -35,7 +33,7 @@ fn find_turn(texts: [Text]) -> Int {
 // What `look` shows in the parlor, even for a computer dealer.
 fn Hall.sight_of(self, dealer: Name) -> Text { @rooms.at(parlor).look(dealer) }
 
-// Makes a claim or a challenge in the parlor, even for a computer dealer.
+// Obeys a person's command, or makes a computer dealer's claim or challenge in the parlor.
 fn Hall.move_as(edit self, edit tx: Tx, dealer: Name, move: Command) {
   if not bots.has(dealer) { return @obey(edit tx, dealer, move) }
   edit room = @rooms.get_to_edit(parlor) else return
@@ -48,23 +46,16 @@ fn Hall.move_as(edit self, edit tx: Tx, dealer: Name, move: Command) {
   @deliver(edit tx, news)
 }
 
-// The move is made by whoever is on turn, unless it's refused.
-fn Hall.move_on_turn(edit self, edit tx: Tx, move: Command) {
-  members = @rooms.at(parlor).members
-  mover = members[find_turn(members.map(member => @sight_of(member)))]
-  @move_as(edit tx, mover, move) catch _ {}
-}
-
 // Checks the parlor's clock until the person on turn is unseated, or the computer dealer has moved.
-// A check takes only one step, and a person's turn has three.
 fn Hall.run_out_clock(edit self, edit tx: Tx) {
   end = Clock.monotonic() + 3m
-  if not @awaits_bot() {
-    @check_clock(edit tx, parlor, end)  // This warns them.
-    @check_clock(edit tx, parlor, end)  // This begins their last second.
-  }
+  if @awaits_bot() { return @check_clock(edit tx, parlor, end) }
 
-  @check_clock(edit tx, parlor, end + 1s)
+  // It takes a check to warn a person, one to begin their last second and one to unseat them. If
+  // some of that was done already, the spare checks mustn't make their stand-in move.
+  for time in [end, end, end + 1s] {
+    if not @awaits_bot() { @check_clock(edit tx, parlor, time) }
+  }
 }
 
 fn Hall.awaits_bot(self) -> Bool {
@@ -74,8 +65,9 @@ fn Hall.awaits_bot(self) -> Bool {
 type GuestNumber = Int where 0 <= it <= 6
 type Pause = Int where 0 <= it <= 12_000  // In milliseconds.
 
-// What can happen in a hall. Each generated test draws from a subset of these. The usual commands
-// have cases of their own, since a generated `send` would give each of them too seldom.
+// What can happen in a hall. The usual commands have cases of their own, since a generated `send`
+// gives each of them too seldom. A test that can't take some of these filters them out, because a
+// type that's narrowed by `where` is generated in much shorter lists.
 type Step =
   | send(Command)
   | join_parlor
@@ -83,17 +75,13 @@ type Step =
   | dismiss
   | start
   | leave
-  | look
-  | list_rooms
   | hang_up_and_return  // They lose their seat, and then give their name and pass.
   | replace_connection  // They give their name and pass without hanging up, and so keep their seat.
   | pause(Pause)
   | dawdle  // The dealer on turn waits until the warning is due.
   | stall   // The dealer on turn waits until their time is up.
-  | claim_boldly
-  | end_round
   | everyone_claims(Statement)
-  | everyone_moves(Statement)
+  | everyone_moves(Statement)  // They all claim, and then all challenge. A new game may follow.
 
 // Any command may be refused here, but nothing may panic.
 fn Hall.take_step(edit self, edit tx: Tx, name: Name, step: Step) {
@@ -109,13 +97,8 @@ fn Hall.take_step(edit self, edit tx: Tx, name: Name, step: Step) {
     :pause(ms) => _ = tasks.sleep(Duration.from_ms(ms))
     :dawdle => @check_clock(edit tx, parlor, Clock.monotonic() + 150s)
     :stall => @run_out_clock(edit tx)
-    :claim_boldly => @move_on_turn(edit tx, :make_claim(:after(:attic, 1860)))
-    :end_round => {
-      @move_on_turn(edit tx, :make_claim(:before(:attic, 1820)))
-      @move_on_turn(edit tx, :challenge)
-    }
     else => for (sender, command) in step.commands(name) {
-      @obey(edit tx, sender, command) catch _ {}
+      @move_as(edit tx, sender, command) catch _ {}
     }
   }
 }
@@ -129,8 +112,6 @@ fn Step.commands(self, name: Name) -> List<(Name, Command)> {
     :dismiss => [(name, :dismiss)]
     :start => [(name, :start)]
     :leave => [(name, :leave)]
-    :look => [(name, :look)]
-    :list_rooms => [(name, :rooms)]
     :everyone_claims(statement) => from_everyone(:make_claim(statement))
     :everyone_moves(statement) =>
       from_everyone(:make_claim(statement)) + from_everyone(:challenge) + [(name, :start)]
@@ -138,7 +119,9 @@ fn Step.commands(self, name: Name) -> List<(Name, Command)> {
   }
 }
 
-fn from_everyone(command: Command) -> List<(Name, Command)> { names.map(name => (name, command)) }
+fn from_everyone(command: Command) -> List<(Name, Command)> {
+  (names + bots).map(name => (name, command))
+}
 
 test "a long list of rooms is cut short" {
   var hall = Hall.empty(3m), tx = Tx.for_test()
@@ -335,13 +318,9 @@ test "a computer dealer moves however late its clock is checked, and isn't warne
   expect hall.take_outbox(next).text.starts_with("bot1 claims that ")
 }
 
-type RoomStep = (GuestNumber, Step)
-  where it.1 is :send(_) | :join_parlor | :hang_up_and_return | :stall | :everyone_moves(_)
-
-test "guests and rooms stay in step, whatever anyone does" (steps: List<RoomStep>) {
+test "guests and rooms stay in step, whatever anyone does" (steps: List<(GuestNumber, Step)>) {
   set_time_limit(120s)
   var hall = hall_with_game(names[..5]), tx = Tx.for_test()
-  for name in names[5..] { expect hall.enter(edit tx, name) is not none }
   for (number, step) in steps {
     hall.take_step(edit tx, names[number], step)
     for name in names {
@@ -586,7 +565,7 @@ fn compare_doors(steps: [(GuestNumber, DoorStep)]) {
       :pause(gap) => _ = tasks.sleep(250ms * gap)
     }
 
-    for query in [Step.look, :list_rooms] { hall.take_step(edit tx, name, query) }
+    for query in [Command.look, :rooms] { hall.take_step(edit tx, name, :send(query)) }
     _ = hall.read_without_secrets()
   }
 }
@@ -673,19 +652,22 @@ fn Hall.read_without_secrets(edit self) -> List<Text> {
 
 type WaitingCount = Int where 1 <= it <= 5
 
-type StrangerStep = (GuestNumber, Step)
-  where it.1 is :join_parlor
+// These are all that the rule against cutting a guest off allows a stranger.
+fn Step.is_coming_or_going(self) -> Bool {
+  self is :join_parlor
     | :invite
     | :dismiss
     | :start
     | :leave
     | :hang_up_and_return
+    | :replace_connection
     | :pause(_)
+}
 
 // No socket takes up any slack here, and the names are as long as they can be.
 test "nobody who reads at 1 Mbit/s is cut off, however others join, start and leave" (
   count: WaitingCount,
-  steps: List<StrangerStep>,
+  steps: List<(GuestNumber, Step)>,
 ) {
   var hall = Hall.empty(3m), tx = Tx.for_test()
   waiting: List<Name> = List.filled_by(count, i => "guest{i}".pad_end(16, 'x'))
@@ -694,8 +676,9 @@ test "nobody who reads at 1 Mbit/s is cut off, however others join, start and le
   for name in waiting { hall.obey(edit tx, name, :join(parlor, none)) }
 
   var busy_until = Clock.monotonic()
+  mischief = steps.filter(((_, step)) => step.is_coming_or_going())
   for _ in 0..500 {
-    for (number, step) in steps {
+    for (number, step) in mischief {
       hall.take_step(edit tx, strangers[number], step)
       expect waiting.all(name => not hall.guests.at(name).outbox.is_last)
 
@@ -711,21 +694,25 @@ test "nobody who reads at 1 Mbit/s is cut off, however others join, start and le
   expect waiting.all(name => hall.guests.at(name).room == parlor)
 }
 
-type SeatStep = (GuestNumber, Step)
-  where it.1 is :leave | :hang_up_and_return | :stall | :join_parlor | :claim_boldly | :end_round
+test "everyone in a seat is shown its hand, and nobody else is shown one" (
+  steps: List<(GuestNumber, Step)>,
+) {
+  set_time_limit(120s)
 
-test "everyone in a seat is shown its hand, and nobody else is shown one" (steps: List<SeatStep>) {
-  follow_hands(steps)
+  // A `send` could take a dealer to a game in another room.
+  follow_hands(steps.filter(((_, step)) => step is not :send(_)))
 }
 
 test "whoever comes back is shown their hand, however they went and whatever they missed" {
+  bold_claim = Step.everyone_claims(:after(:attic, 1860))
+  lost_round = Step.everyone_moves(:before(:attic, 1820))
   steps: List<Step> = [
     each(Step.leave, Step.hang_up_and_return, Step.stall),
-    each(Step.hang_up_and_return, Step.claim_boldly, Step.end_round),
-    each(Step.hang_up_and_return, Step.claim_boldly, Step.end_round),
+    each(Step.hang_up_and_return, bold_claim, lost_round),
+    each(Step.hang_up_and_return, bold_claim, lost_round),
     :join_parlor,
-    :claim_boldly,
-    :end_round,
+    bold_claim,
+    lost_round,
   ]
   guest: GuestNumber = each(0..3)
   follow_hands(steps.map(step => (guest, step)))
@@ -744,7 +731,7 @@ fn follow_hands(steps: [(GuestNumber, Step)]) {
     }
 
     for at, name in dealers {
-      hall.take_step(edit tx, name, :look)
+      hall.take_step(edit tx, name, :send(:look))
       sight = hall.take_outbox(name).text
       is_seated = hall.guests.at(name).room is not none
       expect sight.contains("Your records:") == is_seated
@@ -754,21 +741,11 @@ fn follow_hands(steps: [(GuestNumber, Step)]) {
   }
 }
 
-type QuietStep = (GuestNumber, Step)
-  where it.1 is :send(_)
-    | :look
-    | :list_rooms
-    | :join_parlor
-    | :hang_up_and_return
-    | :replace_connection
-    | :dawdle
-    | :stall
-    | :everyone_claims(_)
-
 test "before a challenge, two deals sound alike to everyone, apart from their own hand" (
   count: DealerCount,
-  steps: List<QuietStep>,
+  steps: List<(GuestNumber, Step)>,
 ) {
+  set_time_limit(120s)
   compare_two_deals(count, steps)
 }
 
@@ -778,8 +755,6 @@ test "no look, listing, refusal, warning or departure tells two deals apart" {
     :send(:challenge),
     :everyone_claims(:after(:attic, 1870)),
     :everyone_claims(:older(:dairy, :chapel, 30)),
-    :look,
-    :list_rooms,
     :join_parlor,
     :start,
     :dawdle,
@@ -788,7 +763,6 @@ test "no look, listing, refusal, warning or departure tells two deals apart" {
     :hang_up_and_return,
     :join_parlor,
     :start,
-    :look,
   ]
   compare_two_deals(each(3, 6), steps.map(step => (guest, step)))
 }
@@ -802,13 +776,17 @@ test "coming back from a game in another room doesn't tell two deals apart" {
     :start,
     :leave,
     :join_parlor,
-    :look,
   ]
   compare_two_deals(3, steps.map(step => (1, step)))
 }
 
+test "a stall that begins in the last second doesn't tell two deals apart" {
+  steps: List<Step> = [:pause(12_000), :dawdle, :pause(12_000), :pause(12_000), :dawdle, :stall]
+  compare_two_deals(3, steps.map(step => (0, step)))
+}
+
 test "more looks than an outbox holds don't tell two deals apart" {
-  look: (GuestNumber, Step) = (2, :look)
+  look: (GuestNumber, Step) = (2, :send(:look))
   compare_two_deals(3, List.filled(each(226, 300), look))
 }
 
@@ -831,6 +809,10 @@ fn transcript(count: DealerCount, steps: [(GuestNumber, Step)]) -> List<Text> {
   var heard = hall.read_all(names)
   for (number, step) in steps {
     hall.step_short_of_showdown(edit tx, names[number], step)
+    for query in [Command.look, :rooms] {
+      hall.obey_short_of_showdown(edit tx, names[number], query)
+    }
+
     for at, text in hall.read_all(names) { heard[at].add(text) }
   }
 
@@ -867,10 +849,11 @@ fn Hall.step_short_of_showdown(edit self, edit tx: Tx, name: Name, step: Step) {
   commands = step.commands(name)
   if commands.is_empty() { return @take_step(edit tx, name, step) }
 
-  for (sender, command) in commands { @obey_short_of_showdown(edit tx, sender, command) }
-  if step is :everyone_claims(statement) {
-    for maker in bots {
-      @move_as(edit tx, maker, :make_claim(statement)) catch _ {}
+  for (sender, command) in commands {
+    if not bots.has(sender) {
+      @obey_short_of_showdown(edit tx, sender, command)
+    } else if command is not :challenge {
+      @move_as(edit tx, sender, command) catch _ {}
     }
   }
 }
