@@ -3,22 +3,18 @@
 import net
 import tasks
 import ./harness { with_server }
-import ./solo { open_room, play_until }
+import ./solo { play_until }
 
 const room_count = 2000
 const silent_count = 200
 
 fn fall_silent(port: net.Port, at: Int, end: MonotonicTime) {
-  var player = open_room(port, at, room_count)
-  _ = play_until(edit player, end)
-  player.run_out_of_time()
+  var (guest, _) = play_until(port, at, room_count, end)
+  guest.run_out_of_time()
 }
 
 // This ends when it's canceled.
-fn play_on(port: net.Port, at: Int) {
-  var player = open_room(port, at, room_count)
-  _ = play_until(edit player, Clock.monotonic() + 1h)
-}
+fn play_on(port: net.Port, at: Int) { _ = play_until(port, at, room_count, Clock.monotonic() + 1h) }
 
 fn main() {
   with_server((port, _) => {

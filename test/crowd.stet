@@ -8,7 +8,7 @@ import tasks
 import server/listener
 import /src/hall { Shared, max_outbox_size }
 import /src/talk
-import ./harness { Guest, with_server }
+import ./harness { Guest, try_enter, with_server }
 
 const min_guests = 24      // The server has to have room for four full tables.
 const max_guests = 500     // Far more than should be let in.
@@ -19,12 +19,7 @@ const news_size = max_outbox_size - 3000
 
 fn fill_server(port: net.Port) -> List<Guest> {
   var guests = List<Guest>()
-  for i in 0..max_guests {
-    guest = Guest { name: "guest{i}", socket: net.connect("127.0.0.1", port) }
-    if not guest.hears("What is your name?\n") { return guests }
-    guest.ask("{guest.name}\n", "A first letter will do.\n")
-    guests.push(guest)
-  }
+  for i in 0..max_guests { guests.push(try_enter(port, "guest{i}") else return guests) }
 
   panic("the server never filled")
 }
@@ -33,12 +28,12 @@ fn fill_server(port: net.Port) -> List<Guest> {
 fn crowd(port: net.Port, send_news: fn(Str)) {
   var guests = fill_server(port)
   if guests.size < min_guests { panic("only {guests.size} guests were let in") }
-  visitor = guests.remove(0)
-  for at, guest in guests { guest.ask("join room{at / guests_per_room}\n", ".\n") }
+  var visitor = guests.remove(0)
+  for at, edit guest in guests { guest.ask("join room{at / guests_per_room}", ".\n") }
 
   // The replies are more than a socket holds, so they back up in the server. The blank lines let
   // any news back up first, since it's larger than a reply.
-  for guest in guests { guest.send("\n".repeat(20_000) + "help\n".repeat(8000)) }
+  for guest in guests { guest.write("\n".repeat(20_000) + "help\n".repeat(8000)) }
   end = Clock.monotonic() + 2s
   while Clock.monotonic() < end {
     for guest in guests { send_news(guest.name) }
@@ -47,10 +42,10 @@ fn crowd(port: net.Port, send_news: fn(Str)) {
 
   // Each visit is a change that copies five outboxes, while memory is at its shortest.
   for room in 0..guests.size.ceil_div(guests_per_room) {
-    visitor.ask("join room{room}\nleave\n", "You leave room room{room}.\n")
+    visitor.ask("join room{room}\nleave", "You leave room room{room}.\n")
   }
 
-  for guest in guests { guest.ask("quit\n", "Goodbye.\n") }
+  for edit guest in guests { guest.ask("quit", "Goodbye.\n") }
 }
 
 // Each outbox that's taken is replaced, so a stuck guest ends up holding two.

@@ -29,40 +29,74 @@ pub fn with_server<E>(
   if exec.stop(server, :term, 10s) is not :exited(0) { panic("the server didn't stop cleanly") }
 }
 
-pub data Guest { name: Text, socket: net.Conn }
+// The last words of the help, and so of a welcome.
+pub const end_of_help = "A first letter will do.\n"
 
-// Reads until what has arrived ends with `ending`. Returns false if the connection ends first.
-pub fn Guest.hears(self, ending: Str) -> Bool {
-  var heard = ""
-  while not heard.ends_with(ending) {
-    bytes = (@socket.next() catch _ { none }) else return false
-    heard = heard.last_bytes(ending.size) + bytes.utf8_lossy()
-  }
+pub type Guest { pub readonly name: Text, socket: net.Conn, unread: Text = "" }
 
+pub fn connect(port: net.Port, name: Str) -> Guest {
+  Guest { name, socket: net.connect("127.0.0.1", port) }
+}
+
+// Connects a guest, and waits for their welcome. Returns none if the server is full.
+pub fn try_enter(port: net.Port, name: Str) -> Guest? {
+  var guest = connect(port, name)
+  if not guest.hears("What is your name?\n") { return none }
+  guest.ask(name, end_of_help)
+  guest
+}
+
+pub fn enter(port: net.Port, name: Str) -> Guest {
+  try_enter(port, name) else panic("{name} wasn't let in")
+}
+
+// The name and the join are sent together, without waiting to be asked.
+pub fn sit_down(port: net.Port, name: Str, room: Str) -> Guest {
+  var guest = connect(port, name)
+  guest.ask("{name}\njoin {room}", "{name} sits down.")
+  guest
+}
+
+pub fn Guest.write(self, text: Str) { @socket.add(text.bytes) }
+
+// Ends the line as telnet does.
+pub fn Guest.send(self, line: Str) { @write("{line}\r\n") }
+
+// Sends a line, and skips to the end of `mark`.
+pub fn Guest.ask(edit self, line: Str, mark: Str) {
+  @send(line)
+  if not @hears(mark) { panic("{@name} was cut off") }
+}
+
+// Waits for more to arrive, and then for as long as it would take on a slow line. Returns false if
+// the connection has ended.
+fn Guest.receive(edit self, time_per_byte: Duration = 0s) -> Bool {
+  bytes = @socket.next() else return false
+  @unread.add(bytes.utf8_lossy())
+  if time_per_byte > 0s { _ = tasks.sleep(time_per_byte * bytes.size) }
   true
 }
 
-pub fn Guest.send(self, lines: Str) {
-  @socket.add(lines.bytes) catch _ { panic("{@name} was cut off") }
+// Skips to the end of `mark`, and keeps nothing from before it, which may be megabytes. Returns
+// false if the connection ends or fails first.
+pub fn Guest.hears(edit self, mark: Str, time_per_byte: Duration = 0s) -> Bool {
+  loop {
+    if @unread.cut_text(mark).1 is some(rest) {
+      @unread = copy rest
+      return true
+    }
+
+    @unread = copy @unread.last_bytes(mark.size)
+    if not (@receive(time_per_byte) catch _ { false }) { return false }
+  }
 }
-
-pub fn Guest.ask(self, lines: Str, ending: Str) {
-  @send(lines)
-  if not @hears(ending) { panic("{@name} was cut off") }
-}
-
-// A guest who reads by lines.
-pub type Player { pub readonly name: Text, socket: net.Conn, unread: Text = "" }
-
-pub fn Player.send(self, line: Str) { @socket.add("{line}\r\n".bytes) }
 
 // Returns all up to and including the first line that has one of `marks`.
-pub fn Player.read_until(edit self, marks: [Str]) -> Text {
+pub fn Guest.read_until(edit self, marks: [Str]) -> Text {
   var heard = ""
   loop {
     end = @unread.find('\n') else {
-      bytes = @socket.next() else panic("{@name} was cut off after: {heard}")
-      @unread.add(bytes.utf8_lossy())
+      if not @receive() { panic("{@name} was cut off after: {heard}") }
       continue
     }
 
@@ -72,16 +106,8 @@ pub fn Player.read_until(edit self, marks: [Str]) -> Text {
   }
 }
 
-pub fn sit_down(port: net.Port, name: Str, room: Str) -> Player {
-  var player = Player { name, socket: net.connect("127.0.0.1", port) }
-  player.send(name)
-  player.send("join {room}")
-  _ = player.read_until(["{name} sits down."])
-  player
-}
-
 // Says nothing until the seat is lost, which has to be at least a second after just one warning.
-pub fn Player.run_out_of_time(edit self) {
+pub fn Guest.run_out_of_time(edit self) {
   marks = ["Time is short. Move soon, or lose your seat.", "You ran out of time"]
   if not @read_until(marks).contains(marks[0]) { panic("{@name} lost their seat unwarned") }
   warned = Clock.monotonic()

@@ -4,7 +4,7 @@
 import exec
 import net
 import tasks
-import ./harness { Player, sit_down, with_server }
+import ./harness { Guest, sit_down, with_server }
 
 const turn_time = 8s
 const table_count = 200
@@ -19,20 +19,20 @@ table Pause      | from: Duration | claim_at: Duration | until: Duration {
 fn sleep_until(time: MonotonicTime) { _ = tasks.sleep(time - Clock.monotonic()) }
 
 // Returns the opener's place.
-fn start_game(edit players: List<Player>) -> Int {
+fn start_game(edit players: List<Guest>) -> Int {
   players[0].send("start")
   var openings = List<Text>()
   for edit player in players { openings.push(player.read_until([" turn"])) }
   openings.find_where(text => text.contains("Your turn")) else panic("nobody opens")
 }
 
-fn make_claim(edit opener: Player) {
+fn make_claim(edit opener: Guest) {
   opener.send("claim attic before 1860")
   heard = opener.read_until([" claims that ", "lost your seat"])
   if not heard.contains(" claims that ") { panic("an opener claimed in time, and got: {heard}") }
 }
 
-fn stay_silent(edit opener: Player, latest: MonotonicTime) {
+fn stay_silent(edit opener: Guest, latest: MonotonicTime) {
   opener.run_out_of_time()
   if Clock.monotonic() > latest { panic("a silent opener kept their seat for too long") }
 }

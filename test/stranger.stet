@@ -2,7 +2,7 @@
 // there, on slow lines, have to keep their connections and their seats.
 import net
 import tasks
-import ./harness { Guest, with_server }
+import ./harness { Guest, end_of_help, enter, with_server }
 
 const flood_time = 12s
 const time_per_byte = 8us  // That's 1 Mbit/s.
@@ -14,29 +14,23 @@ table Mischief | lines: Str        | outcome: Str {
   invite       | "invite\ndismiss" | ". A game needs 1 more."
 }
 
-fn enter(port: net.Port, name: Str) -> Guest {
-  guest = Guest { name, socket: net.connect("127.0.0.1", port) }
-  guest.ask("{name}\n", "A first letter will do.\n")
-  guest
-}
-
-fn read_slowly(guest: Guest, mark: Str) {
-  var heard = ""
-  while not heard.contains(mark) {
-    bytes = (guest.socket.next() catch _ { none }) else panic("{guest.name} was cut off")
-    heard = heard.last_bytes(mark.size) + bytes.utf8_lossy()
-    _ = tasks.sleep(time_per_byte * bytes.size)
-  }
+// Reads until `mark` comes, or until it's canceled.
+fn read_slowly(edit guests: List<Guest>, mark: Str) {
+  tasks.each(edit guests, (_, guest) => {
+    if not guest.hears(mark, time_per_byte) and not tasks.is_canceled() {
+      panic("{guest.name} was cut off")
+    }
+  })
 }
 
 // Seats two guests in `room`, and has them read slowly while `pester` is called over and over.
-fn wait_out<E>(port: net.Port, room: Str, mischief: Mischief, pester: concurrent fn(Int) fails E) {
+fn wait_out<E>(port: net.Port, room: Str, mischief: Mischief, pester: fn(Int) fails E) {
   names = ["{room}ann", "{room}bob"]
-  guests = names.map(name => enter(port, name))
-  for guest in guests { guest.ask("join {room}\n", " more.\n") }
+  var guests = names.map(name => enter(port, name))
+  for edit guest in guests { guest.ask("join {room}", " more.\n") }
   sight = "\nRoom {room}: {names.join(", ")}{mischief.outcome}\n"
-  _ = tasks.all(
-    () => tasks.map(guests, guest => read_slowly(guest, sight)),
+  tasks.cancel_when_with(
+    edit guests,
     () => {
       end = Clock.monotonic() + flood_time
       var visits = 0
@@ -44,26 +38,28 @@ fn wait_out<E>(port: net.Port, room: Str, mischief: Mischief, pester: concurrent
         pester(visits)
         visits += 1
       }
-
-      for guest in guests { guest.send("look\n") }
     },
+    readers => read_slowly(edit readers, sight),
   )
+
+  for guest in guests { guest.send("look") }
+  read_slowly(edit guests, sight)
 }
 
 fn flood_on_one_connection(port: net.Port, mischief: Mischief) {
   room = "parlor{Int(mischief)}"
-  eve = enter(port, "{room}eve")
+  var eve = enter(port, "{room}eve")
   wait_out(port, room, mischief, _ => {
     visits = "join {room}\n{mischief.lines}\nleave\n".repeat(100)
-    eve.ask("{visits}help\n", "A first letter will do.\n")
+    eve.ask("{visits}help", end_of_help)
   })
 }
 
 fn flood_under_new_names(port: net.Port, mischief: Mischief) {
   room = "den{Int(mischief)}"
   wait_out(port, room, mischief, visits => {
-    eve = enter(port, "{room}eve{visits}")
-    eve.ask("join {room}\n{mischief.lines}\nleave\nquit\n", "Goodbye.\n")
+    var eve = enter(port, "{room}eve{visits}")
+    eve.ask("join {room}\n{mischief.lines}\nleave\nquit", "Goodbye.\n")
   })
 }
 

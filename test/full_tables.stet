@@ -1,14 +1,14 @@
 // Plays many full tables at once against the built server, over real sockets.
 import net
 import tasks
-import ./harness { Player, sit_down, with_server }
+import ./harness { Guest, sit_down, with_server }
 
 const table_count = 50
 
 // Each round, the players push the attic later, and then challenge.
 fn play_game(port: net.Port, room: Str) {
   moves = ["claim attic after 1840", "claim attic after 1860", "claim a after 1880", "challenge"]
-  var players = List<Player>()
+  var players = List<Guest>()
   for seat in 0..6 { players.push(sit_down(port, "{room}seat{seat}", room)) }
   players[0].send("start")
 
