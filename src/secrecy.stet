@@ -100,6 +100,9 @@ pub proof fn bot_sees_nothing(a: Game, b: Game) {
 
 // Two rooms that `guest` can't tell apart. Both get the same time and the same random numbers,
 // whatever those are.
+//
+// The prover needs different steps for each change, to see that the rooms still look alike. So each
+// method makes both runs itself, and three repeat the step that both succeed or neither does.
 pub type Twins { guest: Name, a: Room, b: Room, clock: StoppedClock, rolls: List<Size> }
   claim @a.looks_like(@b, @guest)
   claim not is_bot(@guest)  // No guest has such a name, so none is handed a leaver's records.
@@ -161,12 +164,7 @@ pub fn Twins.join(edit self, newcomer: Name, pass: Pass, key: RoomKey?) -> Bool 
   from_b = replay(edit @b, :join(newcomer, pass, key), @guest, @clock, @rolls)
   spec before = ((old @a).playing(), (old @b).playing())
   spec after = (@a.playing(), @b.playing())
-  prove before.0?.stand_in_for(newcomer, pass) == before.1?.stand_in_for(newcomer, pass)
   prove (from_a is :news(_)) == (from_b is :news(_))
-  prove if from_a is :refused(_) { from_a == from_b }
-  prove if from_a is :news(_) and before.0 is none { from_a == from_b }
-  prove @a.members == @b.members
-  prove if from_a is :news(_) and before.0 is not none { from_a == from_b }
   proof if before.0?.stand_in_for(newcomer, pass) is some(stand_in) and from_a is :news(_) {
     handing_over_tells_nothing(before, after, stand_in, newcomer, pass, @guest)
   }
@@ -205,9 +203,7 @@ pub fn Twins.leave(edit self, member: Name, pass: Pass, exit: Exit) -> Bool fail
   claim result
 
   from_a = replay(edit @a, :leave(member, pass, exit), @guest, @clock, @rolls)
-  prove is_timed_from(@a.play, old @a.play, member, @clock.at)
   from_b = replay(edit @b, :leave(member, pass, exit), @guest, @clock, @rolls)
-  prove is_timed_from(@b.play, old @b.play, member, @clock.at)
   prove (@a.play is none) == (@b.play is none)
   prove @a.members == @b.members
   prove if old @a.play is none or @a.play is none { from_a == from_b }
@@ -220,14 +216,6 @@ pub fn Twins.leave(edit self, member: Name, pass: Pass, exit: Exit) -> Bool fail
   }
 
   from_a == from_b
-}
-
-// The turn began at `now` if it was `outgoing`'s, and otherwise when it did before.
-spec fn is_timed_from(play: Play?, earlier: Play?, outgoing: Name, now: MonotonicTime) -> Bool {
-  if play is some(after) and earlier is some(before) {
-    after.clock.began
-      == if before.game.round.on_turn() == outgoing { now } else { before.clock.began }
-  }
 }
 
 pub fn Twins.add_claim(edit self, maker: Name, statement: Statement) -> Bool fails nothing {
