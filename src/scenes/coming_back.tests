@@ -39,7 +39,7 @@ test "a dealer who leaves can take their seat back, but only once" with scenario
   })
 }
 
-test "a dealer who reconnects gets the losses, records and claims that their stand-in has by then"
+test "a dealer who hangs up and returns gets the losses, records and claims of their stand-in"
     with scenarios {
   with_server(() => {
     pass = start_game().passes["ann"]
