@@ -15,9 +15,9 @@
 11. A computer dealer never peeks. Its move depends only on chance and on what a person in its seat
     would have been told.
 12. A computer dealer never holds up our game: it always moves, and its move is always accepted. It
-    moves in time up to a load that varies with the machine and the run. On four cores, it has kept to
-    3 seconds with 5,000 rooms playing. With 200 rooms, while 10,000 guests each send 16 KiB of
-    newlines, it has been in time in some runs and late in others. README.md has the figures.
+    moves in time up to a load that varies with the machine and the run. On four cores, 5,000 rooms
+    playing have been within it in some runs and beyond it in others. So have 200 rooms, while 10,000
+    guests each send 16 KiB of newlines. README.md has the figures.
 13. Nobody's going or coming back changes the records, the pile or any seat's losses, while a person
     is left to play.
 14. Without my pass, nobody gets my seat or its records, and the server never sends my pass to anyone

@@ -1,24 +1,76 @@
 # Dating the Violet Windows
 
-A TCP server for a bluffing game. Three to six antique dealers pile up claims about when a mansion's
-five violet panes were fitted, until one of them says that the claims can't all be true.
+This program is a TCP server for a bluffing game. Three to six antique dealers pile up claims about
+when a mansion's five violet panes were fitted, until one of them says that the claims can't all be
+true. The server then decides who is right, and shows why. You can play with friends, with computer
+dealers or with both.
 
-## Running it
+## A first game
+Build the server and start it:
 
     stet build
     tmp/main --listen 127.0.0.1:9000
 
-Add `--turn-time 90s` to change the three minutes that a turn may take. Nothing is saved, and there
-are no accounts or encryption. Each player connects with any line-by-line client:
+In another terminal, connect with `nc 127.0.0.1 9000`, or with any other line-by-line client. Type
+the five lines that are marked with `>` here, without the mark, to start a game against two computer
+dealers.
 
-    nc 127.0.0.1 9000
+    Dating the Violet Windows
+    What is your name?
+    > ann
+    Welcome, ann.
+    If you're cut off, give this as your name: ann 6a9deyql560p
+    Commands:
+      rules                          explain the game
+      rooms                          list the rooms that have a free seat
+      join ROOM                      sit down in a room, or open a new one
+      join ROOM KEY                  sit down in a locked room, or open a new one
+      invite                         seat a computer dealer in your room
+      dismiss                        remove the computer dealer that's listed last
+      start                          begin a game in your room
+      claim attic older chapel 20    it's at least 20 years older (or say younger)
+      claim attic within chapel 10   they're at most 10 years apart
+      claim attic before 1860        it was fitted before that year (or say after)
+      challenge                      say that the pile is impossible
+      look                           show your room, your records and the pile
+      leave                          leave your room (a computer dealer plays on)
+      quit                           hang up
+    The panes are attic, ballroom, chapel, dairy, entry. A first letter will do.
+    > join parlor
+    ann sits down. Room parlor: ann. A game needs 2 more.
+    > invite
+    bot1 sits down. Room parlor: ann, bot1. A game needs 1 more.
+    > invite
+    bot2 sits down. Room parlor: ann, bot1, bot2. Type start to play.
+    > start
+
+    == A new round ==
+    Losses (out of 3): ann 0, bot1 0, bot2 0.
+    The deeds: every pane was fitted after 1820 and before 1900.
+    Your records:
+      the dairy was fitted before 1860
+      the ballroom is at least 15 years older than the attic
+      the entry was fitted before 1850
+    Your turn: make the first claim.
+
+Three things there vary by chance: the pass after your name, your three records, and the last line.
+If a computer dealer is drawn to open, that line is `It's bot1's turn.` or `It's bot2's turn.`, and
+its move follows in about two seconds. When it's your turn, try `claim attic before 1860`, or
+`challenge` if somebody has made a claim. Type `quit` when you've had enough, and stop the server
+with Ctrl-C.
+
+## Running the server
+Add `--turn-time 90s` to change the three minutes that a turn may take. It has to be at least `5s`.
+The server exits with 2 if an option is bad or missing, and with 1 if it can't listen. It saves
+nothing, and has no accounts or encryption.
 
 It lets in about 1,600 guests for each GB of memory (the machine's, or `STET_MEMORY`), if it may
 open that many sockets. Anyone else is told that the server is full.
 
 ## Playing
-Give a name, and type `join parlor`, or any other room. Once three are there, anyone can type
-`start`. `help` lists the commands, `rules` explains the game, and `look` shows where it stands.
+Give a name, and type `join parlor`, or any other room. Friends join the same room, and once three
+dealers are there, anyone can type `start`. No newcomer can join during a game. `help` lists the
+commands, `rules` explains the game, and `look` shows where it stands.
 
 Your welcome has a pass, which is 12 random letters or digits, in a line like
 `If you're cut off, give this as your name: ann k3v9x0qm27ta`. Keep it to yourself. A name by itself
@@ -54,31 +106,33 @@ records are laid out, and everyone is shown either dates that work or a chain li
     Without the last of these, the attic dates from 1896 at the earliest.
     ann loses the round.
 
-When someone has lost three rounds, those with the fewest losses win.
+The loser opens the next round. When someone has lost three, those with the fewest losses win.
 
 ## The clock
 A dealer who takes too long over a turn loses their seat. The server checks the clocks four times a
 second. When it finds that your time is up, it waits one more second before it takes your seat, and
 any move that it reads by then counts. So a move that you sent in time survives a pause of the
-server, however long, and one that's about a second late may count too.
+server, however long, and one that's about a second late may count too. A move that's refused doesn't
+restart your clock.
 
 You're warned once, when a quarter of your time is left. If the server is paused or busy, the warning
 comes late, but always at least a second before you lose your seat. If you replace your connection
 later in that turn, the new one is warned too.
 
-The clocks are punctual, so that computer dealers keep to 3 seconds, with up to 5,000 rooms playing,
-or with 200 while 10,000 guests each send 16 KiB of newlines. Beyond that they may run late. These
-were measured on four cores, with one person and five computer dealers in each room:
+The clocks are punctual, so that computer dealers keep to 3 seconds, only up to a certain load. That
+load varies with the machine and the run. The table gives a computer dealer's slowest move in three
+sets of measurements. Each was on four cores, with one person and five computer dealers in each room.
 
-| Rooms | Other guests | A computer dealer's slowest move |
-|-|-|-|
-| 5,000 | none | 2.3 s |
-| 200 | 10,000, who each send 16 KiB of newlines | 2.3 s |
-| 10,000 | none | 3.7 s |
-| 200 | 14,000, who each send 16 KiB of `look` | 3.9 s |
-| 14,900 | none | 4.0 s |
+| Rooms | Other guests | The first runs | The owner's runs | The latest runs |
+|-|-|-|-|-|
+| 5,000 | none | 2.3 s | 2.8 and 2.9 s | 3.9 to 5.1 s, in three runs |
+| 200 | 10,000, who each send 16 KiB of newlines | 2.3 s | 3.2 to 3.5 s, in six runs | 4.2 to 4.6 s, in four runs |
+| 10,000 | none | 3.7 s | | |
+| 200 | 14,000, who each send 16 KiB of `look` | 3.9 s | | |
+| 14,900 | none | 4.0 s | | |
 
-slow/load.stet checks the first two on your own machine.
+slow/load.stet measures the first two rows on your own machine, and fails if a move takes over 3
+seconds. It failed on the second row for the owner, and on both in the latest runs.
 
 ## Computer dealers
 Between games, any member can type `invite` to seat a computer dealer, or `dismiss` to remove the one
@@ -86,8 +140,9 @@ that's listed last. They're named `bot1` to `bot5`, which no guest can be. They 
 to six, and stay between games. An invitation needs no key, and counts as one of the room's joins.
 
 If you leave, hang up or run out of time during a game, a computer dealer takes over your seat,
-records, losses and claims, and the round goes on. When a room's last person goes, the room goes too,
-with its game and its computer dealers.
+records, losses and claims, and the round goes on. If it was your turn, that dealer's begins, and
+otherwise the turn and its clock run on. When a room's last person goes, the room goes too, with its
+game and its computer dealers.
 
 A computer dealer moves 1 to 3 seconds into its turn, by the same rules as you, and sees only what you
 would in its seat. It always challenges a pile that's impossible with the deeds and its own records.
@@ -128,138 +183,79 @@ an ordinary one, and the computer dealer stays.
 - One guest may use up an open room's joins, and so keep others out.
 
 ## What's proved
+`stet prove --thorough` proves the brief's three rules for every deal and every pile:
+
+1. **A challenge succeeds exactly when no whole years fit** the deeds, the records and the claims.
+2. **Every verdict comes with evidence.** Its dates satisfy every statement, or else no years can
+   satisfy its chain, which always has a claim in it.
+3. **The dealt records never contradict** each other or the deeds.
+
+It also proves these, and `stet prove --list-claims` has their exact terms:
+
+- **Moves.** A move is accepted exactly when the rules allow it, and a refused one changes no game.
+  Turns, losses and winners follow the rules, and when a person challenges, every person in the room
+  is sent the verdict.
+- **Seats.** A game has three to six dealers, and a guest has one seat at most. No guest's command or
+  departure unseats another person.
+- **Joining.** Only your own `join` seats you, and it takes the key of a locked room. A refused
+  join, invitation or dismissal changes no room and no outbox. The compiler checks that a key, once
+  it has been read, can't be put in a message.
+- **Going and coming back.** A takeover or a return changes no records, claims or losses. A seat is
+  taken back only once in a game, and only with its owner's name and pass.
+- **Passes.** A pass is put in no message but its guest's welcome. Only a guest's newest connection
+  acts for them, and replacing one changes no room, game or clock.
+- **The clock.** Each turn gets the whole time. Nobody loses their seat to the clock until a second
+  after their warning, however late the checks are.
+- **Games end.** The dealer on turn always has a move. A round has at most 365 claims, and a game at
+  most 6,588 moves, though those limits are loose.
+- **Computer dealers.** One chooses from chance and what its seat is shown, and the rules accept its
+  move. It always challenges a pile that's impossible with the deeds and its own records.
+- **Private records.** Until a challenge is accepted, a room tells you the same whatever records the
+  others hold. If you come back, you learn only your own seat's.
+
 The proofs begin once a command has been read, and end at each guest's outbox, where messages wait to
-be sent. They cover the facts that go into a message, and not its wording.
+be sent. They cover the facts that go into a message, and not its wording. They leave out what follows
+a computer dealer's move, including its news.
 
-They leave out what follows a computer dealer's move. That the game carries on from it, and that the
-room is sent its claim or verdict and nothing more, is only tested.
-
-**Verdicts**
-- A challenge succeeds exactly when no whole years fit the deeds, the records and the claims. The
-  judge always finishes, and never panics.
-- A verdict's dates satisfy every statement. Its chain can't be satisfied by any years, and always
-  has a claim in it. When a person challenges, every person in the room is sent the verdict.
-- The dealt records never contradict each other or the deeds.
-
-**Moves and scores**
-- A claim is accepted exactly when it's made in turn, and the deeds and the pile allow dates that
-  miss it by ten years. It then goes on the pile, and the turn passes to the next seat. A challenge
-  is accepted exactly when it's made in turn and there's a claim. A refused move changes no game.
-- A round's loser is the last claimant if the pile is impossible, and otherwise the challenger. They
-  take one loss, nobody else's score changes, and they open the next round.
-- A challenge ends the game exactly when it brings a third loss. The winners are all those with the
-  fewest losses. There's always one, and it's never the dealer who lost three.
-
-**Seats**
-- A game has three to six dealers. They're just the room's members, each once, and they play in the
-  order that they're listed. A guest is in one room at most, and in none once they've departed.
-- A person who leaves loses their seat, and no guest's command or departure unseats another person.
-  Every room has a person in it.
-- When a person goes, their room's game goes on exactly if another is left. A computer dealer's name
-  then replaces theirs, and nothing else about the seats, losses, records, pile or turn changes. The
-  clock restarts if it was their turn, and otherwise runs on.
-
-**Joining**
-- A guest comes to sit in a room only by their own `join`, with its key if it's locked and with none
-  if it isn't. A room's lock doesn't come, go or change while anyone is in it.
-- A room lets a guest in exactly when the key is right, it isn't busy, and either it has a free seat
-  and no game, or a seat is being kept for their name and pass. Working out whether it's busy is only
-  tested.
-- A room accepts an invitation exactly when it would let in a newcomer with the right key, and seats a
-  computer dealer last. It accepts a dismissal exactly when it has a computer dealer and no game, and
-  removes just the one that's listed last. That typing `invite` or `dismiss` asks the room to do so is
-  only tested.
-- A guest is always refused a computer dealer's name.
-- A refused join, invitation or dismissal changes no room and no outbox. That its sender is then told
-  why is only tested.
-- Once a key has been read, it can't be put in a message. The compiler checks that outside
-  src/room_key.stet, it can only be compared with another.
-
-**Passes**
-- A name is accepted exactly when it isn't a computer dealer's, and is either free or given with its
-  holder's pass. A guest has the pass that they gave, if any, and it doesn't change while they're here.
-- Replacing a connection changes no room, game or clock, and nobody else's outbox.
-- Once it has been welcomed, a connection changes nothing unless it's its guest's newest. That the old
-  one is told so and closed, and that the new one is shown the room, are only tested.
-- A pass is put in no message but its own guest's welcome, which shows a room only as that guest may
-  see it. How passes are drawn is only tested.
-
-**Coming back**
-- Nobody gets into a game in progress without the pass that their name had when it went from that game.
-- When a person goes from a game that carries on, their seat is kept for them, unless they've already
-  taken it back. No seat is taken back twice in a game, and a new game begins with none kept or used.
-- Coming back replaces the computer dealer in the seat where that person began the game. Nothing else
-  about the seats, losses, records, pile or turn changes. The clock restarts if it was that dealer's
-  turn, and otherwise runs on. That they're then shown the table is only tested.
-
-**Nobody can hold up a game**
-- A round has at most 365 claims, and a game at most 6,588 moves. Those limits are loose, and only
-  show that play ends. The dealer on turn always has a move that's accepted.
-- Each turn starts with the whole time. During a game, only an accepted move, a takeover or a return
-  restarts the clock. A refused move or a warning doesn't.
-- When a room's clock is checked, a person on turn is warned exactly if no more than a quarter of their
-  time is left and they haven't been yet. A later check notes that their time is up. They're unseated
-  exactly when one comes a second or more after that, and no other person is. So nobody loses their
-  seat to the clock until a second after their warning, however late the checks are.
-- That every room is checked four times a second, that a warning goes promptly from the outbox to the
-  socket, and that a move sent during a pause is read in time are only tested.
-
-**Computer dealers**
-- When a room's clock is checked 1.5 seconds or more into a computer dealer's turn, it chooses a move
-  that the rules accept. It's never unseated for being late. That its choosing always finishes, with
-  no panic, is only tested.
-- Its move is chosen from chance, its own records, the pile and who is playing, and nothing else.
-- It challenges whenever the deeds, the pile and its own records are impossible together.
-- There's always a name free for a new one.
-
-**Private records** (src/secrecy.stet)
-- Until a challenge is accepted, all that a room tells a guest is the same whatever records the
-  others hold. That covers a round's opening, `look`, the room's line in `rooms`, each refusal, the
-  warning, and the news of a person's claim, an invitation, a departure, a takeover or a return. It
-  doesn't cover the news of a computer dealer's move, or any kind of message that's added later.
-- A guest who comes back may learn their own seat's records, and no others. One who has their name
-  but another pass learns none.
-- `look` shows a room only as the guest who asked may see it, and shows that to nobody else. Each of
-  a room's messages goes to the outbox of just the guest that it's for.
-- The hand that's picked out to show a dealer has all of their records, and nobody else's.
-
-That doesn't cover how long a reply takes, or just when a guest who has stopped reading is cut off,
-which depends on the length of all that they were sent. And since all the records are true of the
-same dates, your own hand does hint at the others'. So does any dealer's choice of move, including a
-computer dealer's.
+The proof about private records doesn't cover any kind of message that's added later, how long a reply
+takes, or just when a guest who has stopped reading is cut off, which depends on the length of all
+that they were sent. Since all the records are true of the same dates, your own hand does hint at the
+others'. So does any dealer's choice of move, including a computer dealer's.
 
 ## What's only tested
-- Reading commands, and putting statements, scores and verdicts into words, including the sentence
-  that sums up a chain. A separate referee reads the English that players get in generated rounds,
-  and checks each verdict and its evidence by another algorithm. A plain tally does the same for the
-  scores, openers and winners of whole games.
-- That nothing else the server sends, such as the whole list of rooms, gives a record away. Two games
-  with different deals get the same generated commands, and all that each guest is sent is compared.
-  That leaves out the moves that computer dealers choose, whose news is only checked in sample games.
-- That a connection acts under its own guest's name, is sent that guest's outbox even partway through
-  a line, and has them depart when it ends.
-- The limit of 20 joins in 10 seconds, the order of refusals, which name a computer dealer gets, what
-  each member hears of a return, and that a lock goes with its room. A plain model answers the same
-  generated joins, returns, invitations and dismissals.
-- How well computer dealers play, and that they vary their claims, bluff and challenge on suspicion.
+`stet test --thorough --scripts` tests the rest.
+
+- **Words.** Tests cover the reading of commands, and the wording of statements, scores and verdicts.
+  A separate referee checks the English of generated rounds by another algorithm, and a plain tally
+  checks whole games. The size of a hand, who may open, and a chain's having no needless link are
+  only tested too.
+- **Other leaks.** Two games with different deals get the same commands, and all that each guest is
+  sent is compared, including the list of rooms. The news of moves that computer dealers choose is
+  only checked in sample games.
+- **Connections.** Tests check that a connection acts under its guest's name, is sent their news and
+  refusals, and has them depart when it ends. They also cover names, the drawing of passes, what a
+  replaced connection and its successor are sent, long lines, slow readers, simultaneous moves,
+  shutdown and the exit codes.
+- **Joining.** A plain model answers the same generated joins, returns, invitations and dismissals as
+  the server. That checks the commands themselves, the limit of 20 joins, the order of refusals, which
+  name a computer dealer gets, what each member hears, and that a lock goes with its room. Other tests
+  check that `rooms` leaves out locked rooms, that a room's count of joins goes with it, and that
+  comings and goings don't cut off a guest who reads at 1 Mbit/s.
+- **The clock.** Tests check that every room is checked four times a second, that a warning reaches
+  the socket promptly, and that a move sent during a pause is read in time.
+- **Computer dealers.** Tests check that their choosing finishes with no panic, that the game
+  carries on from their moves, and that they vary their claims, bluff and challenge on suspicion.
   Against two of them for 2,000 rounds, a player who always challenges loses about 76%, and one who
   makes any claim that might be true loses about 44%.
-- That every computer dealer moves in 1 to 3 seconds while 200 rooms play, over real sockets.
-- That `rooms` neither lists nor counts locked rooms, and that a room's count of joins goes with it.
-- That joining, starting and leaving don't cut off a guest who reads at 1 Mbit/s, both for generated
-  patterns and over real sockets.
-- That a chain has no needless link, the size of a hand, and that anyone may open a game.
-- That 200 tables keep their seats through a pause, and that silent people are warned in time while
-  2,000 rooms play, over real sockets.
-- Names, the limits on a line, when the warning comes, slow readers, simultaneous moves and shutdown.
-- Fifty full tables playing at once, over real sockets.
-- That a full server has enough memory when all of its guests stop reading. To fill their outboxes
-  too, the script also runs the server's connection code in its own process.
+- **Load.** Over real sockets, 50 full tables play at once, computer dealers keep to 1 to 3 seconds in
+  200 rooms, 200 tables keep their seats through a pause, and silent people are warned in time while
+  2,000 rooms play. A full server has enough memory when all of its guests stop reading, though to
+  fill their outboxes that script has to run the connection code in its own process.
 
 ## What's checked at run time
-That a guest or a room exists when it's looked up, that someone who joins a room isn't in it yet and
-that someone who leaves it is, that neither is a computer dealer, that a room which isn't busy can
-count a join, and that a warning, a last second or a takeover is for a game in progress. Only the
-judge and the naming of computer dealers are proved never to panic. A panic in a command ends that
-guest's connection, and the command changes nothing. One in a computer dealer's move is logged, and
-it chooses again at the next check.
+The server checks that a guest or a room exists when it's looked up, that someone who joins a room
+isn't in it yet and that someone who leaves it is, that neither is a computer dealer, that a room
+which isn't busy can count a join, and that a takeover is for a game in progress. It panics if not.
+Only the judge and the naming of computer dealers are proved never to panic, and the judge is proved
+to finish. A panic in a command ends that guest's connection, and the command changes nothing. One
+in a computer dealer's move is logged, and it chooses again at the next check.
