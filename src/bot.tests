@@ -1,3 +1,4 @@
+import clock { FakeRandom }
 import ./game { Game }
 import ./referee { can_all_be_true }
 import ./round { Claim }
@@ -126,16 +127,18 @@ fn Tally.expect_variety(self) {
   expect @bluffs > 0 and @suspicions > 0
 }
 
+// These two draw millions of random numbers. In a run of all the tests, the runner would keep a
+// record of each draw from its own provider, and pass its memory limit. So they bring their own.
 test "a player who always challenges loses at least two thirds of 2,000 rounds" {
   set_time_limit(120s)
-  tally = play_2000_rounds(view => always_challenge(view))
+  tally = with Random = FakeRandom.new() { play_2000_rounds(view => always_challenge(view)) }
   tally.expect_variety()
   expect 3 * tally.losses >= 2 * 2000
 }
 
 test "a player who makes any claim that might be true loses over a third of 2,000 rounds" {
   set_time_limit(120s)
-  tally = play_2000_rounds(view => claim_at_random(view))
+  tally = with Random = FakeRandom.new() { play_2000_rounds(view => claim_at_random(view)) }
   tally.expect_variety()
   expect 3 * tally.losses > 2000
 }
